@@ -1,0 +1,44 @@
+fn is_equal(a: Str, b: Str) -> Bool { parse(a) is not none and parse(a) == parse(b) }
+
+fn is_unequal(a: Str, b: Str) -> Bool {
+  parse(a) is not none and parse(b) is not none and parse(a) != parse(b)
+}
+
+test "a duration is the same in any unit" {
+  expect is_equal("90s", each("1.5m", "1m30s", "90000ms", "1 minute 30 seconds", "PT1M30S", "90S"))
+  expect is_equal("36h", each("1.5d", "P1DT12H", "2160 min"))
+  expect is_equal("1w", "7 days")
+  expect is_equal("1ms", "1000µs")
+  expect is_equal("1us", "1000ns")
+}
+
+test "a size is the same in any unit" {
+  expect is_equal("1GiB", each("1024MiB", "1Gi", "1073741824 B", "1048576 kib"))
+  expect is_equal("1.5GB", each("1500MB", "1500M", "1500000k", "0.0015tb"))
+}
+
+test "a number is the same however it's written" {
+  expect is_equal("0.5", each("0.50", ".5", "5e-1", "0.05E+1"))
+  expect is_equal("0", "-0.0")
+}
+
+test "unequal amounts and kinds are kept apart" {
+  expect is_unequal("1GB", "1GiB")
+  expect is_unequal("5m", "5M")
+  expect is_unequal("30", "30s")
+  expect is_unequal("1ns", "1B")
+  expect is_unequal("-1s", "1s")
+  expect is_unequal("9007199254740993", "9007199254740992")
+  expect is_unequal("100000000000000000000000001w", "100000000000000000000000000w")
+}
+
+test "anything else is no quantity" {
+  expect parse(each("", "-", "s", "1.", "1.2.3", "0755", "12e4567", "5 apples", "1h30", "P1M", "P"))
+    is none
+}
+
+test "hours, minutes and seconds add up" (hours: u16, minutes: u16, seconds: u16) {
+  total = Int(hours) * 3600 + Int(minutes) * 60 + seconds
+  expect is_equal("{hours}h{minutes}m{seconds}s", "{total * 1000}ms")
+  expect is_unequal("{hours}h{minutes}m{seconds}s", "{total * 1000 + 1}ms")
+}
