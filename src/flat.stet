@@ -1,0 +1,124 @@
+// Reads files with a `key = value` on each line: .env and .ini files, and Java's .properties.
+import scan
+import ./document { Member, Node, Scalar }
+import ./source
+
+const blanks = ascii_set(" \t")
+const env_key_ends = ascii_set("=\n")
+
+// Reads the character after a backslash. Both formats let any other character stand for itself.
+fn read_escape(edit input: scan.Scanner) -> Text? {
+  if scan.unicode_escape(input.rest) is some((char, size)) {
+    _ = input.eat(input.rest.first_bytes(size))
+    return "{char}"
+  }
+
+  _ = input.eat("\\")
+  match try input.next() {
+    'n' => "\n"
+    'r' => "\r"
+    't' => "\t"
+    'u' => none
+    other => "{other}"
+  }
+}
+
+// The opening quote has been read. Returns none if it's never closed.
+fn read_double_quoted(edit input: scan.Scanner) -> Text? {
+  var text = ""
+  loop {
+    text.add(input.eat_chars_while(c => c != '"' and c != '\\'))
+    if input.eat("\"") { return text }
+
+    // As in a shell, `\$` doesn't begin a reference.
+    text.add(if input.eat(`\${`) { `$${` } else { try read_escape(edit input) })
+  }
+}
+
+fn without_comment(text: Str) -> Str { text.cut_text(" #").0.cut_text("\t#").0.trim() }
+
+fn read_env_value(edit input: scan.Scanner) -> Scalar? {
+  if not (input.rest.trim_start_chars(blanks).get(0) is some('"' | '\'')) {
+    return Scalar { text: without_comment(input.eat_until('\n')) }
+  }
+
+  input.skip_while(blanks)
+  var text = ""
+  if input.eat("'") {
+    text = input.eat_until('\'').replace(`${`, `$${`)  // As in a shell, it has no references.
+    if not input.eat("'") { return none }
+  } else {
+    _ = input.eat("\"")
+    text = try read_double_quoted(edit input)
+  }
+
+  if not without_comment(input.eat_until('\n')).is_empty() { return none }
+  Scalar { text, is_quoted: true }
+}
+
+// Reads a .env or .ini file. A heading such as `[db]` goes in front of the keys below it.
+pub fn read_env(file: Str, text: Str) -> Node {
+  lines = scan.LineIndex(text)
+  var input = scan.new(text), members = List<Member>(), prefix = ""
+  while input.skip_to_token() is some(first) {
+    line = lines.line_at(input.offset())
+    if first is '#' | ';' {
+      _ = input.eat_until('\n')
+    } else if input.eat("[") {
+      heading = without_comment(input.eat_until('\n')).strip_suffix("]")
+        else fail source.problem(file, line, "expected a heading such as [name]")
+      prefix = "{heading.trim()}."
+    } else {
+      key = input.eat_until_one_of(env_key_ends).trim_prefix("export ").trim()
+
+      // A key with a colon and a space in it is YAML that happens to have an = in its value.
+      if key.is_empty() or key.contains(": ") or not input.eat("=") {
+        fail source.problem(file, line, "expected key = value")
+      }
+
+      scalar = read_env_value(edit input)
+        else fail source.problem(file, line, "a quoted value is malformed")
+      members.push(Member { key: "{prefix}{key}", node: Node { line, body: :scalar(scalar) } })
+    }
+  }
+
+  Node { line: 1, body: :section(members) }
+}
+
+// Reads up to the end of the line or one of `ends`. A backslash at a line's end continues it.
+fn read_property_text(edit input: scan.Scanner, ends: Str) -> Text? {
+  var text = ""
+  loop {
+    text.add(input.eat_chars_while(c => c != '\\' and c != '\n' and not ends.contains("{c}")))
+    if input.eat("\\\n") {
+      input.skip_while(blanks)
+    } else if input.rest.starts_with("\\") {
+      text.add(try read_escape(edit input))
+    } else {
+      return text
+    }
+  }
+}
+
+pub fn read_properties(file: Str, text: Str) -> Node {
+  lines = scan.LineIndex(text)
+  var input = scan.new(text), members = List<Member>()
+  while input.skip_to_token() is some(first) {
+    if first is '#' | '!' {
+      _ = input.eat_until('\n')
+      continue
+    }
+
+    line = lines.line_at(input.offset())
+    key = read_property_text(edit input, "=: \t")
+      else fail source.problem(file, line, "an escape is malformed")
+    input.skip_while(blanks)
+    _ = input.eat("=") or input.eat(":")
+    input.skip_while(blanks)
+    value = read_property_text(edit input, "")
+      else fail source.problem(file, line, "an escape is malformed")
+    members.push(Member { key, node: Node { line, body: :scalar(Scalar { text: value }) } })
+  }
+
+  Node { line: 1, body: :section(members) }
+}

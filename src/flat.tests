@@ -1,0 +1,34 @@
+import ./outline
+
+fn env(text: Str) -> Text { outline.of(read_env("f", text)) }
+fn properties(text: Str) -> Text { outline.of(read_properties("f", text)) }
+
+test "a .env file has comments, exports and empty values" {
+  expect env("# about\nexport A=1\n\nB = x y # why\nC=\nD=a#b=c\nE= # unset")
+    == "(A=1@2 B=x y@4 C=@5 D=a#b=c@6 E=@7)"
+}
+
+test "quotes keep spaces, comment marks and line breaks" {
+  expect env("A=\" a # b\\n\\\"\" # why\nB='one\ntwo'\nC=3")
+    == "(A=' a # b\n\"'@1 B='one\ntwo'@2 C=3@4)"
+}
+
+test "single quotes and a backslash keep a reference from being one" {
+  expect env(each(`A='${b}'`, `A="\${b}"`)) == `(A='$${b}'@1)`
+}
+
+test "an .ini heading goes in front of its keys" {
+  expect env("top=1\n[db]\n; about\nhost=h\n[db.pool]\nsize=5")
+    == "(top=1@1 db.host=h@4 db.pool.size=5@6)"
+}
+
+test "a malformed line is refused" {
+  bad = each("word", "=1", "[db", "A=\"open", "A='open", "A='x' y", "url: http://h?a=b")
+  expect env("ok=1\n{bad}") fails source.Problem { line: source.Line { number: 2, .. }, .. }
+}
+
+test "a .properties file has Java's separators, escapes and continued lines" {
+  expect properties("! about\na.b=1 # kept\nc : x\\\n    y\nd\\:e \\u00e9\\t\nf")
+    == "(a.b=1 # kept@2 c=xy@3 d:e=é\t@5 f=@6)"
+  expect properties("a=\\u12") fails source.Problem { .. }
+}

@@ -1,0 +1,48 @@
+// The names of settings, such as `servers[web].port`.
+import scan
+
+// `is_entry` says that the step was written in brackets. Either spelling finds the same setting.
+pub data Step { name: Text, is_entry: Bool = false }
+
+const separators = ascii_set(".[]")
+
+// Returns none if a step is empty or a bracket is out of place.
+pub fn parse(text: Str) -> List<Step>? {
+  var input = scan.new(text), steps = List<Step>()
+  loop {
+    is_entry = input.eat("[")
+    if not is_entry and not steps.is_empty() and not input.eat(".") { return none }
+    name = if is_entry { input.eat_until(']') } else { input.eat_until_one_of(separators) }
+    if name.is_empty() or (is_entry and not input.eat("]")) { return none }
+    steps.push(Step { name, is_entry })
+    if input.is_at_end() { return steps }
+  }
+}
+
+// A key that isn't a valid path, such as ".gitignore", is one step.
+pub fn of_key(key: Str) -> List<Step> { parse(key) else [Step { name: key }] }
+
+pub fn format(steps: [Step]) -> Text {
+  var text = ""
+  for index, step in steps {
+    if step.is_entry or step.name.is_empty() or step.name.find_in(separators) is not none {
+      text.add("[{step.name}]")
+    } else {
+      text.add(if index == 0 { step.name } else { ".{step.name}" })
+    }
+  }
+
+  text
+}
+
+test "a path is split at dots and brackets" {
+  steps = parse("hosts[db.example].port") else panic("it's valid")
+  expect steps.map(step => step.name) == ["hosts", "db.example", "port"]
+  expect format(steps) == "hosts[db.example].port"
+  expect parse(each("", "a.", ".a", "a..b", "a[", "a[]", "a]", "a[b]c", "a.[b]")) is none
+  expect format(of_key(".gitignore")) == "[.gitignore]"
+}
+
+test "a path is printed as it was written" (text: Text) {
+  if parse(text) is some(steps) { expect format(steps) == text }
+}
