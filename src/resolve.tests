@@ -1,0 +1,54 @@
+import ./flat
+
+// Resolves a stack of .env files, and returns the setting `x`.
+fn x_in(files: [Str]) -> Resolved {
+  var settings = Environment()
+  for file in files {
+    settings.apply("f", flat.read_env("f", file.replace(";", "\n")))
+  }
+
+  id = settings.locate(path.of_key("x"), Line { file: "f", number: 1 })
+  resolve(settings).resolved[id] else panic("x is set")
+}
+
+fn x(file: Str) -> Text { x_in([file]).value.text }
+
+test "a reference sees the last file's value, through other references" {
+  expect x_in([`x=http://${host}/${v};host=${zone}.shop;zone=a;v=1`, "zone=b"]).value.text
+    == "http://b.shop/1"
+}
+
+test "a value that's only a reference keeps its target's meaning" {
+  expect x_in([`x="${y}";y=0.50`]).value.is_same(Value("0.5"))
+  expect not x_in([`x=${y};y="0.50"`]).value.is_same(Value("0.5"))
+}
+
+test "a fallback stands in for an unset value, and with :- for an empty one" {
+  expect x(`x=${y:-a}${y:b}${y:-${z}}${y:-}};z=c`) == `abc}`
+  expect x(`x=${y:-a}${y:b};y=`) == "a"
+  expect x(`x=${y:-${x}};y=set`) == "set"
+}
+
+test "an escaped reference is text, and so is a lone dollar sign" {
+  expect x(`x=$${y} $y $$ ${z};z=$${y}`) == `${y} $y $$ ${y}`
+  expect x_in([`x=$${y}`]).is_complete
+}
+
+test "a reference that names no value is left as it's written" {
+  reference = each(`${y}`, `${`, `${}`, `${y`, `${a b}`, `${y:?why}`, `${y:-${z`, `${db:-1}`)
+  resolved = x_in(["x=<{reference};db.host=h"])
+  expect resolved.value.text == "<{reference}" and not resolved.is_complete
+}
+
+test "fallbacks that are nested too deeply are left as they're written" {
+  expect not x_in(["x=" + `${y:-`.repeat(500) + `}`.repeat(500)]).is_complete
+}
+
+test "a cycle is refused, with its lines" {
+  expect x(`x=${y};y=a${x}`) fails source.Problem {
+    message: "references form a cycle: f:1 -> f:2 -> f:1",
+    ..,
+  }
+
+  expect x(`x=${x}`) fails source.Problem { .. }
+}
