@@ -1,0 +1,41 @@
+// YAML's flow style, with brackets and braces as in JSON.
+part of yaml
+
+// Moves past the comma after an item, and returns false at the closing bracket.
+fn Reader.has_next_item(edit self, closing: Str, is_first: Bool) -> Bool {
+  if @input.eat_token(closing) { return false }
+  if not is_first and not @input.eat_token(",") { fail @problem("expected a comma or {closing}") }
+  is_first or not @input.eat_token(closing)
+}
+
+fn Reader.flow_member(edit self) -> Member {
+  _ = @input.skip_to_token()
+  line = @line()
+  key = if @is_at_quote() { @quoted() } else { @plain(-1, in_flow: true) }
+  if not @input.eat_token(":") { fail @problem("expected a colon after the key") }
+  if @input.skip_to_token() is some(',' | '}') {
+    return Member { key, node: Node { line, body: :null } }
+  }
+
+  Member { key, node: Node { ..@flow_node(), line } }
+}
+
+fn Reader.flow_node(edit self) -> Node {
+  max_depth 200
+
+  _ = @input.skip_to_token()
+  line = @line()
+  if @input.eat("[") {
+    var entries = List<Node>()
+    while @has_next_item("]", entries.is_empty()) { entries.push(@flow_node()) }
+    return Node { line, body: :list(entries) }
+  }
+
+  if @input.eat("\{") {
+    var members = List<Member>()
+    while @has_next_item("}", members.is_empty()) { members.push(@flow_member()) }
+    return @section(line, members)
+  }
+
+  Node { line, body: @scalar(-1, in_flow: true) }
+}
