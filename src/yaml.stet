@@ -1,5 +1,5 @@
 // Reads YAML, and JSON as a subset of it, keeping the line of every value.
-part yaml_scalars, yaml_flow
+part yaml_scalars, yaml_flow, yaml_block
 
 import json
 import scan
@@ -42,4 +42,21 @@ pub fn read_json(file: Str, text: Str) -> Node {
   }
 
   reader.flow_node() catch TooDeep(_) { fail reader.problem("settings are nested too deeply") }
+}
+
+// Reads a file that holds one document.
+pub fn read(file: Str, text: Str) -> Node {
+  var reader = Reader(file, text)
+  _ = reader.eat_marker("---")
+  top = reader.block_node(-1, :entry) catch TooDeep(_) {
+    fail reader.problem("settings are nested too deeply")
+  }
+
+  _ = reader.eat_marker("...")
+  if reader.eat_marker("---") { fail reader.problem("a file can only hold one document") }
+  if reader.input.skip_to_token() is not none {
+    fail reader.problem("this doesn't belong to any key; check its indentation")
+  }
+
+  top
 }

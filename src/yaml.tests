@@ -29,3 +29,57 @@ test "what isn't JSON is refused, with its line" {
     ..,
   }
 }
+
+// Each `;` in the text is a line break.
+fn from_yaml(text: Str) -> Text { outline.of(read("f", text.replace(";", "\n"))) }
+
+test "indentation nests sections and lists" {
+  expect from_yaml(
+    "# about;---;a:;  b: 1 # why;;  c:;  - x;  - - y;    - z;d:;  - name: n;    e: 2;  -;f: ~;..."
+  ) == "(a=(b=1@4 c=[x@7 [y@8 z@9]]) d=[(name=n@11 e=2@12) null@13] f=null@14)"
+}
+
+test "an empty file holds nothing" {
+  expect read("f", each("", "# about\n", "---\n")).body is :null
+}
+
+test "a plain value may hold colons, hashes and references, and go on over lines" {
+  expect from_yaml(`a: http://h:1/#x;b: ${c:-1};"c d": one;  two;;  three;e: -1`)
+    == "(a=http://h:1/#x@1 b=$\{c:-1}@2 c d=one two\nthree@3 e=-1@7)"
+}
+
+test "quotes have escapes, and fold their line breaks" {
+  expect from_yaml(`a: 'it''s \n';b: "\x41\U0001F600\e one ;  two\;  three"`)
+    == "(a='it's \\n'@1 b='A😀\u{1b} one twothree'@2)"
+}
+
+test "brackets and braces may span lines" {
+  expect from_yaml(`a: [x y, 'z', # why;  {b: 1, c: },;]`) == "(a=[x y@1 'z'@1 (b=1@2 c=null@2)])"
+}
+
+test "a literal block keeps its line breaks, and a folded one joins its lines" {
+  expect from_yaml("a: |;  x;   # y;;b: |-;  x;c: |+;  x;;d: 1")
+    == "(a='x\n # y\n'@1 b='x'@5 c='x\n\n'@7 d=1@10)"
+  expect from_yaml("a: >;  x;  y;;  z;   w;b: |1;  x;") == "(a='x y\nz\n w\n'@1 b=' x\n'@7)"
+}
+
+test "malformed YAML is refused, with its line" {
+  bad = each(
+    "a: 2",
+    "b",
+    "b: c: d",
+    " b: 2",
+    "\tb: 2",
+    "- x",
+    `b: "open`,
+    `b: "\q"`,
+    `b: "x" y`,
+    "b: [x",
+    "b: | x",
+    "---;b: 2",
+    "? b",
+    "b: @x",
+    "b: " + "[".repeat(300),
+  )
+  expect from_yaml("a: [1];{bad}") fails source.Problem { line: source.Line { number: 2, .. }, .. }
+}

@@ -2,6 +2,7 @@
 part of yaml
 
 const spaces = ascii_set(" \t\n")
+const block_indicators = ascii_set("+-123456789")
 const flow_marks = ascii_set(",[]\{}")
 const reserved_starts = ascii_set(",[]\{}#&*!|>%@`")
 
@@ -9,6 +10,11 @@ const reserved_starts = ascii_set(",[]\{}#&*!|>%@`")
 fn starts_with_mark(text: Str, mark: Str) -> Bool {
   rest = text.strip_prefix(mark) else return false
   spaces.has(rest.get(0) else return true)
+}
+
+// These begin and end a document, at the start of a line.
+fn is_marker(text: Str) -> Bool {
+  starts_with_mark(text, "---") or starts_with_mark(text, "...")
 }
 
 // Returns the part of an unquoted value or key that's on this line.
@@ -45,7 +51,10 @@ fn Reader.plain(edit self, indent: Int, in_flow: Bool) -> Text {
     gap = ahead.eat_while(spaces)
     (_, some(margin)) = gap.cut_last('\n') else return text
     more = plain_prefix(ahead.rest, in_flow)
-    if margin.size <= indent or more.is_empty() { return text }
+    if margin.size <= indent or more.is_empty() or (margin.is_empty() and is_marker(more)) {
+      return text
+    }
+
     text.add("{folded(gap)}{more}")
     _ = ahead.eat(more)
     @input = ahead
@@ -111,4 +120,55 @@ fn Reader.scalar(edit self, indent: Int, in_flow: Bool) -> document.Body {
   if @is_at_quote() { return :scalar(Scalar { text: @quoted(), is_quoted: true }) }
   text = @plain(indent, in_flow)
   if text is "null" | "Null" | "NULL" | "~" { :null } else { :scalar(Scalar { text }) }
+}
+
+// Joins the lines of a `>` value. Line breaks beside a line that's indented further are kept.
+fn fold_lines(lines: [Str]) -> Text {
+  var text = "", gap = "", previous: Str? = none
+  for line in lines {
+    if not line.is_empty() {
+      is_folded = previous is some(above) and not blanks.has(above[0]) and not blanks.has(line[0])
+      text.add(if is_folded { folded(gap) } else { gap })
+      text.add(line)
+      gap.clear()
+      previous = line
+    }
+
+    gap.add("\n")
+  }
+
+  text + gap
+}
+
+// Returns the lines of a `|` or `>` value without their margin, which the first line sets unless
+// it's given.
+fn Reader.indented_lines(edit self, indent: Int, given_margin: Int?) -> List<Str> {
+  var lines = List<Str>(), margin = given_margin
+  loop {
+    var ahead = copy @input
+    if not ahead.eat("\n") or ahead.is_at_end() { return lines }
+    line = ahead.eat_until('\n')
+    width = line.size - line.trim_start_chars(" ").size
+    if width < line.size {
+      if margin is none { margin = max(width, indent + 1) }
+      if margin is some(least) and width < least { return lines }
+    }
+
+    lines.push(if margin is some(least) and line.size > least { line[least..] } else { "" })
+    @input = ahead
+  }
+}
+
+// Reads a value that begins with `|` or `>`, and takes up the lines below.
+fn Reader.block_scalar(edit self, indent: Int) -> Scalar {
+  is_literal = @input.next() == '|'
+  header = @input.eat_while(block_indicators)
+  if not @is_at_line_end() { fail @problem("this value should begin on the next line") }
+  _ = @input.eat_until('\n')
+  step = header.bytes.filter_map(byte => byte.to_digit(10)).first()
+  lines = @indented_lines(indent, step.map(n => indent + n))
+  whole = if is_literal { lines.map(line => "{line}\n").join("") } else { fold_lines(lines) }
+  body = whole.trim_end_chars("\n")
+  ending = if header.has('-') or body.is_empty() { "" } else { "\n" }
+  Scalar { text: if header.has('+') { whole } else { "{body}{ending}" }, is_quoted: true }
 }
