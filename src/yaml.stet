@@ -6,9 +6,15 @@ import scan
 import ./document { Member, Node, Scalar }
 import ./source
 
-type Reader { file: Str, input: scan.Scanner, lines: scan.LineIndex }
+type Reader {
+  file: Str,
+  input: scan.Scanner,
+  lines: scan.LineIndex,
+  anchors: Map<Text, Node> = Map(),
+}
 
 const blanks = ascii_set(" \t")
+const name_ends = ascii_set(" \t\n,[]\{}")
 
 fn Reader.new(file: Str, text: Str) -> Reader {
   Reader { file, input: scan.new(text, scan.Comments { line: "#" }), lines: scan.LineIndex(text) }
@@ -18,8 +24,36 @@ fn Reader.line(self) -> Int { @lines.line_at(@input.offset()) }
 
 fn Reader.problem(self, message: Str) -> source.Problem { source.problem(@file, @line(), message) }
 
+// Reads the `&name` that may come before a node.
+fn Reader.anchor(edit self) -> Text? {
+  @input.skip_while(blanks)
+  if @input.eat("&") { @input.eat_until_one_of(name_ends) } else { none }
+}
+
+fn Reader.remember(edit self, anchor: Text?, take node: Node) -> Node {
+  if anchor is some(name) { @anchors[name] = node }
+  node
+}
+
+// The `*` has been read. The settings inside a section keep the lines where they're written.
+fn Reader.alias(edit self) -> Node {
+  name = @input.eat_until_one_of(name_ends)
+  node = @anchors.get(name) else fail @problem("an alias names no earlier anchor")
+  Node { ..node, line: @line() }
+}
+
+// Returns the members that `<<: node` brings in.
+fn Reader.merged_members(self, node: Node) -> List<Member> {
+  match node.body {
+    :section(members) => members
+    :list(entries) => entries.flat_map(entry => @merged_members(entry))
+    :null | :scalar(_) => fail source.problem(@file, node.line, "only sections can be merged")
+  }
+}
+
+// A section's own keys win over merged ones, and earlier merged ones over later.
 fn Reader.section(self, line: Int, take members: List<Member>) -> Node {
-  var keys = Set<Text>()
+  var keys = Set<Text>(), inherited = List<Member>()
   for member in members {
     if keys.has(member.key) {
       fail source.problem(@file, member.node.line, "a key is repeated")
@@ -28,7 +62,14 @@ fn Reader.section(self, line: Int, take members: List<Member>) -> Node {
     keys.add(member.key)
   }
 
-  Node { line, body: :section(members) }
+  if members.find_where(member => member.key == "<<") is some(at) {
+    for member in @merged_members(members.remove(at).node) {
+      if not keys.has(member.key) { inherited.push(member) }
+      keys.add(member.key)
+    }
+  }
+
+  Node { line, body: :section(inherited + members) }
 }
 
 // YAML would accept much that isn't JSON, and read it as text, so the syntax is checked first.

@@ -83,3 +83,15 @@ test "malformed YAML is refused, with its line" {
   )
   expect from_yaml("a: [1];{bad}") fails source.Problem { line: source.Line { number: 2, .. }, .. }
 }
+
+test "an alias repeats what its anchor marked" {
+  expect from_yaml("a: &one 1;b: &all;  c: *one;d: *all;e: [&two 2, *two]")
+    == "(a=1@1 b=(c=1@3) d=(c=1@3) e=[2@5 2@5])"
+  expect from_yaml(each("a: *none", "a: &self [*self]")) fails source.Problem { .. }
+}
+
+test "a merge key brings in the keys that a section lacks" {
+  expect from_yaml("a: &a \{x: 1, y: 1};b: &b \{y: 2, z: 2};c:;  x: 3;  <<: [*a, *b]")
+    == "(a=(x=1@1 y=1@1) b=(y=2@2 z=2@2) c=(y=1@1 z=2@2 x=3@4))"
+  expect from_yaml("<<: 1") fails source.Problem { .. }
+}

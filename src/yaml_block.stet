@@ -76,7 +76,7 @@ fn Reader.block_section(edit self, column: Int) -> Node {
 fn Reader.inline_node(edit self, indent: Int) -> Node {
   line = @line()
   if @input.peek() is some('|' | '>') { return Node { line, body: :scalar(@block_scalar(indent)) } }
-  node = if @input.peek() is some('[' | '{') {
+  node = if @input.peek() is some('[' | '{' | '*') {
     @flow_node()
   } else {
     Node { line, body: @scalar(indent, in_flow: false) }
@@ -93,6 +93,14 @@ fn Reader.inline_node(edit self, indent: Int) -> Node {
 fn Reader.block_node(edit self, indent: Int, place: Place) -> Node {
   max_depth 200
 
+  anchor = @anchor()
+
+  // In `- &name key: value` the anchor would belong to the key, so a section can't begin here.
+  node = @block_content(indent, place, may_begin_block: place is :entry and anchor is none)
+  @remember(anchor, node)
+}
+
+fn Reader.block_content(edit self, indent: Int, place: Place, may_begin_block: Bool) -> Node {
   line = @line()
   is_on_later_line = @is_at_line_end()
   column = @next_column() else return Node { line, body: :null }
@@ -100,7 +108,7 @@ fn Reader.block_node(edit self, indent: Int, place: Place) -> Node {
   // A list may line up with its key.
   is_inside = column > indent or (column == indent and place is :member and @is_at_dash())
   if not is_inside { return Node { line, body: :null } }
-  if is_on_later_line or place is :entry {
+  if is_on_later_line or may_begin_block {
     if @is_at_dash() { return @block_list(column) }
     if @is_at_key() { return @block_section(column) }
   }

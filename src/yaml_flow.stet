@@ -24,7 +24,15 @@ fn Reader.flow_node(edit self) -> Node {
   max_depth 200
 
   _ = @input.skip_to_token()
+  anchor = @anchor()
+  node = @flow_content()
+  @remember(anchor, node)
+}
+
+fn Reader.flow_content(edit self) -> Node {
+  _ = @input.skip_to_token()
   line = @line()
+  if @input.eat("*") { return @alias() }
   if @input.eat("[") {
     var entries = List<Node>()
     while @has_next_item("]", entries.is_empty()) { entries.push(@flow_node()) }
