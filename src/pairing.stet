@@ -1,0 +1,110 @@
+// Matches each of staging's settings with its counterpart in production.
+import ./environment { Id, Setting }
+import ./path { Step }
+import ./resolve { Resolution, Resolved }
+import ./side { Both, Side, both }
+
+// A position in `Pairing.pairs`. A pair comes after its parent.
+pub type PairId = Size
+
+pub data Pair { parent: PairId?, step: Step, ids: Both<Id?> }
+
+// Every setting of either environment is in exactly one pair, even if it has no value.
+pub type Pairing {
+  pub readonly sides: Both<Resolution>,
+  pub readonly pairs: List<Pair>,
+  pair_ids: Both<List<PairId>>,
+}
+
+// A child of a setting, with the key that its file gave it.
+data Child { id: Id, key: Text }
+
+fn is_list(side: Resolution, id: Id?) -> Bool {
+  id is some(found) and side.setting(found).shape.is_list
+}
+
+fn resolved_name(side: Resolution, entry: Id) -> Text? {
+  name = try side.setting(entry).children.get("name")
+  side.resolved[name]?.value.text
+}
+
+// A list's entry goes by its resolved name. Children that exist get first choice of a name.
+fn children_by_name(side: Resolution, parent: Id?) -> Map<Text, Child> {
+  var named = Map<Text, Child>(), used = Map<Text, Int>()
+  setting = side.setting(parent else return named)
+  for exists in [true, false] {
+    for key, id in setting.children {
+      if (side.setting(id).added_at is not none) != exists { continue }
+      name = if setting.shape.is_list { resolved_name(side, id) else key } else { key }
+      named[environment.unused_name(edit used, name)] = Child { id, key }
+    }
+  }
+
+  named
+}
+
+// Entries pair by their resolved names. Those left over pair if they were written with the same
+// references, since `${env}-orders` is one queue, whatever `env` is.
+fn match_children(children: Both<Map<Text, Child>>) -> List<(Text, Both<Id?>)> {
+  var spare = Map<Text, Id>(), matched = List<(Text, Both<Id?>)>(), taken = Set<Id>()
+  for name, child in children.production {
+    if not children.staging.has(name) and child.key.contains(`${`) { spare[child.key] = child.id }
+  }
+
+  for name, child in children.staging {
+    namesake = children.production.get(name)?.id
+    partner = namesake else spare.get(child.key)
+    if partner is some(id) { taken.add(id) }
+    label = if partner == namesake { name } else { child.key }
+    matched.push((label, Both<Id?> { staging: child.id, production: partner }))
+  }
+
+  for name, child in children.production {
+    if taken.has(child.id) { continue }
+    matched.push((name, Both<Id?> { staging: none, production: child.id }))
+  }
+
+  matched
+}
+
+fn Pairing.add(edit self, pair: Pair) {
+  parent = @pairs.size
+  @pairs.push(pair)
+  if pair.ids.staging is some(id) { @pair_ids.staging[id] = parent }
+  if pair.ids.production is some(id) { @pair_ids.production[id] = parent }
+  is_entry = Side.all.any(side => is_list(@sides.on(side), pair.ids.on(side)))
+  children = both(side => children_by_name(@sides.on(side), pair.ids.on(side)))
+  for (name, ids) in match_children(children) {
+    @add(Pair { parent, step: Step { name, is_entry }, ids })
+  }
+}
+
+pub fn Pairing.new(take sides: Both<Resolution>) -> Pairing {
+  pair_ids = both(side => List<PairId>.filled(sides.on(side).resolved.size, 0))
+  var pairing = Pairing { sides, pairs: [], pair_ids }
+  roots = Both<Id?> { staging: environment.root, production: environment.root }
+  pairing.add(Pair { parent: none, step: Step { name: "" }, ids: roots })
+  pairing
+}
+
+pub fn Pairing.pair_of(self, side: Side, id: Id) -> PairId { @pair_ids.on(side)[id] }
+
+pub fn Pairing.setting(self, pair: PairId, side: Side) -> read Setting? {
+  @sides.on(side).setting(try @pairs[pair].ids.on(side))
+}
+
+// Returns none if the setting has no value on that side.
+pub fn Pairing.resolved(self, pair: PairId, side: Side) -> read Resolved? {
+  @sides.on(side).resolved[try @pairs[pair].ids.on(side)]
+}
+
+pub fn Pairing.steps(self, pair: PairId) -> List<Step> {
+  var steps = List<Step>(), at = pair
+  while @pairs[at].parent is some(parent) {
+    steps.push(@pairs[at].step)
+    at = parent
+  }
+
+  steps.reverse()
+  steps
+}

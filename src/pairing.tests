@@ -1,0 +1,42 @@
+import ./stacks
+
+// Lists each setting that has a value, as path=staging/production.
+fn listed(base: Str, staging: Str, production: Str) -> Text {
+  pairing = stacks.paired(base, staging, production)
+  var items = List<Text>()
+  for pair in 0..pairing.pairs.size {
+    texts = both(side => pairing.resolved(pair, side)?.value.text else "-")
+    if texts.staging == "-" and texts.production == "-" { continue }
+    items.push("{path.format(pairing.steps(pair))}={texts.staging}/{texts.production}")
+  }
+
+  items.join(" ")
+}
+
+test "settings pair by their paths" {
+  expect listed("a: 1", "b.c: 2;d: 3", "e: 4;b:;  c: 5") == "a=1/1 b.c=2/5 d=3/- e=-/4"
+}
+
+test "entries pair by name, whatever their order" {
+  expect listed("", `s: [{name: a, n: 1}, {name: b, n: 2}]`, `s: [{name: c}, {name: a, n: 3}]`)
+    == "s[a].name=a/a s[a].n=1/3 s[b].name=b/- s[b].n=2/- s[c].name=-/c"
+}
+
+test "entries that are written by position pair by name too" {
+  expect listed("", "s[0].name: a;s[1].name: b", `s: [{name: b}, {name: a}]`)
+    == "s[a].name=a/a s[b].name=b/b"
+}
+
+test "entries with no names pair by position, and repeated names in order" {
+  expect listed("", "s: [a, b]", "s: [b]") == "s[0]=a/b s[1]=b/-"
+  expect listed("", `s: [{name: a, n: 1}, {name: a, n: 2}]`, `s: [x, {name: a, n: 1}]`)
+    == "s[a].name=a/a s[a].n=1/1 s[a#2].name=a/- s[a#2].n=2/- s[0]=-/x"
+}
+
+test "names are resolved before they're compared" {
+  expect listed("x: a", "s:;- name: $\{x}", "s:;- name: a") == "x=a/a s[a].name=a/a"
+}
+
+test "entries that are named by the same references pair up" {
+  expect listed("s:;- name: $\{x}-q", "x: a", "x: b") == `s[${x}-q].name=a-q/b-q x=a/b`
+}
