@@ -135,3 +135,13 @@ pub fn parse(text: Str) -> Quantity? {
 
   Quantity { kind: :size, amount: (try parse_size(unsigned)).amount(is_negative) }
 }
+
+// Reads a positive factor, such as 3, 3x, 1.5 or 1/3.
+pub fn parse_factor(text: Str) -> Amount? {
+  (above, below) = text.trim_suffix("x").cut('/')
+  top = try parse_number(above)
+  bottom = try parse_number(below else "1")
+  if top.digits.is_zero() or bottom.digits.is_zero() { return none }
+  numerator = top.digits.mul(power_of_ten(bottom.places))
+  fraction(false, numerator, bottom.digits.mul(power_of_ten(top.places)))
+}

@@ -42,3 +42,8 @@ test "hours, minutes and seconds add up" (hours: u16, minutes: u16, seconds: u16
   expect is_equal("{hours}h{minutes}m{seconds}s", "{total * 1000}ms")
   expect is_unequal("{hours}h{minutes}m{seconds}s", "{total * 1000 + 1}ms")
 }
+
+test "a factor is a positive number or fraction" {
+  expect parse_factor(each("1.5", "1.5x", "3/2", "0.3/0.2")) == parse("1.5")?.amount
+  expect parse_factor(each("", "x", "0", "-3", "1/0", "1/", "3s")) is none
+}

@@ -1,0 +1,34 @@
+// Patterns that choose settings, such as `servers[*].host` or `**.*password*`.
+import glob
+import ./path { Step }
+
+// `*` and `?` match within one step of a path, and `**` matches any number of steps.
+pub type Pattern { steps: List<Text> }
+
+pub fn parse(text: Str) -> Pattern? {
+  Pattern { steps: (try path.parse(text)).map(step => step.name) }
+}
+
+// Returns whether it matches the path, or a section or a list that the path is inside.
+pub fn Pattern.covers(self, steps: [Step]) -> Bool {
+  var wanted = 0, at = 0, retry: (Int, Int)? = none
+  while wanted < @steps.size {
+    if @steps[wanted] == "**" {
+      wanted += 1
+      retry = (wanted, at + 1)
+    } else if at >= steps.size {
+      return false
+    } else if glob.matches_wildcard(@steps[wanted], steps[at].name) {
+      wanted += 1
+      at += 1
+    } else {
+      // The last `**` takes one more step.
+      (after_stars, next) = retry else return false
+      wanted = after_stars
+      at = next
+      retry = (after_stars, next + 1)
+    }
+  }
+
+  true
+}
