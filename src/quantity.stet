@@ -145,3 +145,15 @@ pub fn parse_factor(text: Str) -> Amount? {
   numerator = top.digits.mul(power_of_ten(bottom.places))
   fraction(false, numerator, bottom.digits.mul(power_of_ten(top.places)))
 }
+
+pub fn Quantity.is_multiple_of(self, base: Quantity, factor: Amount) -> Bool {
+  // The comparison is exact, with no rounding at any size.
+  claim result
+    == (@kind == base.kind
+      and @amount.numerator.value() * base.amount.denominator.value() * factor.denominator.value()
+        == base.amount.numerator.value() * factor.numerator.value() * @amount.denominator.value())
+
+  left = @amount.numerator.mul(base.amount.denominator.mul(factor.denominator).to_integer())
+  right = base.amount.numerator.mul(factor.numerator).mul(@amount.denominator.to_integer())
+  @kind == base.kind and left.compare(right) == 0
+}

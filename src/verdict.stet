@@ -1,0 +1,101 @@
+// Decides whether one setting is a surprise.
+import ./expectations { Expectation }
+import ./quantity { Amount }
+import ./side { Both }
+import ./value { Value }
+
+// A setting's value in each environment, or none where it's unset.
+pub type Values = Both<Value?>
+
+pub table Verdict | is_surprise: Bool {
+  same            | false
+  expected        | false  // It differs, and the expectations account for that.
+  drift           | true   // It differs, and they don't.
+  broken          | true   // It goes against an expectation.
+  unresolved      | true   // It has a reference that names no value.
+}
+
+// What one expectation makes of a setting's values.
+pub type Stance = silent | allows | forbids
+
+pub fn are_same(values: Values) -> Bool {
+  match (values.staging, values.production) {
+    (some(staging), some(production)) => staging.is_same(production)
+    (none, none) => true
+    else => false
+  }
+}
+
+fn allows_if(holds: Bool) -> Stance {
+  if holds { :allows } else { :forbids }
+}
+
+fn is_scaled(staging: Value, production: Value, factor: Amount) -> Bool {
+  base = quantity.parse(staging.text) else return false
+  scaled = quantity.parse(production.text) else return false
+  scaled.is_multiple_of(base, factor)
+}
+
+// A rule about how two values compare doesn't excuse a missing one, which is the classic way for
+// production to fail.
+fn stance_on_one_side(expectation: Expectation, values: Values) -> Stance {
+  match expectation {
+    :only_in(side) => allows_if(values.on(side) is not none)
+    :ignore => :allows
+    :same => :forbids
+    :may_differ | :must_differ | :scale(_) | :replace(_, _) => :silent
+  }
+}
+
+pub fn stance(expectation: Expectation, values: Values) -> Stance {
+  if values.staging is none and values.production is none { return :silent }
+  staging = values.staging else return stance_on_one_side(expectation, values)
+  production = values.production else return stance_on_one_side(expectation, values)
+  match expectation {
+    :may_differ | :ignore => :allows
+    :must_differ => allows_if(not staging.is_same(production))
+    :same => allows_if(staging.is_same(production))
+    :scale(factor) => allows_if(is_scaled(staging, production, factor))
+    :replace(from, _) if not staging.text.contains(from) => :silent
+    :replace(from, to) => allows_if(staging.text.replace(from, to) == production.text)
+    :only_in(_) => :forbids
+  }
+}
+
+// `expectations` are all that cover the setting. Each has to hold, so their order doesn't matter.
+// `follows` says that any difference comes only from references to expected differences.
+pub fn judge(
+  values: Values,
+  expectations: [Expectation],
+  is_complete: Bool,
+  follows: Bool,
+) -> Verdict {
+  // Values that are the same are never drift, and with no expectations they're no surprise.
+  claim if values.staging is some(a) and values.production is some(b) and a.is_same(b) {
+    result != :drift and if expectations.is_empty() and is_complete { result == :same }
+  }
+
+  // A setting that must differ is flagged when it doesn't, whatever else the expectations allow.
+  claim if values.staging is some(a) and values.production is some(b) and a.is_same(b) {
+    if expectations.has(:must_differ) { result == :broken }
+  }
+
+  // A difference that nothing accounts for is a surprise.
+  claim if values.staging is some(a) and values.production is some(b) and not a.is_same(b) {
+    result != :same and if expectations.is_empty() and not follows { result.is_surprise }
+  }
+
+  // Losing a setting in production takes more than leave to differ.
+  claim if values.staging is not none and values.production is none and not follows {
+    result.is_surprise or expectations.has(:ignore) or expectations.has(:only_in(:staging))
+  }
+
+  if expectations.any(each => stance(each, values) == :forbids) { return :broken }
+  if not is_complete and not expectations.has(:ignore) { return :unresolved }
+  if are_same(values) { return :same }
+  if follows or expectations.any(each => stance(each, values) == :allows) {
+    :expected
+  } else {
+    :drift
+  }
+}
