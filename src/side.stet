@@ -2,6 +2,10 @@
 
 pub type Side = staging | production
 
+pub fn Side.other(self) -> Side {
+  if self is :staging { :production } else { :staging }
+}
+
 pub data Both<T> { staging: T, production: T }
 
 pub fn Both.on(self, side: Side) -> read T {

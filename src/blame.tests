@@ -1,0 +1,32 @@
+import ./path
+import ./stacks
+
+fn blamed(key: Str, base: Str, staging: Str, production: Str) -> Text {
+  pairing = stacks.paired(base, staging, production)
+  for pair in 0..pairing.pairs.size {
+    if path.format(pairing.steps(pair)) == key and direct_cause(pairing, pair) is some(cause) {
+      return cause.lines.map(line => line.label()).join("+")
+    }
+  }
+
+  "nothing"
+}
+
+test "an override is blamed, and not the line that it overrides" {
+  expect blamed("x", "x: 1", "", "y: 1;x: 2") == "production:2"
+  expect blamed("x", "x: 1", "x: 2", "") == "staging:1"
+  expect blamed("x", "x: 1", "x: 2", "x: 3") == "staging:1+production:1"
+  expect blamed("x", "x: 1", "", "") == "base:1"
+}
+
+test "a missing value is blamed on the line that removed it, or else the one that added it" {
+  expect blamed("a.x", "a.x: 1", "a.x: 2", "y: 1;a: null") == "production:2"
+  expect blamed("s[1]", "s: [a, b]", "", "s:;- a") == "production:1"
+  expect blamed("a.x", "", "a:;  x: 1", "") == "staging:2"
+  expect blamed("a.x", "a.x: 1;a: null", "a.x: 2", "") == "staging:1"
+}
+
+test "an entry that one side lacks is blamed as a whole" {
+  expect blamed("s[b].port", "", "", "s:;- name: b;  port: 1") == "production:2"
+  expect blamed("s[b].port", "s:;- name: b", "", "s:;- name: b;  port: 1") == "production:3"
+}
