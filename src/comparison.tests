@@ -1,0 +1,90 @@
+import ./path
+import ./stacks
+
+fn compared(pairing: Pairing, rules: Str) -> Comparison {
+  compare(pairing, expectations.parse("rules", stacks.lines(rules)))
+}
+
+// Lists each setting that isn't simply the same, and each surprise's causes.
+fn found(base: Str, staging: Str, production: Str, rules: Str = "") -> Text {
+  pairing = stacks.paired(base, staging, production)
+  var items = List<Text>()
+  for finding in compared(pairing, rules).findings {
+    if finding.verdict is :same { continue }
+    causes = finding.causes.map(cause => cause.lines.map(line => line.label()).join("+"))
+    blamed = if finding.verdict.is_surprise { " {causes.join(" ")}" } else { "" }
+    items.push("{path.format(pairing.steps(finding.pair))} {finding.verdict.name}{blamed}")
+  }
+
+  items.join(", ")
+}
+
+const url = `host: a;port: 1;origin: ${host}:${port};url: http://${origin}/`
+
+test "drift is traced through references to the override" {
+  expect found(url, "", "port: 2")
+    == "port drift production:1, origin drift production:1, url drift production:1"
+}
+
+test "what's built from an expected difference is expected" {
+  expect found(url, "", "host: b", "must-differ host")
+    == "host expected, origin expected, url expected"
+}
+
+test "an expected difference doesn't excuse drift in the same value" {
+  expect found(url, "", "host: b;port: 2", "must-differ host")
+    == "host expected, port drift production:2, origin drift production:2, url drift production:2"
+  expect found(url, "", `host: b;url: https://${origin}/`, "must-differ host")
+    == "host expected, origin expected, url drift production:2"
+}
+
+test "a value with two causes is traced to both" {
+  expect found(`x: ${a}${b};a: 1;b: 1`, "a: 2", "b: 2")
+    == "x drift staging:1 production:1, a drift staging:1, b drift production:1"
+}
+
+test "different routes to the same value are no drift" {
+  expect found(`t: 30s;u: ?t=${t}`, `x: ${t}`, "t: 0.5m;x: 30000ms") == ""
+}
+
+test "a number's spelling matters once it's inside a text" {
+  image = `v: 1.1;image: app:${v}`
+  expect found(image, "", "v: 1.10", each("", "same v")) == "image drift production:1"
+  expect found(image, "", "v: 1.10", "may-differ v") == "image expected"
+}
+
+test "a value that should differ is traced to where it was copied or inherited" {
+  rule = "must-differ url"
+  expect found(url, "host: b", "host: b", rule) == "url broken staging:1+production:1"
+  expect found(url, "", "", rule) == "url broken base:1 base:2"
+  expect found(`a: 1;url: ${a}`, "", "", rule) == "url broken base:1"
+}
+
+test "a broken rule is traced through an expected difference" {
+  expect found(`n: 2;pool: ${n}`, "", "n: 4", "may-differ n;scale pool 3")
+    == "n expected, pool broken production:1"
+}
+
+test "a fallback is traced to the setting that only one side has" {
+  expect found(`x: ${y:-1}`, "y: 2", "") == "x drift staging:1, y drift staging:1"
+}
+
+test "a position that names different entries is the referring line's fault" {
+  expect found(
+    `x: ${s[0].name}${h}`,
+    `h: 1;s: [{name: a}, {name: b}]`,
+    `h: 2;s: [{name: b}, {name: a}]`,
+    "may-differ h",
+  ) == "x drift base:1, h expected"
+}
+
+test "an unresolved reference is reported at its own line" {
+  expect found(`x: ${y}`, "y: 1", "") == "x unresolved base:1, y drift staging:1"
+}
+
+test "a demand that matches nothing is a surprise, and a permission isn't" {
+  pairing = stacks.paired("a: 1;b: null", "", "")
+  expect compared(pairing, each("must-differ c", "scale b 3")).has_surprises()
+  expect not compared(pairing, "may-differ c;same a").has_surprises()
+  expect compared(pairing, "may-differ c;same a").unused_rules.size == 1
+}
