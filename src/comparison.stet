@@ -11,7 +11,7 @@ pub data Finding {
   pair: PairId,
   verdict: Verdict,
   rules: List<Rule>,     // those that it breaks, or if it's expected, those that allow it
-  inputs: List<PairId>,  // the differences that reach it through references
+  inputs: List<PairId>,  // the settings that it refers to which explain its difference
   causes: List<Cause>,
   is_accounted_for: Bool,  // whether a value may differ by being built from this one
 }
@@ -23,7 +23,7 @@ pub data Comparison { findings: List<Finding>, unused_rules: List<Rule> }
 // way in both, and so can only differ through these.
 data References { shared: List<PairId>, is_one_formula: Bool }
 
-fn values_of(pairing: Pairing, pair: PairId) -> Values {
+pub fn values_of(pairing: Pairing, pair: PairId) -> Values {
   both(side => pairing.resolved(pair, side).map(resolved => copy resolved.value))
 }
 
@@ -56,11 +56,10 @@ fn distinct_causes(findings: [read Finding]) -> List<Cause> {
   Set.of(findings.flat_map(finding => finding.causes)).keys()
 }
 
-// An input that's accounted for only shares the blame if nothing else can take it.
 fn causes_of_difference(own: Cause?, inputs: [read Finding]) -> List<Cause> {
-  var causes = distinct_causes(inputs.filter(input => not input.is_accounted_for))
+  var causes = distinct_causes(inputs)
   if own is some(cause) { causes.push_unique(cause) }
-  if causes.is_empty() { distinct_causes(inputs) } else { causes }
+  causes
 }
 
 // When values that should differ don't, the likeliest cause is an environment's own line that was
@@ -97,9 +96,12 @@ fn examine(
     if done[target] is some(finding) { sources.push(finding) }
   }
 
-  inputs = sources.filter(input => differs_in_text(values_of(pairing, input.pair)))
-  is_inherited = references.is_one_formula and not inputs.is_empty()
-  follows = is_inherited and inputs.all(input => input.is_accounted_for)
+  differing = sources.filter(input => differs_in_text(values_of(pairing, input.pair)))
+  is_inherited = references.is_one_formula and not differing.is_empty()
+  follows = is_inherited and differing.all(input => input.is_accounted_for)
+
+  // An input that's accounted for is only named if nothing else explains the difference.
+  inputs = differing.filter(input => follows or not input.is_accounted_for)
   incomplete = incomplete_lines(pairing, pair)
   expected = rules.map(rule => rule.expectation)
   outcome = verdict.judge(values, expected, is_complete: incomplete.is_empty(), follows)

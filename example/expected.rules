@@ -1,0 +1,5 @@
+must-differ      domain
+must-differ      payments.account
+scale            db.pool 3
+scale            workers[*].replicas 3
+only-in-staging  debug_toolbar
