@@ -4,37 +4,23 @@ import ./comparison { Comparison, Finding }
 import ./expectations { Rule }
 import ./pairing { PairId, Pairing }
 import ./path
+import ./redact { Redactor }
 import ./side { Side }
 import ./verdict { Verdict }
 
-type Writer { pairing: read Pairing, text: Text = "" }
-
-// Keeps a file's contents on one line, and from sending commands to the terminal.
-fn escaped(text: Str) -> Text {
-  var safe = ""
-  for char in text.chars {
-    match char {
-      '"' | '\\' => safe.add("\\{char}")
-      '\n' => safe.add("\\n")
-      '\t' => safe.add("\\t")
-      _ if char.is_unsafe_to_print() => safe.add("\\u{Int(char).hex(4)}")
-      else => safe.push_char(char)
-    }
-  }
-
-  safe
-}
+// All text that comes from the files has to go through `redactor`.
+type Writer { pairing: read Pairing, redactor: Redactor, text: Text = "" }
 
 fn Writer.line(edit self, text: Str) { @text.add("{text}\n") }
 
-fn Writer.key(self, pair: PairId) -> Text { escaped(path.format(@pairing.steps(pair))) }
+fn Writer.key(self, pair: PairId) -> Text { @redactor.show(path.format(@pairing.steps(pair))) }
 
 fn Writer.value(self, pair: PairId, side: Side) -> Text {
   resolved = @pairing.resolved(pair, side) else return "not set"
-  "\"{escaped(resolved.value.text)}\""
+  "\"{@redactor.show(resolved.value.text)}\""
 }
 
-fn Writer.rule(self, rule: Rule) -> Text { "{escaped(rule.written)} ({rule.line.label()})" }
+fn Writer.rule(self, rule: Rule) -> Text { "{@redactor.show(rule.written)} ({rule.line.label()})" }
 
 fn Writer.origin(self, pair: PairId, side: Side) -> Text {
   if @pairing.resolved(pair, side) is some(resolved) { return " ({resolved.line.label()})" }
@@ -121,7 +107,7 @@ fn summary(compared: Comparison) -> Text {
 }
 
 pub fn write(pairing: Pairing, compared: Comparison, lists_expected: Bool) -> Text {
-  var writer = Writer { pairing }
+  var writer = Writer { pairing, redactor: Redactor([]) }
   writer.surprises("Drift", compared.findings, :drift)
   writer.surprises("Broken expectations", compared.findings, :broken)
   writer.surprises("Unresolved references", compared.findings, :unresolved)
