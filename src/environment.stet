@@ -32,8 +32,16 @@ pub data Setting {
   children: Map<Text, Id> = Map(),
   entries: List<Id> = [],  // a list's children, in the order they were written
   written: Written? = none,
-  added_at: Line? = none,    // none while it doesn't exist
-  removed_at: Line? = none,  // the line that last dropped its value
+  overridden: List<Text> = [],  // its earlier values, as they were written
+  added_at: Line? = none,       // none while it doesn't exist
+  removed_at: Line? = none,     // the line that last dropped its value
+}
+
+// Returns whether it had one.
+fn Setting.drop_value(edit self) -> Bool {
+  written = @written.take() else return false
+  @overridden.push(written.scalar.text)
+  true
 }
 
 pub type Environment {
@@ -90,7 +98,7 @@ fn Environment.clear(edit self, id: Id, line: Line) {
   edit setting = @settings[id]
   setting.shape = :implied
   setting.entries.clear()
-  if setting.written.take() is not none { setting.removed_at = line }
+  if setting.drop_value() { setting.removed_at = line }
 }
 
 fn Environment.remove(edit self, id: Id, line: Line) {
@@ -155,6 +163,7 @@ fn Environment.set(edit self, id: Id, node: Node, file: Str) {
     :null => @remove(id, line)
     :scalar(scalar) => {
       if @settings[id].shape is not :implied { @clear(id, line) }
+      _ = @settings[id].drop_value()
       @settings[id].written = Written { scalar, line }
     }
     :section(members) => {

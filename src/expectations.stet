@@ -14,6 +14,7 @@ pub type Expectation =
   | replace(from: Text, to: Text)  // Production's value is staging's with this change.
   | only_in(Side)
   | ignore
+  | secret
 
 pub data Rule { pattern: Pattern, expectation: Expectation, line: Line, written: Text }
 
@@ -22,7 +23,7 @@ pub data Rule { pattern: Pattern, expectation: Expectation, line: Line, written:
 pub fn Expectation.is_demand(self) -> Bool {
   match self {
     :must_differ | :same | :scale(_) | :replace(_, _) => true
-    :may_differ | :only_in(_) | :ignore => false
+    :may_differ | :only_in(_) | :ignore | :secret => false
   }
 }
 
@@ -58,15 +59,17 @@ fn parse_expectation(keyword: Str, arguments: [Text]) -> Expectation? {
     ("only-in-staging", []) => :only_in(:staging)
     ("only-in-production", []) => :only_in(:production)
     ("ignore", []) => :ignore
+    ("secret", []) => :secret
     else => none
   }
 }
 
-fn usage(keyword: Str) -> Str {
+fn usage(keyword: Str) -> Text {
   match keyword {
     "scale" => "expected scale PATTERN FACTOR, with a factor such as 3, 1.5 or 1/3"
     "replace" => "expected replace PATTERN FROM TO"
-    else => "expected may-differ, must-differ, same, only-in-staging, only-in-production or ignore, and one pattern"
+    else => "expected one pattern after may-differ, must-differ, same, only-in-staging, "
+      + "only-in-production, ignore or secret"
   }
 }
 
@@ -78,7 +81,7 @@ pub fn parse(file: Str, text: Str) -> List<Rule> {
       else fail source.Problem { line, message: "a quoted word is malformed" }
     keyword = words.first() else continue
     malformed = source.Problem { line, message: usage(keyword) }
-    chosen = pattern.parse(words.get(1) else fail malformed)
+    chosen = pattern.parse(words.get(1) else fail malformed, ignores_case: keyword == "secret")
       else fail source.Problem { line, message: "expected a pattern such as servers[*].host" }
     expectation = parse_expectation(keyword, words[2..]) else fail malformed
     rules.push(Rule { pattern: chosen, expectation, line, written: words.join(" ") })

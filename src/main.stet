@@ -10,6 +10,7 @@ import ./formats
 import ./pairing { Pairing }
 import ./report
 import ./resolve { Resolution }
+import ./secrets
 import ./side { Side, both }
 import ./source
 
@@ -64,8 +65,9 @@ fn run(options: Options) -> u8 {
   })
 
   paired = load_both(options)
+  hidden = secrets.find(paired, rules)
   compared = comparison.compare(paired, rules)
-  text = report.write(paired, compared, lists_expected: not options.quiet)
+  text = report.write(paired, compared, hidden, lists_expected: not options.quiet)
   io.with_stdout(print => print(text))
   if compared.has_surprises() { surprises } else { no_surprises }
 }

@@ -3,10 +3,18 @@ import glob
 import ./path { Step }
 
 // `*` and `?` match within one step of a path, and `**` matches any number of steps.
-pub type Pattern { steps: List<Text> }
+pub type Pattern { steps: List<Text>, ignores_case: Bool = false }
 
-pub fn parse(text: Str) -> Pattern? {
-  Pattern { steps: (try path.parse(text)).map(step => step.name) }
+pub fn parse(text: Str, ignores_case: Bool = false) -> Pattern? {
+  steps = try path.parse(if ignores_case { text.lower_ascii() } else { text })
+  Pattern { steps: steps.map(step => step.name), ignores_case }
+}
+
+pub fn Pattern.has_wildcard(self) -> Bool { @steps.any(step => step.has('*') or step.has('?')) }
+
+fn Pattern.step_matches(self, wanted: Str, name: Str) -> Bool {
+  if @ignores_case { return glob.matches_wildcard(wanted, name.lower_ascii()) }
+  glob.matches_wildcard(wanted, name)
 }
 
 // Returns whether it matches the path, or a section or a list that the path is inside.
@@ -18,7 +26,7 @@ pub fn Pattern.covers(self, steps: [Step]) -> Bool {
       retry = (wanted, at + 1)
     } else if at >= steps.size {
       return false
-    } else if glob.matches_wildcard(@steps[wanted], steps[at].name) {
+    } else if @step_matches(@steps[wanted], steps[at].name) {
       wanted += 1
       at += 1
     } else {

@@ -4,23 +4,27 @@ import ./comparison { Comparison, Finding }
 import ./expectations { Rule }
 import ./pairing { PairId, Pairing }
 import ./path
-import ./redact { Redactor }
+import ./redact
+import ./secrets { Secrets }
 import ./side { Side }
 import ./verdict { Verdict }
 
-// All text that comes from the files has to go through `redactor`.
-type Writer { pairing: read Pairing, redactor: Redactor, text: Text = "" }
+type Writer { pairing: read Pairing, secrets: read Secrets, text: Text = "" }
 
 fn Writer.line(edit self, text: Str) { @text.add("{text}\n") }
 
-fn Writer.key(self, pair: PairId) -> Text { @redactor.show(path.format(@pairing.steps(pair))) }
+// All text that comes from the files has to go through this.
+fn Writer.show(self, text: Str) -> Text { @secrets.redactor.show(text) }
+
+fn Writer.key(self, pair: PairId) -> Text { @show(path.format(@pairing.steps(pair))) }
 
 fn Writer.value(self, pair: PairId, side: Side) -> Text {
   resolved = @pairing.resolved(pair, side) else return "not set"
-  "\"{@redactor.show(resolved.value.text)}\""
+  if @secrets.has(pair) { return redact.hidden }
+  "\"{@show(resolved.value.text)}\""
 }
 
-fn Writer.rule(self, rule: Rule) -> Text { "{@redactor.show(rule.written)} ({rule.line.label()})" }
+fn Writer.rule(self, rule: Rule) -> Text { "{@show(rule.written)} ({rule.line.label()})" }
 
 fn Writer.origin(self, pair: PairId, side: Side) -> Text {
   if @pairing.resolved(pair, side) is some(resolved) { return " ({resolved.line.label()})" }
@@ -106,8 +110,13 @@ fn summary(compared: Comparison) -> Text {
   parts.join(", ")
 }
 
-pub fn write(pairing: Pairing, compared: Comparison, lists_expected: Bool) -> Text {
-  var writer = Writer { pairing, redactor: Redactor([]) }
+pub fn write(
+  pairing: Pairing,
+  compared: Comparison,
+  secrets: Secrets,
+  lists_expected: Bool,
+) -> Text {
+  var writer = Writer { pairing, secrets }
   writer.surprises("Drift", compared.findings, :drift)
   writer.surprises("Broken expectations", compared.findings, :broken)
   writer.surprises("Unresolved references", compared.findings, :unresolved)

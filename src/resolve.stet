@@ -11,7 +11,8 @@ pub data Resolved {
   line: Line,
   written: Text,
   uses: Map<Text, Id>,  // what its references looked up, by path, including what was unset
-  is_complete: Bool,    // false if a reference named no value, and was left as it was written
+  fallbacks: List<(Id, Text)>,  // the text that stood in for each of those that had no value
+  is_complete: Bool,  // false if a reference named no value, and was left as it was written
 }
 
 // `resolved` has an item for each setting, which is none if the setting has no value.
@@ -22,7 +23,15 @@ pub fn Resolution.setting(self, id: Id) -> read Setting { @environment.settings[
 // A part of a value, once its reference has been looked up.
 type Term = text(Text) | link(Id)
 
-data Plan { terms: List<Term> = [], uses: Map<Text, Id> = Map(), is_complete: Bool = true }
+// The terms `from..to` stand in for `target`.
+data StandIn { target: Id, from: Size, to: Size }
+
+data Plan {
+  terms: List<Term> = [],
+  uses: Map<Text, Id> = Map(),
+  stand_ins: List<StandIn> = [],
+  is_complete: Bool = true,
+}
 
 fn Plan.add_unresolved(edit self, written: Str) {
   @terms.push(:text(written))
@@ -47,7 +56,9 @@ fn Plan.add_reference(
   }
 
   fallback = reference.fallback else return @add_unresolved(reference.written)
+  from = @terms.size
   @add_parts(fallback.parts, edit environment, line)
+  @stand_ins.push(StandIn { target: id, from, to: @terms.size })
 }
 
 fn Plan.add_parts(edit self, parts: [Part], edit environment: Environment, line: Line) {
@@ -106,6 +117,9 @@ pub fn resolve(take environment: Environment) -> Resolution {
       line: written.line,
       written: written.scalar.text,
       uses: plan.uses,
+      fallbacks: plan.stand_ins.map(
+        each => (each.target, value.join(parts[each.from..each.to]).text)
+      ),
       is_complete: plan.is_complete,
     }
   }

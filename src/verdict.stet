@@ -43,7 +43,7 @@ fn stance_on_one_side(expectation: Expectation, values: Values) -> Stance {
     :only_in(side) => allows_if(values.on(side) is not none)
     :ignore => :allows
     :same => :forbids
-    :may_differ | :must_differ | :scale(_) | :replace(_, _) => :silent
+    :may_differ | :must_differ | :scale(_) | :replace(_, _) | :secret => :silent
   }
 }
 
@@ -59,6 +59,7 @@ pub fn stance(expectation: Expectation, values: Values) -> Stance {
     :replace(from, _) if not staging.text.contains(from) => :silent
     :replace(from, to) => allows_if(staging.text.replace(from, to) == production.text)
     :only_in(_) => :forbids
+    :secret => :silent
   }
 }
 
@@ -70,9 +71,11 @@ pub fn judge(
   is_complete: Bool,
   follows: Bool,
 ) -> Verdict {
+  spec expects_nothing = every each in expectations { each is :secret }
+
   // Values that are the same are never drift, and with no expectations they're no surprise.
   claim if values.staging is some(a) and values.production is some(b) and a.is_same(b) {
-    result != :drift and if expectations.is_empty() and is_complete { result == :same }
+    result != :drift and if expects_nothing and is_complete { result == :same }
   }
 
   // A setting that must differ is flagged when it doesn't, whatever else the expectations allow.
@@ -82,7 +85,7 @@ pub fn judge(
 
   // A difference that nothing accounts for is a surprise.
   claim if values.staging is some(a) and values.production is some(b) and not a.is_same(b) {
-    result != :same and if expectations.is_empty() and not follows { result.is_surprise }
+    result != :same and if expects_nothing and not follows { result.is_surprise }
   }
 
   // Losing a setting in production takes more than leave to differ.

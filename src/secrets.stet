@@ -1,0 +1,74 @@
+// Works out which values are secret.
+import graph { Graph }
+import ./expectations { Rule }
+import ./pairing { PairId, Pairing }
+import ./redact { Redactor }
+import ./side { Side }
+import ./source
+
+// A reference copies its target's text, so hiding the text hides it in all that's built from it.
+pub type Secrets { is_secret: List<Bool>, pub readonly redactor: Redactor }
+
+pub fn Secrets.has(self, pair: PairId) -> Bool { @is_secret[pair] }
+
+// Fails if a rule names a setting that doesn't exist, since a misspelling would print the secret.
+fn marked(pairing: Pairing, rules: [Rule]) -> List<Bool> {
+  marks = rules.filter(rule => rule.expectation is :secret)
+  var is_marked = List<Bool>(), is_used = List.filled(marks.size, false)
+  for pair in 0..pairing.pairs.size {
+    steps = pairing.steps(pair)
+    var is_covered = false
+    for index, rule in marks {
+      if rule.pattern.covers(steps) {
+        is_used[index] = true
+        is_covered = true
+      }
+    }
+
+    is_marked.push(is_covered)
+  }
+
+  for index, rule in marks {
+    if not is_used[index] and not rule.pattern.has_wildcard() {
+      message = "this secret names no setting, so nothing is printed in case it's misspelled"
+      fail source.Problem { line: rule.line, message }
+    }
+  }
+
+  is_marked
+}
+
+// Links each pair to those that it refers to in either environment.
+fn references(pairing: Pairing) -> Graph {
+  Graph.filled_by(pairing.pairs.size, (edit links, pair) => {
+    for side in Side.all {
+      resolved = pairing.resolved(pair, side) else continue
+      for _, id in resolved.uses { links.add(pairing.pair_of(side, id)) }
+    }
+  })
+}
+
+// Returns each text that a secret setting has, used to have, or is given by a fallback.
+fn secret_texts(pairing: Pairing, is_secret: [Bool], side: Side) -> List<Text> {
+  var texts = List<Text>()
+  for pair in 0..pairing.pairs.size {
+    if is_secret[pair] and pairing.setting(pair, side) is some(setting) {
+      texts += setting.overridden.map(written => written.replace(`$${`, `${`))
+    }
+
+    resolved = pairing.resolved(pair, side) else continue
+    if is_secret[pair] { texts.push(resolved.value.text) }
+    for (id, text) in resolved.fallbacks {
+      if is_secret[pairing.pair_of(side, id)] { texts.push(text) }
+    }
+  }
+
+  texts
+}
+
+// What a secret is built from is secret too, or its parts would give it away.
+pub fn find(pairing: Pairing, rules: [Rule]) -> Secrets {
+  is_secret = references(pairing).descendants(marked(pairing, rules))
+  texts = Side.all.flat_map(side => secret_texts(pairing, is_secret, side))
+  Secrets { is_secret, redactor: Redactor(texts) }
+}

@@ -1,0 +1,66 @@
+import ./comparison
+import ./report
+import ./stacks
+
+fn printed(base: Str, staging: Str, production: Str, rules_text: Str) -> Text {
+  pairing = stacks.paired(base, staging, production)
+  rules = expectations.parse("rules", stacks.lines(rules_text))
+  compared = comparison.compare(pairing, rules)
+  report.write(pairing, compared, find(pairing, rules), lists_expected: true)
+}
+
+test "a secret is still compared, and the rest of what's built from it is shown" {
+  expect printed(`url: u:${pw}@h`, "pw: hunter2", "pw: swordfish", "secret pw") == """
+    Drift
+      staging:1 and production:1
+        pw
+          staging     <hidden> (staging:1)
+          production  <hidden> (production:1)
+        url, built from pw
+          staging     "u:<hidden>@h" (base:1)
+          production  "u:<hidden>@h" (base:1)
+
+    2 drifted
+
+    """
+}
+
+// In each of these, staging would print hunter2 if `db.pw` weren't secret.
+table Route           | base: Str                 | staging: Str {
+  directly            | ""                        | "db.pw: hunter2"
+  inside_a_section    | ""                        | "db.pw.current: hunter2"
+  by_reference        | `x: <${y}>;y: a${db.pw}`  | "db.pw: hunter2"
+  as_its_source       | `db.pw: ${raw}`           | "raw: hunter2"
+  as_one_of_its_parts | `db.pw: ${a}-x;a: ${raw}` | "raw: hunter2"
+  as_a_fallback       | ""                        | `x: ${db.pw:-hunter2}`
+  through_a_fallback  | ""                        | `x: ${db.pw:-${y}};y: hunter2`
+  pasted              | "db.pw: hunter2"          | "x: u:hunter2@h"
+  overridden          | "db.pw: hunter2"          | "db.pw: other;x: hunter2"
+  removed             | "db.pw: hunter2"          | "db: null;x: hunter2"
+  as_an_alias         | ""                        | "db.pw: &pw hunter2;x: *pw"
+  as_a_key            | "db.pw: hunter2"          | "users.hunter2: admin"
+  as_a_name           | "db.pw: hunter2"          | `s:;- name: ${db.pw}`
+  in_a_block          | "db.pw: |;  hunter2"      | "x: hunter2"
+  unresolved          | ""                        | `db.pw: a${hunter2}`
+}
+
+test "a secret doesn't appear, by any route or in any section" {
+  route = each(Route.all)
+  rule = each("", "ignore **", "same **")
+  expect printed(route.base, route.staging, "db.pw: x1", rule).contains("hunter2")
+  expect not printed(route.base, route.staging, "db.pw: x1", "secret db.pw;{rule}")
+    .contains("hunter2")
+}
+
+test "a secret is hidden in the rules too" {
+  expect not printed("pw: hunter2", "", "", "secret pw;replace pw hunter2 x").contains("hunter2")
+}
+
+test "a secret's pattern ignores case" {
+  expect not printed("", "DB_PASSWORD: hunter2", "", "secret **.*Password*").contains("hunter2")
+}
+
+test "a misspelled secret is refused, and a wildcard that matches nothing is listed" {
+  expect printed("", "pw: hunter2", "", "secret pq") fails source.Problem { .. }
+  expect printed("a: 1", "", "", "secret **.pw").contains("secret **.pw (rules:1)")
+}
