@@ -5,7 +5,7 @@ api:
 db:
   host: db.${domain}
   pool: 10
-  url: postgres://shop@${db.host}/orders?timeout=${api.timeout}
+  url: postgres://shop:${db.password}@${db.host}/orders?timeout=${api.timeout}
 payments:
   account: acct-sandbox
 workers:

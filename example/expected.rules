@@ -1,3 +1,5 @@
+secret           db.password
+must-differ      db.password
 must-differ      domain
 must-differ      payments.account
 scale            db.pool 3

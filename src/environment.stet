@@ -32,9 +32,10 @@ pub data Setting {
   children: Map<Text, Id> = Map(),
   entries: List<Id> = [],  // a list's children, in the order they were written
   written: Written? = none,
-  overridden: List<Text> = [],  // its earlier values, as they were written
-  added_at: Line? = none,       // none while it doesn't exist
-  removed_at: Line? = none,     // the line that last dropped its value
+  overridden: List<Text> = [],     // its earlier values, as they were written
+  is_tagged_secret: Bool = false,  // by any file, even if a later one overrides it
+  added_at: Line? = none,          // none while it doesn't exist
+  removed_at: Line? = none,        // the line that last dropped its value
 }
 
 // Returns whether it had one.
@@ -159,6 +160,7 @@ fn Environment.set_list(edit self, id: Id, entries: [Node], line: Line) {
 
 fn Environment.set(edit self, id: Id, node: Node, file: Str) {
   line = Line { file, number: node.line }
+  if node.is_secret { @settings[id].is_tagged_secret = true }
   match node.body {
     :null => @remove(id, line)
     :scalar(scalar) => {

@@ -3,7 +3,7 @@ import server/scenarios { CommandResult, run_command, start_command }
 
 const example: [(Str, [u8])] = embed "../example/"
 const example_report: Str = embed "../test/example.out"
-const example_command = "-b base.yaml -s staging.yaml -p production.yaml -e expected.rules"
+const example_command = "-b base.yaml -s staging.yaml -s staging.env -p production.yaml -p production.env -e expected.rules"
 
 fn with_files(files: [(Str, Str)], scene: fn()) {
   scenarios.run(main, autostart: false, files: files.map(x => (x.0, x.1.bytes)), scene)
@@ -89,5 +89,21 @@ test "a reader that goes away ends the tool with 141" with scenarios {
     process = start_command("-s in -p in")
     process.close_output()
     expect process.wait_for_exit(1m) == 141
+  })
+}
+
+test "an error never quotes the file" with scenarios {
+  bad = each(
+    `pw: "hunter2`,
+    "pw: hunter2: x",
+    "hunter2",
+    "pw: *hunter2",
+    "pw: !hunter2",
+    `pw: "hunter2\q"`,
+  )
+  file = each("s.yaml", "s.json", "s.env")
+  with_files([(file, bad)], () => {
+    result = run_command("-s {file}")
+    expect result.exit_code == 2 and result.stdout == "" and not result.stderr.contains("hunter2")
   })
 }

@@ -11,13 +11,15 @@ pub type Secrets { is_secret: List<Bool>, pub readonly redactor: Redactor }
 
 pub fn Secrets.has(self, pair: PairId) -> Bool { @is_secret[pair] }
 
+// A tag in one environment marks the setting in both, and all that's inside it.
 // Fails if a rule names a setting that doesn't exist, since a misspelling would print the secret.
 fn marked(pairing: Pairing, rules: [Rule]) -> List<Bool> {
   marks = rules.filter(rule => rule.expectation is :secret)
   var is_marked = List<Bool>(), is_used = List.filled(marks.size, false)
   for pair in 0..pairing.pairs.size {
     steps = pairing.steps(pair)
-    var is_covered = false
+    var is_covered = Side.all.any(side => pairing.setting(pair, side)?.is_tagged_secret == true)
+      or (pairing.pairs[pair].parent is some(parent) and is_marked[parent])
     for index, rule in marks {
       if rule.pattern.covers(steps) {
         is_used[index] = true

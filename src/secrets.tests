@@ -64,3 +64,17 @@ test "a misspelled secret is refused, and a wildcard that matches nothing is lis
   expect printed("", "pw: hunter2", "", "secret pq") fails source.Problem { .. }
   expect printed("a: 1", "", "", "secret **.pw").contains("secret **.pw (rules:1)")
 }
+
+test "a tag marks a secret in both environments, whatever overrides it" {
+  base = each(
+    "db.pw: !secret x1",
+    "db.pw: !secret",
+    "db: !secret;  pw: x1",
+    "db: &a !secret \{other: x1}",
+    "db: \{pw: !secret &a x1}",
+    "a: &a !secret x1;db.pw: *a",
+    "db.pw: x2;a: &a !secret \{pw: x1};db: \{<<: *a}",
+  )
+  expect not printed(base, "db.pw: hunter2", "", "").contains("hunter2")
+  expect not printed("", "db.pw: hunter2", base, "").contains("hunter2")
+}

@@ -24,14 +24,27 @@ fn Reader.line(self) -> Int { @lines.line_at(@input.offset()) }
 
 fn Reader.problem(self, message: Str) -> source.Problem { source.problem(@file, @line(), message) }
 
-// Reads the `&name` that may come before a node.
-fn Reader.anchor(edit self) -> Text? {
-  @input.skip_while(blanks)
-  if @input.eat("&") { @input.eat_until_one_of(name_ends) } else { none }
+// What may come before a node, in either order: an `&anchor` and the tag `!secret`.
+data Properties { anchor: Text? = none, is_secret: Bool = false }
+
+fn Reader.properties(edit self) -> Properties {
+  var properties = Properties {}
+  loop {
+    @input.skip_while(blanks)
+    if @input.eat("&") {
+      properties.anchor = @input.eat_until_one_of(name_ends)
+    } else if @input.eat("!") {
+      if @input.eat_until_one_of(name_ends) != "secret" { fail @problem("the only tag is !secret") }
+      properties.is_secret = true
+    } else {
+      return properties
+    }
+  }
 }
 
-fn Reader.remember(edit self, anchor: Text?, take node: Node) -> Node {
-  if anchor is some(name) { @anchors[name] = node }
+fn Reader.with_properties(edit self, properties: Properties, take node: Node) -> Node {
+  if properties.is_secret { node.is_secret = true }
+  if properties.anchor is some(name) { @anchors[name] = node }
   node
 }
 
@@ -44,11 +57,17 @@ fn Reader.alias(edit self) -> Node {
 
 // Returns the members that `<<: node` brings in.
 fn Reader.merged_members(self, node: Node) -> List<Member> {
-  match node.body {
-    :section(members) => members
+  var merged = match node.body {
+    :section(members) => copy members
     :list(entries) => entries.flat_map(entry => @merged_members(entry))
     :null | :scalar(_) => fail source.problem(@file, node.line, "only sections can be merged")
   }
+
+  if node.is_secret {
+    for edit member in merged { member.node.is_secret = true }
+  }
+
+  merged
 }
 
 // A section's own keys win over merged ones, and earlier merged ones over later.

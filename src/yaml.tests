@@ -95,3 +95,9 @@ test "a merge key brings in the keys that a section lacks" {
     == "(a=(x=1@1 y=1@1) b=(y=2@2 z=2@2) c=(y=1@1 z=2@2 x=3@4))"
   expect from_yaml("<<: 1") fails source.Problem { .. }
 }
+
+test "a tag that isn't !secret, or is on a key, is refused" {
+  expect from_yaml(
+    each("a: !secrets x", "a: !!str x", "a:;- !secret b: x", "a:;  !secret b: x")
+  ) fails source.Problem { .. }
+}

@@ -93,11 +93,12 @@ fn Reader.inline_node(edit self, indent: Int) -> Node {
 fn Reader.block_node(edit self, indent: Int, place: Place) -> Node {
   max_depth 200
 
-  anchor = @anchor()
+  properties = @properties()
 
   // In `- &name key: value` the anchor would belong to the key, so a section can't begin here.
-  node = @block_content(indent, place, may_begin_block: place is :entry and anchor is none)
-  @remember(anchor, node)
+  may_begin_block = place is :entry and properties == Properties {}
+  node = @block_content(indent, place, may_begin_block)
+  @with_properties(properties, node)
 }
 
 fn Reader.block_content(edit self, indent: Int, place: Place, may_begin_block: Bool) -> Node {

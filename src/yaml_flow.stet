@@ -24,9 +24,9 @@ fn Reader.flow_node(edit self) -> Node {
   max_depth 200
 
   _ = @input.skip_to_token()
-  anchor = @anchor()
+  properties = @properties()
   node = @flow_content()
-  @remember(anchor, node)
+  @with_properties(properties, node)
 }
 
 fn Reader.flow_content(edit self) -> Node {

@@ -13,9 +13,9 @@ expect_exit() {
   [ "$code" = "$expected" ] || { echo "$*: exit code $code, not $expected: $(cat "$out")"; exit 1; }
 }
 
-expect_exit 1 -b base.yaml -s staging.yaml -p production.yaml -e expected.rules
+expect_exit 1 -b base.yaml -s staging.yaml -s staging.env -p production.yaml -p production.env -e expected.rules
 diff "$here/example.out" "$out"
 
-expect_exit 0 -b base.yaml -s staging.yaml -p staging.yaml
+expect_exit 0 -b base.yaml -b staging.env -s staging.yaml -p staging.yaml
 expect_exit 2 -s staging.yaml -p missing.yaml
 expect_exit 0 --help

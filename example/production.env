@@ -1,0 +1,1 @@
+db.password=battery-staple
