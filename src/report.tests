@@ -1,0 +1,147 @@
+// Checks whole reports against a plain model, on generated stacks of files. The model calls none of
+// the program's code.
+import ./expectations
+import ./stacks
+
+// A value may only refer to keys before its own, so there are no cycles.
+type Key = Int where 0 <= it <= 3
+
+// Spellings with the same meaning are the same value.
+table Word  | spelling: Str | meaning: Str {
+  minute    | "1m"          | "minute"
+  seconds   | "60s"         | "minute"
+  gibibyte  | "1GiB"        | "gibibyte"
+  mebibytes | "1024MiB"     | "gibibyte"
+  hunter    | "hunter2"     | "hunter"
+  fish      | "swordfish"   | "fish"
+}
+
+type Source = word(Word) | alias(Key) | joined(Key, Key) | null
+type Layer = base | staging | production
+data Assignment { layer: Layer, key: Key, source: Source }
+
+table Demand  | keyword: Str {
+  may_differ  | "may-differ"
+  must_differ | "must-differ"
+  secret      | "secret"
+}
+
+data World { assignments: List<Assignment>, rules: List<(Demand, Key)> }
+
+fn earlier(key: Key, target: Key) -> Key { target % key }
+
+// Returns what a file says of a key. The base sets each key, and only k3 can be removed.
+fn World.written(self, layer: Layer, key: Key) -> Source? {
+  last = @assignments.last_where(each => each.layer == layer and each.key == key)
+  source: Source = last?.source else if layer is :base { :word(:minute) } else { return none }
+  match source {
+    :alias(a) if key > 0 => :alias(earlier(key, a))
+    :joined(a, b) if key > 0 => :joined(earlier(key, a), earlier(key, b))
+    :null if key == 3 and layer is not :base => :null
+    :word(_) => source
+    else => :word(:fish)
+  }
+}
+
+// Each key is on the same line of every file.
+fn World.file(self, layer: Layer) -> Text {
+  [0, 1, 2, 3]
+    .map(key => match @written(layer, key) {
+      none => ""
+      some(:word(word)) => "k{key}: {word.spelling}"
+      some(:alias(a)) => "k{key}: $\{k{a}}"
+      some(:joined(a, b)) => "k{key}: $\{k{a}}/$\{k{b}}"
+      some(:null) => "k{key}: null"
+    })
+    .join(";")
+}
+
+fn World.source(self, layer: Layer, key: Key) -> Source {
+  @written(layer, key) else @written(:base, key) else panic("the base sets each key")
+}
+
+fn World.targets(self, layer: Layer, key: Key) -> List<Key> {
+  match @source(layer, key) {
+    :alias(a) => [a]
+    :joined(a, b) => [a, b]
+    :word(_) | :null => []
+  }
+}
+
+fn World.words(self, layer: Layer, key: Key) -> List<Word> {
+  if @source(layer, key) is :word(word) { return [word] }
+  @targets(layer, key).flat_map(target => @words(layer, target))
+}
+
+fn World.is_same(self, key: Key) -> Bool {
+  @words(:staging, key).map(word => word.meaning)
+    == @words(:production, key).map(word => word.meaning)
+}
+
+fn World.has_rule(self, demand: Demand, key: Key) -> Bool { @rules.has((demand, key)) }
+
+// Returns the keys whose own lines make this one differ unexpectedly.
+fn World.culprits(self, key: Key) -> List<Key> {
+  is_in_both = @source(:staging, key) is not :null and @source(:production, key) is not :null
+  is_allowed = is_in_both and (@has_rule(:may_differ, key) or @has_rule(:must_differ, key))
+  if @is_same(key) or is_allowed { return [] }
+  shared = @targets(:staging, key).filter(target => @targets(:production, key).has(target))
+  inherited = shared.flat_map(target => @culprits(target))
+  if @source(:staging, key) == @source(:production, key) { inherited } else { inherited + [key] }
+}
+
+fn World.heading(self, key: Key) -> Text {
+  layers: List<Layer> = [:staging, :production]
+  removers = layers.filter(layer => @written(layer, key) == :null)
+  blamed = if removers.is_empty() {
+    layers.filter(layer => @written(layer, key) is not none)
+  } else {
+    removers
+  }
+
+  blamed.map(layer => "{layer.name}:{key + 1}").join(" and ")
+}
+
+fn World.report(self) -> Text {
+  pairing = stacks.paired(@file(:base), @file(:staging), @file(:production))
+  text = @rules.map(((demand, key)) => "{demand.keyword} k{key}").join("\n")
+  rules = expectations.parse("rules", text)
+  write(pairing, comparison.compare(pairing, rules), secrets.find(pairing, rules), true)
+}
+
+// Returns each key in a section of the report, with the heading that it's under.
+fn listed(report: Str, title: Str) -> Set<(Text, Text)> {
+  var found = Set<(Text, Text)>(), heading = ""
+  (_, some(rest)) = report.cut_text("{title}\n") else return found
+  for line in rest.cut_text("\n\n").0.lines() {
+    if line.starts_with("    k") { found.add((line.trim().cut(',').0.text(), heading)) }
+    if not line.starts_with("   ") { heading = line.trim() }
+  }
+
+  found
+}
+
+test "the drift, and the lines that it's under, agree with the model" (world: World) {
+  var expected = Set<(Text, Text)>()
+  for key in 0..=3 {
+    for culprit in world.culprits(key) { expected.add(("k{key}", world.heading(culprit))) }
+  }
+
+  expect listed(world.report(), "Drift") == expected
+}
+
+test "a rule is broken exactly when a value that must differ doesn't" (world: World) {
+  broken = listed(world.report(), "Broken expectations")
+  for key in 0..=3 {
+    is_identical = world.is_same(key) and not world.words(:staging, key).is_empty()
+    expect broken.any(((name, _)) => name == "k{key}")
+      == (is_identical and world.has_rule(:must_differ, key))
+  }
+}
+
+test "no part of a secret is printed" (world: World, secret: Key) {
+  report = World { ..world, rules: world.rules + [(:secret, secret)] }.report()
+  for word in world.words(:staging, secret) + world.words(:production, secret) {
+    expect not report.contains(word.spelling)
+  }
+}
