@@ -1,0 +1,39 @@
+#!/bin/sh
+# Runs the built program on large inputs of each shape, and checks the counts that it reports.
+set -eu
+n=${SETTINGS:-50000}
+
+expect_summary() {
+  expected=$1
+  shift
+  "$PROGRAM" "$@" > out || [ $? = 1 ]
+  [ "$(tail -n 1 out)" = "$expected" ] || { echo "$*: $(tail -n 1 out), not $expected"; exit 1; }
+}
+
+# A long list, in opposite orders and in two formats, with JSON's on one line.
+awk -v n="$n" 'BEGIN {
+  print "workers:"
+  for (i = 0; i < n; i++) printf "  - name: w%d\n    wait: %ds\n    replicas: %d\n", i, i, i + 1
+}' > list.yaml
+awk -v n="$n" 'BEGIN {
+  printf "{\"workers\": ["
+  for (i = n - 1; i >= 0; i--)
+    printf "{\"name\": \"w%d\", \"wait\": \"%dms\", \"replicas\": %d}%s", i, i * 1000, 3 * i + 3, i ? "," : "]}"
+}' > list.json
+echo 'scale workers[*].replicas 3' > list.rules
+expect_summary "$((2 * n)) same, $n expected, 0 drifted" -s list.yaml -p list.json -e list.rules
+
+# One chain of references, which is all traced to one line.
+awk -v n="$n" 'BEGIN { for (i = 1; i < n; i++) printf "k%d=${k%d}\n", i, i - 1; print "k0=a" }' > chain.env
+echo 'k0=b' > override.env
+expect_summary "$n drifted" -b chain.env -p override.env
+[ "$(grep -c '^  [^ ]' out)" = 1 ]
+
+# Many values that are built from secrets.
+awk -v n="$n" 'BEGIN { for (i = 0; i < n; i++) printf "url%d=u:${pw.p%d}@h\n", i, i % 500 }' > urls.env
+for side in s p; do
+  awk -v side=$side 'BEGIN { for (i = 0; i < 500; i++) printf "pw.p%d=hunter%s%d\n", i, side, i }' > $side.env
+done
+echo 'secret pw' > secret.rules
+expect_summary "$((n + 500)) drifted" -b urls.env -s s.env -p p.env -e secret.rules
+if grep -q hunter out; then echo "a secret was printed"; exit 1; fi
