@@ -4,9 +4,10 @@ import ./document { Member, Node, Scalar }
 import ./source
 
 const blanks = ascii_set(" \t")
+const env_escapes = ascii_set(`nrt"\$`)
 const env_key_ends = ascii_set("=\n")
 
-// Reads the character after a backslash. Both formats let any other character stand for itself.
+// Reads an escape as Java does, which lets any other character stand for itself.
 fn read_escape(edit input: scan.Scanner) -> Text? {
   if scan.unicode_escape(input.rest) is some((char, size)) {
     _ = input.eat(input.rest.first_bytes(size))
@@ -30,8 +31,13 @@ fn read_double_quoted(edit input: scan.Scanner) -> Text? {
     text.add(input.eat_chars_while(c => c != '"' and c != '\\'))
     if input.eat("\"") { return text }
 
-    // As in a shell, `\$` doesn't begin a reference.
-    text.add(if input.eat(`\${`) { `$${` } else { try read_escape(edit input) })
+    if input.eat(`\${`) {
+      text.add(`$${`)  // As in a shell, this doesn't begin a reference.
+    } else if env_escapes.has(try input.rest.get(1)) {
+      text.add(try read_escape(edit input))
+    } else {
+      text.push_char(try input.next())  // As in a shell, any other backslash is kept.
+    }
   }
 }
 

@@ -17,6 +17,10 @@ test "single quotes and a backslash keep a reference from being one" {
   expect env(each(`A='${b}'`, `A="\${b}"`)) == `(A='$${b}'@1)`
 }
 
+test "in double quotes, a backslash that begins no escape is kept" {
+  expect env(`A="C:\users\\me\$"`) == `(A='C:\users\me$'@1)`
+}
+
 test "an .ini heading goes in front of its keys" {
   expect env("top=1\n[db]\n; about\nhost=h\n[db.pool]\nsize=5")
     == "(top=1@1 db.host=h@4 db.pool.size=5@6)"
