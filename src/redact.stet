@@ -4,10 +4,11 @@ pub const hidden = "<hidden>"
 
 pub type Redactor { secrets: List<Text> }
 
-// A secret is also hidden without the spaces or line break around it, which a copy may not have.
+// A secret is also hidden without the spaces or line break around it, which a copy may not have,
+// and as it would be written in a URL.
 pub fn Redactor.new(secrets: [Text]) -> Redactor {
   trimmed = secrets.map(secret => secret.trim().text()).filter(secret => not secret.is_empty())
-  Redactor { secrets: Set.of(trimmed).keys() }
+  Redactor { secrets: Set.of(trimmed + trimmed.map(secret => secret.percent_encode())).keys() }
 }
 
 // Returns a flag for each byte, which is set if it's part of a secret. Secrets may overlap.

@@ -4,6 +4,10 @@ test "a secret is replaced wherever it's found, and the rest is kept" {
   expect Redactor(["p\"w"]).show("[p\"w]") == "[<hidden>]"
 }
 
+test "a secret is found in its URL encoding" {
+  expect Redactor(["p@ss/word"]).show("u:p%40ss%2Fword@h") == "u:<hidden>@h"
+}
+
 test "no part is left of secrets that overlap" {
   expect Redactor(["abc", "cxy", "b"]).show("-abcxy-") == "-<hidden>-"
   expect Redactor(["aba"]).show("-ababa-") == "-<hidden>-"
