@@ -67,3 +67,10 @@ pub fn Value.is_same(self, other: Value) -> Bool {
   if @is_quoted or other.is_quoted { return false }
   is_same_flag(@text, other.text) or is_same_quantity(@text, other.text)
 }
+
+// Equal durations or sizes are the same value, however they're quoted.
+pub proof fn equal_measures_are_same(a: Str, b: Str, is_a_quoted: Bool, is_b_quoted: Bool) {
+  claim if quantity.parse(a) is some(x) and quantity.parse(b) is some(y) and x.kind is not :number {
+    if x == y { Value(a, is_a_quoted).is_same(Value(b, is_b_quoted)) }
+  }
+}
