@@ -7,12 +7,15 @@ import ./side { Side, both }
 import ./source
 import ./verdict { Values, Verdict }
 
+// The report lists a surprise under its causes, so one with none would go unreported.
+type Causes = List<Cause> where not it.is_empty()
+
 pub data Finding {
   pair: PairId,
   verdict: Verdict,
   rules: List<Rule>,     // those that it breaks, or if it's expected, those that allow it
   inputs: List<PairId>,  // the settings that it refers to which explain its difference
-  causes: List<Cause>,
+  causes: Causes,
   is_accounted_for: Bool,  // whether a value may differ by being built from this one
 }
 
