@@ -18,3 +18,43 @@ SPEC.md is a brief, so these are guesses that the owner should confirm.
 4. A real difference is never passed over unless the team's expectations account for it.
 5. Each surprise is listed under the lines that caused it, and not under a line that only passes
    the value on.
+
+## Other rules
+Files
+- Keys are case-sensitive, and `DB_HOST` doesn't override `db.host`. A reference can link them.
+- A YAML key with nothing after it is `null`, so it removes what earlier files put there.
+- A value replaces a section, and the other way around. But dotted keys such as `log.com` and
+  `log.com.shop` both keep their values.
+- A repeated key is refused in YAML and JSON. In the other formats, the last one wins.
+- YAML's other tags, `?` keys and multiple documents are refused, as is nesting beyond 200 levels.
+- Layers merge entries by their names as written. Repeats of a name become `run`, `run#2` and so on.
+
+References
+- `${a:-b}` falls back if `a` is unset or empty, and `${a:b}` only if it's unset.
+- The process's environment is never read. Supply `${HOME}` in a file, or `ignore` what uses it.
+- A reference to a whole section or list is unresolved, as are a shell's `:?`, `:+` and `:=`.
+- A cycle stops the run, even if a value only refers to its own earlier value.
+- Single quotes in a .env or .ini file turn references off. In YAML they don't.
+
+Comparing
+- Identical text is the same with or without quotes. Unquoted, `true`, `yes` and `on` are the same
+  in any case, as are their opposites. A number with a leading zero is text.
+- A duration or a size that a reference puts inside a text keeps its meaning. A number doesn't, so
+  `app:${version}` differs between 1.10 and 1.1.
+- An empty list or section is the same as none. An empty text isn't.
+- Entries whose resolved names have no match still pair if both are written as `${env}-orders`.
+- A setting that one side lacks is drift despite `may-differ`, `must-differ`, `scale` or `replace`.
+- A rule that matches no setting is listed. It's a surprise if it's `must-differ`, `same`, `scale`
+  or `replace`.
+
+Tracing
+- A line in a file that both stacks have is blamed only if no line of either's own explains it.
+- A surprise with several causes is listed under each, and counted once.
+
+Secrets
+- A setting that's secret in one environment is secret in both. Its overridden values and its
+  fallbacks are secret too. A `secret` pattern ignores case.
+- A `secret` rule with no wildcard that names no setting stops the run, in case it's misspelled.
+- A secret's text is hidden in values, keys and rules, however short it is, but not in file names,
+  line numbers or the report's own words. A copy is found if it's whole, as written or URL-encoded.
+- The keys inside a secret section are shown. Errors give a file and a line, and never quote it.
