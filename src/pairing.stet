@@ -98,10 +98,21 @@ pub fn Pairing.resolved(self, pair: PairId, side: Side) -> read Resolved? {
   @sides.on(side).resolved[try @pairs[pair].ids.on(side)]
 }
 
-pub fn Pairing.steps(self, pair: PairId) -> List<Step> {
+fn Pairing.step_on(self, pair: PairId, side: Side?) -> Step {
+  step = @pairs[pair].step
+  if step.is_entry and side is some(chosen) and @pairs[pair].ids.on(chosen) is some(id) {
+    return Step { ..step, name: resolved_name(@sides.on(chosen), id) else step.name }
+  }
+
+  step
+}
+
+// Returns the pair's path in the report, or with `as_named_by`, the path that one environment knows
+// it by. They differ if an entry's name is repeated, or isn't the same on both sides.
+pub fn Pairing.steps(self, pair: PairId, as_named_by: Side? = none) -> List<Step> {
   var steps = List<Step>(), at = pair
   while @pairs[at].parent is some(parent) {
-    steps.push(@pairs[at].step)
+    steps.push(@step_on(at, as_named_by))
     at = parent
   }
 

@@ -17,11 +17,11 @@ fn marked(pairing: Pairing, rules: [Rule]) -> List<Bool> {
   marks = rules.filter(rule => rule.expectation is :secret)
   var is_marked = List<Bool>(), is_used = List.filled(marks.size, false)
   for pair in 0..pairing.pairs.size {
-    steps = pairing.steps(pair)
+    paths = [pairing.steps(pair), pairing.steps(pair, :staging), pairing.steps(pair, :production)]
     var is_covered = Side.all.any(side => pairing.setting(pair, side)?.is_tagged_secret == true)
       or (pairing.pairs[pair].parent is some(parent) and is_marked[parent])
     for index, rule in marks {
-      if rule.pattern.covers(steps) {
+      if paths.any(steps => rule.pattern.covers(steps)) {
         is_used[index] = true
         is_covered = true
       }

@@ -78,3 +78,11 @@ test "a tag marks a secret in both environments, whatever overrides it" {
   expect not printed(base, "db.pw: hunter2", "", "").contains("hunter2")
   expect not printed("", "db.pw: hunter2", base, "").contains("hunter2")
 }
+
+test "a secret covers an entry by its own name, whatever the report calls it" {
+  repeated = `s: [{name: db, pw: x1}, {name: db, pw: hunter2}]`
+  expect not printed("", repeated, "", "secret s[db].pw").contains("hunter2")
+  named_by_reference = `s:;- name: ${env}-db;  pw: x1`
+  expect not printed(named_by_reference, "env: a;s[0].pw: hunter2", "env: b", "secret s[a-*].pw")
+    .contains("hunter2")
+}
