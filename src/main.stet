@@ -67,8 +67,8 @@ fn run(options: Options) -> u8 {
   paired = load_both(options)
   hidden = secrets.find(paired, rules)
   compared = comparison.compare(paired, rules)
-  text = report.write(paired, compared, hidden, lists_expected: not options.quiet)
-  io.with_stdout(print => print(text))
+  written = report.write(paired, compared, hidden, lists_expected: not options.quiet)
+  io.with_stdout(print => print(written.text))
   if compared.has_surprises() { surprises } else { no_surprises }
 }
 

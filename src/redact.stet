@@ -61,3 +61,12 @@ pub fn Redactor.show(self, text: Str) -> Text {
   shown = @masked(text)
   if @secrets.any(secret => shown.contains(secret)) { hidden } else { shown }
 }
+
+// A redactor forgets none of the secrets that it was given.
+pub proof fn no_secret_is_shown(secrets: [Text], text: Str) {
+  claim if Redactor(secrets).show(text) returns shown and shown != hidden {
+    every secret in secrets {
+      secret.trim().is_empty() or not shown.contains(secret.trim())
+    }
+  }
+}

@@ -4,53 +4,65 @@ import ./comparison { Comparison, Finding }
 import ./expectations { Rule }
 import ./pairing { PairId, Pairing }
 import ./path
+import ./printable { Printable, join }
 import ./redact
 import ./secrets { Secrets }
 import ./side { Side }
 import ./verdict { Verdict }
 
-type Writer { pairing: read Pairing, secrets: read Secrets, text: Text = "" }
+type Writer { pairing: read Pairing, secrets: read Secrets, output: Printable = "" }
 
-fn Writer.line(edit self, text: Str) { @text.add("{text}\n") }
+fn Writer.line(edit self, text: Printable) { @output.add("{text}\n") }
 
-// All text that comes from the files has to go through this.
-fn Writer.show(self, text: Str) -> Text { @secrets.redactor.show(text) }
+fn Writer.show(self, text: Str) -> Printable { printable.quote(text, @secrets.redactor) }
 
-fn Writer.key(self, pair: PairId) -> Text { @show(path.format(@pairing.steps(pair))) }
+fn Writer.key(self, pair: PairId) -> Printable { @show(path.format(@pairing.steps(pair))) }
 
-fn Writer.value(self, pair: PairId, side: Side) -> Text {
+fn Writer.value(self, pair: PairId, side: Side) -> Printable {
   resolved = @pairing.resolved(pair, side) else return "not set"
   if @secrets.has(pair) { return redact.hidden }
   "\"{@show(resolved.value.text)}\""
 }
 
-fn Writer.rule(self, rule: Rule) -> Text { "{@show(rule.written)} ({rule.line.label()})" }
+fn Writer.rule(self, rule: Rule) -> Printable { "{@show(rule.written)} ({rule.line})" }
 
-fn Writer.origin(self, pair: PairId, side: Side) -> Text {
-  if @pairing.resolved(pair, side) is some(resolved) { return " ({resolved.line.label()})" }
+fn Writer.origin(self, pair: PairId, side: Side) -> Printable {
+  if @pairing.resolved(pair, side) is some(resolved) { return " ({resolved.line})" }
   removal = @pairing.setting(pair, side)?.removed_at else return ""
-  " (removed by {removal.label()})"
+  " (removed by {removal})"
 }
 
-fn Writer.inputs(self, finding: Finding) -> Text {
-  finding.inputs.map(input => @key(input)).join(", ")
+fn Writer.inputs(self, finding: Finding) -> Printable {
+  join(finding.inputs.map(input => @key(input)), ", ")
+}
+
+table label(side: Side) -> Literal {
+  :staging    => "staging     "
+  :production => "production  "
 }
 
 fn Writer.surprise(edit self, finding: Finding) {
   is_identical = verdict.are_same(comparison.values_of(@pairing, finding.pair))
-  through = if finding.inputs.is_empty() { "" } else { ", built from {@inputs(finding)}" }
-  @line("    {@key(finding.pair)}{if is_identical { ", the same in both" } else { through }}")
+  remark: Printable = if is_identical {
+    ", the same in both"
+  } else if finding.inputs.is_empty() {
+    ""
+  } else {
+    ", built from {@inputs(finding)}"
+  }
+
+  @line("    {@key(finding.pair)}{remark}")
   for side in Side.all {
-    @line("      {side.name.pad_end(12)}{@value(finding.pair, side)}{@origin(finding.pair, side)}")
+    @line("      {label(side)}{@value(finding.pair, side)}{@origin(finding.pair, side)}")
   }
 
   if finding.verdict is :broken {
-    for rule in finding.rules { @line("      {"breaks".pad_end(12)}{@rule(rule)}") }
+    for rule in finding.rules { @line("      breaks      {@rule(rule)}") }
   }
 }
 
 // A finding with several causes is listed under each of them.
-fn Writer.surprises(edit self, title: Str, findings: [Finding], wanted: Verdict) {
+fn Writer.surprises(edit self, title: Printable, findings: [Finding], wanted: Verdict) {
   var groups = Map<Cause, List<Size>>()
   for index, finding in findings {
     if finding.verdict != wanted { continue }
@@ -60,7 +72,8 @@ fn Writer.surprises(edit self, title: Str, findings: [Finding], wanted: Verdict)
   if groups.is_empty() { return }
   @line(title)
   for cause in groups.keys().sorted_by(cause => cause.lines) {
-    @line("  {cause.lines.map(line => line.label()).join(" and ")}")
+    lines: List<Printable> = cause.lines.map(line => "{line}")
+    @line("  {join(lines, " and ")}")
 
     // The setting that's written on these lines comes before those that are built from it.
     for index in groups[cause].sorted_by(index => not findings[index].inputs.is_empty()) {
@@ -76,9 +89,9 @@ fn Writer.expected(edit self, findings: [Finding]) {
   @line("Expected differences")
   for finding in findings {
     if finding.verdict is not :expected { continue }
-    values = Side.all.map(side => @value(finding.pair, side)).join(" -> ")
-    reason = if finding.rules.first() is some(rule) {
-      rule.line.label()
+    values = join(Side.all.map(side => @value(finding.pair, side)), " -> ")
+    reason: Printable = if finding.rules.first() is some(rule) {
+      "{rule.line}"
     } else {
       "built from {@inputs(finding)}"
     }
@@ -96,18 +109,20 @@ fn Writer.unused_rules(edit self, rules: [Rule]) {
   @line("")
 }
 
-fn summary(compared: Comparison) -> Text {
-  counts = Verdict.all.map(each => (each, compared.findings.count(found => found.verdict == each)))
-  var parts = counts.filter(((each, count)) => count > 0 or each is :drift).map(((each, count)) => {
-    "{count} {if each is :drift { "drifted" } else { each.name }}"
-  })
+fn summary(compared: Comparison) -> Printable {
+  var parts = List<Printable>()
+  for each in Verdict.all {
+    count = compared.findings.count(found => found.verdict == each)
+    word: Literal = if each is :drift { "drifted" } else { each.name }
+    if count > 0 or each is :drift { parts.push("{count} {word}") }
+  }
 
   unmet = compared.unused_rules.count(rule => rule.expectation.is_demand())
   if unmet > 0 {
-    parts.push("{unmet.with_noun("rule", "rules")} with nothing to check")
+    parts.push("{printable.counted(unmet, "rule")} with nothing to check")
   }
 
-  parts.join(", ")
+  join(parts, ", ")
 }
 
 pub fn write(
@@ -115,7 +130,7 @@ pub fn write(
   compared: Comparison,
   secrets: Secrets,
   lists_expected: Bool,
-) -> Text {
+) -> Printable {
   var writer = Writer { pairing, secrets }
   writer.surprises("Drift", compared.findings, :drift)
   writer.surprises("Broken expectations", compared.findings, :broken)
@@ -123,5 +138,5 @@ pub fn write(
   writer.unused_rules(compared.unused_rules)
   if lists_expected { writer.expected(compared.findings) }
   writer.line(summary(compared))
-  writer.text
+  writer.output
 }

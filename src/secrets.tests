@@ -6,7 +6,7 @@ fn printed(base: Str, staging: Str, production: Str, rules_text: Str) -> Text {
   pairing = stacks.paired(base, staging, production)
   rules = expectations.parse("rules", stacks.lines(rules_text))
   compared = comparison.compare(pairing, rules)
-  report.write(pairing, compared, find(pairing, rules), lists_expected: true)
+  report.write(pairing, compared, find(pairing, rules), lists_expected: true).text
 }
 
 test "a secret is still compared, and the rest of what's built from it is shown" {
@@ -50,6 +50,12 @@ test "a secret doesn't appear, by any route or in any section" {
   expect printed(route.base, route.staging, "db.pw: x1", rule).contains("hunter2")
   expect not printed(route.base, route.staging, "db.pw: x1", "secret db.pw;{rule}")
     .contains("hunter2")
+}
+
+test "a secret is hidden in the keys that a value is built from" {
+  base = `pw: hunter2;users.hunter2: a;role: ${users.hunter2}`
+  shown = printed(base, "", "users.hunter2: b", each("secret pw", "secret pw;may-differ users"))
+  expect shown.contains("built from users.<hidden>") and not shown.contains("hunter2")
 }
 
 test "a secret is hidden in the rules too" {
