@@ -25,8 +25,9 @@ test "a secret is still compared, and the rest of what's built from it is shown"
     """
 }
 
-// In each of these, staging would print hunter2 if `db.pw` weren't secret.
-table Route           | base: Str                 | staging: Str {
+// In each of these, the environment with the `own` file would print hunter2 if `db.pw` weren't
+// secret.
+table Route           | base: Str                 | own: Str {
   directly            | ""                        | "db.pw: hunter2"
   inside_a_section    | ""                        | "db.pw.current: hunter2"
   by_reference        | `x: <${y}>;y: a${db.pw}`  | "db.pw: hunter2"
@@ -44,12 +45,19 @@ table Route           | base: Str                 | staging: Str {
   unresolved          | ""                        | `db.pw: a${hunter2}`
 }
 
-test "a secret doesn't appear, by any route or in any section" {
-  route = each(Route.all)
+fn Route.printed(self, side: Side, rules: Str) -> Text {
+  other = "db.pw: x1"
+  match side {
+    :staging => printed(@base, @own, other, rules)
+    :production => printed(@base, other, @own, rules)
+  }
+}
+
+test "a secret doesn't appear, by any route, in either environment or in any section" {
+  (route, side) = (each(Route.all), each(Side.all))
   rule = each("", "ignore **", "same **")
-  expect printed(route.base, route.staging, "db.pw: x1", rule).contains("hunter2")
-  expect not printed(route.base, route.staging, "db.pw: x1", "secret db.pw;{rule}")
-    .contains("hunter2")
+  expect route.printed(side, rule).contains("hunter2")
+  expect not route.printed(side, "secret db.pw;{rule}").contains("hunter2")
 }
 
 test "a secret is hidden in the keys that a value is built from" {
