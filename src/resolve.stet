@@ -1,5 +1,4 @@
 // Replaces each reference with the value that it names, once all the files have been laid down.
-import graph { Graph }
 import ./environment { Environment, Id, Setting }
 import ./path
 import ./source { Line }
@@ -20,109 +19,129 @@ pub data Resolution { environment: Environment, resolved: List<Resolved?> }
 
 pub fn Resolution.setting(self, id: Id) -> read Setting { @environment.settings[id] }
 
-// A part of a value, once its reference has been looked up.
-type Term = text(Text) | link(Id)
+// A part of a value, once its references have been looked up.
+type Term = text(Text) | link(Link) | malformed(Text)
 
-// The terms `from..to` stand in for `target`.
-data StandIn { target: Id, from: Size, to: Size }
+data Link { target: Id, path: Text, fallback: Fallback?, written: Text }
+data Fallback { terms: List<Term>, replaces_empty: Bool }
 
-data Plan {
-  terms: List<Term> = [],
-  uses: Map<Text, Id> = Map(),
-  stand_ins: List<StandIn> = [],
-  is_complete: Bool = true,
+fn look_up(parts: [Part], edit environment: Environment, line: Line) -> List<Term> {
+  parts.map(part => match part {
+    :text(text) => Term.text(text)
+    :malformed(text) => :malformed(text)
+    :reference(reference) => :link(Link {
+      target: environment.locate(reference.steps, line),
+      path: path.format(reference.steps),
+      fallback: reference.fallback.map(fallback => Fallback {
+        terms: look_up(fallback.parts, edit environment, line),
+        replaces_empty: fallback.replaces_empty,
+      }),
+      written: reference.written,
+    })
+  })
 }
 
-fn Plan.add_unresolved(edit self, written: Str) {
-  @terms.push(:text(written))
+// Looking up a setting that's unset adds it to the tree, so the list grows as this goes.
+fn look_up_all(edit environment: Environment) -> List<List<Term>> {
+  var terms = List<List<Term>>()
+  while terms.size < environment.settings.size {
+    if copy environment.settings[terms.size].written is some(written) {
+      terms.push(look_up(template.parse(written.scalar.text), edit environment, written.line))
+    } else {
+      terms.push([])
+    }
+  }
+
+  terms
+}
+
+// A value that's being put together. It's only right once `needs` is empty.
+data Draft {
+  is_quoted: Bool,
+  parts: List<Value> = [],
+  uses: Map<Text, Id> = Map(),
+  fallbacks: List<(Id, Text)> = [],
+  is_complete: Bool = true,
+  needs: List<Id> = [],  // the settings that have to be resolved first
+}
+
+fn Draft.add_unresolved(edit self, written: Str) {
+  @parts.push(Value(written, @is_quoted))
   @is_complete = false
 }
 
-fn Plan.add_reference(
-  edit self,
-  reference: template.Reference,
-  edit environment: Environment,
-  line: Line,
-) {
-  id = environment.locate(reference.steps, line)
-  @uses[path.format(reference.steps)] = id
-  target = environment.settings[id]
-  if target.written is some(written) {
-    if not (written.scalar.text.is_empty() and reference.fallback?.replaces_empty == true) {
-      return @terms.push(:link(id))
+// Whether a fallback is used depends on its target's resolved value, which may be empty only
+// because of its own references.
+fn Draft.add_link(edit self, link: Link, so_far: Resolution) {
+  @uses[link.path] = link.target
+  target = so_far.setting(link.target)
+  if target.written is not none {
+    found = so_far.resolved[link.target] else return @needs.push(link.target)
+    if not (found.value.text.is_empty() and link.fallback?.replaces_empty == true) {
+      return @parts.push(found.value)
     }
   } else if target.added_at is not none {
-    return @add_unresolved(reference.written)  // It names a whole section or list.
+    return @add_unresolved(link.written)  // It names a whole section or list.
   }
 
-  fallback = reference.fallback else return @add_unresolved(reference.written)
-  from = @terms.size
-  @add_parts(fallback.parts, edit environment, line)
-  @stand_ins.push(StandIn { target: id, from, to: @terms.size })
+  fallback = link.fallback else return @add_unresolved(link.written)
+  from = @parts.size
+  @add_terms(fallback.terms, so_far)
+  @fallbacks.push((link.target, value.join(@parts[from..]).text))
 }
 
-fn Plan.add_parts(edit self, parts: [Part], edit environment: Environment, line: Line) {
-  for part in parts {
-    match part {
-      :text(text) => @terms.push(:text(text))
-      :reference(reference) => @add_reference(reference, edit environment, line)
+fn Draft.add_terms(edit self, terms: [Term], so_far: Resolution) {
+  for term in terms {
+    match term {
+      :text(text) => @parts.push(Value(text, @is_quoted))
+      :link(link) => @add_link(link, so_far)
       :malformed(text) => @add_unresolved(text)
     }
   }
 }
 
-fn Plan.links(self) -> List<Int> {
-  @terms.filter_map(term => if term is :link(id) { some(Int(id)) } else { none })
-}
-
-// Looking up a setting that's unset adds it to the tree, so the list grows as this goes.
-fn plan_all(edit environment: Environment) -> List<Plan> {
-  var plans = List<Plan>()
-  while plans.size < environment.settings.size {
-    var plan = Plan {}
-    if copy environment.settings[plans.size].written is some(written) {
-      plan.add_parts(template.parse(written.scalar.text), edit environment, written.line)
-    }
-
-    plans.push(plan)
-  }
-
-  plans
-}
-
-fn cycle_problem(environment: Environment, cycle: graph.Cycle) -> source.Problem {
-  lines = cycle.nodes.filter_map(id => environment.settings[id].written?.line)
+// Each of `waiting` needs the next, and the last needs `start`, which is one of them.
+fn cycle_problem(environment: Environment, waiting: [Id], start: Id) -> source.Problem {
+  cycle = waiting[waiting.find(start) else panic("it's waiting")..]
+  lines = cycle.filter_map(id => environment.settings[id].written?.line)
   labels = (lines + [lines[0]]).map(line => line.label())
   source.Problem { line: lines[0], message: "references form a cycle: {labels.join(" -> ")}" }
 }
 
-// Fails if a value depends on itself.
-pub fn resolve(take environment: Environment) -> Resolution {
-  plans = plan_all(edit environment)
-  order = Graph.of_lists(plans.map(plan => plan.links())).reverse_toposort() catch cycle {
-    fail cycle_problem(environment, cycle)
-  }
+// Resolves a setting and all that it needs. A chain of references may be too long to recurse over.
+fn Resolution.settle(edit self, start: Id, terms: [List<Term>]) {
+  var pending: List<Id> = [start], waiting = Set<Id>()
+  while pending.pop() is some(id) {
+    if @resolved[id] is not none { continue }
+    written = @environment.settings[id].written else continue
+    var draft = Draft { is_quoted: written.scalar.is_quoted }
+    draft.add_terms(terms[id], self)
+    if draft.needs.is_empty() {
+      _ = waiting.swap_remove(id)
+      @resolved[id] = Resolved {
+        value: value.join(draft.parts),
+        line: written.line,
+        written: written.scalar.text,
+        uses: take draft.uses,
+        fallbacks: take draft.fallbacks,
+        is_complete: draft.is_complete,
+      }
+    } else {
+      waiting.add(id)
+      if draft.needs.first_where(need => waiting.has(need)) is some(need) {
+        fail cycle_problem(@environment, waiting.keys(), need)
+      }
 
-  var resolved = List<Resolved?>.filled(plans.size, none)
-  for id in order {
-    written = environment.settings[id].written else continue
-    plan = plans[id]
-    parts = plan.terms.map(term => match term {
-      :text(text) => Value(text, written.scalar.is_quoted)
-      :link(target) => (resolved[target] else panic("a target comes before its users")).value
-    })
-
-    resolved[id] = Resolved {
-      value: value.join(parts),
-      line: written.line,
-      written: written.scalar.text,
-      uses: plan.uses,
-      fallbacks: plan.stand_ins.map(
-        each => (each.target, value.join(parts[each.from..each.to]).text)
-      ),
-      is_complete: plan.is_complete,
+      pending.push(id)
+      pending += draft.needs.reversed()
     }
   }
+}
 
-  Resolution { environment, resolved }
+// Fails if a value depends on itself.
+pub fn resolve(take environment: Environment) -> Resolution {
+  terms = look_up_all(edit environment)
+  var resolution = Resolution { environment, resolved: List.filled(terms.size, none) }
+  for id in 0..terms.size { resolution.settle(id, terms) }
+  resolution
 }

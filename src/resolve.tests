@@ -29,6 +29,13 @@ test "a fallback stands in for an unset value, and with :- for an empty one" {
   expect x(`x=${y:-${x}};y=set`) == "set"
 }
 
+test "a value that's empty only once it's resolved falls back too" {
+  empty = each(`${z:-}`, `${z:}`, `${e}`, `${e}${e}`)
+  expect x(`x=${y:-a}${y:b};e=;y=` + empty) == "a"
+  expect x(`x=${y:-${w:-a}};w=${y};e=;y=` + empty) == "a"
+  expect x(`x=${y:-${x}};y=${z};z=set`) == "set"
+}
+
 test "an escaped reference is text, and so is a lone dollar sign" {
   expect x(`x=$${y} $y $$ ${z};z=$${y}`) == `${y} $y $$ ${y}`
   expect x_in([`x=$${y}`]).is_complete
@@ -51,4 +58,16 @@ test "a cycle is refused, with its lines" {
   }
 
   expect x(`x=${x}`) fails source.Problem { .. }
+  expect x(`x=${y:-${x}};y=${z:}`) fails source.Problem { .. }
+}
+
+test "a cycle's lines leave out the values that only lead to it" {
+  expect x(`x=${ok}${y};y=${ok}${z};z=${y};ok=${w};w=1`) fails source.Problem {
+    message: "references form a cycle: f:2 -> f:3 -> f:2",
+    ..,
+  }
+}
+
+test "two routes to one value are no cycle" {
+  expect x(`x=${a}${b}${a};a=${b}${c};b=${c};c=1`) == "11111"
 }
