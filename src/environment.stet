@@ -32,7 +32,7 @@ pub data Setting {
   children: Map<Text, Id> = Map(),
   entries: List<Id> = [],  // a list's children, in the order they were written
   written: Written? = none,
-  overridden: List<Text> = [],     // its earlier values, as they were written
+  overridden: List<Written> = [],  // its earlier values
   is_tagged_secret: Bool = false,  // by any file, even if a later one overrides it
   added_at: Line? = none,          // none while it doesn't exist
   removed_at: Line? = none,        // the line that last dropped its value
@@ -41,7 +41,7 @@ pub data Setting {
 // Returns whether it had one.
 fn Setting.drop_value(edit self) -> Bool {
   written = @written.take() else return false
-  @overridden.push(written.scalar.text)
+  @overridden.push(written)
   true
 }
 

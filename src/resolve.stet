@@ -1,5 +1,5 @@
 // Replaces each reference with the value that it names, once all the files have been laid down.
-import ./environment { Environment, Id, Setting }
+import ./environment { Environment, Id, Setting, Written }
 import ./path
 import ./source { Line }
 import ./template { Part }
@@ -10,12 +10,19 @@ pub data Resolved {
   line: Line,
   written: Text,
   uses: Map<Text, Id>,  // what its references looked up, by path, including what was unset
-  fallbacks: List<(Id, Text)>,  // the text that stood in for each of those that had no value
-  is_complete: Bool,  // false if a reference named no value, and was left as it was written
+  is_complete: Bool,    // false if a reference named no value, and was left as it was written
 }
 
+// What a setting could have been: a value that was overridden, or a fallback that some reference
+// gives it, whether or not that was used.
+pub data Alternative { setting: Id, written: Text, text: Text, uses: List<Id> }
+
 // `resolved` has an item for each setting, which is none if the setting has no value.
-pub data Resolution { environment: Environment, resolved: List<Resolved?> }
+pub data Resolution {
+  environment: Environment,
+  resolved: List<Resolved?>,
+  alternatives: List<Alternative> = [],
+}
 
 pub fn Resolution.setting(self, id: Id) -> read Setting { @environment.settings[id] }
 
@@ -23,7 +30,7 @@ pub fn Resolution.setting(self, id: Id) -> read Setting { @environment.settings[
 type Term = text(Text) | link(Link) | malformed(Text)
 
 data Link { target: Id, path: Text, fallback: Fallback?, written: Text }
-data Fallback { terms: List<Term>, replaces_empty: Bool }
+data Fallback { terms: List<Term>, replaces_empty: Bool, written: Text }
 
 fn look_up(parts: [Part], edit environment: Environment, line: Line) -> List<Term> {
   parts.map(part => match part {
@@ -35,24 +42,33 @@ fn look_up(parts: [Part], edit environment: Environment, line: Line) -> List<Ter
       fallback: reference.fallback.map(fallback => Fallback {
         terms: look_up(fallback.parts, edit environment, line),
         replaces_empty: fallback.replaces_empty,
+        written: fallback.written,
       }),
       written: reference.written,
     })
   })
 }
 
+fn terms_of(written: Written, edit environment: Environment) -> List<Term> {
+  look_up(template.parse(written.scalar.text), edit environment, written.line)
+}
+
+// The terms of a setting's value, and of each value that it overrode.
+data Formulas { current: List<Term>, overridden: List<(Text, List<Term>)> }
+
 // Looking up a setting that's unset adds it to the tree, so the list grows as this goes.
-fn look_up_all(edit environment: Environment) -> List<List<Term>> {
-  var terms = List<List<Term>>()
-  while terms.size < environment.settings.size {
-    if copy environment.settings[terms.size].written is some(written) {
-      terms.push(look_up(template.parse(written.scalar.text), edit environment, written.line))
-    } else {
-      terms.push([])
-    }
+fn look_up_all(edit environment: Environment) -> List<Formulas> {
+  var all = List<Formulas>()
+  while all.size < environment.settings.size {
+    current = copy environment.settings[all.size].written
+    overridden = copy environment.settings[all.size].overridden
+    all.push(Formulas {
+      current: current.map(written => terms_of(written, edit environment)) else [],
+      overridden: overridden.map(each => (copy each.scalar.text, terms_of(each, edit environment))),
+    })
   }
 
-  terms
+  all
 }
 
 // A value that's being put together. It's only right once `needs` is empty.
@@ -60,7 +76,6 @@ data Draft {
   is_quoted: Bool,
   parts: List<Value> = [],
   uses: Map<Text, Id> = Map(),
-  fallbacks: List<(Id, Text)> = [],
   is_complete: Bool = true,
   needs: List<Id> = [],  // the settings that have to be resolved first
 }
@@ -85,9 +100,7 @@ fn Draft.add_link(edit self, link: Link, so_far: Resolution) {
   }
 
   fallback = link.fallback else return @add_unresolved(link.written)
-  from = @parts.size
   @add_terms(fallback.terms, so_far)
-  @fallbacks.push((link.target, value.join(@parts[from..]).text))
 }
 
 fn Draft.add_terms(edit self, terms: [Term], so_far: Resolution) {
@@ -109,13 +122,13 @@ fn cycle_problem(environment: Environment, waiting: [Id], start: Id) -> source.P
 }
 
 // Resolves a setting and all that it needs. A chain of references may be too long to recurse over.
-fn Resolution.settle(edit self, start: Id, terms: [List<Term>]) {
+fn Resolution.settle(edit self, start: Id, formulas: [Formulas]) {
   var pending: List<Id> = [start], waiting = Set<Id>()
   while pending.pop() is some(id) {
     if @resolved[id] is not none { continue }
     written = @environment.settings[id].written else continue
     var draft = Draft { is_quoted: written.scalar.is_quoted }
-    draft.add_terms(terms[id], self)
+    draft.add_terms(formulas[id].current, self)
     if draft.needs.is_empty() {
       _ = waiting.swap_remove(id)
       @resolved[id] = Resolved {
@@ -123,7 +136,6 @@ fn Resolution.settle(edit self, start: Id, terms: [List<Term>]) {
         line: written.line,
         written: written.scalar.text,
         uses: take draft.uses,
-        fallbacks: take draft.fallbacks,
         is_complete: draft.is_complete,
       }
     } else {
@@ -138,10 +150,31 @@ fn Resolution.settle(edit self, start: Id, terms: [List<Term>]) {
   }
 }
 
+fn Resolution.add_alternative(edit self, setting: Id, written: Str, terms: [Term]) {
+  var draft = Draft { is_quoted: false }
+  draft.add_terms(terms, self)
+  text = draft.parts.map(part => part.text).join("")
+  @alternatives.push(Alternative { setting, written, text, uses: draft.uses.values() })
+  @add_fallbacks(terms)
+}
+
+fn Resolution.add_fallbacks(edit self, terms: [Term]) {
+  for term in terms {
+    if term is :link(link) and link.fallback is some(fallback) {
+      @add_alternative(link.target, fallback.written, fallback.terms)
+    }
+  }
+}
+
 // Fails if a value depends on itself.
 pub fn resolve(take environment: Environment) -> Resolution {
-  terms = look_up_all(edit environment)
-  var resolution = Resolution { environment, resolved: List.filled(terms.size, none) }
-  for id in 0..terms.size { resolution.settle(id, terms) }
+  formulas = look_up_all(edit environment)
+  var resolution = Resolution { environment, resolved: List.filled(formulas.size, none) }
+  for id in 0..formulas.size { resolution.settle(id, formulas) }
+  for id, each in formulas {
+    resolution.add_fallbacks(each.current)
+    for (written, terms) in each.overridden { resolution.add_alternative(id, written, terms) }
+  }
+
   resolution
 }

@@ -40,28 +40,37 @@ fn marked(pairing: Pairing, rules: [Rule]) -> List<Bool> {
   is_marked
 }
 
-// Links each pair to those that it refers to in either environment.
+// Links each pair to those that it refers to, or could have, in either environment.
 fn references(pairing: Pairing) -> Graph {
-  Graph.filled_by(pairing.pairs.size, (edit links, pair) => {
-    for side in Side.all {
+  var edges = List<(Int, Int)>()
+  for side in Side.all {
+    for pair in 0..pairing.pairs.size {
       resolved = pairing.resolved(pair, side) else continue
-      for _, id in resolved.uses { links.add(pairing.pair_of(side, id)) }
+      for _, id in resolved.uses { edges.push((pair, pairing.pair_of(side, id))) }
     }
-  })
+
+    for alternative in pairing.sides.on(side).alternatives {
+      pair = pairing.pair_of(side, alternative.setting)
+      for id in alternative.uses { edges.push((pair, pairing.pair_of(side, id))) }
+    }
+  }
+
+  Graph.from_edges(pairing.pairs.size, edges) else panic("each setting is in a pair")
 }
 
-// Returns each text that a secret setting has, used to have, or is given by a fallback.
+// Returns each text that a secret setting has, used to have, or is given by a fallback. Each counts
+// as it's written too, since that's how an unresolved reference or an entry's name may be printed.
 fn secret_texts(pairing: Pairing, is_secret: [Bool], side: Side) -> List<Text> {
   var texts = List<Text>()
   for pair in 0..pairing.pairs.size {
-    if is_secret[pair] and pairing.setting(pair, side) is some(setting) {
-      texts += setting.overridden.map(written => written.replace(`$${`, `${`))
+    if is_secret[pair] and pairing.resolved(pair, side) is some(resolved) {
+      texts += [resolved.value.text, resolved.written]
     }
+  }
 
-    resolved = pairing.resolved(pair, side) else continue
-    if is_secret[pair] { texts.push(resolved.value.text) }
-    for (id, text) in resolved.fallbacks {
-      if is_secret[pairing.pair_of(side, id)] { texts.push(text) }
+  for alternative in pairing.sides.on(side).alternatives {
+    if is_secret[pairing.pair_of(side, alternative.setting)] {
+      texts += [alternative.text, alternative.written]
     }
   }
 

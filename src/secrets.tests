@@ -27,22 +27,32 @@ test "a secret is still compared, and the rest of what's built from it is shown"
 
 // In each of these, the environment with the `own` file would print hunter2 if `db.pw` weren't
 // secret.
-table Route           | base: Str                 | own: Str {
-  directly            | ""                        | "db.pw: hunter2"
-  inside_a_section    | ""                        | "db.pw.current: hunter2"
-  by_reference        | `x: <${y}>;y: a${db.pw}`  | "db.pw: hunter2"
-  as_its_source       | `db.pw: ${raw}`           | "raw: hunter2"
-  as_one_of_its_parts | `db.pw: ${a}-x;a: ${raw}` | "raw: hunter2"
-  as_a_fallback       | ""                        | `x: ${db.pw:-hunter2}`
-  through_a_fallback  | ""                        | `x: ${db.pw:-${y}};y: hunter2`
-  pasted              | "db.pw: hunter2"          | "x: u:hunter2@h"
-  overridden          | "db.pw: hunter2"          | "db.pw: other;x: hunter2"
-  removed             | "db.pw: hunter2"          | "db: null;x: hunter2"
-  as_an_alias         | ""                        | "db.pw: &pw hunter2;x: *pw"
-  as_a_key            | "db.pw: hunter2"          | "users.hunter2: admin"
-  as_a_name           | "db.pw: hunter2"          | `s:;- name: ${db.pw}`
-  in_a_block          | "db.pw: |;  hunter2"      | "x: hunter2"
-  unresolved          | ""                        | `db.pw: a${hunter2}`
+table Route                   | base: Str                          | own: Str {
+  directly                    | ""                                 | "db.pw: hunter2"
+  inside_a_section            | ""                                 | "db.pw.current: hunter2"
+  by_reference                | `x: <${y}>;y: a${db.pw}`           | "db.pw: hunter2"
+  as_its_source               | `db.pw: ${raw}`                    | "raw: hunter2"
+  as_one_of_its_parts         | `db.pw: ${a}-x;a: ${raw}`          | "raw: hunter2"
+  as_a_fallback               | ""                                 | `x: ${db.pw:-hunter2}`
+  through_a_fallback          | ""                                 | `x: ${db.pw:-${y}};y: hunter2`
+  pasted                      | "db.pw: hunter2"                   | "x: u:hunter2@h"
+  overridden                  | "db.pw: hunter2"                   | "db.pw: other;x: hunter2"
+  removed                     | "db.pw: hunter2"                   | "db: null;x: hunter2"
+  as_an_alias                 | ""                                 | "db.pw: &pw hunter2;x: *pw"
+  as_a_key                    | "db.pw: hunter2"                   | "users.hunter2: admin"
+  as_a_name                   | "db.pw: hunter2"                   | `s:;- name: ${db.pw}`
+  in_a_block                  | "db.pw: |;  hunter2"               | "x: hunter2"
+  as_an_unused_fallback       | `x: ${db.pw:-hunter2}`             | "db.pw: other;y: hunter2"
+  as_its_unused_fallback      | `db.pw: ${raw:-hunter2}`           | "raw: other;y: hunter2"
+  in_nested_fallbacks         | `x: ${a:-${db.pw:-${b:-hunter2}}}` | "a: a1;b: b1;y: hunter2"
+  as_part_of_a_fallback       | ""                                 | `x: ${db.pw:-${y}-x};y: hunter2`
+  as_a_fallback_for_a_section | `x: ${db.pw:-hunter2}`             | "db.pw.current: other"
+  as_an_unresolved_fallback   | `x: ${db.pw:-hunter2${k}};k: z`    | "db.pw.current: other"
+  as_a_fallback_in_a_name     | `s:;- name: ${db.pw:-hunter2}`     | "db.pw: other"
+  as_an_overridden_source     | `db.pw: ${raw}`                    | "db.pw: other;raw: hunter2"
+  as_an_overridden_fallback   | `db.pw: ${raw:-hunter2}`           | "db.pw: other;y: hunter2"
+  in_an_overridden_user       | `x: ${db.pw:-hunter2}`             | "x: hunter2"
+  unresolved                  | ""                                 | `db.pw: a${hunter2}`
 }
 
 fn Route.printed(self, side: Side, rules: Str) -> Text {
@@ -64,6 +74,16 @@ test "a secret is hidden in the keys that a value is built from" {
   base = `pw: hunter2;users.hunter2: a;role: ${users.hunter2}`
   shown = printed(base, "", "users.hunter2: b", each("secret pw", "secret pw;may-differ users"))
   expect shown.contains("built from users.<hidden>") and not shown.contains("hunter2")
+}
+
+test "the fallbacks and earlier values of other settings are shown" {
+  base = `pw: x1;host: ${zone:-eu};url: ${pw}@${host:-local}`
+  expect printed(base, "host: a;y: eu local", "", "secret pw").contains(`"eu local"`)
+}
+
+test "a secret name is hidden where it's shown as it was written" {
+  shown = printed(`s:;- name: hunter2${env}`, "env: x1", "env: x2", "secret s[*].name")
+  expect shown.contains("s[<hidden>].name") and not shown.contains("hunter2")
 }
 
 test "a secret is hidden in the rules too" {

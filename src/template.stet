@@ -8,7 +8,7 @@ pub type Part =
   | malformed(Text)  // from a `${` that begins no reference to the end of the value
 
 // A shell's `:-` also falls back if the value is empty, and Spring's `:` doesn't.
-pub data Fallback { parts: List<Part>, replaces_empty: Bool }
+pub data Fallback { parts: List<Part>, replaces_empty: Bool, written: Text }
 
 pub data Reference { steps: List<Step>, fallback: Fallback?, written: Text }
 
@@ -21,7 +21,9 @@ fn read_reference(edit input: scan.Scanner, start: Size) -> Reference? {
   if input.eat(":") {
     if input.peek() is some('?' | '+' | '=') { return none }
     replaces_empty = input.eat("-")
-    fallback = Fallback { parts: read_parts(edit input, is_fallback: true), replaces_empty }
+    from = input.offset()
+    parts = read_parts(edit input, is_fallback: true)
+    fallback = Fallback { parts, replaces_empty, written: input.text_since(from) }
   }
 
   if not input.eat("}") { return none }
