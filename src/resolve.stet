@@ -13,8 +13,8 @@ pub data Resolved {
   is_complete: Bool,    // false if a reference named no value, and was left as it was written
 }
 
-// What a setting could have been: a value that was overridden, or a fallback that some reference
-// gives it, whether or not that was used.
+// What a setting could have been: a value that was overridden, a reference that isn't supported, or
+// a fallback that some reference gives it, whether or not that was used.
 pub data Alternative { setting: Id, written: Text, text: Text, uses: List<Id> }
 
 // `resolved` has an item for each setting, which is none if the setting has no value.
@@ -27,7 +27,7 @@ pub data Resolution {
 pub fn Resolution.setting(self, id: Id) -> read Setting { @environment.settings[id] }
 
 // A part of a value, once its references have been looked up.
-type Term = text(Text) | link(Link) | malformed(Text)
+type Term = text(Text) | link(Link) | unsupported(written: Text, inside: List<Term>)
 
 data Link { target: Id, path: Text, fallback: Fallback?, written: Text }
 data Fallback { terms: List<Term>, replaces_empty: Bool, written: Text }
@@ -35,7 +35,7 @@ data Fallback { terms: List<Term>, replaces_empty: Bool, written: Text }
 fn look_up(parts: [Part], edit environment: Environment, line: Line) -> List<Term> {
   parts.map(part => match part {
     :text(text) => Term.text(text)
-    :malformed(text) => :malformed(text)
+    :unsupported(written, inside) => :unsupported(written, look_up(inside, edit environment, line))
     :reference(reference) => :link(Link {
       target: environment.locate(reference.steps, line),
       path: path.format(reference.steps),
@@ -108,7 +108,7 @@ fn Draft.add_terms(edit self, terms: [Term], so_far: Resolution) {
     match term {
       :text(text) => @parts.push(Value(text, @is_quoted))
       :link(link) => @add_link(link, so_far)
-      :malformed(text) => @add_unresolved(text)
+      :unsupported(written, _) => @add_unresolved(written)
     }
   }
 }
@@ -155,13 +155,17 @@ fn Resolution.add_alternative(edit self, setting: Id, written: Str, terms: [Term
   draft.add_terms(terms, self)
   text = draft.parts.map(part => part.text).join("")
   @alternatives.push(Alternative { setting, written, text, uses: draft.uses.values() })
-  @add_fallbacks(terms)
+  @add_alternatives_in(setting, terms)
 }
 
-fn Resolution.add_fallbacks(edit self, terms: [Term]) {
+fn Resolution.add_alternatives_in(edit self, owner: Id, terms: [Term]) {
   for term in terms {
-    if term is :link(link) and link.fallback is some(fallback) {
-      @add_alternative(link.target, fallback.written, fallback.terms)
+    match term {
+      :text(_) => {}
+      :link(link) => if link.fallback is some(fallback) {
+        @add_alternative(link.target, fallback.written, fallback.terms)
+      }
+      :unsupported(written, inside) => @add_alternative(owner, written, inside)
     }
   }
 }
@@ -172,7 +176,7 @@ pub fn resolve(take environment: Environment) -> Resolution {
   var resolution = Resolution { environment, resolved: List.filled(formulas.size, none) }
   for id in 0..formulas.size { resolution.settle(id, formulas) }
   for id, each in formulas {
-    resolution.add_fallbacks(each.current)
+    resolution.add_alternatives_in(id, each.current)
     for (written, terms) in each.overridden { resolution.add_alternative(id, written, terms) }
   }
 

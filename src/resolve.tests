@@ -47,6 +47,13 @@ test "a reference that names no value is left as it's written" {
   expect resolved.value.text == "<{reference}" and not resolved.is_complete
 }
 
+test "a reference that isn't supported ends at its own brace" {
+  reference = each(`${a b}`, `${y:?why}`, `${y:+${y}}`, `${y:=1}`, `${a${y}}`)
+  resolved = x_in(["y=2;x={reference}-$\{y}"])
+  expect resolved.value.text == "{reference}-2" and not resolved.is_complete
+  expect x("y=2;x=$\{y:-{reference}}") == "2"
+}
+
 test "fallbacks that are nested too deeply are left as they're written" {
   expect not x_in(["x=" + `${y:-`.repeat(500) + `}`.repeat(500)]).is_complete
 }
