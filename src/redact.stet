@@ -2,25 +2,68 @@
 
 pub const hidden = "<hidden>"
 
-pub type Redactor { secrets: List<Text> }
+// `encodable` has the secrets that a URL might spell in another way.
+pub type Redactor { secrets: List<Text>, encodable: List<Text> }
 
 // A secret is also hidden without the spaces or line break around it, which a copy may not have,
 // and as it would be written in a URL.
 pub fn Redactor.new(secrets: [Text]) -> Redactor {
   trimmed = secrets.map(secret => secret.trim().text()).filter(secret => not secret.is_empty())
-  Redactor { secrets: Set.of(trimmed + trimmed.map(secret => secret.percent_encode())).keys() }
+  encodable =
+    trimmed.filter(secret => secret.bytes.any(byte => not (byte.is_letter() or byte.is_digit())))
+  Redactor {
+    secrets: Set.of(trimmed + encodable.map(secret => secret.percent_encode())).keys(),
+    encodable: Set.of(encodable).keys(),
+  }
 }
 
-// Returns a flag for each byte, which is set if it's part of a secret. Secrets may overlap.
-fn Redactor.secret_bytes(self, text: Str) -> List<Bool> {
-  var is_secret = List.filled(text.size, false)
-  for secret in @secrets {
+// Passes on the start and the end of each copy of a secret. Copies may overlap.
+fn for_each_copy(secrets: [Text], bytes: [u8], visit: fn(Int, Int)) {
+  for secret in secrets {
     var from = 0
-    while text.bytes[from..].find_bytes(secret) is some(offset) {
+    while bytes[from..].find_bytes(secret) is some(offset) {
       start = from + offset
-      for at in start..start + secret.size { is_secret[at] = true }
+      visit(start, start + secret.size)
       from = start + 1
     }
+  }
+}
+
+// `starts` has the position in the original of each byte, and then the original's size.
+data Decoded { bytes: List<u8>, starts: List<Int> }
+
+fn escaped_byte(text: [u8], at: Size) -> u8? {
+  if text[at] != '%' { return none }
+  u8.of(try (try text.slice(at + 1, at + 3)).parse_digits(16))
+}
+
+// A % that begins no escape stands for itself, since the text needn't be a URL.
+fn url_decoded(text: [u8], plus: u8) -> Decoded {
+  var decoded = Decoded { bytes: [], starts: [] }, at = 0
+  while at < text.size {
+    escape = escaped_byte(text, at)
+    decoded.bytes.push(escape else if text[at] == '+' { plus } else { text[at] })
+    decoded.starts.push(at)
+    at += if escape is none { 1 } else { 3 }
+  }
+
+  decoded.starts.push(text.size)
+  decoded
+}
+
+// Returns a flag for each byte, which is set if it's part of a secret.
+fn Redactor.secret_bytes(self, text: Str) -> List<Bool> {
+  var is_secret = List.filled(text.size, false)
+  for_each_copy(@secrets, text, (start, end) => for at in start..end { is_secret[at] = true })
+
+  // Encoders disagree on which characters to escape, on the case of hex, and on whether + is a
+  // space.
+  for (mark, plus) in [(u8('%'), u8('+')), ('+', ' ')] {
+    if @encodable.is_empty() or not text.bytes.has(mark) { continue }
+    decoded = url_decoded(text, plus)
+    for_each_copy(@encodable, decoded.bytes, (start, end) => {
+      for at in decoded.starts[start]..decoded.starts[end] { is_secret[at] = true }
+    })
   }
 
   is_secret

@@ -8,6 +8,23 @@ test "a secret is found in its URL encoding" {
   expect Redactor(["p@ss/word"]).show("u:p%40ss%2Fword@h") == "u:<hidden>@h"
 }
 
+test "a secret is found however an encoder spells it" {
+  spelling = each("p%40ss/w%20d!", "p%40ss%2fw%20d%21", "p%40ss%2Fw+d!", "p@ss/w+d!")
+  expect Redactor(["p@ss/w d!"]).show("5%:{spelling}@h%4") == "5%:<hidden>@h%4"
+  expect Redactor(["a+b@"]).show("a+b%40 a%2bb%40 a b@") == "<hidden> <hidden> a b@"
+}
+
+test "any mix of escaped and plain characters is found" (chars: List<(Char, Bool)>) {
+  var secret = "@", spelling = "%40"
+  for (char, is_escaped) in chars {
+    secret.push_char(char)
+    escapes = "{char}".bytes.map(byte => "%{Int(byte).hex(2)}").join("")
+    spelling.add(if is_escaped or char == '%' { escapes } else { "{char}" })
+  }
+
+  expect Redactor(["{secret}!"]).show("u:{spelling}!/h") == "u:<hidden>/h"
+}
+
 test "no part is left of secrets that overlap" {
   expect Redactor(["abc", "cxy", "b"]).show("-abcxy-") == "-<hidden>-"
   expect Redactor(["aba"]).show("-ababa-") == "-<hidden>-"
