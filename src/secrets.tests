@@ -118,6 +118,17 @@ test "a tag marks a secret in both environments, whatever overrides it" {
   expect not printed("", "db.pw: hunter2", base, "").contains("hunter2")
 }
 
+test "a key that wins over a merged secret is secret too" {
+  own = each(
+    `a: &a {pw: !secret x1};db: {<<: *a, pw: hunter2}`,
+    `a: &a !secret {pw: x1};db: {<<: *a, pw: hunter2}`,
+    `a: &a {db: {pw: !secret x1}};b: {<<: *a, db: {pw: hunter2}}`,
+    `a: &a {pw: !secret x1};db: {<<: [{pw: hunter2}, *a]}`,
+  )
+  expect printed("", own.replace("!secret ", ""), "", "").contains("hunter2")
+  expect not printed("", own, "", "").contains("hunter2")
+}
+
 test "a secret covers an entry by its own name, whatever the report calls it" {
   repeated = `s: [{name: db, pw: x1}, {name: db, pw: hunter2}]`
   expect not printed("", repeated, "", "secret s[db].pw").contains("hunter2")

@@ -70,9 +70,22 @@ fn Reader.merged_members(self, node: Node) -> List<Member> {
   merged
 }
 
+// A key that wins over a merged one keeps its `!secret` tags, as an override in a later file does.
+fn inherit_tags(edit winners: [Member], losers: [Member]) {
+  by_key = losers.group_by(loser => loser.key)
+  for edit winner in winners {
+    for loser in by_key.get(winner.key) else continue {
+      if loser.node.is_secret { winner.node.is_secret = true }
+      if edit winner.node.body is :section(inner) and loser.node.body is :section(lost) {
+        inherit_tags(edit inner, lost)
+      }
+    }
+  }
+}
+
 // A section's own keys win over merged ones, and earlier merged ones over later.
 fn Reader.section(self, line: Int, take members: List<Member>) -> Node {
-  var keys = Set<Text>(), inherited = List<Member>()
+  var keys = Set<Text>(), inherited = List<Member>(), losers = List<Member>()
   for member in members {
     if keys.has(member.key) {
       fail source.problem(@file, member.node.line, "a key is repeated")
@@ -83,12 +96,14 @@ fn Reader.section(self, line: Int, take members: List<Member>) -> Node {
 
   if members.find_where(member => member.key == "<<") is some(at) {
     for member in @merged_members(members.remove(at).node) {
-      if not keys.has(member.key) { inherited.push(member) }
+      if keys.has(member.key) { losers.push(member) } else { inherited.push(member) }
       keys.add(member.key)
     }
   }
 
-  Node { line, body: :section(inherited + members) }
+  var all = inherited + members
+  if not losers.is_empty() { inherit_tags(edit all, losers) }
+  Node { line, body: :section(all) }
 }
 
 // YAML would accept much that isn't JSON, and read it as text, so the syntax is checked first.
