@@ -1,5 +1,6 @@
 // Decides whether one setting is a surprise.
 import ./expectations { Expectation }
+import ./meaning
 import ./quantity { Amount }
 import ./side { Both }
 import ./value { Value }
@@ -48,6 +49,9 @@ fn stance_on_one_side(expectation: Expectation, values: Values) -> Stance {
 }
 
 pub fn stance(expectation: Expectation, values: Values) -> Stance {
+  claim (result == :forbids) == meaning.is_broken(expectation, values)
+  claim if meaning.differs(values) { (result == :allows) == meaning.permits(expectation, values) }
+
   if values.staging is none and values.production is none { return :silent }
   staging = values.staging else return stance_on_one_side(expectation, values)
   production = values.production else return stance_on_one_side(expectation, values)
@@ -92,6 +96,27 @@ pub fn judge(
   claim if values.staging is not none and values.production is none and not follows {
     result.is_surprise or expectations.has(:ignore) or expectations.has(:only_in(:staging))
   }
+
+  // And so does gaining one.
+  claim if values.staging is none and values.production is not none and not follows {
+    result.is_surprise or expectations.has(:ignore) or expectations.has(:only_in(:production))
+  }
+
+  // A reference that names no value is a surprise, unless the setting is ignored.
+  claim is_complete or expectations.has(:ignore) or result.is_surprise
+
+  // Each verdict is given exactly when it should be.
+  spec is_broken = any each in expectations { meaning.is_broken(each, values) }
+  spec is_permitted = follows or any each in expectations { meaning.permits(each, values) }
+  claim match result {
+    :broken => is_broken
+    :unresolved => not is_broken and not is_complete and not expectations.has(:ignore)
+    :same => not is_broken and not meaning.differs(values)
+    :expected => not is_broken and meaning.differs(values) and is_permitted
+    :drift => not is_broken and meaning.differs(values) and not is_permitted
+  }
+
+  claim if result == :drift { is_complete or expectations.has(:ignore) }
 
   if expectations.any(each => stance(each, values) == :forbids) { return :broken }
   if not is_complete and not expectations.has(:ignore) { return :unresolved }

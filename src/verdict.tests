@@ -27,13 +27,15 @@ test "a setting that must differ is flagged in any spelling, despite other rules
 test "leave to differ is neither a demand nor leave to be missing" {
   expect verdict("a", "a", "may-differ x") == :same
   expect verdict("a", "b", "may-differ x") == :expected
-  expect verdict("a", "-", each("may-differ x", "must-differ x", "scale x 3")) == :drift
+  rule = each("may-differ x", "must-differ x", "scale x 3", "replace x a b")
+  expect verdict("a", "-", rule) == :drift and verdict("-", "a", rule) == :drift
 }
 
 test "a scale is exact, and works across units" {
   expect verdict("512MiB", "1.5GiB", "scale x 3") == :expected
   expect verdict("0.1", "0.3", "scale x 3") == :expected
   expect verdict("1m", "20s", "scale x 1/3") == :expected
+  expect verdict("many", each("many", "3"), "scale x 3") == :broken
   expect verdict("4", each("4", "11", "13", "-12", "12s", "12B", "many"), "scale x 3") == :broken
 }
 
@@ -49,6 +51,7 @@ test "a setting for one environment mustn't be in the other" {
   expect verdict("a", "-", "only-in-staging x;scale x 3") == :expected
   expect verdict(each("a", "-"), "a", "only-in-staging x") == :broken
   expect verdict("-", "a", "only-in-production x") == :expected
+  expect verdict("a", each("a", "-"), "only-in-production x") == :broken
 }
 
 test "same makes an exception to a wider rule" {
