@@ -6,6 +6,18 @@ import ./quantity { Quantity }
 type Piece = text(Text) | measure(Quantity)
 
 pub type Value { pub readonly text: Text, is_quoted: Bool, pieces: List<Piece> }
+  // With no duration or size in it, its pieces are just its text.
+  claim if is_plain(@pieces) { spelled(@pieces) == @text }
+
+spec fn is_plain(pieces: [Piece]) -> Bool {
+  every piece in pieces { piece is :text(_) }
+}
+
+spec fn spelled(pieces: [Piece]) -> [u8] {
+  pieces.flat_map(piece => if piece is :text(text) { text.bytes } else { [] })
+}
+
+pub spec fn Value.has_measure(self) -> Bool { not is_plain(@pieces) }
 
 fn measure_in(text: Str) -> Quantity? {
   found = try quantity.parse(text)
@@ -14,18 +26,37 @@ fn measure_in(text: Str) -> Quantity? {
 
 // Quotes keep a number or a flag as text, so the version "1.10" differs from "1.1".
 pub fn Value.new(text: Str, is_quoted: Bool = false) -> Value {
+  claim result.text == text and result.has_measure() == (measure_in(text) is not none)
+
   piece: Piece = if measure_in(text) is some(measure) { :measure(measure) } else { :text(text) }
   Value { text, is_quoted, pieces: [piece] }
 }
 
 // Returns the value that's made by writing these one after another.
 pub fn join(parts: [Value]) -> Value {
+  // It only has a duration or a size if a part has, or if that's what the whole text is.
+  claim if result.has_measure() {
+    parts.any(part => part.has_measure()) or measure_in(result.text) is not none
+  }
+
   if parts is [only] { return only }
   text = parts.map(part => part.text).join("")
   if measure_in(text) is not none { return Value(text) }
   var pieces = List<Piece>(), pending = ""
-  for part in parts {
-    for piece in part.pieces {
+  for at, part in parts {
+    invariant is_plain(pieces) == every each in parts[..at] { is_plain(each.pieces) }
+    invariant if is_plain(pieces) {
+      spelled(pieces) + pending == parts[..at].flat_map(each => each.text.bytes)
+    }
+
+    spec before = spelled(pieces) + pending
+    spec was_plain = is_plain(pieces)
+    for index, piece in part.pieces {
+      invariant is_plain(pieces) == (was_plain and is_plain(part.pieces[..index]))
+      invariant if is_plain(pieces) {
+        spelled(pieces) + pending == before + spelled(part.pieces[..index])
+      }
+
       match piece {
         :text(more) => pending.add(more)
         :measure(_) => {
@@ -36,6 +67,7 @@ pub fn join(parts: [Value]) -> Value {
     }
   }
 
+  prove text == parts.flat_map(each => each.text.bytes)
   if not pending.is_empty() { pieces.push(:text(pending)) }
   Value { text, is_quoted: true, pieces }
 }
@@ -54,6 +86,19 @@ fn is_same_quantity(a: Str, b: Str) -> Bool {
   quantity.parse(a) is some(found) and quantity.parse(b) == found
 }
 
+spec fn is_one_of(text: Str, a: Str, b: Str, c: Str) -> Bool {
+  text.lower_ascii() == a or text.lower_ascii() == b or text.lower_ascii() == c
+}
+
+spec fn means_same_flag(a: Str, b: Str) -> Bool {
+  (is_one_of(a, "true", "yes", "on") and is_one_of(b, "true", "yes", "on"))
+    or (is_one_of(a, "false", "no", "off") and is_one_of(b, "false", "no", "off"))
+}
+
+spec fn is_equal_quantity(a: Str, b: Str) -> Bool {
+  quantity.parse(a) is some(x) and quantity.parse(b) is some(y) and x == y
+}
+
 // Returns whether one can stand for the other inside a longer text. 1.10 can't stand for 1.1 there.
 pub fn Value.is_same_in_text(self, other: Value) -> Bool {
   @text == other.text or @pieces == other.pieces
@@ -62,6 +107,18 @@ pub fn Value.is_same_in_text(self, other: Value) -> Bool {
 pub fn Value.is_same(self, other: Value) -> Bool {
   // Identical text is always the same, however it was quoted or built.
   claim if @text == other.text { result }
+
+  // So are the same flag and the same number, without quotes.
+  claim if not @is_quoted and not other.is_quoted {
+    if means_same_flag(@text, other.text) or is_equal_quantity(@text, other.text) { result }
+  }
+
+  // With no duration or size in it, other text is only the same as the same flag or number.
+  claim if result and @text != other.text and not @has_measure() {
+    not @is_quoted
+      and not other.is_quoted
+      and (means_same_flag(@text, other.text) or is_equal_quantity(@text, other.text))
+  }
 
   if @is_same_in_text(other) { return true }
   if @is_quoted or other.is_quoted { return false }
@@ -72,5 +129,17 @@ pub fn Value.is_same(self, other: Value) -> Bool {
 pub proof fn equal_measures_are_same(a: Str, b: Str, is_a_quoted: Bool, is_b_quoted: Bool) {
   claim if quantity.parse(a) is some(x) and quantity.parse(b) is some(y) and x.kind is not :number {
     if x == y { Value(a, is_a_quoted).is_same(Value(b, is_b_quoted)) }
+  }
+}
+
+// Two values that have no references are told apart unless they have the same text, are equal
+// durations or sizes, or are the same flag or number without quotes.
+pub proof fn others_are_told_apart(a: Str, b: Str, is_a_quoted: Bool, is_b_quoted: Bool) {
+  claim if Value(a, is_a_quoted) returns x and Value(b, is_b_quoted) returns y and x.is_same(y) {
+    a == b
+      or (measure_in(a) is not none and is_equal_quantity(a, b))
+      or (not is_a_quoted
+        and not is_b_quoted
+        and (means_same_flag(a, b) or is_equal_quantity(a, b)))
   }
 }

@@ -23,6 +23,14 @@ test "inside a text, durations keep their meaning and numbers keep their spellin
   expect not joined(["app:", "1.10"]).is_same(joined(["app:", "1.1"]))
 }
 
+test "a text with a duration in it is told apart by the rest" {
+  wait = joined(["?a=", "30s", "&b"])
+  expect not wait.is_same(
+    joined(each(["?c=", "30s", "&b"], ["?a=", "30s", "&c"], ["?a=", "&b", "30s"]))
+  )
+  expect not wait.is_same(joined(["?a=", "30s"])) and not wait.is_same(Value("30s"))
+}
+
 test "parts can make up a duration" { expect joined(["120", "s"]).is_same(Value("2m")) }
 
 test "the order of a comparison doesn't matter" (a: Text, b: Text, is_quoted: Bool) {
