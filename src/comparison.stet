@@ -13,10 +13,16 @@ type Causes = List<Cause> where not it.is_empty()
 pub data Finding {
   pair: PairId,
   verdict: Verdict,
-  rules: List<Rule>,     // those that it breaks, or if it's expected, those that allow it
-  inputs: List<PairId>,  // the settings that it refers to which explain its difference
-  causes: Causes,
-  is_accounted_for: Bool,  // whether a value may differ by being built from this one
+  rules: List<Rule>,              // those that it breaks, or if it's expected, those that allow it
+  inputs: List<PairId>,           // the settings that it refers to which explain its difference
+  causes: Causes,                 // of its value, which are passed on to what's built from it
+  incomplete: List<source.Line>,  // where it has a reference that names no value
+  is_accounted_for: Bool,         // whether a value may differ by being built from this one
+}
+
+// Returns what the report lists it under.
+pub fn Finding.headings(self) -> Causes {
+  if @verdict is :unresolved { [Cause { lines: @incomplete }] } else { @causes }
 }
 
 // There's a finding for each setting that has a value in either environment.
@@ -108,7 +114,9 @@ fn examine(
   incomplete = incomplete_lines(pairing, pair)
   expected = rules.map(rule => rule.expectation)
   outcome = verdict.judge(values, expected, is_complete: incomplete.is_empty(), follows)
-  causes = if outcome is :unresolved {
+
+  // If its inputs are all expected, only its unresolved reference makes it a surprise.
+  causes = if outcome is :unresolved and follows {
     [Cause { lines: incomplete }]
   } else if differs_in_text(values) {
     causes_of_difference(if is_inherited { none } else { own }, inputs)
@@ -128,6 +136,7 @@ fn examine(
     rules: rules.filter(rule => verdict.stance(rule.expectation, values) == deciding),
     inputs: inputs.map(input => input.pair),
     causes,
+    incomplete,
     is_accounted_for: outcome is :expected or (outcome is :same and may_be_respelled),
   }
 }

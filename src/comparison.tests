@@ -11,7 +11,7 @@ fn found(base: Str, staging: Str, production: Str, rules: Str = "") -> Text {
   var items = List<Text>()
   for finding in compared(pairing, rules).findings {
     if finding.verdict is :same { continue }
-    causes = finding.causes.map(cause => cause.lines.map(line => line.label()).join("+"))
+    causes = finding.headings().map(cause => cause.lines.map(line => line.label()).join("+"))
     blamed = if finding.verdict.is_surprise { " {causes.join(" ")}" } else { "" }
     items.push("{path.format(pairing.steps(finding.pair))} {finding.verdict.name}{blamed}")
   }
@@ -80,6 +80,18 @@ test "a position that names different entries is the referring line's fault" {
 
 test "an unresolved reference is reported at its own line" {
   expect found(`x: ${y}`, "y: 1", "") == "x unresolved base:1, y drift staging:1"
+  expect found(`x: ${y}`, "", "y: 1") == "x unresolved base:1, y drift production:1"
+  expect found("x: 1", `x: ${y}`, "", "may-differ x") == "x unresolved staging:1"
+  expect found("x: 1", "", `x: ${y}`, "may-differ x") == "x unresolved production:1"
+  expect found("", `x: ${y}`, `x: ${y}`) == "x unresolved staging:1+production:1"
+}
+
+test "drift is traced past a value that also has an unresolved reference" {
+  base = `a: 1;x: ${a}${missing};y: ${x}`
+  expect found(base, "", "a: 2")
+    == "a drift production:1, x unresolved base:2, y drift production:1"
+  expect found(base, "", "a: 2", "may-differ a")
+    == "a expected, x unresolved base:2, y drift base:2"
 }
 
 test "a demand that matches nothing is a surprise, and a permission isn't" {

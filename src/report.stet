@@ -66,7 +66,7 @@ fn Writer.surprises(edit self, title: Printable, findings: [Finding], wanted: Ve
   var groups = Map<Cause, List<Size>>()
   for index, finding in findings {
     if finding.verdict != wanted { continue }
-    for cause in finding.causes { groups.get_or_insert(cause, []).push(index) }
+    for cause in finding.headings() { groups.get_or_insert(cause, []).push(index) }
   }
 
   if groups.is_empty() { return }
