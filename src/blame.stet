@@ -35,6 +35,9 @@ fn line_for_one_side(pairing: Pairing, pair: PairId, side: Side, own: Line) -> L
 
 // Returns none if the setting has no value on either side.
 pub fn direct_cause(pairing: Pairing, pair: PairId) -> Cause? {
+  claim (result is none)
+    == (pairing.resolved(pair, :staging) is none and pairing.resolved(pair, :production) is none)
+
   match (pairing.resolved(pair, :staging)?.line, pairing.resolved(pair, :production)?.line) {
     (none, none) => none
     (some(own), none) => Cause { lines: [line_for_one_side(pairing, pair, :staging, own)] }

@@ -1,7 +1,10 @@
 // Judges every pair of settings, and follows references back to the cause of each surprise.
+part comparison_claims
+
 import graph { Graph }
 import ./blame { Cause }
 import ./expectations { Rule }
+import ./meaning
 import ./pairing { PairId, Pairing }
 import ./side { Side, both }
 import ./source
@@ -17,6 +20,7 @@ pub data Finding {
   inputs: List<PairId>,           // the settings that it refers to which explain its difference
   causes: Causes,                 // of its value, which are passed on to what's built from it
   incomplete: List<source.Line>,  // where it has a reference that names no value
+  follows: Bool,                  // whether it differs only through inputs that are accounted for
   is_accounted_for: Bool,         // whether a value may differ by being built from this one
 }
 
@@ -33,16 +37,30 @@ pub data Comparison { findings: List<Finding>, unused_rules: List<Rule> }
 data References { shared: List<PairId>, is_one_formula: Bool }
 
 pub fn values_of(pairing: Pairing, pair: PairId) -> Values {
+  claim result == resolved_values(pairing, pair)
+
   both(side => pairing.resolved(pair, side).map(resolved => copy resolved.value))
 }
 
 fn references_of(pairing: Pairing, pair: PairId) -> References {
+  claim describes(result, pairing, pair)
+
   (some(staging), some(production)) = (
     pairing.resolved(pair, :staging),
     pairing.resolved(pair, :production),
   ) else return References { shared: [], is_one_formula: false }
   var shared = Set<PairId>(), is_one_formula = staging.written == production.written
   for key, id in staging.uses {
+    invariant if is_one_formula {
+      staging.written == production.written and every seen, used in staging.uses {
+        if not _rest.has(seen) and production.uses.get(seen) is some(other) {
+          pairing.find_pair(:staging, used) is some(found)
+            and pairing.find_pair(:production, other) == found
+            and shared.has(found)
+        }
+      }
+    }
+
     target = pairing.pair_of(:staging, id)
     counterpart = pairing.pair_of(:production, production.uses.get(key) else continue)
 
@@ -54,6 +72,8 @@ fn references_of(pairing: Pairing, pair: PairId) -> References {
 }
 
 fn differs_in_text(values: Values) -> Bool {
+  claim result == reads_differently(values)
+
   match (values.staging, values.production) {
     (some(staging), some(production)) => not staging.is_same_in_text(production)
     (none, none) => false
@@ -80,6 +100,8 @@ fn causes_of_sameness(pairing: Pairing, own: Cause, sources: [read Finding]) -> 
 }
 
 fn incomplete_lines(pairing: Pairing, pair: PairId) -> List<source.Line> {
+  claim result.is_empty() == is_complete(pairing, pair)
+
   var lines = List<source.Line>()
   for side in Side.all {
     if pairing.resolved(pair, side) is some(resolved) and not resolved.is_complete {
@@ -90,6 +112,37 @@ fn incomplete_lines(pairing: Pairing, pair: PairId) -> List<source.Line> {
   lines
 }
 
+fn finding_of(done: [Finding?], pair: PairId) -> read Finding {
+  done[pair] else panic("a setting is examined before those that refer to it")
+}
+
+// `is_inherited` says that the inputs are the only reason for any difference.
+data Inheritance { inputs: List<PairId>, is_inherited: Bool, follows: Bool }
+
+fn inheritance(
+  pairing: Pairing,
+  pair: PairId,
+  references: References,
+  done: [Finding?],
+) -> Inheritance {
+  proved require describes(references, pairing, pair)
+
+  claim if result.follows {
+    follows_from(result.inputs, pairing, pair) and are_excused(result.inputs, done)
+  }
+
+  differing = references.shared.filter(target => differs_in_text(values_of(pairing, target)))
+  is_inherited = references.is_one_formula and not differing.is_empty()
+  follows = is_inherited and differing.all(input => finding_of(done, input).is_accounted_for)
+  if follows {
+    return Inheritance { inputs: differing, is_inherited, follows }
+  }
+
+  // An input that's accounted for is only named if nothing else explains the difference.
+  inputs = differing.filter(input => not finding_of(done, input).is_accounted_for)
+  Inheritance { inputs, is_inherited, follows }
+}
+
 // `done` has the findings for all that the pair refers to.
 fn examine(
   pairing: Pairing,
@@ -98,19 +151,15 @@ fn examine(
   rules: [Rule],
   done: [Finding?],
 ) -> Finding? {
+  proved require describes(references, pairing, pair)
+
+  claim (result is not none) == has_value(pairing, pair)
+  claim if result is some(found) { found.pair == pair and is_fair(found, pairing, rules) }
+  claim if result is some(found) and found.follows { are_excused(found.inputs, done) }
+
   own = try blame.direct_cause(pairing, pair)
   values = values_of(pairing, pair)
-  var sources = List<read Finding>()
-  for target in references.shared {
-    if done[target] is some(finding) { sources.push(finding) }
-  }
-
-  differing = sources.filter(input => differs_in_text(values_of(pairing, input.pair)))
-  is_inherited = references.is_one_formula and not differing.is_empty()
-  follows = is_inherited and differing.all(input => input.is_accounted_for)
-
-  // An input that's accounted for is only named if nothing else explains the difference.
-  inputs = differing.filter(input => follows or not input.is_accounted_for)
+  Inheritance { inputs, is_inherited, follows } = inheritance(pairing, pair, references, done)
   incomplete = incomplete_lines(pairing, pair)
   expected = rules.map(rule => rule.expectation)
   outcome = verdict.judge(values, expected, is_complete: incomplete.is_empty(), follows)
@@ -119,9 +168,12 @@ fn examine(
   causes = if outcome is :unresolved and follows {
     [Cause { lines: incomplete }]
   } else if differs_in_text(values) {
-    causes_of_difference(if is_inherited { none } else { own }, inputs)
+    causes_of_difference(
+      if is_inherited { none } else { own },
+      inputs.map(input => finding_of(done, input)),
+    )
   } else if references.is_one_formula {
-    causes_of_sameness(pairing, own, sources)
+    causes_of_sameness(pairing, own, references.shared.filter_map(target => done[target]))
   } else {
     [own]
   }
@@ -134,9 +186,10 @@ fn examine(
     pair,
     verdict: outcome,
     rules: rules.filter(rule => verdict.stance(rule.expectation, values) == deciding),
-    inputs: inputs.map(input => input.pair),
+    inputs,
     causes,
     incomplete,
+    follows,
     is_accounted_for: outcome is :expected or (outcome is :same and may_be_respelled),
   }
 }

@@ -119,3 +119,16 @@ pub fn Pairing.steps(self, pair: PairId, as_named_by: Side? = none) -> List<Step
   steps.reverse()
   steps
 }
+
+// These are `pair_of` and `resolved` for claims, which need an answer for any id.
+pub spec fn Pairing.find_pair(self, side: Side, id: Id) -> PairId? {
+  if side is :staging { @pair_ids.staging.get(id) } else { @pair_ids.production.get(id) }
+}
+
+pub spec fn Pairing.find_resolved(self, pair: PairId, side: Side) -> Resolved? {
+  ids = (try @pairs.get(pair)).ids
+  match side {
+    :staging => try @sides.staging.resolved.get(try ids.staging)
+    :production => try @sides.production.resolved.get(try ids.production)
+  }
+}
