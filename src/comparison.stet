@@ -194,27 +194,113 @@ fn examine(
   }
 }
 
+fn rules_on(pairing: Pairing, pair: PairId, rules: [Rule]) -> List<Rule> {
+  claim every rule in rules { result.has(rule) == rule.pattern.covers(pairing.steps(pair)) }
+  claim every rule in result { rules.has(rule) }
+
+  steps = pairing.steps(pair)
+  rules.filter(rule => rule.pattern.covers(steps))
+}
+
 pub fn compare(pairing: Pairing, rules: [Rule]) -> Comparison {
+  // No setting is left out, and each is judged by the rules that cover it.
+  claim every pair in 0..pairing.pairs.size {
+    if has_value(pairing, pair) {
+      any found in result.findings { found.pair == pair }
+    }
+  }
+
+  claim every found in result.findings {
+    rules_on(pairing, found.pair, rules) returns _
+      and is_fair(found, pairing, rules_on(pairing, found.pair, rules))
+  }
+
+  // A difference never follows from one that's a surprise.
+  claim every found in result.findings {
+    if found.follows {
+      every input in found.inputs {
+        any source in result.findings { source.pair == input and source.is_accounted_for }
+      }
+    }
+  }
+
+  // If the team expects no differences, any one of them is a surprise, and nothing else is.
+  spec expects_nothing = every rule in rules { rule.expectation is :secret }
+  claim if expects_nothing {
+    result.has_surprises() == any pair in 0..pairing.pairs.size {
+      meaning.differs(resolved_values(pairing, pair)) or not is_complete(pairing, pair)
+    }
+  }
+
   references = List.filled_by(pairing.pairs.size, pair => references_of(pairing, pair))
   links =
     Graph.of(references, (edit links, each) => for target in each.shared { links.add(target) })
   order = links.reverse_toposort() catch _ { panic("resolving refuses a cycle") }
   var done = List<Finding?>.filled(pairing.pairs.size, none), used = Set<source.Line>()
-  for pair in order {
-    steps = pairing.steps(pair)
-    covering = rules.filter(rule => rule.pattern.covers(steps))
+  for at, pair in order {
+    invariant done.size == pairing.pairs.size
+    invariant every seen in order[..at] {
+      if has_value(pairing, seen) { done[seen] is not none }
+    }
+
+    invariant every index, each in done {
+      if each is some(found) {
+        found.pair == index
+          and rules_on(pairing, index, rules) returns _
+          and is_fair(found, pairing, rules_on(pairing, index, rules))
+      }
+    }
+
+    invariant every each in done {
+      if each is some(found) and found.follows { are_excused(found.inputs, done) }
+    }
+
+    invariant if expects_nothing {
+      every each in done {
+        if each is some(found) {
+          not found.is_accounted_for
+            and found.verdict.is_surprise
+              == (meaning.differs(resolved_values(pairing, found.pair))
+                or not is_complete(pairing, found.pair))
+        }
+      }
+    }
+
+    if done[pair] is not none { panic("the order has each setting once") }
+    covering = rules_on(pairing, pair, rules)
     finding = examine(pairing, pair, references[pair], covering, done) else continue
+
+    // These two steps keep the proof quick.
+    prove if expects_nothing {
+      every rule in covering { rule.expectation is :secret }
+    }
+
+    prove if expects_nothing { not finding.follows and not finding.is_accounted_for }
     for rule in covering { used.add(rule.line) }
     done[pair] = finding
   }
 
-  Comparison {
-    findings: done.filter_map(finding => finding),
-    unused_rules: rules.filter(rule => not used.has(rule.line)),
+  prove every pair in 0..pairing.pairs.size {
+    if has_value(pairing, pair) { done[pair] is not none }
   }
+
+  findings = done.filter_map(finding => finding)
+  prove every each in done {
+    if each is some(found) {
+      any kept in findings { identical(kept, found) }
+    }
+  }
+
+  prove every found in findings {
+    found.pair < done.size and identical(done[found.pair], some(found))
+  }
+
+  Comparison { findings, unused_rules: rules.filter(rule => not used.has(rule.line)) }
 }
 
 pub fn Comparison.has_surprises(self) -> Bool {
+  claim every found in @findings { result or found.verdict is :same | :expected }
+
   @findings.any(finding => finding.verdict.is_surprise)
     or @unused_rules.any(rule => rule.expectation.is_demand())
 }

@@ -56,9 +56,10 @@ spec fn is_fair(found: Finding, pairing: Pairing, rules: [Rule]) -> Bool {
   is_ignored = any rule in rules { rule.expectation is :ignore }
   may_differ = any rule in rules { rule.expectation is :may_differ }
 
-  // Values that are the same are never drift, and a rule that's broken is always flagged.
-  (meaning.differs(values) or found.verdict is not :drift)
-    and (found.verdict is :broken) == is_broken
+  // A rule that's broken is always flagged, and no alarm is false.
+  (found.verdict is :broken) == is_broken
+    and (found.verdict is not :drift or (meaning.differs(values) and not is_permitted))
+    and (found.verdict is not :unresolved or not is_complete(pairing, found.pair))
     // A difference or an unresolved reference is only passed over for a reason.
     and (is_surprise or not meaning.differs(values) or is_permitted or found.follows)
     and (is_surprise or is_complete(pairing, found.pair) or is_ignored)

@@ -60,6 +60,13 @@ fn load_both(options: Options) -> Pairing {
 }
 
 fn run(options: Options) -> u8 {
+  // It exits with 1 if the comparison has a surprise, and otherwise with 0.
+  claim if succeeds {
+    any comparison.compare(_, _) returned found {
+      result == if found.has_surprises() { 1 } else { 0 }
+    }
+  }
+
   rules = options.rules.flat_map(file => {
     expectations.parse(file.text(), formats.normalized(io.read_text(file.path())))
   })
