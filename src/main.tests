@@ -1,5 +1,8 @@
 // These tests run the real main on a simulated machine.
+import random
 import server/scenarios { CommandResult, run_command, start_command }
+import ./model
+import ./worlds { World }
 
 const example: [(Str, [u8])] = embed "../example/"
 const example_report: Str = embed "../test/example.out"
@@ -105,5 +108,26 @@ test "an error never quotes the file" with scenarios {
   with_files([(file, bad)], () => {
     result = run_command("-s {file}")
     expect result.exit_code == 2 and result.stdout == "" and not result.stderr.contains("hunter2")
+  })
+}
+
+fn run_world(world: World) -> CommandResult {
+  for (name, text) in world.texts() { scenarios.write_file("./{name}", text) }
+  lists = if world.replaces_lists { " --replace-lists" } else { "" }
+  run_command("-b base.yaml -s staging.yaml -p production.yaml -e rules{lists}")
+}
+
+test "the report and the exit code agree with the model" (seed: u64) with scenarios {
+  set_time_limit(120s)
+  with_files([], () => {
+    var rng = random.new(seed)
+    for _ in 0..20 {
+      world = worlds.draw(edit rng)
+      result = run_world(world)
+
+      // The files are compared too, so that a failure shows them.
+      expect (model.observed(result.stdout, result.exit_code), world.texts())
+        == (model.predict(world), world.texts())
+    }
   })
 }
