@@ -1,5 +1,8 @@
+import ./environment
 import ./path
+import ./resolve
 import ./stacks
+import ./yaml
 
 fn blamed(key: Str, base: Str, staging: Str, production: Str) -> Text {
   pairing = stacks.paired(base, staging, production)
@@ -17,6 +20,19 @@ test "an override is blamed, and not the line that it overrides" {
   expect blamed("x", "x: 1", "x: 2", "") == "staging:1"
   expect blamed("x", "x: 1", "x: 2", "x: 3") == "staging:1+production:1"
   expect blamed("x", "x: 1", "", "") == "base:1"
+}
+
+test "files that both stacks have, but in another order, are both blamed" {
+  pairing = Pairing(side.both(each_side => {
+    var settings = environment.Environment()
+    for name in if each_side is :staging { ["a", "b"] } else { ["b", "a"] } {
+      settings.apply(name, yaml.read(name, "x: {name}"))
+    }
+
+    resolve.resolve(settings)
+  }))
+
+  expect direct_cause(pairing, 1)?.lines.map(line => line.label()) == ["b:1", "a:1"]
 }
 
 test "a missing value is blamed on the line that removed it, or else the one that added it" {

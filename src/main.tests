@@ -111,10 +111,11 @@ test "an error never quotes the file" with scenarios {
   })
 }
 
-fn run_world(world: World) -> CommandResult {
+fn run_world(world: World, more_rules: Str = "") -> CommandResult {
   for (name, text) in world.texts() { scenarios.write_file("./{name}", text) }
+  scenarios.write_file("./more", more_rules)
   lists = if world.replaces_lists { " --replace-lists" } else { "" }
-  run_command("-b base.yaml -s staging.yaml -p production.yaml -e rules{lists}")
+  run_command("-b base.yaml -s staging.yaml -p production.yaml -e rules -e more{lists}")
 }
 
 test "the report and the exit code agree with the model" (seed: u64) with scenarios {
@@ -128,6 +129,26 @@ test "the report and the exit code agree with the model" (seed: u64) with scenar
       // The files are compared too, so that a failure shows them.
       expect (model.observed(result.stdout, result.exit_code), world.texts())
         == (model.predict(world), world.texts())
+    }
+  })
+}
+
+test "a secret changes no verdict, and no word of it is printed" (seed: u64) with scenarios {
+  set_time_limit(120s)
+  with_files([], () => {
+    var rng = random.new(seed)
+    for _ in 0..20 {
+      world = worlds.draw(edit rng)
+      secret = worlds.Key.all[rng.below(worlds.Key.all.size)]
+      result = run_world(world, more_rules: "secret **.{secret.path}")
+      predicted = model.predict(world)
+      expect result.exit_code == predicted.exit_code
+      expect result.stdout.lines().last() == predicted.summary
+
+      // A word of one character may be a line's number or a count.
+      leaks =
+        world.secret_words(secret).filter(word => word.size > 1 and result.stdout.contains(word))
+      expect (leaks, secret, world.texts()) == ([], secret, world.texts())
     }
   })
 }

@@ -37,6 +37,34 @@ test "anything else is no quantity" {
     is none
 }
 
+test "sizes are equal exactly when their bytes are" (a: u16, b: u16, near: u8) {
+  units = [("B", 1), ("kB", 1_000), ("KiB", 1_024), ("MB", 1_000_000), ("Mi", 1_048_576)]
+  (unit, bytes) = each(units)
+  total = Int(a) * bytes
+  expect is_equal("{a}{unit}", "{total}B") and is_unequal("{a}{unit}", "{total + near + 1}B")
+  expect is_equal("{a}{unit}", "{b}{unit}") == (a == b)
+}
+
+test "each unit has its own length" {
+  for (names, nanoseconds) in [
+    ("ns nanosecond nanoseconds", 1),
+    ("us µs microsecond microseconds", 1_000),
+    ("ms millisecond milliseconds", 1_000_000),
+    ("s sec secs second seconds", 1_000_000_000),
+    ("m min mins minute minutes", 60_000_000_000),
+    ("h hr hrs hour hours", 3_600_000_000_000),
+    ("d day days", 86_400_000_000_000),
+    ("w week weeks", 604_800_000_000_000),
+  ] {
+    for name in names.words() { expect is_equal("1{name}", "{nanoseconds}ns") }
+  }
+
+  for power, prefix in ["K", "M", "G", "T", "P"] {
+    expect is_equal("1{prefix}B", "{1000.pow(power + 1)}B")
+    expect is_equal("1{prefix}iB", "{1024.pow(power + 1)}B")
+  }
+}
+
 test "hours, minutes and seconds add up" (hours: u16, minutes: u16, seconds: u16) {
   total = Int(hours) * 3600 + Int(minutes) * 60 + seconds
   expect is_equal("{hours}h{minutes}m{seconds}s", "{total * 1000}ms")

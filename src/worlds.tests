@@ -184,3 +184,29 @@ pub fn draw(edit rng: Rng) -> World {
   rng = artist.rng
   world
 }
+
+// Returns each word that a secret, or a key that it's built from, is ever given: by any file,
+// overridden or not, or by any fallback, used or not.
+pub fn World.secret_words(self, secret: Key) -> List<Text> {
+  var words = List<Text>(), keys: List<Key> = [secret], done = 0
+  while copy keys.get(done) is some(key) {
+    done += 1
+    for statement in @files.flat_map(file => file) {
+      :set(owner, formula) = statement else continue
+      match formula {
+        :word(word) => if owner == key { words.push(word) }
+        :references(all) => for reference in all {
+          if owner == key { keys.push_unique(reference.target) }
+          if reference.target != key { continue }
+          match reference.fallback {
+            some(:word(word)) => words.push(word)
+            some(:key(other)) => keys.push_unique(other)
+            none => {}
+          }
+        }
+      }
+    }
+  }
+
+  words
+}
