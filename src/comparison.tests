@@ -47,6 +47,14 @@ test "different routes to the same value are no drift" {
   expect found(`t: 30s;u: ?t=${t}`, `x: ${t}`, "t: 0.5m;x: 30000ms") == ""
 }
 
+test "what's built from values that are the same is the same, however they were built" {
+  base = `t: 60s;url: ${options}&idle=${idle}`
+  (staging, production) = ("options: wait=60s;idle: 1m", `options: wait=${t};idle: 60s`)
+  expect found(base, staging, production) == ""
+  expect found(base, staging, production, "must-differ url")
+    == "url broken staging:1+production:1 staging:2+production:2"
+}
+
 test "a number's spelling matters once it's inside a text" {
   image = `v: 1.1;image: app:${v}`
   expect found(image, "", "v: 1.10", each("", "same v")) == "image drift production:1"

@@ -3,21 +3,12 @@ import ./quantity { Quantity }
 
 // A duration or a size keeps its meaning inside a longer text, so `?wait=30s` and `?wait=0.5m` are
 // the same if a reference put the duration there.
-type Piece = text(Text) | measure(Quantity)
+data Measure { start: Size, end: Size, quantity: Quantity }
 
-pub type Value { pub readonly text: Text, is_quoted: Bool, pieces: List<Piece> }
-  // With no duration or size in it, its pieces are just its text.
-  claim if is_plain(@pieces) { spelled(@pieces) == @text }
+// `measures` are in the order that they have in the text.
+pub type Value { pub readonly text: Text, is_quoted: Bool, measures: List<Measure> }
 
-spec fn is_plain(pieces: [Piece]) -> Bool {
-  every piece in pieces { piece is :text(_) }
-}
-
-spec fn spelled(pieces: [Piece]) -> [u8] {
-  pieces.flat_map(piece => if piece is :text(text) { text.bytes } else { [] })
-}
-
-pub spec fn Value.has_measure(self) -> Bool { not is_plain(@pieces) }
+pub spec fn Value.has_measure(self) -> Bool { not @measures.is_empty() }
 
 fn measure_in(text: Str) -> Quantity? {
   found = try quantity.parse(text)
@@ -28,8 +19,8 @@ fn measure_in(text: Str) -> Quantity? {
 pub fn Value.new(text: Str, is_quoted: Bool = false) -> Value {
   claim result.text == text and result.has_measure() == (measure_in(text) is not none)
 
-  piece: Piece = if measure_in(text) is some(measure) { :measure(measure) } else { :text(text) }
-  Value { text, is_quoted, pieces: [piece] }
+  found = measure_in(text) else return Value { text, is_quoted, measures: [] }
+  Value { text, is_quoted, measures: [Measure { start: 0, end: text.size, quantity: found }] }
 }
 
 // Returns the value that's made by writing these one after another.
@@ -42,34 +33,16 @@ pub fn join(parts: [Value]) -> Value {
   if parts is [only] { return only }
   text = parts.map(part => part.text).join("")
   if measure_in(text) is not none { return Value(text) }
-  var pieces = List<Piece>(), pending = ""
-  for at, part in parts {
-    invariant is_plain(pieces) == every each in parts[..at] { is_plain(each.pieces) }
-    invariant if is_plain(pieces) {
-      spelled(pieces) + pending == parts[..at].flat_map(each => each.text.bytes)
+  var measures = List<Measure>(), offset = 0
+  for part in parts {
+    for each in part.measures {
+      measures.push(Measure { ..each, start: offset + each.start, end: offset + each.end })
     }
 
-    spec before = spelled(pieces) + pending
-    spec was_plain = is_plain(pieces)
-    for index, piece in part.pieces {
-      invariant is_plain(pieces) == (was_plain and is_plain(part.pieces[..index]))
-      invariant if is_plain(pieces) {
-        spelled(pieces) + pending == before + spelled(part.pieces[..index])
-      }
-
-      match piece {
-        :text(more) => pending.add(more)
-        :measure(_) => {
-          if not pending.is_empty() { pieces.push(:text(replace(edit pending, ""))) }
-          pieces.push(piece)
-        }
-      }
-    }
+    offset += part.text.size
   }
 
-  prove text == parts.flat_map(each => each.text.bytes)
-  if not pending.is_empty() { pieces.push(:text(pending)) }
-  Value { text, is_quoted: true, pieces }
+  Value { text, is_quoted: true, measures }
 }
 
 table flag_of(word: Str) -> Bool? {
@@ -99,9 +72,30 @@ spec fn is_equal_quantity(a: Str, b: Str) -> Bool {
   quantity.parse(a) is some(x) and quantity.parse(b) is some(y) and x == y
 }
 
+fn Value.measure_at(self, start: Int) -> read Measure? {
+  found = try @measures.get(@measures.partition_point(each => each.start < start))
+  if found.start == start { found } else { none }
+}
+
 // Returns whether one can stand for the other inside a longer text. 1.10 can't stand for 1.1 there.
 pub fn Value.is_same_in_text(self, other: Value) -> Bool {
-  @text == other.text or @pieces == other.pieces
+  if @text == other.text { return true }
+
+  // The texts agree up to these offsets. A measure with no counterpart is compared as text, since
+  // the other value may spell it out.
+  var ours = 0, theirs = 0
+  for measure in @measures {
+    counterpart = other.measure_at(theirs + measure.start - ours) else continue
+    if counterpart.quantity != measure.quantity { continue }
+    if @text.bytes[ours..measure.start] != other.text.bytes[theirs..counterpart.start] {
+      return false
+    }
+
+    ours = measure.end
+    theirs = counterpart.end
+  }
+
+  @text.bytes[ours..] == other.text.bytes[theirs..]
 }
 
 pub fn Value.is_same(self, other: Value) -> Bool {

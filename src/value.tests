@@ -31,6 +31,47 @@ test "a text with a duration in it is told apart by the rest" {
   expect not wait.is_same(joined(["?a=", "30s"])) and not wait.is_same(Value("30s"))
 }
 
+test "a duration that one side spells out doesn't keep another from being the same" {
+  expect joined(["?a=60s&b=", "1m"]).is_same(joined(["?a=", "60s", "&b=", "60s"]))
+  expect not joined(["?a=61s&b=", "1m"]).is_same(joined(["?a=", "60s", "&b=", "60s"]))
+}
+
+// A word in a text, which either a reference put there or the text spells out.
+table Word | spelling: Str | seconds: Int? {
+  minute   | "1m"          | 60
+  sixty    | "60s"         | 60
+  longer   | "61s"         | 61
+  name     | "é"           | none
+}
+
+data Use { word: Word, is_referred_to: Bool }
+
+fn built_from(uses: [Use]) -> Value {
+  join(uses.map(each => {
+    if each.is_referred_to {
+      joined(["/", each.word.spelling])
+    } else {
+      Value("/{each.word.spelling}")
+    }
+  }))
+}
+
+fn is_alike(a: Use, b: Use) -> Bool {
+  a.word == b.word or (a.is_referred_to and b.is_referred_to and a.word.seconds == b.word.seconds)
+}
+
+test "texts are the same exactly when each of their words is" {
+  uses =
+    Word.all.flat_map(word => [true, false].map(is_referred_to => Use { word, is_referred_to }))
+  texts = uses.flat_map(first => uses.map(second => [first, second]))
+  for a in texts {
+    for b in texts {
+      expect (a, b, built_from(a).is_same(built_from(b)))
+        == (a, b, is_alike(a[0], b[0]) and is_alike(a[1], b[1]))
+    }
+  }
+}
+
 test "parts can make up a duration" { expect joined(["120", "s"]).is_same(Value("2m")) }
 
 test "the order of a comparison doesn't matter" (a: Text, b: Text, is_quoted: Bool) {
