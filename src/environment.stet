@@ -27,10 +27,12 @@ pub data Written { scalar: Scalar, line: Line }
 
 // A setting that's removed stays in the tree without a value, so that its removal can be traced.
 pub data Setting {
+  key: Text = "",  // its name among its parent's children
   depth: Size,
   shape: Shape = :implied,
   children: Map<Text, Id> = Map(),
   entries: List<Id> = [],  // a list's children, in the order they were written
+  position: Size? = none,  // among its parent's entries, when it was last added
   written: Written? = none,
   overridden: List<Written> = [],  // its earlier values
   is_tagged_secret: Bool = false,  // by any file, even if a later one overrides it
@@ -61,7 +63,7 @@ fn Environment.child(edit self, parent: Id, name: Str, line: Line) -> Id {
   }
 
   id = @settings.size
-  @settings.push(Setting { depth })
+  @settings.push(Setting { key: name, depth })
   @settings[parent].children[name] = id
   id
 }
@@ -91,7 +93,10 @@ pub fn Environment.locate(edit self, steps: [Step], line: Line) -> Id {
 fn Environment.mark_added(edit self, parent: Id, id: Id, line: Line) {
   if @settings[id].added_at is not none { return }
   @settings[id].added_at = line
-  if @settings[parent].shape.is_list { @settings[parent].entries.push(id) }
+  if @settings[parent].shape.is_list {
+    @settings[id].position = @settings[parent].entries.size
+    @settings[parent].entries.push(id)
+  }
 }
 
 fn Environment.clear(edit self, id: Id, line: Line) {

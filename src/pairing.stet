@@ -98,26 +98,38 @@ pub fn Pairing.resolved(self, pair: PairId, side: Side) -> read Resolved? {
   @sides.on(side).resolved[try @pairs[pair].ids.on(side)]
 }
 
-fn Pairing.step_on(self, pair: PairId, side: Side?) -> Step {
-  step = @pairs[pair].step
-  if step.is_entry and side is some(chosen) and @pairs[pair].ids.on(chosen) is some(id) {
-    return Step { ..step, name: resolved_name(@sides.on(chosen), id) else step.name }
-  }
-
-  step
-}
-
-// Returns the pair's path in the report, or with `as_named_by`, the path that one environment knows
-// it by. They differ if an entry's name is repeated, or isn't the same on both sides.
-pub fn Pairing.steps(self, pair: PairId, as_named_by: Side? = none) -> List<Step> {
-  var steps = List<Step>(), at = pair
+// Returns the pair and the sections and lists that it's inside, outermost first, without the root.
+pub fn Pairing.lineage(self, pair: PairId) -> List<PairId> {
+  var lineage = List<PairId>(), at = pair
   while @pairs[at].parent is some(parent) {
-    steps.push(@step_on(at, as_named_by))
+    lineage.push(at)
     at = parent
   }
 
-  steps.reverse()
-  steps
+  lineage.reverse()
+  lineage
+}
+
+// Returns the pair's path in the report.
+pub fn Pairing.steps(self, pair: PairId) -> List<Step> {
+  @lineage(pair).map(each => copy @pairs[each].step)
+}
+
+// Returns all that the last step of its path goes by. An entry has its name in the report, and in
+// each environment a resolved name, a name as it was written and a position.
+pub fn Pairing.names(self, pair: PairId) -> List<Text> {
+  step = @pairs[pair].step
+  var names: List<Text> = [step.name]
+  if not step.is_entry { return names }
+  for side in Side.all {
+    id = @pairs[pair].ids.on(side) else continue
+    entry = @sides.on(side).setting(id)
+    names.push_unique(entry.key)
+    if resolved_name(@sides.on(side), id) is some(name) { names.push_unique(name) }
+    if entry.position is some(position) { names.push_unique("{position}") }
+  }
+
+  names
 }
 
 // These are `pair_of` and `resolved` for claims, which need an answer for any id.

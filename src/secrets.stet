@@ -15,13 +15,14 @@ pub fn Secrets.has(self, pair: PairId) -> Bool { @is_secret[pair] }
 // Fails if a rule names a setting that doesn't exist, since a misspelling would print the secret.
 fn marked(pairing: Pairing, rules: [Rule]) -> List<Bool> {
   marks = rules.filter(rule => rule.expectation is :secret)
+  names = List.filled_by(pairing.pairs.size, pair => pairing.names(pair))
   var is_marked = List<Bool>(), is_used = List.filled(marks.size, false)
   for pair in 0..pairing.pairs.size {
-    paths = [pairing.steps(pair), pairing.steps(pair, :staging), pairing.steps(pair, :production)]
+    steps: List<read List<Text>> = pairing.lineage(pair).map(each => names[each])
     var is_covered = Side.all.any(side => pairing.setting(pair, side)?.is_tagged_secret == true)
       or (pairing.pairs[pair].parent is some(parent) and is_marked[parent])
     for index, rule in marks {
-      if paths.any(steps => rule.pattern.covers(steps)) {
+      if rule.pattern.covers_any(steps) {
         is_used[index] = true
         is_covered = true
       }

@@ -136,3 +136,25 @@ test "a secret covers an entry by its own name, whatever the report calls it" {
   expect not printed(named_by_reference, "env: a;s[0].pw: hunter2", "env: b", "secret s[a-*].pw")
     .contains("hunter2")
 }
+
+// In each of these, the pattern names the entry that holds hunter2 as the report doesn't.
+table Alias         | own: Str                                      | pattern: Str {
+  repeated_name     | `s: [{name: db, pw: x1}, {name: db, pw: hunter2}]` | "s[db].p*"
+  position          | `s: [{name: a}, {name: db, pw: hunter2}]`     | "s[1].p*"
+  written_position  | "s[7].name: db;s[7].pw: hunter2"              | "s[7].p*"
+  written_name      | `s: [{name: db, pw: hunter2}];s[db].name: b`  | "s[db].p*"
+  written_reference | `e: a;s: [{name: "${e}", pw: hunter2}]`       | `s[${e}].p*`
+  name_and_position | `s: [{name: a, t: [{name: b, pw: hunter2}]}]` | "s[a].t[0].p*"
+}
+
+test "a secret covers an entry by any name that it has, in either environment" {
+  alias = each(Alias.all)
+  (staging, production) = each((alias.own, ""), ("", alias.own))
+  expect printed("", staging, production, "").contains("hunter2")
+  expect not printed("", staging, production, "secret {alias.pattern}").contains("hunter2")
+}
+
+test "a secret at one position leaves the other entries shown" {
+  own = `s: [{name: a, pw: public}, {name: b, pw: hunter2}]`
+  expect printed("", own, "", "secret s[1].pw").contains(`"public"`)
+}
