@@ -111,11 +111,11 @@ test "an error never quotes the file" with scenarios {
   })
 }
 
-fn run_world(world: World, more_rules: Str = "") -> CommandResult {
+fn run_world(world: World, more_rules: Str = "", options: Str = "") -> CommandResult {
   for (name, text) in world.texts() { scenarios.write_file("./{name}", text) }
   scenarios.write_file("./more", more_rules)
   lists = if world.replaces_lists { " --replace-lists" } else { "" }
-  run_command("-b base.yaml -s staging.yaml -p production.yaml -e rules -e more{lists}")
+  run_command("-b base.yaml -s staging.yaml -p production.yaml -e rules -e more{lists}{options}")
 }
 
 test "the report and the exit code agree with the model" (seed: u64) with scenarios {
@@ -129,6 +129,21 @@ test "the report and the exit code agree with the model" (seed: u64) with scenar
       // The files are compared too, so that a failure shows them.
       expect (model.observed(result.stdout, result.exit_code), world.texts())
         == (model.predict(world), world.texts())
+    }
+  })
+}
+
+test "--quiet leaves out the expected differences, and nothing else" (seed: u64) with scenarios {
+  set_time_limit(120s)
+  with_files([], () => {
+    var rng = random.new(seed)
+    for _ in 0..10 {
+      world = worlds.draw(edit rng)
+      result = run_world(world, options: " --quiet")
+      var predicted = model.predict(world)
+      predicted.items.retain(item => not item.starts_with("Expected differences"))
+      expect (model.observed(result.stdout, result.exit_code), world.texts())
+        == (predicted, world.texts())
     }
   })
 }

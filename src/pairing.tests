@@ -40,3 +40,29 @@ test "names are resolved before they're compared" {
 test "entries that are named by the same references pair up" {
   expect listed("s:;- name: $\{x}-q", "x: a", "x: b") == `s[${x}-q].name=a-q/b-q x=a/b`
 }
+
+test "entries with different names don't pair just because they have the same position" {
+  expect listed("", "s[0].name: a", "s[0].name: b") == "s[a].name=a/- s[b].name=-/b"
+}
+
+test "an entry that pairs by its name doesn't pair by its references too" {
+  expect listed("s:;- name: $\{x}", "x: a;s:;- name: b", "x: b")
+    == "s[a].name=a/- s[b].name=b/b x=a/b"
+}
+
+// The claims on a comparison are about pairs, so they'd miss a setting that's in none, or in two.
+test "each setting is in exactly one pair, however its entry is named" {
+  names = ["a", "b", "a#2", "0", `${x}`]
+  lists = names.flat_map(first => names.map(second => "s:;- name: {first};- name: {second};- n: 1"))
+  for staging in lists {
+    for production in lists {
+      pairing = stacks.paired("", "x: a;{staging}", "x: b;{production}")
+      for side in Side.all {
+        ids = pairing.pairs.filter_map(pair => pair.ids.on(side))
+        all = List.filled_by(pairing.sides.on(side).resolved.size, id => id)
+        expect (ids.sorted(), staging, production) == (all, staging, production)
+        expect ids.all(id => pairing.pairs[pairing.pair_of(side, id)].ids.on(side) == id)
+      }
+    }
+  }
+}

@@ -21,6 +21,7 @@ test "inside a text, durations keep their meaning and numbers keep their spellin
   expect joined(["?wait=", "30s"]).is_same(Value("?wait=30s"))
   expect not joined(["?wait=", "30s"]).is_same(joined(["?wait=", "31s"]))
   expect not joined(["app:", "1.10"]).is_same(joined(["app:", "1.1"]))
+  expect not joined(["1", ".", "10"]).is_same(each(joined(["1", ".", "1"]), Value("1.1")))
 }
 
 test "a text with a duration in it is told apart by the rest" {
