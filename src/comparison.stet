@@ -224,6 +224,11 @@ pub fn compare(pairing: Pairing, rules: [Rule]) -> Comparison {
     }
   }
 
+  // A misspelled rule doesn't go unnoticed.
+  claim every rule in rules {
+    result.unused_rules.has(rule) or is_in_use(rule, pairing, rules)
+  }
+
   // If the team expects no differences, any one of them is a surprise, and nothing else is.
   spec expects_nothing = every rule in rules { rule.expectation is :secret }
   claim if expects_nothing {
@@ -236,7 +241,7 @@ pub fn compare(pairing: Pairing, rules: [Rule]) -> Comparison {
   links =
     Graph.of(references, (edit links, each) => for target in each.shared { links.add(target) })
   order = links.reverse_toposort() catch _ { panic("resolving refuses a cycle") }
-  var done = List<Finding?>.filled(pairing.pairs.size, none), used = Set<source.Line>()
+  var done = List<Finding?>.filled(pairing.pairs.size, none), used = Set<Rule>()
   for at, pair in order {
     invariant done.size == pairing.pairs.size
     invariant every seen in order[..at] {
@@ -254,6 +259,8 @@ pub fn compare(pairing: Pairing, rules: [Rule]) -> Comparison {
     invariant every each in done {
       if each is some(found) and found.follows { are_excused(found.inputs, done) }
     }
+
+    invariant every rule in used { is_in_use(rule, pairing, rules) }
 
     invariant if expects_nothing {
       every each in done {
@@ -276,7 +283,7 @@ pub fn compare(pairing: Pairing, rules: [Rule]) -> Comparison {
     }
 
     prove if expects_nothing { not finding.follows and not finding.is_accounted_for }
-    for rule in covering { used.add(rule.line) }
+    for rule in covering { used.add(rule) }
     done[pair] = finding
   }
 
@@ -295,11 +302,16 @@ pub fn compare(pairing: Pairing, rules: [Rule]) -> Comparison {
     found.pair < done.size and identical(done[found.pair], some(found))
   }
 
-  Comparison { findings, unused_rules: rules.filter(rule => not used.has(rule.line)) }
+  Comparison { findings, unused_rules: rules.filter(rule => not used.has(rule)) }
 }
 
 pub fn Comparison.has_surprises(self) -> Bool {
-  claim every found in @findings { result or found.verdict is :same | :expected }
+  spec has_bad_verdict = any found in @findings { found.verdict is not :same | :expected }
+  spec has_idle_demand = any rule in @unused_rules {
+    rule.expectation is :must_differ | :same | :scale(_) | :replace(_, _)
+  }
+
+  claim result == (has_bad_verdict or has_idle_demand)
 
   @findings.any(finding => finding.verdict.is_surprise)
     or @unused_rules.any(rule => rule.expectation.is_demand())

@@ -74,3 +74,11 @@ spec fn are_excused(inputs: [PairId], done: [Finding?]) -> Bool {
     input < done.size and done[input] is some(found) and found.is_accounted_for
   }
 }
+
+spec fn is_in_use(rule: Rule, pairing: Pairing, rules: [Rule]) -> Bool {
+  any pair in 0..pairing.pairs.size {
+    has_value(pairing, pair)
+      and rules_on(pairing, pair, rules) returns _
+      and rules_on(pairing, pair, rules).has(rule)
+  }
+}
