@@ -10,6 +10,8 @@ SPEC.md is a brief, so these are guesses that the owner should confirm.
 - **Is 1GB 1000MB or 1024MB?** It's 1000MB, and 1GiB is 1024MiB. `m` means minutes, and never
   megabytes or millicores. A bare number has no unit, so `30` differs from `30s`.
 - **Is 1.10 the same as 1.1?** Yes, unless either is in quotes, as a version should be.
+- **Is a part of a secret secret?** Only a whole copy is found. One line of a multi-line key, or a
+  secret's base64, is printed if it was pasted into a setting that isn't marked.
 
 ## Rules that must always hold
 1. Values that resolve to the same thing are never reported as drift.
@@ -30,7 +32,7 @@ Files
 - Layers merge entries by their names as written. Repeats of a name become `run`, `run#2` and so on.
 
 References
-- `${a:-b}` falls back if `a` is unset or empty, and `${a:b}` only if it's unset.
+- `${a:-b}` falls back if `a` is unset or resolves to empty, and `${a:b}` only if it's unset.
 - The process's environment is never read. Supply `${HOME}` in a file, or `ignore` what uses it.
 - A reference to a whole section or list is unresolved, as are a shell's `:?`, `:+` and `:=`.
 - A cycle stops the run, even if a value only refers to its own earlier value.
@@ -39,11 +41,13 @@ References
 Comparing
 - Identical text is the same with or without quotes. Unquoted, `true`, `yes` and `on` are the same
   in any case, as are their opposites. A number with a leading zero is text.
-- A duration or a size that a reference puts inside a text keeps its meaning. A number doesn't, so
-  `app:${version}` differs between 1.10 and 1.1.
+- A duration or a size that references put inside both texts keeps its meaning. Against one that's
+  spelled out, it's compared as text. So is a number, so `app:${version}` differs between 1.10 and
+  1.1.
 - An empty list or section is the same as none. An empty text isn't.
 - Entries whose resolved names have no match still pair if both are written as `${env}-orders`.
 - A setting that one side lacks is drift despite `may-differ`, `must-differ`, `scale` or `replace`.
+- A pattern names a list's entry as the report does, so `users[0]` misses an entry that has a name.
 - A rule that matches no setting is listed. It's a surprise if it's `must-differ`, `same`, `scale`
   or `replace`.
 
@@ -53,7 +57,10 @@ Tracing
 
 Secrets
 - A setting that's secret in one environment is secret in both. Its overridden values and its
-  fallbacks are secret too. A `secret` pattern ignores case.
+  fallbacks, used or not, are secret too, as is what they're built from.
+- Unlike other patterns, a `secret` one ignores case, and also finds a list's entry by its position
+  or by its name in either environment, as written or resolved.
+- A key that wins over one that YAML's `<<` merged in keeps that one's `!secret` tag.
 - A `secret` rule with no wildcard that names no setting stops the run, in case it's misspelled.
 - A secret's text is hidden in values, keys and rules, however short it is, but not in file names,
   line numbers or the report's own words. A copy is found if it's whole, as written or URL-encoded.
