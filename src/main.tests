@@ -167,3 +167,10 @@ test "a secret changes no verdict, and no word of it is printed" (seed: u64) wit
     }
   })
 }
+
+test "a list's entries are all compared when its keys are sorted as text" with scenarios {
+  sorted = List.filled_by(12, position => "hosts[{position}]=h{position}").sorted().join("\n")
+  with_files([("s.properties", sorted), ("p.properties", sorted.replace("h10", "other"))], () => {
+    expect run_command("-s s.properties -p p.properties").stdout.ends_with("11 same, 1 drifted\n")
+  })
+}
