@@ -1,0 +1,67 @@
+// A list is the same list whether it's written with dashes, or a key at a time in any order.
+import random { Rng }
+import ./comparison
+import ./stacks
+
+// An entry is a value, a section or a section with a name. Each holds v0, v1 and so on.
+type Entry = value | unnamed | named
+
+fn drawn(edit rng: Rng) -> List<Entry> {
+  List.filled_by(1 + rng.below(12), _ => Entry.all[rng.below(Entry.all.size)])
+}
+
+fn with_dashes(entries: [Entry]) -> Text {
+  var text = "s:"
+  for at, entry in entries {
+    text.add(match entry {
+      :value => ";- v{at}"
+      :unnamed => ";- v: v{at}"
+      :named => ";- name: n{at};  v: v{at}"
+    })
+  }
+
+  text
+}
+
+fn key_of(entry: Entry, at: Int) -> Text {
+  if entry is :value { "s[{at}]" } else { "s[{at}].v" }
+}
+
+fn with_keys(entries: [Entry], edit rng: Rng) -> Text {
+  var lines = List<Text>()
+  for at, entry in entries {
+    lines.push("{key_of(entry, at)}: v{at}")
+    if entry is :named { lines.push("s[{at}].name: n{at}") }
+  }
+
+  rng.shuffle(edit lines)
+  lines.join(";")
+}
+
+// Lists each setting that differs, as staging's value and production's.
+fn differences(base: Str, staging: Str, production: Str) -> List<Text> {
+  pairing = stacks.paired(base, staging, production)
+  surprises = comparison.compare(pairing, []).findings.filter(found => found.verdict.is_surprise)
+  surprises.map(found => {
+    values = comparison.values_of(pairing, found.pair)
+    "{values.staging?.text else "-"}/{values.production?.text else "-"}"
+  })
+}
+
+test "a list has the same entries however it's written" (seed: u64) {
+  var rng = random.new(seed)
+  entries = drawn(edit rng)
+  keys = with_keys(entries, edit rng)
+  expect (differences("", with_dashes(entries), keys), keys) == ([], keys)
+}
+
+test "a position names the entry that's there, in a reference or an override" (seed: u64) {
+  var rng = random.new(seed)
+  entries = drawn(edit rng)
+  at = rng.below(entries.size)
+  key = key_of(entries[at], at)
+  for list in [with_dashes(entries), with_keys(entries, edit rng)] {
+    expect (differences(list, "x: $\{{key}}", "x: other"), list) == (["v{at}/other"], list)
+    expect (differences(list, "", "{key}: other"), list) == (["v{at}/other"], list)
+  }
+}
