@@ -30,6 +30,8 @@ Files
 - A repeated key is refused in YAML and JSON. In the other formats, the last one wins.
 - YAML's other tags, `?` keys and multiple documents are refused, as is nesting beyond 200 levels.
 - Layers merge entries by their names as written. Repeats of a name become `run`, `run#2` and so on.
+- In a key or a reference, `s[2]` is the entry named `2`, or else the third. Keys may come in any
+  order, and removing an entry doesn't move the others up.
 
 References
 - `${a:-b}` falls back if `a` is unset or resolves to empty, and `${a:b}` only if it's unset.
@@ -44,6 +46,7 @@ Comparing
 - A duration or a size that references put inside both texts keeps its meaning. Against one that's
   spelled out, it's compared as text. So is a number, so `app:${version}` differs between 1.10 and
   1.1.
+- Where only some entries have names, the report numbers the others without counting those.
 - An empty list or section is the same as none. An empty text isn't.
 - Entries whose resolved names have no match still pair if both are written as `${env}-orders`.
 - A setting that one side lacks is drift despite `may-differ`, `must-differ`, `scale` or `replace`.

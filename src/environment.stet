@@ -31,8 +31,9 @@ pub data Setting {
   depth: Size,
   shape: Shape = :implied,
   children: Map<Text, Id> = Map(),
-  entries: List<Id> = [],  // a list's children, in the order they were written
-  position: Size? = none,  // among its parent's entries, when it was last added
+  entries: Map<Int, Id> = Map(),  // a list's children by position, which may have gaps
+  next_position: Int = 0,         // past all of its entries
+  position: Int? = none,          // among its parent's entries, when it was last added
   written: Written? = none,
   overridden: List<Written> = [],  // its earlier values
   is_tagged_secret: Bool = false,  // by any file, even if a later one overrides it
@@ -45,6 +46,11 @@ fn Setting.drop_value(edit self) -> Bool {
   written = @written.take() else return false
   @overridden.push(written)
   true
+}
+
+// A list's entry that was given no name has its position for a key.
+pub fn Setting.is_keyed_by_position(self) -> Bool {
+  @position is some(position) and @key.cut('#').0 == "{position}"
 }
 
 pub type Environment {
@@ -68,6 +74,8 @@ fn Environment.child(edit self, parent: Id, name: Str, line: Line) -> Id {
   id
 }
 
+fn position_in(step: Step) -> Size? { Size.of(try step.name.to_int()) }
+
 // A number that isn't the name of an entry is a position in the list.
 fn Environment.child_at_step(edit self, parent: Id, step: Step, line: Line) -> Id {
   if @settings[parent].children.get(step.name) is some(found)
@@ -75,7 +83,7 @@ fn Environment.child_at_step(edit self, parent: Id, step: Step, line: Line) -> I
     return found
   }
 
-  if step.name.to_int() is some(position)
+  if position_in(step) is some(position)
       and @settings[parent].entries.get(position) is some(found) {
     return found
   }
@@ -90,13 +98,17 @@ pub fn Environment.locate(edit self, steps: [Step], line: Line) -> Id {
   id
 }
 
-fn Environment.mark_added(edit self, parent: Id, id: Id, line: Line) {
+// An entry that's given no position goes last, unless it has one from before it was removed.
+fn Environment.mark_added(edit self, parent: Id, id: Id, line: Line, given: Size? = none) {
   if @settings[id].added_at is not none { return }
   @settings[id].added_at = line
-  if @settings[parent].shape.is_list {
-    @settings[id].position = @settings[parent].entries.size
-    @settings[parent].entries.push(id)
-  }
+  if not @settings[parent].shape.is_list { return }
+  if @settings[id].position is some(held) and @settings[parent].entries.get(held) == id { return }
+  position: Int = given else @settings[parent].next_position
+  @settings[id].position = position
+  edit list = @settings[parent]
+  list.entries[position] = id
+  list.next_position = max(list.next_position, position + 1)
 }
 
 fn Environment.clear(edit self, id: Id, line: Line) {
@@ -104,6 +116,7 @@ fn Environment.clear(edit self, id: Id, line: Line) {
   edit setting = @settings[id]
   setting.shape = :implied
   setting.entries.clear()
+  setting.next_position = 0
   if setting.drop_value() { setting.removed_at = line }
 }
 
@@ -121,7 +134,7 @@ fn Environment.add_path(edit self, start: Id, key: Str, line: Line) -> Id {
     }
 
     id = @child_at_step(parent, step, line)
-    @mark_added(parent, id, line)
+    @mark_added(parent, id, line, position_in(step))
     parent = id
   }
 
@@ -147,17 +160,14 @@ pub fn unused_name(edit used: Map<Text, Int>, name: Str) -> Text {
   candidate
 }
 
-// An entry with no name is known by its position among those that have none.
 fn Environment.set_list(edit self, id: Id, entries: [Node], line: Line) {
   is_named = not entries.is_empty() and entries.all(entry => name_of(entry) is not none)
   if not (is_named and @lists is :merge and @settings[id].shape is :named_list) { @clear(id, line) }
   @settings[id].shape = if is_named { :named_list } else { :plain_list }
-  var used = Map<Text, Int>(), unnamed = 0
-  for entry in entries {
-    name = name_of(entry)
+  var used = Map<Text, Int>()
+  for position, entry in entries {
     entry_line = Line { ..line, number: entry.line }
-    child = @child(id, unused_name(edit used, name else "{unnamed}"), entry_line)
-    if name is none { unnamed += 1 }
+    child = @child(id, unused_name(edit used, name_of(entry) else "{position}"), entry_line)
     @mark_added(id, child, entry_line)
     @set(child, entry, line.file)
   }

@@ -65,3 +65,12 @@ test "a position names the entry that's there, in a reference or an override" (s
     expect (differences(list, "", "{key}: other"), list) == (["v{at}/other"], list)
   }
 }
+
+test "repeats of a name are in the order of their positions, and not of their keys" {
+  keys = "s[1].name: a;s[1].v: 2;s[0].name: a;s[0].v: 1"
+  expect differences("", `s: [{name: a, v: 1}, {name: a, v: 2}]`, keys) == []
+}
+
+test "an entry whose name is a number isn't paired with the one at that position" {
+  expect differences("", `s: [{name: 0, v: 1}, {v: 2}]`, `s: [{v: 2}, {name: 0, v: 1}]`) == []
+}

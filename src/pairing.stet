@@ -28,15 +28,37 @@ fn resolved_name(side: Resolution, entry: Id) -> Text? {
   side.resolved[name]?.value.text
 }
 
-// A list's entry goes by its resolved name. Children that exist get first choice of a name.
+// An entry goes by its resolved name. Those with no name come last, and go by their positions, not
+// counting the others, which may be in any order.
+fn child_names(side: Resolution, parent: Setting) -> Map<Id, Text> {
+  var names = Map<Id, Text>(), unnamed = Map<Id, Text>()
+  for position in parent.entries.keys().sorted() {
+    id = parent.entries[position]
+    name = resolved_name(side, id)
+    if name is none and side.setting(id).is_keyed_by_position() {
+      unnamed[id] = "{position - names.size}"
+    } else {
+      names[id] = name else side.setting(id).key
+    }
+  }
+
+  for id, number in unnamed { names[id] = number }
+  for key, id in parent.children {
+    if not names.has(id) { names[id] = key }
+  }
+
+  names
+}
+
+// Children that exist get first choice of a name.
 fn children_by_name(side: Resolution, parent: Id?) -> Map<Text, Child> {
   var named = Map<Text, Child>(), used = Map<Text, Int>()
-  setting = side.setting(parent else return named)
+  names = child_names(side, side.setting(parent else return named))
   for exists in [true, false] {
-    for key, id in setting.children {
-      if (side.setting(id).added_at is not none) != exists { continue }
-      name = if setting.shape.is_list { resolved_name(side, id) else key } else { key }
-      named[environment.unused_name(edit used, name)] = Child { id, key }
+    for id, name in names {
+      child = side.setting(id)
+      if (child.added_at is not none) != exists { continue }
+      named[environment.unused_name(edit used, name)] = Child { id, key: child.key }
     }
   }
 
