@@ -46,3 +46,8 @@ test "an entry that one side lacks is blamed as a whole" {
   expect blamed("s[b].port", "", "", "s:;- name: b;  port: 1") == "production:2"
   expect blamed("s[b].port", "s:;- name: b", "", "s:;- name: b;  port: 1") == "production:3"
 }
+
+test "a removed entry is blamed on its removal, even if it was written by position" {
+  expect blamed("s[a].name", "s[0].name: a", "", "s: null") == "production:1"
+  expect blamed("s[0]", "s:;- name: a;- x", "", "s: null") == "production:1"
+}

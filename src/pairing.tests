@@ -50,6 +50,10 @@ test "an entry that pairs by its name doesn't pair by its references too" {
     == "s[a].name=a/- s[b].name=b/b x=a/b"
 }
 
+test "a reference to an entry that isn't there doesn't take another's partner" {
+  expect listed(`s:;- name: ${x};y: ${s[b].n:-1}`, "x: a", "x: b") == `s[${x}].name=a/b y=1/1 x=a/b`
+}
+
 // The claims on a comparison are about pairs, so they'd miss a setting that's in none, or in two.
 test "each setting is in exactly one pair, however its entry is named" {
   names = ["a", "b", "a#2", "0", `${x}`]
