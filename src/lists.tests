@@ -74,3 +74,15 @@ test "repeats of a name are in the order of their positions, and not of their ke
 test "an entry whose name is a number isn't paired with the one at that position" {
   expect differences("", `s: [{name: 0, v: 1}, {v: 2}]`, `s: [{v: 2}, {name: 0, v: 1}]`) == []
 }
+
+test "all that goes with a list is blamed on the line that removed it" (seed: u64) {
+  var rng = random.new(seed)
+  entries = drawn(edit rng)
+  for list in [with_dashes(entries), with_keys(entries, edit rng)] {
+    for removal in ["s: null", "s: []", "s: off", "s: \{other: 1}"] {
+      findings = comparison.compare(stacks.paired(list, "", removal), []).findings
+      blamed = findings.flat_map(found => found.causes).flat_map(cause => cause.lines)
+      expect (Set.of(blamed.map(line => line.label())).keys(), list) == (["production:1"], list)
+    }
+  }
+}

@@ -54,6 +54,25 @@ test "a reference to an entry that isn't there doesn't take another's partner" {
   expect listed(`s:;- name: ${x};y: ${s[b].n:-1}`, "x: a", "x: b") == `s[${x}].name=a/b y=1/1 x=a/b`
 }
 
+test "an entry that's removed or only referred to doesn't change how the others pair" {
+  names = ["a", "b", "0", `${x}`]
+  lists = names.flat_map(first => names.map(second => "s:;- name: {first};- name: {second};- n: 1"))
+  gone = each("a", "b", "c", "a#2")
+  base = each("s:;- name: {gone};- 1", "y: $\{s[{gone}].m}")
+  for staging in lists {
+    for production in lists {
+      found = ["", base].map(first => {
+        listed(first, "x: a;y: 1;{staging}", "x: b;y: 1;{production}")
+          .words()
+          .map(word => word.text())
+          .sorted()
+      })
+
+      expect (found[1], staging, production) == (found[0], staging, production)
+    }
+  }
+}
+
 // The claims on a comparison are about pairs, so they'd miss a setting that's in none, or in two.
 test "each setting is in exactly one pair, however its entry is named" {
   names = ["a", "b", "a#2", "0", `${x}`]
