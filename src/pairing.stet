@@ -50,40 +50,56 @@ fn child_names(side: Resolution, parent: Setting) -> Map<Id, Text> {
   names
 }
 
-// Children that exist get first choice of a name.
-fn children_by_name(side: Resolution, parent: Id?) -> Map<Text, Child> {
-  var named = Map<Text, Child>(), used = Map<Text, Int>()
-  names = child_names(side, side.setting(parent else return named))
-  for exists in [true, false] {
-    for id, name in names {
-      child = side.setting(id)
-      if (child.added_at is not none) != exists { continue }
-      named[environment.unused_name(edit used, name)] = Child { id, key: child.key }
+// Those that exist go by their names. Those that were removed, or only referred to, go by their
+// keys.
+data Children { present: Map<Text, Child> = Map(), absent: Map<Text, Id> = Map() }
+
+fn children_of(side: Resolution, parent: Id?) -> Children {
+  var children = Children {}, used = Map<Text, Int>()
+  for id, name in child_names(side, side.setting(parent else return children)) {
+    child = side.setting(id)
+    if child.added_at is none {
+      children.absent[child.key] = id
+    } else {
+      children.present[environment.unused_name(edit used, name)] = Child { id, key: child.key }
     }
   }
 
-  named
+  children
+}
+
+// A child with no partner pairs with what's left of it, which knows the line that removed it.
+fn take_remains(edit absent: Map<Text, Id>, name: Str, child: Child) -> Id? {
+  absent.swap_remove(child.key) else absent.swap_remove(name)
 }
 
 // Entries pair by their resolved names. Those left over pair if they were written with the same
 // references, since `${env}-orders` is one queue, whatever `env` is.
-fn match_children(children: Both<Map<Text, Child>>) -> List<(Text, Both<Id?>)> {
+fn match_children(take staging: Children, take production: Children) -> List<(Text, Both<Id?>)> {
   var spare = Map<Text, Id>(), matched = List<(Text, Both<Id?>)>(), taken = Set<Id>()
-  for name, child in children.production {
-    if not children.staging.has(name) and child.key.contains(`${`) { spare[child.key] = child.id }
+  for name, child in production.present {
+    if not staging.present.has(name) and child.key.contains(`${`) { spare[child.key] = child.id }
   }
 
-  for name, child in children.staging {
-    namesake = children.production.get(name)?.id
+  for name, child in staging.present {
+    namesake = production.present.get(name)?.id
     partner = namesake else spare.get(child.key)
     if partner is some(id) { taken.add(id) }
     label = if partner == namesake { name } else { child.key }
-    matched.push((label, Both<Id?> { staging: child.id, production: partner }))
+    other = partner else take_remains(edit production.absent, name, child)
+    matched.push((label, Both<Id?> { staging: child.id, production: other }))
   }
 
-  for name, child in children.production {
+  for name, child in production.present {
     if taken.has(child.id) { continue }
-    matched.push((name, Both<Id?> { staging: none, production: child.id }))
+    other = take_remains(edit staging.absent, name, child)
+    matched.push((name, Both<Id?> { staging: other, production: child.id }))
+  }
+
+  for key in Set.of(staging.absent.keys() + production.absent.keys()) {
+    matched.push(
+      (key, Both<Id?> { staging: staging.absent.get(key), production: production.absent.get(key) })
+    )
   }
 
   matched
@@ -95,8 +111,8 @@ fn Pairing.add(edit self, pair: Pair) {
   if pair.ids.staging is some(id) { @pair_ids.staging[id] = parent }
   if pair.ids.production is some(id) { @pair_ids.production[id] = parent }
   is_entry = Side.all.any(side => is_list(@sides.on(side), pair.ids.on(side)))
-  children = both(side => children_by_name(@sides.on(side), pair.ids.on(side)))
-  for (name, ids) in match_children(children) {
+  children = both(side => children_of(@sides.on(side), pair.ids.on(side)))
+  for (name, ids) in match_children(children.staging, children.production) {
     @add(Pair { parent, step: Step { name, is_entry }, ids })
   }
 }
