@@ -174,3 +174,10 @@ test "a list's entries are all compared when its keys are sorted as text" with s
     expect run_command("-s s.properties -p p.properties").stdout.ends_with("11 same, 1 drifted\n")
   })
 }
+
+test "a key isn't erased by a shorter one further down its file" with scenarios {
+  sites = `{"shop.com.au": ["a"], "shop.com": ["c"]}`
+  with_files([("s.json", sites), ("p.json", sites.replace(`"a"`, `"b"`))], () => {
+    expect run_command("-s s.json -p p.json").stdout.lines().last() == "1 same, 1 drifted"
+  })
+}
