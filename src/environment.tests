@@ -86,3 +86,18 @@ test "a file that isn't a section, or is too deep, is refused" {
     each(scalar("x"), list([]), one("a" + ".a".repeat(200), scalar("x"))),
   ]) fails source.Problem { .. }
 }
+
+test "each value in a file survives, whatever its keys' order and whatever it's laid over" {
+  nodes = [null(), scalar("v"), list([scalar("v")]), one("k", scalar("v"))]
+  (short, long) = each(("a", "a.b"), ("a.b", "a.b.c.d"), ("a", "a[b].c"))
+  base = one(short, each(null(), scalar("old"), list([scalar("old")]), one("o", scalar("old"))))
+  for outer in nodes {
+    for inner in nodes {
+      members = [(long, inner), (short, outer)]
+      for file in [section(members), section(members.reversed())] {
+        left = stacked([base, file])
+        expect (left.count("=v@1"), left) == ([outer, inner].count(node => node != null()), left)
+      }
+    }
+  }
+}
