@@ -1,5 +1,5 @@
 // One environment's settings: a tree that each file in its stack is laid over in turn.
-import ./document { Node, Scalar }
+import ./document { Member, Node, Scalar }
 import ./path { Step }
 import ./source { Line }
 
@@ -126,9 +126,9 @@ fn Environment.remove(edit self, id: Id, line: Line) {
 }
 
 // Follows a key down from `start`, and adds each step that doesn't exist yet.
-fn Environment.add_path(edit self, start: Id, key: Str, line: Line) -> Id {
+fn Environment.add_path(edit self, start: Id, steps: [Step], line: Line) -> Id {
   var parent = start
-  for step in path.of_key(key) {
+  for step in steps {
     if step.is_entry and @settings[parent].shape is :implied {
       @settings[parent].shape = if step.name.to_int() is none { :named_list } else { :plain_list }
     }
@@ -173,6 +173,27 @@ fn Environment.set_list(edit self, id: Id, entries: [Node], line: Line) {
   }
 }
 
+data Assignment { steps: List<Step>, node: read Node }
+
+fn names_in(steps: [Step]) -> List<Text> { steps.map(step => step.name) }
+
+// A key that others go through comes before them, or it would replace what they had set.
+fn in_laying_order(members: [Member]) -> List<Assignment> {
+  var all = members.map(member => Assignment { steps: path.of_key(member.key), node: member.node })
+  var prefixes = Set<List<Text>>()
+  for each in all {
+    for size in 1..min(each.steps.size, max_path_steps) {
+      prefixes.add(names_in(each.steps[..size]))
+    }
+  }
+
+  all.sort_by_int(each => {
+    if prefixes.has(names_in(each.steps)) { each.steps.size } else { Int.max_value() }
+  })
+
+  all
+}
+
 fn Environment.set(edit self, id: Id, node: Node, file: Str) {
   line = Line { file, number: node.line }
   if node.is_secret { @settings[id].is_tagged_secret = true }
@@ -186,9 +207,9 @@ fn Environment.set(edit self, id: Id, node: Node, file: Str) {
     :section(members) => {
       if @settings[id].shape.is_list or @settings[id].written is not none { @clear(id, line) }
       @settings[id].shape = :section
-      for member in members {
-        child = @add_path(id, member.key, Line { file, number: member.node.line })
-        @set(child, member.node, file)
+      for each in in_laying_order(members) {
+        child = @add_path(id, each.steps, Line { file, number: each.node.line })
+        @set(child, each.node, file)
       }
     }
     :list(entries) => @set_list(id, entries, line)
