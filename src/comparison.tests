@@ -108,3 +108,9 @@ test "a demand that matches nothing is a surprise, and a permission isn't" {
   expect not compared(pairing, "may-differ c;same a").has_surprises()
   expect compared(pairing, "may-differ c;same a").unused_rules.size == 1
 }
+
+test "an entry that was written by position can be overridden by its name" {
+  base = "s[0].name: a;s[0].host: h1"
+  expect found(base, "s[a].host: h2", "s[0].host: h2", "must-differ s[a].host")
+    == "s[a].host broken staging:1+production:1"
+}

@@ -158,3 +158,9 @@ test "a secret at one position leaves the other entries shown" {
   own = `s: [{name: a, pw: public}, {name: b, pw: hunter2}]`
   expect printed("", own, "", "secret s[1].pw").contains(`"public"`)
 }
+
+test "a tag on an entry that was written by position covers what overrides it" {
+  own = `s: [{name: a, pw: hunter2}]`
+  expect not printed("s[0].name: a;s[0].pw: !secret x1", own, own, "must-differ s")
+    .contains("hunter2")
+}
