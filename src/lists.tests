@@ -86,3 +86,33 @@ test "all that goes with a list is blamed on the line that removed it" (seed: u6
     }
   }
 }
+
+test "a name finds its entry, in a reference, an override or a later list" (seed: u64) {
+  var rng = random.new(seed)
+  entries = List.filled(1 + rng.below(12), Entry.named)
+  at = rng.below(entries.size)
+  sections = List.filled_by(entries.size, n => "s[{n}]: \{v: v{n}, name: n{n}}").join(";")
+  for list in [with_dashes(entries), with_keys(entries, edit rng), sections] {
+    for (staging, production) in [
+      ("x: $\{s[n{at}].v}", "x: other".text()),
+      ("", "s[n{at}].v: other"),
+      ("", "s:;- name: n{at};  v: other"),
+    ] {
+      expect (differences(list, staging, production), list) == (["v{at}/other"], list)
+    }
+  }
+}
+
+test "a later list replaces one that has an entry with no name" (seed: u64) {
+  var rng = random.new(seed)
+  entries = drawn(edit rng) + [Entry.unnamed]
+  later = "s:;- name: other"
+  for list in [with_dashes(entries), with_keys(entries, edit rng)] {
+    expect (differences(list, "s: []", later), list) == (["-/other"], list)
+  }
+}
+
+test "names that are numbers don't get in the way of positions" {
+  keys = "s[0].name: 1;s[0].v: a;s[1].name: 2;s[1].v: b"
+  expect differences("", `s: [{name: 1, v: a}, {name: 2, v: b}]`, keys) == []
+}
