@@ -31,6 +31,9 @@ Files
 - A repeated key is refused in YAML and JSON. In the other formats, the last one wins.
 - YAML's other tags, `?` keys and multiple documents are refused, as is nesting beyond 200 levels.
 - Layers merge entries by their names as written. Repeats of a name become `run`, `run#2` and so on.
+- `s[0].name = web` names its entry for later files and references if that section adds the entry,
+  and the name isn't a number. Otherwise the name only counts when the environments are paired.
+- A key with brackets, such as `level[com.shop]`, makes a list, which a later section replaces.
 - In a key or a reference, `s[2]` is the entry named `2`, or else the third. Keys may come in any
   order, and removing an entry doesn't move the others up.
 

@@ -10,3 +10,11 @@ pub data Node { line: Int, body: Body, is_secret: Bool = false }
 
 // The key may be a whole path, such as `db.host`.
 pub data Member { key: Text, node: Node }
+
+// Returns what a list's entry is called, as it's written.
+pub fn Node.name(self) -> Text? {
+  :section(members) = @body else return none
+  :scalar(name) =
+    (try members.first_where(member => member.key == "name")).node.body else return none
+  name.text
+}

@@ -1,5 +1,6 @@
 // One environment's settings: a tree that each file in its stack is laid over in turn.
-import ./document { Member, Node, Scalar }
+import ./assignment { Assignment }
+import ./document { Node, Scalar }
 import ./path { Step }
 import ./source { Line }
 
@@ -7,9 +8,6 @@ import ./source { Line }
 pub type Id = Size
 
 pub const root: Id = 0
-
-// Later passes recurse over the tree, so this keeps a hostile file from overflowing the stack.
-pub const max_path_steps = 200
 
 // An `implied` setting is only a step of a dotted key. It may have a value as well as children, as
 // `log.level.com` and `log.level.com.shop` do, and neither replaces the other.
@@ -64,8 +62,8 @@ pub fn Environment.new(lists: ListOverride = :merge) -> Environment { Environmen
 fn Environment.child(edit self, parent: Id, name: Str, line: Line) -> Id {
   if @settings[parent].children.get(name) is some(found) { return found }
   depth = @settings[parent].depth + 1
-  if depth > max_path_steps {
-    fail source.Problem { line, message: "settings are nested more than {max_path_steps} deep" }
+  if depth > path.max_steps {
+    fail source.Problem { line, message: "settings are nested more than {path.max_steps} deep" }
   }
 
   id = @settings.size
@@ -74,27 +72,20 @@ fn Environment.child(edit self, parent: Id, name: Str, line: Line) -> Id {
   id
 }
 
-fn position_in(step: Step) -> Size? { Size.of(try step.name.to_int()) }
+fn Environment.existing_child(self, parent: Id, name: Str) -> Id? {
+  id = try @settings[parent].children.get(name)
+  if @settings[id].added_at is none { none } else { id }
+}
 
 // A number that isn't the name of an entry is a position in the list.
-fn Environment.child_at_step(edit self, parent: Id, step: Step, line: Line) -> Id {
-  if @settings[parent].children.get(step.name) is some(found)
-      and @settings[found].added_at is not none {
-    return found
-  }
-
-  if position_in(step) is some(position)
-      and @settings[parent].entries.get(position) is some(found) {
-    return found
-  }
-
-  @child(parent, step.name, line)
+fn Environment.find_step(self, parent: Id, step: Step) -> Id? {
+  @existing_child(parent, step.name) else @settings[parent].entries.get(try step.position())
 }
 
 // Returns the setting at a path, which has no value if nothing has set it.
 pub fn Environment.locate(edit self, steps: [Step], line: Line) -> Id {
   var id = root
-  for step in steps { id = @child_at_step(id, step, line) }
+  for step in steps { id = @find_step(id, step) else @child(id, step.name, line) }
   id
 }
 
@@ -125,27 +116,39 @@ fn Environment.remove(edit self, id: Id, line: Line) {
   @settings[id].added_at = none
 }
 
+// An entry that's added by position is keyed by its name if it has one, as it is after a dash.
+fn Environment.new_child(edit self, parent: Id, step: Step, name: Str?, line: Line) -> Id {
+  if not @settings[parent].shape.is_list or step.position() is none {
+    return @child(parent, step.name, line)
+  }
+
+  given = name else {
+    @settings[parent].shape = :plain_list
+    return @child(parent, step.name, line)
+  }
+
+  var tried = Map<Text, Int>()
+  loop {
+    key = unused_name(edit tried, given)
+    if @existing_child(parent, key) is none { return @child(parent, key, line) }
+  }
+}
+
 // Follows a key down from `start`, and adds each step that doesn't exist yet.
-fn Environment.add_path(edit self, start: Id, steps: [Step], line: Line) -> Id {
+fn Environment.add_path(edit self, start: Id, key: Assignment, line: Line) -> Id {
   var parent = start
-  for step in steps {
+  for index, step in key.steps {
     if step.is_entry and @settings[parent].shape is :implied {
-      @settings[parent].shape = if step.name.to_int() is none { :named_list } else { :plain_list }
+      @settings[parent].shape = :named_list
     }
 
-    id = @child_at_step(parent, step, line)
-    @mark_added(parent, id, line, position_in(step))
+    name = if key.naming?.index == index { key.naming?.name } else { none }
+    id = @find_step(parent, step) else @new_child(parent, step, name, line)
+    @mark_added(parent, id, line, step.position())
     parent = id
   }
 
   parent
-}
-
-fn name_of(entry: Node) -> Text? {
-  :section(members) = entry.body else return none
-  :scalar(name) =
-    (try members.first_where(member => member.key == "name")).node.body else return none
-  name.text
 }
 
 // Tells repeats of a name apart, as "run", "run#2" and "run#3".
@@ -161,37 +164,16 @@ pub fn unused_name(edit used: Map<Text, Int>, name: Str) -> Text {
 }
 
 fn Environment.set_list(edit self, id: Id, entries: [Node], line: Line) {
-  is_named = not entries.is_empty() and entries.all(entry => name_of(entry) is not none)
+  is_named = not entries.is_empty() and entries.all(entry => entry.name() is not none)
   if not (is_named and @lists is :merge and @settings[id].shape is :named_list) { @clear(id, line) }
   @settings[id].shape = if is_named { :named_list } else { :plain_list }
   var used = Map<Text, Int>()
   for position, entry in entries {
     entry_line = Line { ..line, number: entry.line }
-    child = @child(id, unused_name(edit used, name_of(entry) else "{position}"), entry_line)
+    child = @child(id, unused_name(edit used, entry.name() else "{position}"), entry_line)
     @mark_added(id, child, entry_line)
     @set(child, entry, line.file)
   }
-}
-
-data Assignment { steps: List<Step>, node: read Node }
-
-fn names_in(steps: [Step]) -> List<Text> { steps.map(step => step.name) }
-
-// A key that others go through comes before them, or it would replace what they had set.
-fn in_laying_order(members: [Member]) -> List<Assignment> {
-  var all = members.map(member => Assignment { steps: path.of_key(member.key), node: member.node })
-  var prefixes = Set<List<Text>>()
-  for each in all {
-    for size in 1..min(each.steps.size, max_path_steps) {
-      prefixes.add(names_in(each.steps[..size]))
-    }
-  }
-
-  all.sort_by_int(each => {
-    if prefixes.has(names_in(each.steps)) { each.steps.size } else { Int.max_value() }
-  })
-
-  all
 }
 
 fn Environment.set(edit self, id: Id, node: Node, file: Str) {
@@ -207,8 +189,8 @@ fn Environment.set(edit self, id: Id, node: Node, file: Str) {
     :section(members) => {
       if @settings[id].shape.is_list or @settings[id].written is not none { @clear(id, line) }
       @settings[id].shape = :section
-      for each in in_laying_order(members) {
-        child = @add_path(id, each.steps, Line { file, number: each.node.line })
+      for each in assignment.in_laying_order(members) {
+        child = @add_path(id, each, Line { file, number: each.node.line })
         @set(child, each.node, file)
       }
     }

@@ -4,7 +4,14 @@ import scan
 // `is_entry` says that the step was written in brackets. Either spelling finds the same setting.
 pub data Step { name: Text, is_entry: Bool = false }
 
+// Passes recurse over the tree of settings, so this keeps a hostile file from overflowing the
+// stack.
+pub const max_steps = 200
+
 const separators = ascii_set(".[]")
+
+// Returns the position in a list that the step could stand for.
+pub fn Step.position(self) -> Size? { Size.of(try @name.to_int()) }
 
 // Returns none if a step is empty or a bracket is out of place.
 pub fn parse(text: Str) -> List<Step>? {

@@ -1,0 +1,41 @@
+// A section's keys as paths, in the order that they have to be laid down.
+import ./document { Member, Node }
+import ./path { Step }
+
+// What `s[2].name = web` says: that the step at `index` is a position, whose entry has this name.
+pub data Naming { index: Size, position: Size, name: Text }
+
+pub data Assignment { steps: List<Step>, node: read Node, naming: Naming? }
+
+// A name that's a number doesn't count, since the keys around it use numbers for positions.
+fn naming_of(steps: [Step], node: Node) -> Naming? {
+  var index = steps.size - 1, name = node.name()
+  if node.body is :scalar(scalar) and steps[index].name == "name" {
+    index -= 1
+    name = scalar.text
+  }
+
+  if (try name).to_int() is not none { return none }
+  position = try (try steps.get(index)).position()
+  Naming { index, position, name: try name }
+}
+
+fn names_in(steps: [Step]) -> List<Text> { steps.map(step => step.name) }
+
+// A key that others go through comes before them, or it would replace what they had set. So does
+// one that names their entry. The rest stay in the file's order.
+pub fn in_laying_order(members: [Member]) -> List<Assignment> {
+  var all = List<Assignment>(), prefixes = Set<List<Text>>()
+  for member in members {
+    steps = path.of_key(member.key)
+    for size in 1..min(steps.size, path.max_steps) { prefixes.add(names_in(steps[..size])) }
+    all.push(Assignment { naming: naming_of(steps, member.node), steps, node: member.node })
+  }
+
+  all.sort_by(each => {
+    if each.naming is some(naming) { return (naming.index + 1, naming.position, each.steps.size) }
+    (if prefixes.has(names_in(each.steps)) { each.steps.size } else { Int.max_value() }, 0, 0)
+  })
+
+  all
+}
