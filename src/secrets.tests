@@ -124,6 +124,7 @@ test "a key that wins over a merged secret is secret too" {
     `a: &a !secret {pw: x1};db: {<<: *a, pw: hunter2}`,
     `a: &a {db: {pw: !secret x1}};b: {<<: *a, db: {pw: hunter2}}`,
     `a: &a {pw: !secret x1};db: {<<: [{pw: hunter2}, *a]}`,
+    `a: &a {env: [{name: pw, is: !secret x1}]};b: {<<: *a, env: [{name: pw, is: hunter2}]}`,
   )
   expect printed("", own.replace("!secret ", ""), "", "").contains("hunter2")
   expect not printed("", own, "", "").contains("hunter2")
