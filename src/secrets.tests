@@ -130,6 +130,28 @@ test "a key that wins over a merged secret is secret too" {
   expect not printed("", own, "", "").contains("hunter2")
 }
 
+test "what loses in a merge keeps the same things secret as what a later file overrides" {
+  spellings = each(
+    [`{a: {pw: ?}}`, `{a.pw: ?}`, `{a: {<<: {pw: ?}}}`],
+    [`{s: [{name: a, pw: ?}]}`, `{s: [{name: b}, {name: a, pw: ?}]}`, `{"s[a].pw": ?}`],
+    [`{s: [{name: a, pw: ?}]}`, `{"s[1].pw": ?, "s[1].name": a}`, `{"s[0]": {name: a, pw: ?}}`],
+    [`{s: [1, [?]]}`, `{"s[1]": [?]}`, `{"s[1][0]": ?}`],
+  )
+  for loser in spellings.map(text => text.replace("?", "!secret swordfish")) {
+    for winner in spellings.map(text => text.replace("?", "hunter2")) {
+      for (base, own) in [
+        ("k: {loser}", "k: {winner}"),
+        ("", "<<: \{k: {loser}};k: {winner}"),
+        ("", "<<: [\{k: {winner}}, \{k: {loser}}]"),
+        ("", "<<: \{<<: \{k: {loser}}, k: 1};k: {winner}"),
+      ] {
+        shown = printed(base, "{own};pasted: swordfish", "", "")
+        expect (["hunter2", "swordfish"].count(word => shown.contains(word)), own) == (0, own)
+      }
+    }
+  }
+}
+
 test "a secret covers an entry by its own name, whatever the report calls it" {
   repeated = `s: [{name: db, pw: x1}, {name: db, pw: hunter2}]`
   expect not printed("", repeated, "", "secret s[db].pw").contains("hunter2")
