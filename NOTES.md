@@ -67,7 +67,7 @@ Secrets
   fallbacks, used or not, are secret too, as is what they're built from.
 - Unlike other patterns, a `secret` one ignores case, and also finds a list's entry by its position
   or by its name in either environment, as written or resolved.
-- A key that wins over one that YAML's `<<` merged in keeps that one's `!secret` tag.
+- What YAML's `<<` merged in and another key won over counts as overridden, so its tags still apply.
 - A `secret` rule with no wildcard that names no setting stops the run, in case it's misspelled.
 - A secret's text is hidden in values, keys and rules, however short it is, but not in file names,
   line numbers or the report's own words. A copy is found if it's whole, as written or URL-encoded.

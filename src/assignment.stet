@@ -5,7 +5,7 @@ import ./path { Step }
 // What `s[2].name = web` says: that the step at `index` is a position, whose entry has this name.
 pub data Naming { index: Size, position: Size, name: Text }
 
-pub data Assignment { steps: List<Step>, node: read Node, naming: Naming? }
+pub data Assignment { steps: List<Step>, member: read Member, naming: Naming? }
 
 // A name that's a number doesn't count, since the keys around it use numbers for positions.
 fn naming_of(steps: [Step], node: Node) -> Naming? {
@@ -29,7 +29,7 @@ pub fn in_laying_order(members: [Member]) -> List<Assignment> {
   for member in members {
     steps = path.of_key(member.key)
     for size in 1..min(steps.size, path.max_steps) { prefixes.add(names_in(steps[..size])) }
-    all.push(Assignment { naming: naming_of(steps, member.node), steps, node: member.node })
+    all.push(Assignment { naming: naming_of(steps, member.node), steps, member })
   }
 
   all.sort_by(each => {

@@ -8,8 +8,9 @@ pub type Body = null | scalar(Scalar) | section(List<Member>) | list(List<Node>)
 // `line` is where the node's key is, or its dash if it's an entry of a list.
 pub data Node { line: Int, body: Body, is_secret: Bool = false }
 
-// The key may be a whole path, such as `db.host`.
-pub data Member { key: Text, node: Node }
+// The key may be a whole path, such as `db.host`. `losers` are what YAML's `<<` would have given
+// it.
+pub data Member { key: Text, node: Node, losers: List<Node> = [] }
 
 // Returns what a list's entry is called, as it's written.
 pub fn Node.name(self) -> Text? {

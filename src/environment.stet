@@ -190,12 +190,34 @@ fn Environment.set(edit self, id: Id, node: Node, file: Str) {
       if @settings[id].shape.is_list or @settings[id].written is not none { @clear(id, line) }
       @settings[id].shape = :section
       for each in assignment.in_laying_order(members) {
-        child = @add_path(id, each, Line { file, number: each.node.line })
-        @set(child, each.node, file)
+        child = @add_path(id, each, Line { file, number: each.member.node.line })
+        @set(child, each.member.node, file)
+        for loser in each.member.losers { @set_overridden(child, loser, file) }
       }
     }
     :list(entries) => @set_list(id, entries, line)
   }
+}
+
+// Copies the tags of a setting in `lost`, and its values as earlier ones, and those of its
+// children.
+fn Environment.inherit(edit self, id: Id, lost: Environment, from: Id, line: Line) {
+  loser = lost.settings[from]
+  edit setting = @settings[id]
+  if loser.is_tagged_secret { setting.is_tagged_secret = true }
+  setting.overridden += loser.overridden
+  if loser.written is some(written) { setting.overridden.push(written) }
+  for key, child in loser.children {
+    heir = @find_step(id, Step { name: key }) else @child(id, key, line)
+    @inherit(heir, lost, child, line)
+  }
+}
+
+// What lost in a YAML merge leaves the same traces as what a later file overrode.
+fn Environment.set_overridden(edit self, id: Id, node: Node, file: Str) {
+  var lost = Environment { settings: [Setting { depth: @settings[id].depth }], lists: @lists }
+  lost.set(root, node, file)
+  @inherit(id, lost, root, Line { file, number: node.line })
 }
 
 // Lays a file over those before it.

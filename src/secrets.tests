@@ -134,7 +134,7 @@ test "what loses in a merge keeps the same things secret as what a later file ov
   spellings = each(
     [`{a: {pw: ?}}`, `{a.pw: ?}`, `{a: {<<: {pw: ?}}}`],
     [`{s: [{name: a, pw: ?}]}`, `{s: [{name: b}, {name: a, pw: ?}]}`, `{"s[a].pw": ?}`],
-    [`{s: [{name: a, pw: ?}]}`, `{"s[1].pw": ?, "s[1].name": a}`, `{"s[0]": {name: a, pw: ?}}`],
+    [`{s: [{name: a, pw: ?}]}`, `{"s[0].pw": ?, "s[0].name": a}`, `{"s[0]": {name: a, pw: ?}}`],
     [`{s: [1, [?]]}`, `{"s[1]": [?]}`, `{"s[1][0]": ?}`],
   )
   for loser in spellings.map(text => text.replace("?", "!secret swordfish")) {

@@ -70,15 +70,12 @@ fn Reader.merged_members(self, node: Node) -> List<Member> {
   merged
 }
 
-// A key that wins over a merged one keeps its `!secret` tags, as an override in a later file does.
-fn inherit_tags(edit winners: [Member], losers: [Member]) {
+// A key remembers the merged ones that it won over, since they may say what's secret.
+fn keep_losers(edit winners: [Member], losers: [Member]) {
   by_key = losers.group_by(loser => loser.key)
   for edit winner in winners {
     for loser in by_key.get(winner.key) else continue {
-      if loser.node.is_secret { winner.node.is_secret = true }
-      if edit winner.node.body is :section(inner) and loser.node.body is :section(lost) {
-        inherit_tags(edit inner, lost)
-      }
+      winner.losers += loser.losers + [loser.node]
     }
   }
 }
@@ -102,7 +99,7 @@ fn Reader.section(self, line: Int, take members: List<Member>) -> Node {
   }
 
   var all = inherited + members
-  if not losers.is_empty() { inherit_tags(edit all, losers) }
+  if not losers.is_empty() { keep_losers(edit all, losers) }
   Node { line, body: :section(all) }
 }
 
