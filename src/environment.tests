@@ -57,6 +57,11 @@ test "a dotted key and its prefix both keep their values" {
     == "log.com=warn@1 log.com.shop=debug@0"
 }
 
+test "a section that replaces a value leaves the longer keys beside it" {
+  base = section([("log", scalar("warn")), ("log.shop", scalar("debug"))])
+  expect stacked([base, one("log", one("db", scalar("info")))]) == "log.shop=debug@0 log.db=info@1"
+}
+
 test "named entries are merged, unless lists are to be replaced" {
   files = [one("s", list([server("a", "1"), server("b", "2")])), one("s", list([server("b", "3")]))]
   expect stacked(files) == "s[a].name=a@0 s[a].port=1@0 s[b].name=b@1 s[b].port=3@1"
