@@ -62,6 +62,19 @@ test "a section that replaces a value leaves the longer keys beside it" {
   expect stacked([base, one("log", one("db", scalar("info")))]) == "log.shop=debug@0 log.db=info@1"
 }
 
+test "sections only replace the values that are on their own path" (is_set: [Bool; 6]) {
+  keys = ["a", "a.b", "a.c", "a.b.c", "a.b.c.d", "c"]
+  var base = List<(Str, Node)>()
+  for at, key in keys {
+    if is_set[at] { base.push((key, scalar("v"))) }
+  }
+
+  left = stacked([section(base), one("a", one("b", one("new", scalar("v"))))])
+  for at, key in keys {
+    expect (key, left.words().has("{key}=v@0")) == (key, is_set[at] and key is not "a" | "a.b")
+  }
+}
+
 test "named entries are merged, unless lists are to be replaced" {
   files = [one("s", list([server("a", "1"), server("b", "2")])), one("s", list([server("b", "3")]))]
   expect stacked(files) == "s[a].name=a@0 s[a].port=1@0 s[b].name=b@1 s[b].port=3@1"
