@@ -187,7 +187,8 @@ fn Environment.set(edit self, id: Id, node: Node, file: Str) {
       @settings[id].written = Written { scalar, line }
     }
     :section(members) => {
-      if @settings[id].shape.is_list or @settings[id].written is not none { @clear(id, line) }
+      if @settings[id].shape.is_list { @clear(id, line) }
+      if @settings[id].drop_value() { @settings[id].removed_at = line }
       @settings[id].shape = :section
       for each in assignment.in_laying_order(members) {
         child = @add_path(id, each, Line { file, number: each.member.node.line })
