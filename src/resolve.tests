@@ -29,6 +29,8 @@ test "a fallback stands in for an unset value, and with :- for an empty one" {
   expect x(`x=${y:-${x}};y=set`) == "set"
 }
 
+test "a fallback may have braces of its own" { expect x(`x=${y:/users/{id}};y=1`) == "1" }
+
 test "a value that's empty only once it's resolved falls back too" {
   empty = each(`${z:-}`, `${z:}`, `${e}`, `${e}${e}`)
   expect x(`x=${y:-a}${y:b};e=;y=` + empty) == "a"

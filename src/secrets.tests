@@ -53,6 +53,7 @@ table Route                   | base: Str                          | own: Str {
   as_an_overridden_fallback   | `db.pw: ${raw:-hunter2}`           | "db.pw: other;y: hunter2"
   in_an_overridden_user       | `x: ${db.pw:-hunter2}`             | "x: hunter2"
   as_an_assigned_fallback     | ""                                 | `x: ${db.pw:=hunter2}`
+  as_a_fallback_with_braces   | ""                                 | `x: ${db.pw:{noop}hunter2}`
   as_an_unclosed_fallback     | ""                                 | `x: ${db.pw:-hunter2`
   after_a_malformed_one       | ""                                 | `x: ${a b}${db.pw:-hunter2}`
   inside_an_unsupported_one   | ""                                 | `x: ${a:+${db.pw:-hunter2}}`
