@@ -31,6 +31,24 @@ test "a fallback stands in for an unset value, and with :- for an empty one" {
 
 test "a fallback may have braces of its own" { expect x(`x=${y:/users/{id}};y=1`) == "1" }
 
+type Wrapping = braces | before | after | beside | escaped
+
+test "a fallback with balanced braces is used whole or not at all" (wrappings: [Wrapping; 4]) {
+  var fallback = ""
+  for wrapping in wrappings {
+    fallback = match wrapping {
+      :braces => "\{{fallback}}"
+      :before => "a:{fallback}"
+      :after => "{fallback}b"
+      :beside => "\{}{fallback}"
+      :escaped => "$$\{{fallback}}"
+    }
+  }
+
+  expect x("x=\{$\{y:-{fallback}}}") == "\{{fallback.replace("$$", "$")}}"
+  expect x("x=\{$\{y:-{fallback}}};y=1") == `{1}`
+}
+
 test "a value that's empty only once it's resolved falls back too" {
   empty = each(`${z:-}`, `${z:}`, `${e}`, `${e}${e}`)
   expect x(`x=${y:-a}${y:b};e=;y=` + empty) == "a"
