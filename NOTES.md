@@ -39,6 +39,7 @@ Files
 
 References
 - `${a:-b}` falls back if `a` is unset or resolves to empty, and `${a:b}` only if it's unset.
+- Braces in a fallback have to balance, as in `${path:/users/{id}}`, or it's unresolved.
 - The process's environment is never read. Supply `${HOME}` in a file, or `ignore` what uses it.
 - A reference to a whole section or list is unresolved, as are a shell's `:?`, `:+` and `:=`.
 - A cycle stops the run, even if a value only refers to its own earlier value.

@@ -35,20 +35,24 @@ fn read_reference(edit input: scan.Scanner, start: Size) -> Part {
   }
 }
 
+// A nested text ends at the first brace that it didn't open.
 fn read_parts(edit input: scan.Scanner, is_nested: Bool) -> List<Part> {
   max_depth 200
 
-  var parts = List<Part>(), text = ""
-  while not (is_nested and input.rest.starts_with("}")) {
+  var parts = List<Part>(), text = "", open_braces = 0
+  while not (is_nested and open_braces == 0 and input.rest.starts_with("}")) {
     start = input.offset()
     if input.eat(`$${`) {
       text.add(`${`)
+      open_braces += 1
     } else if input.eat(`${`) {
       if not text.is_empty() { parts.push(:text(replace(edit text, ""))) }
       parts.push(read_reference(edit input, start))
     } else {
       char = input.next() else break
       text.push_char(char)
+      if char == '{' { open_braces += 1 }
+      if char == '}' { open_braces -= 1 }
     }
   }
 
