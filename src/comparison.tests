@@ -114,3 +114,8 @@ test "an entry that was written by position can be overridden by its name" {
   expect found(base, "s[a].host: h2", "s[0].host: h2", "must-differ s[a].host")
     == "s[a].host broken staging:1+production:1"
 }
+
+test "a replacement holds of texts whose durations are only spelled differently" {
+  expect found(`url: ${e}.shop?t=${t}`, "e: stg;t: 60s", "e: prod;t: 1m", "replace ** stg prod")
+    == "url expected, e expected"
+}
