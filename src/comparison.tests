@@ -119,3 +119,37 @@ test "a replacement holds of texts whose durations are only spelled differently"
   expect found(`url: ${e}.shop?t=${t}`, "e: stg;t: 60s", "e: prod;t: 1m", "replace ** stg prod")
     == "url expected, e expected"
 }
+
+test "respelling a duration or a size changes no verdict, under any rule" {
+  (usual, respelled) = each(("60s", "1m"), ("1GiB", "1024Mi"))
+  base = each(`x: ${e}/${t}`, `x: ${t}${e}/${t}/${e}`, `x: ${y}-${e};y: ${e}=${t}`)
+  for rule in [
+    "",
+    "may-differ **",
+    "must-differ **",
+    "same **",
+    "scale ** 1",
+    "replace ** stg prod",
+    "replace ** stg p",
+    "only-in-staging **",
+    "ignore **",
+  ] {
+    for name in ["stg", "prod", "p"] {
+      verdicts = [usual, respelled].map(spelling => {
+        pairing = stacks.paired(base, "e: stg;t: {usual}", "e: {name};t: {spelling}")
+        compared(pairing, rule).findings.map(finding => finding.verdict)
+      })
+
+      expect (verdicts[1], rule, name) == (verdicts[0], rule, name)
+    }
+  }
+}
+
+test "a replacement may change a duration, and doesn't excuse another change to one" {
+  base = `x: a/${t}/b;t: 60s`
+  expect found(base, "", "t: 90s", each("replace x 6 9", "replace x a/6 a/9"))
+    == "x expected, t drift production:1"
+  expect found(base, "", "t: 1m", each("replace x 6 9", "replace x a/6 a/9"))
+    == "x broken production:1"
+  expect found(base, "", `x: c/${t}/b;t: 61s`, "replace x a c").starts_with("x broken")
+}

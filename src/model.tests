@@ -97,8 +97,10 @@ fn alone(word: Str) -> Str {
 
 fn Value.text(self) -> Text { @words.join("/") }
 
+fn Value.reading(self) -> Text { @words.map(word => in_text(word)).join("/") }
+
 fn Value.meaning(self) -> Text {
-  if @words is [word] { alone(word) } else { @words.map(word => in_text(word)).join("/") }
+  if @words is [word] { alone(word) } else { @reading() }
 }
 
 type Model { rules: List<Rule>, staging: Stack, production: Stack }
@@ -108,11 +110,7 @@ fn Model.is_same(self, key: Key) -> Bool {
 }
 
 fn Model.is_same_in_text(self, key: Key) -> Bool {
-  readings = [@staging.value(key), @production.value(key)].map(value => {
-    value.map(found => found.words.map(word => in_text(word)).join("/"))
-  })
-
-  readings[0] == readings[1]
+  @staging.value(key)?.reading() == @production.value(key)?.reading()
 }
 
 fn Model.is_set(self, key: Key) -> Bool {
@@ -137,7 +135,7 @@ fn Model.holds(self, rule: Rule, key: Key) -> Bool? {
     :triple =>
       (from.meaning()[..], to.meaning()[..]) is ("1m", "3m") | ("1GiB", "3GiB") | ("2", "6")
     :replace if not from.text().contains("stg") => none
-    :replace => from.text().replace("stg", "prod") == to.text()
+    :replace => from.reading().replace("stg", "prod") == to.reading()
     else => true
   }
 }
