@@ -42,7 +42,9 @@ spec fn has_text_to_replace(values: Values, from: Text) -> Bool {
 }
 
 spec fn is_replaced(values: Values, from: Text, to: Text) -> Bool {
-  values.staging is some(a) and values.production is some(b) and a.text.replace(from, to) == b.text
+  values.staging is some(a)
+    and values.production is some(b)
+    and a.replaced(from, to).is_same_in_text(b)
 }
 
 // Whether a rule gives leave for the difference between these values.

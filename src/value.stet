@@ -45,6 +45,24 @@ pub fn join(parts: [Value]) -> Value {
   Value { text, is_quoted: true, measures }
 }
 
+// Returns the value with each `from` in its text changed to `to`.
+pub fn Value.replaced(self, from: Str, to: Str) -> Value {
+  claim result.text == @text.replace(from, to)
+
+  var pieces = List<Str>(), done = 0
+  for measure in @measures {
+    pieces += [@text[done..measure.start], @text[measure.start..measure.end]]
+    done = measure.end
+  }
+
+  pieces.push(@text[done..])
+  by_piece = join(pieces.map(piece => Value(piece.replace(from, to))))
+
+  // They differ if `from` runs over the edge of a duration or a size.
+  text = @text.replace(from, to)
+  if by_piece.text == text { by_piece } else { Value(text) }
+}
+
 table flag_of(word: Str) -> Bool? {
   "true" or "yes" or "on"  => true
   "false" or "no" or "off" => false

@@ -61,7 +61,7 @@ pub fn stance(expectation: Expectation, values: Values) -> Stance {
     :same => allows_if(staging.is_same(production))
     :scale(factor) => allows_if(is_scaled(staging, production, factor))
     :replace(from, _) if not staging.text.contains(from) => :silent
-    :replace(from, to) => allows_if(staging.text.replace(from, to) == production.text)
+    :replace(from, to) => allows_if(staging.replaced(from, to).is_same_in_text(production))
     :only_in(_) => :forbids
     :secret => :silent
   }
