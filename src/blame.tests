@@ -51,3 +51,7 @@ test "a removed entry is blamed on its removal, even if it was written by positi
   expect blamed("s[a].name", "s[0].name: a", "", "s: null") == "production:1"
   expect blamed("s[0]", "s:;- name: a;- x", "", "s: null") == "production:1"
 }
+
+test "an alias that only passes a value on isn't blamed for it" {
+  expect blamed("x", "", "t: &t 30s;x: *t", "t: &t 5s;x: *t") == "staging:1+production:1"
+}
