@@ -153,3 +153,26 @@ test "a replacement may change a duration, and doesn't excuse another change to 
     == "x broken production:1"
   expect found(base, "", `x: c/${t}/b;t: 61s`, "replace x a c").starts_with("x broken")
 }
+
+test "an alias of a value is traced as a reference to it is" {
+  use = each(
+    "x: *a",
+    "x:;  y: *a",
+    "x:;- 0;- *a",
+    "x:;- name: n;  y: *a",
+    "d: &d;  y: *a;x: *d",
+    "d: &d;  y: *a;x:;  <<: *d",
+    `x: *a;y: ${x}`,
+  )
+  staging = "a: &a 1;b: &b 2;{use}"
+  for anchors in ["a: &a 1;b: &b 2", "a: &a 3;b: &b 2", "b: &b 1;a: &a 2"] {
+    for other in ["*a", "*b", "4"] {
+      for rule in ["", "must-differ x"] {
+        files = [staging, "{anchors};{use.replace("*a", other)}"]
+        referring = files.map(file => file.replace("*a", `${a}`).replace("*b", `${b}`))
+        expect (found("", files[0], files[1], rule), files)
+          == (found("", referring[0], referring[1], rule), files)
+      }
+    }
+  }
+}
