@@ -61,6 +61,8 @@ Comparing
 
 Tracing
 - A line in a file that both stacks have is blamed only if no line of either's own explains it.
+- A value that both environments take from the same YAML alias is listed under the anchors, but needs
+  a rule of its own. The values in an aliased section are always listed where they're written.
 - A surprise with several causes is listed under each, and counted once.
 
 Secrets

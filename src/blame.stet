@@ -33,6 +33,13 @@ fn line_for_one_side(pairing: Pairing, pair: PairId, side: Side, own: Line) -> L
   line_that_added(pairing, pair, side, own)
 }
 
+// An alias that both environments have only passes its anchor's value on.
+fn line_behind_alias(pairing: Pairing, pair: PairId, side: Side, own: Line) -> Line {
+  ours = pairing.setting(pair, side)?.written?.scalar.anchor else return own
+  theirs = pairing.setting(pair, side.other())?.written?.scalar.anchor else return own
+  if ours.name == theirs.name { Line { ..own, number: ours.line } } else { own }
+}
+
 // Returns none if the setting has no value on either side.
 pub fn direct_cause(pairing: Pairing, pair: PairId) -> Cause? {
   claim (result is none)
@@ -42,7 +49,9 @@ pub fn direct_cause(pairing: Pairing, pair: PairId) -> Cause? {
     (none, none) => none
     (some(own), none) => Cause { lines: [line_for_one_side(pairing, pair, :staging, own)] }
     (none, some(own)) => Cause { lines: [line_for_one_side(pairing, pair, :production, own)] }
-    (some(staging), some(production)) => {
+    (some(in_staging), some(in_production)) => {
+      staging = line_behind_alias(pairing, pair, :staging, in_staging)
+      production = line_behind_alias(pairing, pair, :production, in_production)
       if staging == production { return Cause { lines: [staging] } }
       overrides = [staging, production].filter(line => not is_shared(pairing, line))
       Cause { lines: if overrides.is_empty() { [staging, production] } else { overrides } }

@@ -1,7 +1,9 @@
 // The contents of one settings file, whatever its format.
 
-// A single value as it's written, with its references still in it.
-pub data Scalar { text: Text, is_quoted: Bool = false }
+pub data Anchor { name: Text, line: Int }
+
+// A single value as it's written, with its references still in it. A YAML alias's has its anchor.
+pub data Scalar { text: Text, is_quoted: Bool = false, anchor: Anchor? = none }
 
 pub type Body = null | scalar(Scalar) | section(List<Member>) | list(List<Node>)
 

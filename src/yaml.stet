@@ -51,8 +51,10 @@ fn Reader.with_properties(edit self, properties: Properties, take node: Node) ->
 // The `*` has been read. The settings inside a section keep the lines where they're written.
 fn Reader.alias(edit self) -> Node {
   name = @input.eat_until_one_of(name_ends)
-  node = @anchors.get(name) else fail @problem("an alias names no earlier anchor")
-  Node { ..node, line: @line() }
+  var node = @anchors.get(name) else fail @problem("an alias names no earlier anchor")
+  anchor = document.Anchor { name, line: replace(edit node.line, @line()) }
+  if edit node.body is :scalar(scalar) { scalar.anchor = anchor }
+  node
 }
 
 // Returns the members that `<<: node` brings in.
