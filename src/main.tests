@@ -181,3 +181,15 @@ test "a key isn't erased by a shorter one further down its file" with scenarios 
     expect run_command("-s s.json -p p.json").stdout.lines().last() == "1 same, 1 drifted"
   })
 }
+
+test "a comment ends at a carriage return" with scenarios {
+  with_files(
+    [
+      ("s.properties", "# about\u{000d}a=1\u{000d}"),
+      ("p.properties", "# about\u{000d}a=2\u{000d}"),
+    ],
+    () => {
+      expect run_command("-s s.properties -p p.properties").exit_code == 1
+    },
+  )
+}
