@@ -4,8 +4,10 @@ import ./flat
 import ./source
 import ./yaml
 
-// Drops a byte-order mark and Windows line endings, which no format gives a meaning.
-pub fn normalized(text: Str) -> Text { text.trim_prefix("\u{feff}").replace("\r\n", "\n") }
+// Drops a byte-order mark, and makes every line ending a line feed.
+pub fn normalized(text: Str) -> Text {
+  text.trim_prefix("\u{feff}").replace("\r\n", "\n").replace("\r", "\n")
+}
 
 pub fn read(file: Str, contents: Str) -> Node {
   text = normalized(contents)
