@@ -1,3 +1,4 @@
+import json
 import ./outline
 
 fn env(text: Str) -> Text { outline.of(read_env("f", text)) }
@@ -35,4 +36,9 @@ test "a .properties file has Java's separators, escapes and continued lines" {
   expect properties("! about\na.b=1 # kept\nc : x\\\n    y\nd\\:e \\u00e9\\t\nf")
     == "(a.b=1 # kept@2 c=xy@3 d:e=é\t@5 f=@6)"
   expect properties("a=\\u12") fails source.Problem { .. }
+}
+
+test "each of Java's escapes stands for the character that it does in JSON" {
+  escape = each(`\t`, `\n`, `\f`, `\r`, `\\`, `\"`, `\/`, `\u000c`, `\ud83d\ude00`)
+  expect properties("a={escape}") == "(a={json.unquote("\"{escape}\"") else panic("it's valid")}@1)"
 }
