@@ -16,6 +16,7 @@ fn read_escape(edit input: scan.Scanner) -> Text? {
 
   _ = input.eat("\\")
   match try input.next() {
+    'f' => "\u{c}"
     'n' => "\n"
     'r' => "\r"
     't' => "\t"
