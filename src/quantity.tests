@@ -48,7 +48,7 @@ test "sizes are equal exactly when their bytes are" (a: u16, b: u16, near: u8) {
 test "each unit has its own length" {
   for (names, nanoseconds) in [
     ("ns nanosecond nanoseconds", 1),
-    ("us µs microsecond microseconds", 1_000),
+    ("us \u{b5}s \u{3bc}s microsecond microseconds", 1_000),
     ("ms millisecond milliseconds", 1_000_000),
     ("s sec secs second seconds", 1_000_000_000),
     ("m min mins minute minutes", 60_000_000_000),
