@@ -74,7 +74,8 @@ fn parse_number(text: Str) -> Numeral? {
 
 table nanoseconds_in(unit: Str) -> Int? {
   "ns" or "nanosecond" or "nanoseconds"     => 1
-  "us" or "µs" or "microsecond" or "microseconds" => 1_000
+  "us" or "microsecond" or "microseconds"   => 1_000
+  "\u{b5}s" or "\u{3bc}s"                   => 1_000  // µs, with a micro sign or a Greek mu
   "ms" or "millisecond" or "milliseconds"   => 1_000_000
   "s" or "sec" or "secs" or "second" or "seconds" => second
   "m" or "min" or "mins" or "minute" or "minutes" => 60 * second
