@@ -48,7 +48,10 @@ pub fn join(parts: [Value]) -> Value {
 // Returns the value with each `from` in its text changed to `to`.
 pub fn Value.replaced(self, from: Str, to: Str) -> Value {
   claim result.text == @text.replace(from, to)
+  claim if result.has_measure() { @has_measure() or measure_in(result.text) is not none }
 
+  text = @text.replace(from, to)
+  if @measures.is_empty() { return Value(text) }
   var pieces = List<Str>(), done = 0
   for measure in @measures {
     pieces += [@text[done..measure.start], @text[measure.start..measure.end]]
@@ -59,7 +62,6 @@ pub fn Value.replaced(self, from: Str, to: Str) -> Value {
   by_piece = join(pieces.map(piece => Value(piece.replace(from, to))))
 
   // They differ if `from` runs over the edge of a duration or a size.
-  text = @text.replace(from, to)
   if by_piece.text == text { by_piece } else { Value(text) }
 }
 
@@ -153,5 +155,16 @@ pub proof fn others_are_told_apart(a: Str, b: Str, is_a_quoted: Bool, is_b_quote
       or (not is_a_quoted
         and not is_b_quoted
         and (means_same_flag(a, b) or is_equal_quantity(a, b)))
+  }
+}
+
+// `replace` always accepts the exact text, and with no duration or size it accepts nothing else.
+pub proof fn only_the_replacement_is_accepted(a: Value, b: Value, from: Str, to: Str) {
+  claim if a.replaced(from, to) returns wanted and wanted.is_same_in_text(b) returns is_accepted {
+    if b.text == a.text.replace(from, to) {
+      is_accepted
+    } else {
+      not is_accepted or a.has_measure() or measure_in(wanted.text) is not none
+    }
   }
 }
