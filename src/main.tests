@@ -193,3 +193,10 @@ test "a comment ends at a carriage return" with scenarios {
     },
   )
 }
+
+test "a map's numbered keys don't overwrite its other ones" with scenarios {
+  pages = each("m[404]=a\nm[default]=old\nm[405]=c", "m[007]=old\nm[7]=b\nm[8]=c")
+  with_files([("s.properties", pages), ("p.properties", pages.replace("old", "new"))], () => {
+    expect run_command("-s s.properties -p p.properties").stdout.ends_with("2 same, 1 drifted\n")
+  })
+}
