@@ -1,6 +1,7 @@
 // A list is the same list whether it's written with dashes, or a key at a time in any order.
 import random { Rng }
 import ./comparison
+import ./path
 import ./stacks
 
 // An entry is a value, a section or a section with a name. Each holds v0, v1 and so on.
@@ -115,4 +116,25 @@ test "a later list replaces one that has an entry with no name" (seed: u64) {
 test "names that are numbers don't get in the way of positions" {
   keys = "s[0].name: 1;s[0].v: a;s[1].name: 2;s[1].v: b"
   expect differences("", `s: [{name: 1, v: a}, {name: 2, v: b}]`, keys) == []
+}
+
+test "different keys in brackets are different settings, in any order or file" (seed: u64) {
+  var rng = random.new(seed)
+  var keys = ["0", "1", "2", "404", "405", "01", "+1", "-0", "-1", "a", "b.c"].map(n => "m[{n}]")
+  rng.shuffle(edit keys)
+  keys.truncate(1 + rng.below(keys.size))
+  lines = keys.map(key => "{key}: {key}")
+  split = rng.below(keys.size)
+  pairing = stacks.paired(lines[..split].join(";"), lines[split..].join(";"), "")
+  found = comparison.compare(pairing, []).findings.map(finding => {
+    "{path.format(pairing.steps(finding.pair))}: {pairing.resolved(finding.pair, :staging)?.written else "-"}"
+  })
+
+  expect (found.sorted(), lines) == (lines.sorted(), lines)
+}
+
+test "an entry that a key added by name pairs by its resolved name, and a dash gives it a position" {
+  expect differences("", "s[a].name: b", "s:;- name: b") == []
+  expect differences("s[b].v: 1", `s: [{name: a}, {name: b}];x: ${s[1].v}`, "x: 1")
+    == ["a/-", "b/-"]
 }
