@@ -36,6 +36,7 @@ Files
 - A key with brackets, such as `level[com.shop]`, makes a list, which a later section replaces.
 - In a key or a reference, `s[2]` is the entry named `2`, or else the third. Keys may come in any
   order, and removing an entry doesn't move the others up.
+- An entry that a key adds by name, as `s[web]` and `s[007]` do, has no position.
 
 References
 - `${a:-b}` falls back if `a` is unset or resolves to empty, and `${a:b}` only if it's unset.

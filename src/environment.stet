@@ -31,7 +31,7 @@ pub data Setting {
   children: Map<Text, Id> = Map(),
   entries: Map<Int, Id> = Map(),  // a list's children by position, which may have gaps
   next_position: Int = 0,         // past all of its entries
-  position: Int? = none,          // among its parent's entries, when it was last added
+  position: Int? = none,          // the last that a dash or a numbered key gave it
   written: Written? = none,
   overridden: List<Written> = [],  // its earlier values
   is_tagged_secret: Bool = false,  // by any file, even if a later one overrides it
@@ -89,13 +89,10 @@ pub fn Environment.locate(edit self, steps: [Step], line: Line) -> Id {
   id
 }
 
-// An entry that's given no position goes last, unless it has one from before it was removed.
-fn Environment.mark_added(edit self, parent: Id, id: Id, line: Line, given: Size? = none) {
-  if @settings[id].added_at is not none { return }
-  @settings[id].added_at = line
+// An entry keeps a position that it already has, even one from before it was removed.
+fn Environment.place(edit self, parent: Id, id: Id, position: Int) {
   if not @settings[parent].shape.is_list { return }
   if @settings[id].position is some(held) and @settings[parent].entries.get(held) == id { return }
-  position: Int = given else @settings[parent].next_position
   @settings[id].position = position
   edit list = @settings[parent]
   list.entries[position] = id
@@ -144,7 +141,11 @@ fn Environment.add_path(edit self, start: Id, key: Assignment, line: Line) -> Id
 
     name = if key.naming?.index == index { key.naming?.name } else { none }
     id = @find_step(parent, step) else @new_child(parent, step, name, line)
-    @mark_added(parent, id, line, step.position())
+    if @settings[id].added_at is none {
+      @settings[id].added_at = line
+      if step.position() is some(position) { @place(parent, id, position) }
+    }
+
     parent = id
   }
 
@@ -171,7 +172,8 @@ fn Environment.set_list(edit self, id: Id, entries: [Node], line: Line) {
   for position, entry in entries {
     entry_line = Line { ..line, number: entry.line }
     child = @child(id, unused_name(edit used, entry.name() else "{position}"), entry_line)
-    @mark_added(id, child, entry_line)
+    if @settings[child].added_at is none { @settings[child].added_at = entry_line }
+    @place(id, child, @settings[id].next_position)
     @set(child, entry, line.file)
   }
 }

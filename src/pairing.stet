@@ -42,11 +42,12 @@ fn child_names(side: Resolution, parent: Setting) -> Map<Id, Text> {
     }
   }
 
-  for id, number in unnamed { names[id] = number }
   for key, id in parent.children {
-    if not names.has(id) { names[id] = key }
+    if names.has(id) or unnamed.has(id) { continue }
+    names[id] = if parent.shape.is_list { resolved_name(side, id) else key } else { key }
   }
 
+  for id, number in unnamed { names[id] = number }
   names
 }
 

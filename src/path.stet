@@ -10,8 +10,11 @@ pub const max_steps = 200
 
 const separators = ascii_set(".[]")
 
-// Returns the position in a list that the step could stand for.
-pub fn Step.position(self) -> Size? { Size.of(try @name.to_int()) }
+// Returns the position in a list that the step could stand for. `07` and `+7` are only names.
+pub fn Step.position(self) -> Size? {
+  number = try @name.to_int()
+  if "{number}" == @name { Size.of(number) } else { none }
+}
 
 // Returns none if a step is empty or a bracket is out of place.
 pub fn parse(text: Str) -> List<Step>? {
