@@ -200,3 +200,15 @@ test "a map's numbered keys don't overwrite its other ones" with scenarios {
     expect run_command("-s s.properties -p p.properties").stdout.ends_with("2 same, 1 drifted\n")
   })
 }
+
+test "an entry goes by the last name that its file gives it" with scenarios {
+  files = [
+    ("b.properties", "s[0].name=old\ns[0].host=h1\ns[0].name=web"),
+    ("s.properties", "s[web].host=h2"),
+    ("p.properties", "s[0].host=h2"),
+  ]
+  with_files(files, () => {
+    expect run_command("-b b.properties -s s.properties -p p.properties").stdout
+      == "2 same, 0 drifted\n"
+  })
+}
