@@ -119,3 +119,17 @@ test "each value in a file survives, whatever its keys' order and whatever it's 
     }
   }
 }
+
+test "a value that its own section overrides changes nothing else" {
+  (key, value) =
+    each(("s[0].name", "a"), ("s[0].name", "7"), ("s[1].name", "b"), ("s[0].port", "1"))
+  others = [("s[0].name", "a"), ("s[0].port", "1"), ("s[1].name", "b")].filter(x => x.0 != key)
+  members = (others + [(key, value)]).map(((name, text)) => (name, scalar(text)))
+  for earlier in ["a", "b", "old", "0"] {
+    for loser in [(key, scalar(earlier)), (key, null()), ("s[0]", server(earlier, "2"))] {
+      files = [section([loser] + members), section(members)]
+      left = files.map(file => stacked([file]).words().map(word => word.text()).sorted())
+      expect (left[0], loser) == (left[1], loser)
+    }
+  }
+}
