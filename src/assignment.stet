@@ -3,24 +3,36 @@ import ./document { Member, Node }
 import ./path { Step }
 
 // What `s[2].name = web` says: that the step at `index` is a position, whose entry has this name.
-pub data Naming { index: Size, position: Size, name: Text }
+pub data Naming { index: Size, position: Size, name: Text? }
 
 pub data Assignment { steps: List<Step>, member: read Member, naming: Naming? }
 
 // A name that's a number doesn't count, since the keys around it use numbers for positions.
 fn naming_of(steps: [Step], node: Node) -> Naming? {
   var index = steps.size - 1, name = node.name()
-  if node.body is :scalar(scalar) and steps[index].name == "name" {
+  if steps[index].name == "name" {
     index -= 1
-    name = scalar.text
+    name = if node.body is :scalar(scalar) { scalar.text } else { none }
+  } else if name is none {
+    return none
   }
 
-  if (try name).to_int() is not none { return none }
   position = try (try steps.get(index)).position()
-  Naming { index, position, name: try name }
+  Naming { index, position, name: if name?.to_int() is none { name } else { none } }
 }
 
 fn names_in(steps: [Step]) -> List<Text> { steps.map(step => step.name) }
+
+// Where several keys name one entry, the first adds it, but it's the last one's name that it keeps.
+fn keep_last_names(edit all: [Assignment]) {
+  var last = Map<List<Text>, Text?>()
+  for at in reverse 0..all.size {
+    edit each = all[at]
+    if edit each.naming is some(naming) {
+      naming.name = last.get_or_insert(names_in(each.steps[..naming.index + 1]), naming.name)
+    }
+  }
+}
 
 // A key that others go through comes before them, or it would replace what they had set. So does
 // one that names their entry. The rest stay in the file's order.
@@ -37,5 +49,6 @@ pub fn in_laying_order(members: [Member]) -> List<Assignment> {
     (if prefixes.has(names_in(each.steps)) { each.steps.size } else { Int.max_value() }, 0, 0)
   })
 
+  keep_last_names(edit all)
   all
 }
