@@ -6,7 +6,8 @@ n=${SETTINGS:-50000}
 expect_summary() {
   expected=$1
   shift
-  "$PROGRAM" "$@" > out || [ $? = 1 ]
+  # Each takes a few seconds, and would take many minutes if its time grew as the square of n.
+  timeout 60 "$PROGRAM" "$@" > out || [ $? = 1 ] || { echo "$*: it failed or timed out"; exit 1; }
   [ "$(tail -n 1 out)" = "$expected" ] || { echo "$*: $(tail -n 1 out), not $expected"; exit 1; }
 }
 
@@ -22,6 +23,10 @@ awk -v n="$n" 'BEGIN {
 }' > list.json
 echo 'scale workers[*].replicas 3' > list.rules
 expect_summary "$((2 * n)) same, $n expected, 0 drifted" -s list.yaml -p list.json -e list.rules
+
+# A list that's written by position, whose entries all have one name.
+awk -v n="$n" 'BEGIN { for (i = 0; i < n; i++) printf "s[%d].name=run\n", i }' > keys.properties
+expect_summary "$n same, 0 drifted" -s keys.properties -p keys.properties
 
 # One chain of references, which is all traced to one line.
 awk -v n="$n" 'BEGIN { for (i = 1; i < n; i++) printf "k%d=${k%d}\n", i, i - 1; print "k0=a" }' > chain.env
