@@ -24,9 +24,13 @@ awk -v n="$n" 'BEGIN {
 echo 'scale workers[*].replicas 3' > list.rules
 expect_summary "$((2 * n)) same, $n expected, 0 drifted" -s list.yaml -p list.json -e list.rules
 
-# A list that's written by position, whose entries all have one name.
-awk -v n="$n" 'BEGIN { for (i = 0; i < n; i++) printf "s[%d].name=run\n", i }' > keys.properties
-expect_summary "$n same, 0 drifted" -s keys.properties -p keys.properties
+# A list with dashes and by position, with distinct names, one name, numbers for names and none.
+seq 0 $((n - 1)) > positions
+for entry in 'name: w&' 'name: run' 'name: &' 'port: &'; do
+  { echo 's:'; sed "s/.*/- $entry/" positions; } > dashes.yaml
+  sed "s/.*/s[&].$entry/" positions > keys.properties
+  expect_summary "$n same, 0 drifted" -s dashes.yaml -p keys.properties
+done
 
 # One chain of references, which is all traced to one line.
 awk -v n="$n" 'BEGIN { for (i = 1; i < n; i++) printf "k%d=${k%d}\n", i, i - 1; print "k0=a" }' > chain.env
