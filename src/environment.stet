@@ -113,8 +113,18 @@ fn Environment.remove(edit self, id: Id, line: Line) {
   @settings[id].added_at = none
 }
 
+// The keys that a section has tried for each list's new entries, so that none is tried twice.
+type TriedKeys = Map<Id, Map<Text, Int>>
+
 // An entry that's added by position is keyed by its name if it has one, as it is after a dash.
-fn Environment.new_child(edit self, parent: Id, step: Step, name: Str?, line: Line) -> Id {
+fn Environment.new_child(
+  edit self,
+  parent: Id,
+  step: Step,
+  name: Str?,
+  line: Line,
+  edit tried: TriedKeys,
+) -> Id {
   if not @settings[parent].shape.is_list or step.position() is none {
     return @child(parent, step.name, line)
   }
@@ -124,15 +134,21 @@ fn Environment.new_child(edit self, parent: Id, step: Step, name: Str?, line: Li
     return @child(parent, step.name, line)
   }
 
-  var tried = Map<Text, Int>()
+  edit used = tried.get_or_insert(parent, Map())
   loop {
-    key = unused_name(edit tried, given)
+    key = unused_name(edit used, given)
     if @existing_child(parent, key) is none { return @child(parent, key, line) }
   }
 }
 
 // Follows a key down from `start`, and adds each step that doesn't exist yet.
-fn Environment.add_path(edit self, start: Id, key: Assignment, line: Line) -> Id {
+fn Environment.add_path(
+  edit self,
+  start: Id,
+  key: Assignment,
+  line: Line,
+  edit tried: TriedKeys,
+) -> Id {
   var parent = start
   for index, step in key.steps {
     if step.is_entry and @settings[parent].shape is :implied {
@@ -140,7 +156,7 @@ fn Environment.add_path(edit self, start: Id, key: Assignment, line: Line) -> Id
     }
 
     name = if key.naming?.index == index { key.naming?.name } else { none }
-    id = @find_step(parent, step) else @new_child(parent, step, name, line)
+    id = @find_step(parent, step) else @new_child(parent, step, name, line, edit tried)
     if @settings[id].added_at is none {
       @settings[id].added_at = line
       if step.position() is some(position) { @place(parent, id, position) }
@@ -192,8 +208,9 @@ fn Environment.set(edit self, id: Id, node: Node, file: Str) {
       if @settings[id].shape.is_list { @clear(id, line) }
       if @settings[id].drop_value() { @settings[id].removed_at = line }
       @settings[id].shape = :section
+      var tried: TriedKeys = Map()
       for each in assignment.in_laying_order(members) {
-        child = @add_path(id, each, Line { file, number: each.member.node.line })
+        child = @add_path(id, each, Line { file, number: each.member.node.line }, edit tried)
         @set(child, each.member.node, file)
         for loser in each.member.losers { @set_overridden(child, loser, file) }
       }
