@@ -101,3 +101,18 @@ test "a tag that isn't !secret, or is on a key, is refused" {
     each("a: !secrets x", "a: !!str x", "a:;- !secret b: x", "a:;  !secret b: x")
   ) fails source.Problem { .. }
 }
+
+// Counts a node and all that's in it, including what lost in a merge.
+fn size_of(node: Node) -> Int {
+  1 + match node.body {
+    :null | :scalar(_) => 0
+    :section(members) =>
+      members.sum(each => size_of(each.node) + each.losers.sum(loser => size_of(loser)))
+    :list(entries) => entries.sum(entry => size_of(entry))
+  }
+}
+
+test "merging a section twice doesn't double it" {
+  levels = List.filled_by(12, n => "a{n + 1}: &a{n + 1} \{<<: [*a{n}, *a{n}]}\n").join("")
+  expect size_of(read("f", "a0: &a0 \{k: 1}\n{levels}")) <= 1 + 13 * 3
+}
