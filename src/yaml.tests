@@ -1,3 +1,4 @@
+import random
 import ./outline
 
 fn from_json(text: Str) -> Text { outline.of(read_json("f", text)) }
@@ -115,4 +116,20 @@ fn size_of(node: Node) -> Int {
 test "merging a section twice doesn't double it" {
   levels = List.filled_by(12, n => "a{n + 1}: &a{n + 1} \{<<: [*a{n}, *a{n}]}\n").join("")
   expect size_of(read("f", "a0: &a0 \{k: 1}\n{levels}")) <= 1 + 13 * 3
+}
+
+test "a merged key holds no value twice, however many routes lead to it" (seed: u64) {
+  var rng = random.new(seed), text = "a0: &a0 \{k: 0}\n"
+  for level in 1..10 {
+    sources = List.filled_by(1 + rng.below(3), _ => "*a{rng.below(level)}").join(", ")
+    own = if rng.below(2) == 0 { ", k: {level}" } else { "" }
+    text.add("a{level}: &a{level} \{<<: [{sources}]{own}}\n")
+  }
+
+  :section(levels) = read("f", text).body else panic("it has keys")
+  for level in levels {
+    :section([member]) = level.node.body else panic("it has one key")
+    lines = (member.losers + [member.node]).map(node => node.line)
+    expect (lines, text) == (Set.of(lines).keys(), text)
+  }
 }
