@@ -72,12 +72,14 @@ fn Reader.merged_members(self, node: Node) -> List<Member> {
   merged
 }
 
-// A key remembers the merged ones that it won over, since they may say what's secret.
+// A key remembers the merged ones that it won over, since they may say what's secret. It keeps
+// each just once, or sections that share an ancestor would double them at every level.
 fn keep_losers(edit winners: [Member], losers: [Member]) {
   by_key = losers.group_by(loser => loser.key)
   for edit winner in winners {
     for loser in by_key.get(winner.key) else continue {
-      winner.losers += loser.losers + [loser.node]
+      lost = loser.losers + [loser.node]
+      winner.losers += lost.filter(node => node != winner.node and not winner.losers.has(node))
     }
   }
 }
