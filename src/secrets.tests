@@ -188,3 +188,9 @@ test "a tag on an entry that was written by position covers what overrides it" {
   expect not printed("s[0].name: a;s[0].pw: !secret x1", own, own, "must-differ s")
     .contains("hunter2")
 }
+
+test "a secret with a dot in it is hidden in a key that the report puts in brackets" {
+  shown =
+    printed("pw: hunter.swordfish;tokens[a]: 1", "tokens.hunter.swordfish: admin", "", "secret pw")
+  expect not shown.contains("hunter") and not shown.contains("swordfish")
+}
