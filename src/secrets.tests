@@ -194,3 +194,16 @@ test "a secret with a dot in it is hidden in a key that the report puts in brack
     printed("pw: hunter.swordfish;tokens[a]: 1", "tokens.hunter.swordfish: admin", "", "secret pw")
   expect not shown.contains("hunter") and not shown.contains("swordfish")
 }
+
+test "a secret that's used as a key is hidden, however it's split into steps" {
+  parent = each("t: 1", "t[a]: 1", "t.hunter[a]: 1", `t: {a: 1, hunter: {a: 1}}`)
+  for joint in [".", "..", "[", "]", "].", ".[", "[0]", "[0].", "[]"] {
+    for (start, end) in [("", ""), ("", "."), ("", "]"), ("[", ""), (".", "")] {
+      secret = "{start}hunter{joint}swordfish{end}"
+      for own in ["t.{secret}: 1", "t: \{'{secret}': 1}", "t: [\{name: 'a{secret}b'}]"] {
+        shown = printed("pw: '{secret}';{parent}", own, "", "secret pw")
+        expect (shown.contains("swordfish"), shown) == (false, shown)
+      }
+    }
+  }
+}
