@@ -74,5 +74,6 @@ Secrets
 - What YAML's `<<` merged in and another key won over counts as overridden, so its tags still apply.
 - A `secret` rule with no wildcard that names no setting stops the run, in case it's misspelled.
 - A secret's text is hidden in values, keys and rules, however short it is, but not in file names,
-  line numbers or the report's own words. A copy is found if it's whole, as written or URL-encoded.
+  line numbers or the report's own words. A copy is found if it's whole, as written or URL-encoded,
+  and its dots and brackets stand for each other, as they do in keys.
 - The keys inside a secret section are shown. Errors give a file and a line, and never quote it.

@@ -8,7 +8,7 @@ pub data Step { name: Text, is_entry: Bool = false }
 // stack.
 pub const max_steps = 200
 
-const separators = ascii_set(".[]")
+pub const separators = ascii_set(".[]")
 
 // Returns the position in a list that the step could stand for. `07` and `+7` are only names.
 pub fn Step.position(self) -> Size? {

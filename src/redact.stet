@@ -1,9 +1,13 @@
 // Makes text from the input files safe to print.
+import ./path { separators }
 
 pub const hidden = "<hidden>"
 
-// `encodable` has the secrets that a URL might spell in another way.
-pub type Redactor { secrets: List<Text>, encodable: List<Text> }
+pub type Redactor {
+  secrets: List<Text>,
+  encodable: List<Text>,  // those that a URL might spell in another way
+  paths: List<Text>,      // those that a key in the report might, with dots between their steps
+}
 
 // A secret is also hidden without the spaces or line break around it, which a copy may not have,
 // and as it would be written in a URL.
@@ -14,6 +18,7 @@ pub fn Redactor.new(secrets: [Text]) -> Redactor {
   Redactor {
     secrets: Set.of(trimmed + encodable.map(secret => secret.percent_encode())).keys(),
     encodable: Set.of(encodable).keys(),
+    paths: Set.of(encodable.filter_map(secret => as_path(secret))).keys(),
   }
 }
 
@@ -51,6 +56,33 @@ fn url_decoded(text: [u8], plus: u8) -> Decoded {
   decoded
 }
 
+// Makes each run of dots and brackets one dot, since `a.b` may be printed as `a[b]`.
+fn dotted(text: [u8]) -> Decoded {
+  var decoded = Decoded { bytes: [], starts: [] }
+  for at, byte in text {
+    if separators.has(byte) and decoded.bytes.last() == '.' { continue }
+    decoded.bytes.push(if separators.has(byte) { '.' } else { byte })
+    decoded.starts.push(at)
+  }
+
+  decoded.starts.push(text.size)
+  decoded
+}
+
+// Returns none if a key would keep it in one piece.
+fn as_path(secret: Str) -> Text? {
+  inner = secret.trim_chars(separators)
+  if inner.is_empty() or secret.find_in(separators) is none { return none }
+  dotted(inner).bytes.into_text() else panic("only ASCII was changed")
+}
+
+// Sets the flag of each byte of the original that's part of one of these.
+fn Decoded.mark(self, secrets: [Text], edit is_secret: [Bool]) {
+  for_each_copy(secrets, @bytes, (start, end) => {
+    for at in @starts[start]..@starts[end] { is_secret[at] = true }
+  })
+}
+
 // Returns a flag for each byte, which is set if it's part of a secret.
 fn Redactor.secret_bytes(self, text: Str) -> List<Bool> {
   var is_secret = List.filled(text.size, false)
@@ -60,12 +92,10 @@ fn Redactor.secret_bytes(self, text: Str) -> List<Bool> {
   // space.
   for (mark, plus) in [(u8('%'), u8('+')), ('+', ' ')] {
     if @encodable.is_empty() or not text.bytes.has(mark) { continue }
-    decoded = url_decoded(text, plus)
-    for_each_copy(@encodable, decoded.bytes, (start, end) => {
-      for at in decoded.starts[start]..decoded.starts[end] { is_secret[at] = true }
-    })
+    url_decoded(text, plus).mark(@encodable, edit is_secret)
   }
 
+  if not @paths.is_empty() { dotted(text).mark(@paths, edit is_secret) }
   is_secret
 }
 
