@@ -212,3 +212,14 @@ test "an entry goes by the last name that its file gives it" with scenarios {
       == "2 same, 0 drifted\n"
   })
 }
+
+test "a secret section covers a key that isn't a valid path" with scenarios {
+  (file, text) = each(
+    ("s.ini", "[db]\nuser=shop\npasswords[]=hunter2"),
+    ("s.properties", "db.user=shop\ndb.[pass.word]=hunter2"),
+  )
+  with_files([(file, text), ("rules", "secret db")], () => {
+    shown = run_command("-s {file} -e rules").stdout
+    expect shown.ends_with("2 drifted\n") and not shown.contains("hunter2")
+  })
+}
