@@ -56,3 +56,18 @@ test "a path is split at dots and brackets" {
 test "a path is printed as it was written" (text: Text) {
   if parse(text) is some(steps) { expect format(steps) == text }
 }
+
+test "a key that begins with a path is inside it, whatever follows" (pieces: List<u8>) {
+  rest = pieces.map(n => [".", "[", "]", "a", "0"][n % 5]).join("")
+  outer = each("db", "db.pools[0]")
+  if not rest.is_empty() {
+    expect of_key("{outer}.{rest}") == of_key(outer) + of_key(rest)
+  }
+
+  expect of_key("{outer}[{rest}") == of_key(outer) + of_key("[{rest}")
+}
+
+test "a key that's a valid path has that path's steps" (pieces: List<u8>) {
+  key = pieces.map(n => [".a", "[b]", "[c.d]", "e"][n % 4]).join("")
+  if parse(key) is some(steps) { expect of_key(key) == steps }
+}
