@@ -27,6 +27,8 @@ Files
 - A YAML key with nothing after it is `null`, so it removes what earlier files put there.
 - A value replaces a section, and the other way around. But dotted keys such as `log.com` and
   `log.com.shop` both keep their values.
+- A key is split for as long as it's a path, so `db.hosts[]` is `[]` inside `db.hosts`. `a.[b]` is
+  `a[b]` in a key, but not in a reference or a pattern.
 - Within a section, `a.b` is laid over `a`, whichever is written first.
 - A repeated key is refused in YAML and JSON. In the other formats, the last one wins.
 - YAML's other tags, `?` keys and multiple documents are refused, as is nesting beyond 200 levels.

@@ -16,21 +16,37 @@ pub fn Step.position(self) -> Size? {
   if "{number}" == @name { Size.of(number) } else { none }
 }
 
+// Reads a name, with or without brackets. Returns none if it's empty or they aren't closed.
+fn read_step(edit input: scan.Scanner) -> Step? {
+  is_entry = input.eat("[")
+  name = if is_entry { input.eat_until(']') } else { input.eat_until_one_of(separators) }
+  if name.is_empty() or (is_entry and not input.eat("]")) { return none }
+  Step { name, is_entry }
+}
+
 // Returns none if a step is empty or a bracket is out of place.
 pub fn parse(text: Str) -> List<Step>? {
   var input = scan.new(text), steps = List<Step>()
   loop {
-    is_entry = input.eat("[")
-    if not is_entry and not steps.is_empty() and not input.eat(".") { return none }
-    name = if is_entry { input.eat_until(']') } else { input.eat_until_one_of(separators) }
-    if name.is_empty() or (is_entry and not input.eat("]")) { return none }
-    steps.push(Step { name, is_entry })
+    steps.push(try read_step(edit input))
     if input.is_at_end() { return steps }
+    has_dot = input.eat(".")
+    if has_dot == input.rest.starts_with("[") { return none }  // One has to follow, and not both.
   }
 }
 
-// A key that isn't a valid path, such as ".gitignore", is one step.
-pub fn of_key(key: Str) -> List<Step> { parse(key) else [Step { name: key }] }
+// A key is split for as long as it's a path. What's left, such as ".gitignore", is one step.
+pub fn of_key(key: Str) -> List<Step> {
+  var input = scan.new(key), steps = List<Step>()
+  loop {
+    rest = input.rest
+    step = read_step(edit input) else return steps + [Step { name: rest }]
+    if input.is_at_end() { return steps + [step] }
+    has_next = input.rest.starts_with("[") or (input.eat(".") and not input.is_at_end())
+    if not has_next { return steps + [Step { name: rest }] }
+    steps.push(step)
+  }
+}
 
 pub fn format(steps: [Step]) -> Text {
   var text = ""
