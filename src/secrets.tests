@@ -207,3 +207,11 @@ test "a secret that's used as a key is hidden, however it's split into steps" {
     }
   }
 }
+
+test "a secret of several lines is hidden where it's pasted with an indent" {
+  key = "key: !secret |;  BEGIN KEY;  hunter2;  swordfish;  END KEY"
+  shown = printed(key, "conf: |;  tls:;    BEGIN KEY;    hunter2;    swordfish;    END KEY", "", "")
+  expect shown.contains("tls:")
+    and not shown.contains("hunter2")
+    and not shown.contains("swordfish")
+}
