@@ -39,3 +39,18 @@ test "any secret is hidden in any text" (before: Text, secret: Text, after: Text
   shown = Redactor([secret]).show("{before}{secret}{after}")
   expect secret.is_blank() or shown == hidden or not shown.contains(secret)
 }
+
+test "no line of a secret is shown, however a copy joins, indents or picks its lines" {
+  lines = ["hunter2", "sword+fish=", "пароль"]
+  secret = lines.join(each("\n", "\r\n", "\r", "\n\n  "))
+  for joint in ["\n    ", "\r\n", "\n# ", " ", "", `\n`] {
+    for picked in [copy lines[..], copy lines[1..], copy lines[..1]] {
+      shown = Redactor([secret]).show("({picked.join(joint)})")
+      expect (lines.filter(line => shown.contains(line)), shown) == ([], shown)
+    }
+  }
+}
+
+test "a secret's line that's only punctuation isn't hidden by itself" {
+  expect Redactor(["\{\n  hunter2\n}"]).show(`{a} {hunter2}`) == `{a} {<hidden>}`
+}
