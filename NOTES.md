@@ -10,8 +10,9 @@ SPEC.md is a brief, so these are guesses that the owner should confirm.
 - **Is 1GB 1000MB or 1024MB?** It's 1000MB, and 1GiB is 1024MiB. `m` means minutes, and never
   megabytes or millicores. A bare number has no unit, so `30` differs from `30s`.
 - **Is 1.10 the same as 1.1?** Yes, unless either is in quotes, as a version should be.
-- **Is a part of a secret secret?** Only a whole copy is found. One line of a multi-line key, or a
-  secret's base64, is printed if it was pasted into a setting that isn't marked.
+- **Which copies of a secret have to be found?** Each of its lines is, as written or URL-encoded.
+  Part of a line is printed if it was pasted into a setting that isn't marked. So is a copy in
+  base64, or one with JSON's or XML's escapes inside a longer value.
 
 ## Rules that must always hold
 1. Values that resolve to the same thing are never reported as drift.
@@ -76,6 +77,6 @@ Secrets
 - What YAML's `<<` merged in and another key won over counts as overridden, so its tags still apply.
 - A `secret` rule with no wildcard that names no setting stops the run, in case it's misspelled.
 - A secret's text is hidden in values, keys and rules, however short it is, but not in file names,
-  line numbers or the report's own words. A copy is found if it's whole, as written or URL-encoded,
-  and its dots and brackets stand for each other, as they do in keys.
+  line numbers or the report's own words. Its dots and brackets stand for each other, as they do in
+  keys. Each of its lines is also hidden by itself, unless it's only punctuation.
 - The keys inside a secret section are shown. Errors give a file and a line, and never quote it.

@@ -9,14 +9,23 @@ pub type Redactor {
   paths: List<Text>,      // those that a key in the report might, with dots between their steps
 }
 
+const line_ends = ascii_set("\r\n")
+
+// Leaves out those that are only punctuation, such as JSON's braces, which give nothing away.
+fn lines_of(secret: Str) -> List<Text> {
+  lines = secret.split_in(line_ends).map(line => line.trim().text())
+  lines.filter(line => line.bytes.any(byte => byte.is_letter() or byte.is_digit() or byte > 127))
+}
+
 // A secret is also hidden without the spaces or line break around it, which a copy may not have,
-// and as it would be written in a URL.
+// a line at a time, since a copy may be indented, and as it would be written in a URL.
 pub fn Redactor.new(secrets: [Text]) -> Redactor {
   trimmed = secrets.map(secret => secret.trim().text()).filter(secret => not secret.is_empty())
+  pieces = trimmed + trimmed.flat_map(secret => lines_of(secret))
   encodable =
-    trimmed.filter(secret => secret.bytes.any(byte => not (byte.is_letter() or byte.is_digit())))
+    pieces.filter(secret => secret.bytes.any(byte => not (byte.is_letter() or byte.is_digit())))
   Redactor {
-    secrets: Set.of(trimmed + encodable.map(secret => secret.percent_encode())).keys(),
+    secrets: Set.of(pieces + encodable.map(secret => secret.percent_encode())).keys(),
     encodable: Set.of(encodable).keys(),
     paths: Set.of(encodable.filter_map(secret => as_path(secret))).keys(),
   }
