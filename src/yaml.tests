@@ -133,3 +133,7 @@ test "a merged key holds no value twice, however many routes lead to it" (seed: 
     expect (lines, text) == (Set.of(lines).keys(), text)
   }
 }
+
+test "a blank line after an escaped line break is a line break" {
+  expect from_yaml(`a: "one\;;  two"`) == "(a='one\ntwo'@1)"
+}
