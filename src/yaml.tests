@@ -137,3 +137,13 @@ test "a merged key holds no value twice, however many routes lead to it" (seed: 
 test "a blank line after an escaped line break is a line break" {
   expect from_yaml(`a: "one\;;  two"`) == "(a='one\ntwo'@1)"
 }
+
+test "each blank line inside a value is one line break, in every style" {
+  (opening, closing) = each(("x", ""), ("'x", "'"), (`"x`, `"`), (`"x\`, `"`), (">-\n  x", ""))
+  for count in 1..4 {
+    for blank in ["\n", " \n", "  \n"] {
+      text = "a: {opening}\n{blank.repeat(count)}  y{closing}"
+      expect (from_yaml(text).replace("'", ""), text) == ("(a=x{"\n".repeat(count)}y@1)", text)
+    }
+  }
+}
