@@ -105,7 +105,7 @@ fn Reader.quoted(edit self) -> Text {
     if quote == '\'' and @input.eat("''") {
       text.add("'")
     } else if quote == '"' and @input.eat("\\\n") {
-      @input.skip_while(blanks)
+      text.add("\n".repeat(@input.eat_while(spaces).count("\n")))  // Blank lines still count.
     } else if quote == '"' and @input.peek() == '\\' {
       text.push_char(read_escape(edit @input) else fail @problem("an escape is malformed"))
     } else {
