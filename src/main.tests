@@ -223,3 +223,10 @@ test "a secret section covers a key that isn't a valid path" with scenarios {
     expect shown.ends_with("2 drifted\n") and not shown.contains("hunter2")
   })
 }
+
+test "a key of << in JSON is only a key" with scenarios {
+  keys = `{"<<": {"action": "back"}, "action": "none"}`
+  with_files([("s.json", keys), ("p.json", keys.replace("back", "quit"))], () => {
+    expect run_command("-s s.json -p p.json").stdout.lines().last() == "1 same, 1 drifted"
+  })
+}
