@@ -147,3 +147,10 @@ test "each blank line inside a value is one line break, in every style" {
     }
   }
 }
+
+test "a key in quotes is only a key, whatever it would mean without them" {
+  key = each("<<", "~", "null", "---", "?", "- a", "&a", "*a", "!secret", "#", "a: b", "")
+  expect from_json("\{\"{key}\": \{\"x\": 1}}") == "({key}=(x=1@1))"
+  expect from_yaml("'{key}':;  x: 1") == "({key}=(x=1@2))"
+  expect from_yaml("<<: \{ '{key}': 1 }") == "({key}=1@1)"
+}
