@@ -84,8 +84,9 @@ fn keep_losers(edit winners: [Member], losers: [Member]) {
   }
 }
 
-// A section's own keys win over merged ones, and earlier merged ones over later.
-fn Reader.section(self, line: Int, take members: List<Member>) -> Node {
+// A section's own keys win over merged ones, and earlier merged ones over later. `merge_at` is the
+// member whose key is `<<` without quotes.
+fn Reader.section(self, line: Int, take members: List<Member>, merge_at: Size?) -> Node {
   var keys = Set<Text>(), inherited = List<Member>(), losers = List<Member>()
   for member in members {
     if keys.has(member.key) {
@@ -95,7 +96,8 @@ fn Reader.section(self, line: Int, take members: List<Member>) -> Node {
     keys.add(member.key)
   }
 
-  if members.find_where(member => member.key == "<<") is some(at) {
+  if merge_at is some(at) {
+    _ = keys.swap_remove("<<")
     for member in @merged_members(members.remove(at).node) {
       if keys.has(member.key) { losers.push(member) } else { inherited.push(member) }
       keys.add(member.key)

@@ -62,14 +62,16 @@ fn Reader.block_list(edit self, column: Int) -> Node {
 
 fn Reader.block_section(edit self, column: Int) -> Node {
   first_line = @line()
-  var members = List<Member>()
+  var members = List<Member>(), merge_at: Size? = none
   while @next_column() == column {
     line = @line()
+    is_plain = not @is_at_quote()
     key = @key() else fail @problem("expected a key and a colon")
+    if is_plain and key == "<<" { merge_at = members.size }
     members.push(Member { key, node: Node { ..@block_node(column, :member), line } })
   }
 
-  @section(first_line, members)
+  @section(first_line, members, merge_at)
 }
 
 // Reads a value that isn't a block of keys or dashes, which has to end its line.

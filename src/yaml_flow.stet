@@ -9,7 +9,6 @@ fn Reader.has_next_item(edit self, closing: Str, is_first: Bool) -> Bool {
 }
 
 fn Reader.flow_member(edit self) -> Member {
-  _ = @input.skip_to_token()
   line = @line()
   key = if @is_at_quote() { @quoted() } else { @plain(-1, in_flow: true) }
   if not @input.eat_token(":") { fail @problem("expected a colon after the key") }
@@ -18,6 +17,20 @@ fn Reader.flow_member(edit self) -> Member {
   }
 
   Member { key, node: Node { ..@flow_node(), line } }
+}
+
+// The opening brace has been read.
+fn Reader.flow_section(edit self, line: Int) -> Node {
+  var members = List<Member>(), merge_at: Size? = none
+  while @has_next_item("}", members.is_empty()) {
+    _ = @input.skip_to_token()
+    is_plain = not @is_at_quote()
+    member = @flow_member()
+    if is_plain and member.key == "<<" { merge_at = members.size }
+    members.push(member)
+  }
+
+  @section(line, members, merge_at)
 }
 
 fn Reader.flow_node(edit self) -> Node {
@@ -39,11 +52,6 @@ fn Reader.flow_content(edit self) -> Node {
     return Node { line, body: :list(entries) }
   }
 
-  if @input.eat("\{") {
-    var members = List<Member>()
-    while @has_next_item("}", members.is_empty()) { members.push(@flow_member()) }
-    return @section(line, members)
-  }
-
+  if @input.eat("\{") { return @flow_section(line) }
   Node { line, body: @scalar(-1, in_flow: true) }
 }
