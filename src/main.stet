@@ -67,6 +67,10 @@ fn run(options: Options) -> u8 {
     }
   }
 
+  // There's only one comparison for that to mean, and neither code is given if the report was lost.
+  claim comparison.compare.calls.size <= 1
+  claim if succeeds { io.with_stdout returned _ }
+
   rules = options.rules.flat_map(file => {
     expectations.parse(file.text(), formats.normalized(io.read_text(file.path())))
   })
@@ -80,6 +84,9 @@ fn run(options: Options) -> u8 {
 }
 
 fn main() -> u8 {
+  // The process exits with that code.
+  claim after run(_) returned code { result == code }
+
   options = cli.read<Options>("drift") catch e { return cli.report(e) }
   run(options) catch failure {
     message = match failure {

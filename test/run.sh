@@ -19,3 +19,7 @@ diff "$here/example.out" "$out"
 expect_exit 0 -b base.yaml -b staging.env -s staging.yaml -p staging.yaml
 expect_exit 2 -s staging.yaml -p missing.yaml
 expect_exit 0 --help
+
+code=0
+"$PROGRAM" -s staging.yaml -p production.yaml > /dev/full 2> "$out" || code=$?
+[ "$code" = 2 ] || { echo "a full disk: exit code $code, not 2: $(cat "$out")"; exit 1; }
