@@ -9,10 +9,21 @@ SPEC.md is a brief, so these are guesses that the owner should confirm.
   by name, as in Kubernetes. Helm and Spring replace it, and `--replace-lists` does that.
 - **Is 1GB 1000MB or 1024MB?** It's 1000MB, and 1GiB is 1024MiB. `m` means minutes, and never
   megabytes or millicores. A bare number has no unit, so `30` differs from `30s`.
-- **Is 1.10 the same as 1.1?** Yes, unless either is in quotes, as a version should be.
+- **Is 1.10 the same as 1.1?** Yes, unless either is in quotes, as a version should be. A
+  .properties file has no quotes, so there the two versions can't be told apart.
 - **Which copies of a secret have to be found?** Each of its lines is, as written or URL-encoded.
   Part of a line is printed if it was pasted into a setting that isn't marked. So is a copy in
   base64, or one with JSON's or XML's escapes inside a longer value.
+- **Should a `secret` rule with a wildcard stop the run if it matches nothing?** It's only listed, so
+  that a general rule can be kept ready. But then `secret *password*` lets `db.password` be printed,
+  since that takes `**.*password*`.
+- **Should a file that sets one setting twice be refused?** Only the winner is compared. So of an
+  .ini file's `extension=` lines only the last is, and `a.b` hides the `b` inside `a`, even if
+  YAML's `<<` brought it in as a default.
+- **Is `100Mb` megabits?** A unit's case is ignored, apart from a lone `m` or `M`, so it's `100MB`.
+  An ISO duration has to be in capitals, so `pt30s` is text.
+- **Should resolved values have a size limit?** There's none, so some 40 lines of references or
+  aliases that each double the last will use up all memory.
 
 ## Rules that must always hold
 1. Values that resolve to the same thing are never reported as drift.
@@ -31,6 +42,7 @@ Files
 - A key is split for as long as it's a path, so `db.hosts[]` is `[]` inside `db.hosts`. `a.[b]` is
   `a[b]` in a key, but not in a reference or a pattern.
 - Within a section, `a.b` is laid over `a`, whichever is written first.
+- A `;` only begins a comment at the start of an .ini file's line.
 - A repeated key is refused in YAML and JSON. In the other formats, the last one wins.
 - YAML's other tags, `?` keys and multiple documents are refused, as is nesting beyond 200 levels.
 - Layers merge entries by their names as written. Repeats of a name become `run`, `run#2` and so on.
@@ -46,6 +58,8 @@ References
 - Braces in a fallback have to balance, as in `${path:/users/{id}}`, or it's unresolved.
 - The process's environment is never read. Supply `${HOME}` in a file, or `ignore` what uses it.
 - A reference to a whole section or list is unresolved, as are a shell's `:?`, `:+` and `:=`.
+- `$${` is always an escape, even when it's written `"\$${` in a .env file. So a `$` that's right
+  before a reference has to come from another reference.
 - A cycle stops the run, even if a value only refers to its own earlier value.
 - Single quotes in a .env or .ini file turn references off. In YAML they don't.
 
@@ -60,11 +74,13 @@ Comparing
 - Entries whose resolved names have no match still pair if both are written as `${env}-orders`.
 - A setting that one side lacks is drift despite `may-differ`, `must-differ`, `scale` or `replace`.
 - A pattern names a list's entry as the report does, so `users[0]` misses an entry that has a name.
+- In a pattern, a backslash makes the next character stand for itself, as in `\*` and `\\`.
 - A rule that matches no setting is listed. It's a surprise if it's `must-differ`, `same`, `scale`
   or `replace`.
 
 Tracing
-- A line in a file that both stacks have is blamed only if no line of either's own explains it.
+- A line in a file that both stacks have is blamed only if no line of either's own explains it. Files
+  go by their names on the command line, so `a.yaml` and `./a.yaml` count as two.
 - A value that both environments take from the same YAML alias is listed under the anchors, but needs
   a rule of its own. The values in an aliased section are always listed where they're written.
 - A surprise with several causes is listed under each, and counted once.
