@@ -54,3 +54,7 @@ test "no line of a secret is shown, however a copy joins, indents or picks its l
 test "a secret's line that's only punctuation isn't hidden by itself" {
   expect Redactor(["\{\n  hunter2\n}"]).show(`{a} {hunter2}`) == `{a} {<hidden>}`
 }
+
+test "a secret's very short line doesn't blank other text" {
+  expect Redactor(["hunter2\n{each("h", "[h]", "/h1")}\n1234"]).show("u:1234/h1") == "u:<hidden>/h1"
+}
