@@ -11,9 +11,9 @@ SPEC.md is a brief, so these are guesses that the owner should confirm.
   megabytes or millicores. A bare number has no unit, so `30` differs from `30s`.
 - **Is 1.10 the same as 1.1?** Yes, unless either is in quotes, as a version should be. A
   .properties file has no quotes, so there the two versions can't be told apart.
-- **Which copies of a secret have to be found?** Each of its lines is, as written or URL-encoded.
-  Part of a line is printed if it was pasted into a setting that isn't marked. So is a copy in
-  base64, or one with JSON's or XML's escapes inside a longer value.
+- **Which copies of a secret have to be found?** The whole and its lines are, as written or
+  URL-encoded. Part of a line is printed if it was pasted into a setting that isn't marked. So is a
+  copy in base64, or one with JSON's or XML's escapes inside a longer value.
 - **Should a `secret` rule with a wildcard stop the run if it matches nothing?** It's only listed, so
   that a general rule can be kept ready. But then `secret *password*` lets `db.password` be printed,
   since that takes `**.*password*`.
@@ -93,6 +93,6 @@ Secrets
 - What YAML's `<<` merged in and another key won over counts as overridden, so its tags still apply.
 - A `secret` rule with no wildcard that names no setting stops the run, in case it's misspelled.
 - A secret's text is hidden in values, keys and rules, however short it is, but not in file names,
-  line numbers or the report's own words. Its dots and brackets stand for each other, as they do in
-  keys. Each of its lines is also hidden by itself, unless it's only punctuation.
+  line numbers or the report's own words. Its dots and brackets stand for each other, as in keys.
+- Each line of a secret is also hidden by itself, if it has at least four letters or digits.
 - The keys inside a secret section are shown. Errors give a file and a line, and never quote it.

@@ -11,10 +11,15 @@ pub type Redactor {
 
 const line_ends = ascii_set("\r\n")
 
-// Leaves out those that are only punctuation, such as JSON's braces, which give nothing away.
+// A line with fewer, such as JSON's `},`, gives little away, and would blank unrelated text.
+const min_letters_in_line = 4
+
 fn lines_of(secret: Str) -> List<Text> {
   lines = secret.split_in(line_ends).map(line => line.trim().text())
-  lines.filter(line => line.bytes.any(byte => byte.is_letter() or byte.is_digit() or byte > 127))
+  lines.filter(line => {
+    line.bytes.count(byte => byte.is_letter() or byte.is_digit() or byte > 127)
+      >= min_letters_in_line
+  })
 }
 
 // A secret is also hidden without the spaces or line break around it, which a copy may not have,
