@@ -230,3 +230,34 @@ test "a key of << in JSON is only a key" with scenarios {
     expect run_command("-s s.json -p p.json").stdout.lines().last() == "1 same, 1 drifted"
   })
 }
+
+test "a secret's lone wildcard covers a nested setting, and another rule's doesn't" with scenarios {
+  files = [
+    ("s.yaml", "admin_password: opensesame\ndb:\n  password: hunter2\n  timeout: 5s\n"),
+    ("p.yaml", "admin_password: opensesame\ndb:\n  password: swordfish\n  timeout: 9s\n"),
+    ("team.rules", "secret *password*\nignore *timeout*\nsecret *token*\n"),
+  ]
+  with_files(files, () => {
+    expect run_command("-s s.yaml -p p.yaml -e team.rules") == CommandResult {
+      exit_code: 1,
+      stdout: """
+        Drift
+          s.yaml:3 and p.yaml:3
+            db.password
+              staging     <hidden> (s.yaml:3)
+              production  <hidden> (p.yaml:3)
+          s.yaml:4 and p.yaml:4
+            db.timeout
+              staging     "5s" (s.yaml:4)
+              production  "9s" (p.yaml:4)
+
+        Rules that match no setting
+          ignore *timeout* (team.rules:2)
+          secret *token* (team.rules:3)
+
+        1 same, 2 drifted
+
+        """,
+    }
+  })
+}
