@@ -1,3 +1,5 @@
+import ./path
+
 test "every kind of rule is read, past comments and blank lines" {
   text = """
     # about
@@ -38,4 +40,11 @@ test "a malformed rule is refused, with its line" {
     `same "a`,
   )
   expect parse("f", "same a\n{bad}") fails source.Problem { line: Line { number: 2, .. }, .. }
+}
+
+test "only a secret's lone wildcard reaches below the top" {
+  rule = each("may-differ", "must-differ", "same", "only-in-staging", "ignore", "secret")
+  chosen = parse("f", "{rule} *word*")[0].pattern
+  expect chosen.covers(path.of_key("password"))
+  expect chosen.covers(path.of_key("db.password")) == (rule == "secret")
 }

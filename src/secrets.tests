@@ -215,3 +215,39 @@ test "a secret of several lines is hidden where it's pasted with an indent" {
     and not shown.contains("hunter2")
     and not shown.contains("swordfish")
 }
+
+type Enclosure = section | dotted_key | named_entry | unnamed_entry
+
+fn enclosed(inner: Str, enclosures: [Enclosure]) -> Text {
+  var text = inner.text()
+  for enclosure in enclosures {
+    text = match enclosure {
+      :section => "a: \{{text}}"
+      :dotted_key => "b.{text}"
+      :named_entry => "s: [\{name: n, {text}}]"
+      :unnamed_entry => "s: [\{{text}}]"
+    }
+  }
+
+  text
+}
+
+test "a secret's lone wildcard hides what it names at any depth, and no more" (
+  enclosures: List<Enclosure>,
+) {
+  for inner in ["Password: hunter2", "password.old: hunter2", "password: [hunter2]"] {
+    own = enclosed("{inner}, port: 5432", enclosures.first_items(6))
+    for wanted in ["*password*", "PASS*", "*word", "p?ssword", "[*ssw*]"] {
+      shown = printed("", "\{{own}}", "", "secret {wanted}")
+      expect (shown.contains("hunter2"), shown.contains("5432"), shown) == (false, true, shown)
+    }
+  }
+}
+
+test "any other secret's pattern begins at the top" {
+  wanted = each("pw", "db.p*", "*.pw", `p\*`, `p\?`)
+  keys = `pw: x1, p*: x2, p?: x3, db: {pw: x4}`
+  inner = keys.replace("x", "shown")
+  shown = printed("", "\{{keys}, a: \{b: \{{inner}}}}", "", "secret {wanted}")
+  expect shown.count("shown") == 4
+}
