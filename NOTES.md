@@ -14,9 +14,6 @@ SPEC.md is a brief, so these are guesses that the owner should confirm.
 - **Which copies of a secret have to be found?** The whole and its lines are, as written or
   URL-encoded. Part of a line is printed if it was pasted into a setting that isn't marked. So is a
   copy in base64, or one with JSON's or XML's escapes inside a longer value.
-- **Should a `secret` rule with a wildcard stop the run if it matches nothing?** It's only listed, so
-  that a general rule can be kept ready. But then `secret *password*` lets `db.password` be printed,
-  since that takes `**.*password*`.
 - **Should a file that sets one setting twice be refused?** Only the winner is compared. So of an
   .ini file's `extension=` lines only the last is, and `a.b` hides the `b` inside `a`, even if
   YAML's `<<` brought it in as a default.
@@ -92,6 +89,7 @@ Secrets
   or by its name in either environment, as written or resolved.
 - What YAML's `<<` merged in and another key won over counts as overridden, so its tags still apply.
 - A `secret` rule with no wildcard that names no setting stops the run, in case it's misspelled.
+  One with a wildcard is only listed, so that a general rule can be kept ready. `\*` is no wildcard.
 - A secret's text is hidden in values, keys and rules, however short it is, but not in file names,
   line numbers or the report's own words. Its dots and brackets stand for each other, as in keys.
 - Each line of a secret is also hidden by itself, if it has at least four letters or digits.

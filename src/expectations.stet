@@ -81,7 +81,9 @@ pub fn parse(file: Str, text: Str) -> List<Rule> {
       else fail source.Problem { line, message: "a quoted word is malformed" }
     keyword = words.first() else continue
     malformed = source.Problem { line, message: usage(keyword) }
-    chosen = pattern.parse(words.get(1) else fail malformed, ignores_case: keyword == "secret")
+    wanted = words.get(1) else fail malformed
+    parsed = if keyword == "secret" { pattern.parse_secret(wanted) } else { pattern.parse(wanted) }
+    chosen = parsed
       else fail source.Problem { line, message: "expected a pattern such as servers[*].host" }
     expectation = parse_expectation(keyword, words[2..]) else fail malformed
     rules.push(Rule { pattern: chosen, expectation, line, written: words.join(" ") })

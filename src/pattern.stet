@@ -5,12 +5,25 @@ import ./path { Step }
 // `*` and `?` match within one step of a path, and `**` matches any number of steps.
 pub type Pattern { steps: List<Text>, ignores_case: Bool = false }
 
-pub fn parse(text: Str, ignores_case: Bool = false) -> Pattern? {
-  steps = try path.parse(if ignores_case { text.lower_ascii() } else { text })
-  Pattern { steps: steps.map(step => step.name), ignores_case }
+pub fn parse(text: Str) -> Pattern? {
+  Pattern { steps: (try path.parse(text)).map(step => step.name) }
 }
 
-pub fn Pattern.has_wildcard(self) -> Bool { @steps.any(step => step.has('*') or step.has('?')) }
+// A secret that's missed gets printed, so its pattern ignores case, and one step with a wildcard
+// matches at any depth.
+pub fn parse_secret(text: Str) -> Pattern? {
+  var pattern = Pattern { ..try parse(text.lower_ascii()), ignores_case: true }
+  if pattern.steps.size == 1 and pattern.has_wildcard() { pattern.steps.insert(0, "**") }
+  pattern
+}
+
+// A backslash makes the next character stand for itself.
+pub fn Pattern.has_wildcard(self) -> Bool {
+  @steps.any(step => {
+    unescaped = step.replace(`\\`, "").replace(`\*`, "").replace(`\?`, "")
+    unescaped.has('*') or unescaped.has('?')
+  })
+}
 
 fn Pattern.step_matches(self, wanted: Str, name: Str) -> Bool {
   if @ignores_case { return glob.matches_wildcard(wanted, name.lower_ascii()) }

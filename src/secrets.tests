@@ -101,8 +101,12 @@ test "a secret's pattern ignores case" {
 }
 
 test "a misspelled secret is refused, and a wildcard that matches nothing is listed" {
-  expect printed("", "pw: hunter2", "", "secret pq") fails source.Problem { .. }
+  for misspelled in ["pq", `p\*`, `p\\\?`] {
+    expect printed("", "pw: hunter2", "", "secret {misspelled}") fails source.Problem { .. }
+  }
+
   expect printed("a: 1", "", "", "secret **.pw").contains("secret **.pw (rules:1)")
+  expect printed("a: 1", "", "", `secret p\\*`).contains("match no setting")
 }
 
 test "a tag marks a secret in both environments, whatever overrides it" {
