@@ -261,3 +261,42 @@ test "a secret's lone wildcard covers a nested setting, and another rule's doesn
     }
   })
 }
+
+test "a secret is hidden where it's copied with JSON's or XML's escapes, or in base64"
+    with scenarios {
+  files = [
+    (
+      "s.yaml",
+      """
+        password: 'hun"ter&2'
+        json: '["hun\\"ter\\u00262", 5]'
+        xml: '<p>hun&quot;ter&amp;2</p>'
+        header: Key aHVuInRlciYy
+        """,
+    ),
+    (
+      "p.yaml",
+      """
+        password: sword/fish
+        json: '["sword\\/fish", 5]'
+        xml: '<p>sword&#x2F;fish</p>'
+        header: Key c3dvcmQvZmlzaA==
+        """,
+    ),
+    ("team.rules", "secret password\nmust-differ *\n"),
+  ]
+  with_files(files, () => {
+    expect run_command("-s s.yaml -p p.yaml -e team.rules") == CommandResult {
+      stdout: """
+        Expected differences
+          password: <hidden> -> <hidden> (team.rules:2)
+          json: "[\\"<hidden>\\", 5]" -> "[\\"<hidden>\\", 5]" (team.rules:2)
+          xml: "<p><hidden></p>" -> "<p><hidden></p>" (team.rules:2)
+          header: "Key <hidden>" -> "Key <hidden>" (team.rules:2)
+
+        4 expected, 0 drifted
+
+        """,
+    }
+  })
+}
