@@ -1,3 +1,6 @@
+import codec
+import random
+
 test "a secret is replaced wherever it's found, and the rest is kept" {
   expect Redactor(["pw"]).show("u:pw@h/pw") == "u:<hidden>@h/<hidden>"
   expect Redactor(["pw\n", "", " "]).show("é pw") == "é <hidden>"
@@ -57,4 +60,105 @@ test "a secret's line that's only punctuation isn't hidden by itself" {
 
 test "a secret's very short line doesn't blank other text" {
   expect Redactor(["hunter2\n{each("h", "[h]", "/h1")}\n1234"]).show("u:1234/h1") == "u:<hidden>/h1"
+}
+
+// Each of these returns the ways to write a character, the first of which is itself.
+fn in_json(char: Char) -> List<Text> {
+  code = Int(char)
+  above = code - 0x10000
+  units: List<Int> = if above < 0 { [code] } else { [0xd800 + above / 1024, 0xdc00 + above % 1024] }
+  [
+    "{char}",
+    units.map(unit => "\\u{unit.hex(4)}").join(""),
+    units.map(unit => "\\u{unit.hex(4).upper_ascii()}").join(""),
+    match char {
+      '"' | '\\' | '/' => "\\{char}"
+      '\u{8}' => `\b`
+      '\u{c}' => `\f`
+      '\n' => `\n`
+      '\r' => `\r`
+      '\t' => `\t`
+      else => "{char}"
+    },
+  ]
+}
+
+fn in_xml(char: Char) -> List<Text> {
+  code = Int(char)
+  [
+    "{char}",
+    "&#{code};",
+    "&#{code.zero_pad(12)};",
+    "&#x{code.hex(1)};",
+    "&#x{code.hex(6).upper_ascii()};",
+    match char {
+      '"' => "&quot;"
+      '&' => "&amp;"
+      '\'' => "&apos;"
+      '<' => "&lt;"
+      '>' => "&gt;"
+      else => "{char}"
+    },
+  ]
+}
+
+// A secret may itself hold what looks like an escape.
+const awkward: List<Text> = [
+  "\"",
+  "\\",
+  "/",
+  "&",
+  "'",
+  "<",
+  ">",
+  "\n",
+  "\r",
+  "\t",
+  "\u{8}",
+  "\u{c}",
+  "é",
+  "😀",
+  `\n`,
+  `\u0041`,
+  "&amp;",
+  "&#65;",
+]
+
+test "a copy is hidden whichever of its characters are escaped" (seed: u64, other: Char) {
+  var rng = random.new(seed)
+  middle = List.filled_by(rng.below(6), _ => awkward[rng.below(awkward.size)]).join("")
+  secret = "n{middle}{other}q"
+  for is_json in [true, false] {
+    spelling = secret.char_list().map(char => {
+      ways = if is_json { in_json(char) } else { in_xml(char) }
+      ways[rng.below(ways.size)]
+    })
+
+    // What's before the copy may look like the start of an escape too.
+    for (before, shown) in [("(", "("), (`\`, `\\`), ("&#", "&#")] {
+      text = "{before}{spelling.join("")})"
+      expect (Redactor(["other", secret]).show(text), text) == ("{shown}<hidden>)", text)
+    }
+  }
+}
+
+test "an escape of another character, or a malformed one, is no copy" {
+  middle = each("&lt;", "&#39;", "&#x38;", "&#;", "&#38", "&#xd800;", "&#99999999999999999999;")
+  expect Redactor(["x&y"]).show("x{middle}y") == "x{middle}y"
+  expect Redactor(["x&y"]).show(`x\u0027y x\u26y x\&y \`) == `x\\u0027y x\\u26y x\\&y \\`
+}
+
+test "the base64 of any secret is hidden, with or without its line break" (text: Text) {
+  secret = "pw{text}1"
+  for whole in [secret, "{secret}\n"] {
+    expect Redactor(["{secret}\n"]).show("({codec.base64(whole)})") == "(<hidden>)"
+  }
+}
+
+test "a secret's base64 is hidden where JSON escapes it" {
+  expect Redactor(["pw?x"]).show(each(`(cHc\/eA==)`, `(cHc/eA\u003d\u003d)`)) == "(<hidden>)"
+}
+
+test "the report's own escapes don't spell a secret" {
+  expect Redactor([`n"`]).show("-\n\"-") == hidden
 }
