@@ -11,9 +11,6 @@ SPEC.md is a brief, so these are guesses that the owner should confirm.
   megabytes or millicores. A bare number has no unit, so `30` differs from `30s`.
 - **Is 1.10 the same as 1.1?** Yes, unless either is in quotes, as a version should be. A
   .properties file has no quotes, so there the two versions can't be told apart.
-- **Which copies of a secret have to be found?** The whole and its lines are, as written or
-  URL-encoded. Part of a line is printed if it was pasted into a setting that isn't marked. So is a
-  copy in base64, or one with JSON's or XML's escapes inside a longer value.
 - **Should a file that sets one setting twice be refused?** Only the winner is compared. So of an
   .ini file's `extension=` lines only the last is, and `a.b` hides the `b` inside `a`, even if
   YAML's `<<` brought it in as a default.
@@ -25,7 +22,8 @@ SPEC.md is a brief, so these are guesses that the owner should confirm.
 ## Rules that must always hold
 1. Values that resolve to the same thing are never reported as drift.
 2. A setting that's required to differ is flagged when it's identical.
-3. A value that's marked secret never appears in the output, even inside another value.
+3. A value that's marked secret never appears in the output, even inside another value, as written
+   or in any of the spellings that README.md lists.
 4. A real difference is never passed over unless the team's expectations account for it.
 5. Each surprise is listed under the lines that caused it, and not under a line that only passes
    the value on.
@@ -92,5 +90,6 @@ Secrets
   One with a wildcard is only listed, so that a general rule can be kept ready. `\*` is no wildcard.
 - A secret's text is hidden in values, keys and rules, however short it is, but not in file names,
   line numbers or the report's own words. Its dots and brackets stand for each other, as in keys.
+- One copy may mix JSON's and XML's escapes. One that's escaped twice, as `&amp;quot;` is, is printed.
 - Each line of a secret is also hidden by itself, if it has at least four letters or digits.
 - The keys inside a secret section are shown. Errors give a file and a line, and never quote it.

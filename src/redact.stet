@@ -1,10 +1,13 @@
 // Makes text from the input files safe to print.
+import codec
+import ./copies { Finder }
 import ./path { separators }
 
 pub const hidden = "<hidden>"
 
 pub type Redactor {
   secrets: List<Text>,
+  finder: Finder,         // of all those
   encodable: List<Text>,  // those that a URL might spell in another way
   paths: List<Text>,      // those that a key in the report might, with dots between their steps
 }
@@ -23,14 +26,18 @@ fn lines_of(secret: Str) -> List<Text> {
 }
 
 // A secret is also hidden without the spaces or line break around it, which a copy may not have,
-// a line at a time, since a copy may be indented, and as it would be written in a URL.
+// a line at a time, since a copy may be indented, as it would be written in a URL, and in base64.
 pub fn Redactor.new(secrets: [Text]) -> Redactor {
   trimmed = secrets.map(secret => secret.trim().text()).filter(secret => not secret.is_empty())
   pieces = trimmed + trimmed.flat_map(secret => lines_of(secret))
   encodable =
     pieces.filter(secret => secret.bytes.any(byte => not (byte.is_letter() or byte.is_digit())))
+  in_urls = encodable.map(secret => secret.percent_encode())
+  in_base64 = (secrets + trimmed).map(secret => codec.base64(secret)).filter(text => text != "")
+  all = Set.of(pieces + in_urls + in_base64).keys()
   Redactor {
-    secrets: Set.of(pieces + encodable.map(secret => secret.percent_encode())).keys(),
+    finder: Finder(all),
+    secrets: all,
     encodable: Set.of(encodable).keys(),
     paths: Set.of(encodable.filter_map(secret => as_path(secret))).keys(),
   }
@@ -100,7 +107,7 @@ fn Decoded.mark(self, secrets: [Text], edit is_secret: [Bool]) {
 // Returns a flag for each byte, which is set if it's part of a secret.
 fn Redactor.secret_bytes(self, text: Str) -> List<Bool> {
   var is_secret = List.filled(text.size, false)
-  for_each_copy(@secrets, text, (start, end) => for at in start..end { is_secret[at] = true })
+  @finder.for_each_copy(text, (start, end) => for at in start..end { is_secret[at] = true })
 
   // Encoders disagree on which characters to escape, on the case of hex, and on whether + is a
   // space.
@@ -146,7 +153,8 @@ pub fn Redactor.show(self, text: Str) -> Text {
 
   // An escape or the marker could itself complete a secret.
   shown = @masked(text)
-  if @secrets.any(secret => shown.contains(secret)) { hidden } else { shown }
+  has_secret = @secrets.any(secret => shown.contains(secret)) or @finder.has_copy_in(shown)
+  if has_secret { hidden } else { shown }
 }
 
 // A redactor forgets none of the secrets that it was given.
