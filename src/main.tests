@@ -300,3 +300,31 @@ test "a secret is hidden where it's copied with JSON's or XML's escapes, or in b
     }
   })
 }
+
+test "what's left of a word doesn't give a secret away" with scenarios {
+  files = [
+    ("base.yaml", "password_min_length: 8\ndb:\n  password: $\{DB_PASSWORD:postgres}\n"),
+    ("s.yaml", "port: 8080\ndb:\n  url: jdbc:postgresql://stage/shop\n"),
+    ("p.yaml", "port: 443\ndb:\n  url: jdbc:postgresql://prod/shop\n"),
+    ("team.rules", "secret **.*password*\n"),
+  ]
+  with_files(files, () => {
+    expect run_command("-b base.yaml -s s.yaml -p p.yaml -e team.rules") == CommandResult {
+      exit_code: 1,
+      stdout: """
+        Drift
+          s.yaml:1 and p.yaml:1
+            port
+              staging     "<hidden>" (s.yaml:1)
+              production  "443" (p.yaml:1)
+          s.yaml:3 and p.yaml:3
+            db.url
+              staging     "jdbc:<hidden>://stage/shop" (s.yaml:3)
+              production  "jdbc:<hidden>://prod/shop" (p.yaml:3)
+
+        2 same, 2 drifted
+
+        """,
+    }
+  })
+}
