@@ -162,3 +162,42 @@ test "a secret's base64 is hidden where JSON escapes it" {
 test "the report's own escapes don't spell a secret" {
   expect Redactor([`n"`]).show("-\n\"-") == hidden
 }
+
+test "a word is hidden whole if a copy has any of it, and is otherwise shown" (seed: u64) {
+  var rng = random.new(seed)
+  alphabet = ['a', 'B', '8', '-', '_', 'é']
+  chars = List.filled_by(1 + rng.below(16), _ => alphabet[rng.below(alphabet.size)])
+  secret = chars[rng.below(chars.size)..].first_items(1 + rng.below(3))
+
+  // Each piece is a word or one other character, with whether a copy has any of it.
+  var pieces = List<(Text, Bool)>()
+  for at, char in chars {
+    is_copied = List.filled_by(at + 1, start => start).any(start => {
+      at < start + secret.size and chars[start..].first_items(secret.size) == secret
+    })
+
+    if at > 0 and chars[at - 1..at + 1].all(each => each is 'a' | 'B' | '8') {
+      edit word = pieces[pieces.size - 1]
+      word = ("{word.0}{char}", word.1 or is_copied)
+    } else {
+      pieces.push(("{char}", is_copied))
+    }
+  }
+
+  var expected = ""
+  for (piece, is_copied) in pieces {
+    if not is_copied {
+      expected.add(piece)
+    } else if not expected.ends_with(hidden) {
+      expected.add(hidden)
+    }
+  }
+
+  text = chars.map(char => "{char}").join("")
+  expect (Redactor([secret.map(char => "{char}").join("")]).show(text), text) == (expected, text)
+}
+
+test "the words that a copy runs into are hidden, however it's spelled" {
+  spelling = each("p.w&d", "p.w%26d", "p.w&amp;d", `p.w\u0026d`, "p[w&d", "cC53JmQ=0")
+  expect Redactor(["p.w&d"]).show("a-b1{spelling}2c-e") == "a-<hidden>-e"
+}

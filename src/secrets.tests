@@ -255,3 +255,11 @@ test "any other secret's pattern begins at the top" {
   shown = printed("", "\{{keys}, a: \{b: \{{inner}}}}", "", "secret {wanted}")
   expect shown.count("shown") == 4
 }
+
+test "the rest of a secret's word is hidden in values, keys and rules" {
+  own = "pw: postgres;url: jdbc:postgresql;mypostgres.port: 1"
+  shown = printed("", own, "", "secret pw;same postgresql")
+  for wanted in [`"jdbc:<hidden>"`, " <hidden>.port", "same <hidden> (rules:2)"] {
+    expect (shown.contains(wanted), shown) == (true, shown)
+  }
+}
