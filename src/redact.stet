@@ -120,6 +120,21 @@ fn Redactor.secret_bytes(self, text: Str) -> List<Bool> {
   is_secret
 }
 
+const word_bytes = ascii_set_where(byte => byte.is_letter() or byte.is_digit())
+
+// What's left of a word would give a secret away, as `<hidden>ql` does.
+fn widen_to_words(text: [u8], edit is_secret: [Bool]) {
+  var start = 0
+  while start < text.size {
+    end = text.skip(start, word_bytes)
+    if is_secret[start..end].has(true) {
+      for at in start..end { is_secret[at] = true }
+    }
+
+    start = end + 1
+  }
+}
+
 // Keeps a value on one line, and from sending commands to the terminal.
 fn escaped(char: Char) -> Text {
   match char {
@@ -132,7 +147,8 @@ fn escaped(char: Char) -> Text {
 }
 
 fn Redactor.masked(self, text: Str) -> Text {
-  is_secret = @secret_bytes(text)
+  var is_secret = @secret_bytes(text)
+  widen_to_words(text, edit is_secret)
   var shown = "", at = 0
   for char in text.chars {
     if not is_secret[at] {
