@@ -328,3 +328,43 @@ test "what's left of a word doesn't give a secret away" with scenarios {
     }
   })
 }
+
+test "each of a php.ini's extensions is compared" with scenarios {
+  files = [
+    ("s.ini", "[PHP]\nextension=curl\nextension=gd\nextension=mbstring\nmemory_limit=1G\n"),
+    ("p.ini", "[PHP]\nextension=curl\nextension=mbstring\nmemory_limit=1G\n"),
+  ]
+  with_files(files, () => {
+    expect run_command("-s s.ini -p p.ini") == CommandResult {
+      exit_code: 1,
+      stdout: """
+        Drift
+          s.ini:3 and p.ini:3
+            PHP.extension[1]
+              staging     "gd" (s.ini:3)
+              production  "mbstring" (p.ini:3)
+          s.ini:4
+            PHP.extension[2]
+              staging     "mbstring" (s.ini:4)
+              production  not set
+
+        2 same, 2 drifted
+
+        """,
+    }
+  })
+}
+
+test "a list under a heading is replaced by a later one, and the last value in .env wins"
+    with scenarios {
+  files = [
+    ("base.ini", "[db]\nhosts[]=a\nhosts[]=b\nhosts[]=c\n"),
+    ("s.cnf", "[db]\nhosts[]=d\n[mysqld]\nreplicate=orders\nreplicate=users\n"),
+    ("s.env", "LEVEL=debug\nLEVEL=warn\n"),
+    ("p.yaml", "db:\n  hosts: [d]\nmysqld:\n  replicate: [orders, users]\nLEVEL: warn\n"),
+  ]
+  with_files(files, () => {
+    expect run_command("-b base.ini -s s.cnf -s s.env -p p.yaml")
+      == CommandResult { stdout: "4 same, 0 drifted\n" }
+  })
+}
