@@ -1,3 +1,10 @@
+import random
+import ./environment { Environment }
+import ./pairing { Pairing }
+import ./path
+import ./resolve
+import ./side
+
 test "a file reads the same with any line ending, in each format" {
   (file, text) = each(
     ("f.yaml", "# about\na: |\n  x\n\n  y\nb:\n- 1\n"),
@@ -6,4 +13,84 @@ test "a file reads the same with any line ending, in each format" {
     ("f.env", "# about\na='x\ny'\n\n[s]\nb=2\n"),
   )
   expect read(file, text.replace("\n", each("\r\n", "\r"))) == read(file, text)
+}
+
+// Lists each setting of a stack, whose files have a `;` for each line break, as path=value@line.
+fn settings_in(files: [(Str, Str)]) -> List<Text> {
+  paired = Pairing(side.both(_ => {
+    var settings = Environment()
+    for (file, text) in files { settings.apply(file, read(file, text.replace(";", "\n"))) }
+    resolve.resolve(settings)
+  }))
+
+  var listed = List<Text>()
+  for pair in 0..paired.pairs.size {
+    found = paired.resolved(pair, :staging) else continue
+    listed.push("{path.format(paired.steps(pair))}={found.value.text}@{found.line.number}")
+  }
+
+  listed.sorted()
+}
+
+table File   | title: Str     | lists_at_top: Bool | has_headings: Bool {
+  ini        | "php.ini"      | true               | true
+  upper_ini  | "PHP.INI"      | true               | true
+  cnf        | "my.cnf"       | false              | true
+  env        | ".env"         | false              | true
+  properties | "a.properties" | false              | false
+}
+
+test "each value of a repeated key is kept in order, where the format has lists" (seed: u64) {
+  var rng = random.new(seed)
+  for file in File.all {
+    var lines = List<Text>(), heading = "", values = Map<Text, List<Text>>(), lists = Set<Text>()
+    for number in 1..=rng.below(14) {
+      if file.has_headings and rng.below(4) == 0 {
+        heading = ["s", "t"][rng.below(2)]
+        lines.push("[{heading}]")
+        continue
+      }
+
+      has_lists = file.lists_at_top or not heading.is_empty()
+      name = ["a", "b", "c"][rng.below(3)]
+      key = if heading.is_empty() { name.text() } else { "{heading}.{name}" }
+      brackets = if has_lists and rng.below(4) == 0 { "[]" } else { "" }
+      if brackets == "[]" or (has_lists and values.has(key)) { lists.add(key) }
+      values.get_or_insert(key, []).push("v{number}@{number}")
+      lines.push("{name}{brackets}=v{number}")
+    }
+
+    var expected = List<Text>()
+    for key, all in values {
+      if lists.has(key) {
+        for at, value in all { expected.push("{key}[{at}]={value}") }
+      } else {
+        expected.push("{key}={all[all.size - 1]}")
+      }
+    }
+
+    expect (settings_in([(file.title, lines.join(";"))]), lines) == (expected.sorted(), lines)
+  }
+}
+
+test "a key is repeated however it's spelled" {
+  later =
+    each("[a];b.c=2", "[a.b];c=2", "[a];b[c]=2", "[a];b.c[]=2", "[a];b.c.[]=2", "[a];b.c []=2")
+  expect settings_in([("f.cnf", "[a];b.c=1;{later}")]) == ["a.b.c[0]=1@2", "a.b.c[1]=2@4"]
+}
+
+test "a later file replaces a list of repeats, with a list or with a value" {
+  base = each("s=a;s=b;s=c", "s[]=a", "s=a")
+  expect settings_in([("a.ini", base), ("b.ini", "s=d;s=e")]) == ["s[0]=d@1", "s[1]=e@2"]
+  expect settings_in([("a.ini", base), ("b.ini", "s[]=d")]) == ["s[0]=d@1"]
+  expect settings_in([("a.ini", base), ("b.ini", "s=d")]) == ["s=d@1"]
+}
+
+test "a list's entries don't take the positions that other keys of its file have" {
+  expect settings_in([("f.ini", "s[0]=a;s[]=b;s[2]=c;s[]=d")])
+    == ["s[0]=a@1", "s[1]=b@2", "s[2]=c@3", "s[3]=d@4"]
+}
+
+test "a key that ends in [] is only a key where the last value wins" {
+  expect settings_in([(each(".env", "a.properties"), "s[]=a;s[]=b")]) == ["s[[]]=b@2"]
 }

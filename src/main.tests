@@ -368,3 +368,12 @@ test "a list under a heading is replaced by a later one, and the last value in .
       == CommandResult { stdout: "4 same, 0 drifted\n" }
   })
 }
+
+test "a secret that refers to a repeated key hides each of its values" with scenarios {
+  with_files([("s.ini", "pw=$\{raw}\nraw=hunter2\nraw=swordfish"), ("rules", "secret pw")], () => {
+    scenarios.write_file("./later.ini", "raw=other\npasted=hunter2 swordfish")
+    shown = run_command("-s s.ini {each("", "-s later.ini ")}-e rules").stdout
+    expect shown.contains("<hidden>")
+    expect not shown.contains("hunter2") and not shown.contains("swordfish")
+  })
+}
