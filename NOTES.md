@@ -11,9 +11,8 @@ SPEC.md is a brief, so these are guesses that the owner should confirm.
   megabytes or millicores. A bare number has no unit, so `30` differs from `30s`.
 - **Is 1.10 the same as 1.1?** Yes, unless either is in quotes, as a version should be. A
   .properties file has no quotes, so there the two versions can't be told apart.
-- **Should a file that sets one setting twice be refused?** Only the winner is compared. So of an
-  .ini file's `extension=` lines only the last is, and `a.b` hides the `b` inside `a`, even if
-  YAML's `<<` brought it in as a default.
+- **Should a file that sets one setting twice be refused?** In YAML and JSON, only the winner
+  is compared. So `a.b` hides the `b` inside `a`, even if YAML's `<<` brought it in as a default.
 - **Is `100Mb` megabits?** A unit's case is ignored, apart from a lone `m` or `M`, so it's `100MB`.
   An ISO duration has to be in capitals, so `pt30s` is text.
 - **Should resolved values have a size limit?** There's none, so some 40 lines of references or
@@ -34,11 +33,14 @@ Files
 - A YAML key with nothing after it is `null`, so it removes what earlier files put there.
 - A value replaces a section, and the other way around. But dotted keys such as `log.com` and
   `log.com.shop` both keep their values.
-- A key is split for as long as it's a path, so `db.hosts[]` is `[]` inside `db.hosts`. `a.[b]` is
-  `a[b]` in a key, but not in a reference or a pattern.
+- A key is split for as long as it's a path, so where `db.hosts[]` makes no list, it's `[]` inside
+  `db.hosts`. `a.[b]` is `a[b]` in a key, but not in a reference or a pattern.
 - Within a section, `a.b` is laid over `a`, whichever is written first.
 - A `;` only begins a comment at the start of an .ini file's line.
-- A repeated key is refused in YAML and JSON. In the other formats, the last one wins.
+- A repeated key is refused in YAML and JSON.
+- Where repeats make a list, `a.b`, `a[b]`, `a.b[]` and `b` under `[a]` are one key. The list skips
+  the positions that keys such as `a.b[0]` have in its file.
+- Except in an .ini file, a value above the first heading joins no list, and loses to one below it.
 - YAML's other tags, `?` keys and multiple documents are refused, as is nesting beyond 200 levels.
 - Layers merge entries by their names as written. Repeats of a name become `run`, `run#2` and so on.
 - `s[0].name = web` names its entry for later files and references if that section adds the entry,
@@ -82,7 +84,8 @@ Tracing
 
 Secrets
 - A setting that's secret in one environment is secret in both. Its overridden values and its
-  fallbacks, used or not, are secret too, as is what they're built from.
+  fallbacks, used or not, are secret too, as is what they're built from. If that's a list, so are
+  its entries that have no names.
 - Unlike other patterns, a `secret` one ignores case, and also finds a list's entry by its position
   or by its name in either environment, as written or resolved.
 - What YAML's `<<` merged in and another key won over counts as overridden, so its tags still apply.

@@ -21,15 +21,13 @@ fn naming_of(steps: [Step], node: Node) -> Naming? {
   Naming { index, position, name: if name?.to_int() is none { name } else { none } }
 }
 
-fn names_in(steps: [Step]) -> List<Text> { steps.map(step => step.name) }
-
 // Where several keys name one entry, the first adds it, but it's the last one's name that it keeps.
 fn keep_last_names(edit all: [Assignment]) {
   var last = Map<List<Text>, Text?>()
   for at in reverse 0..all.size {
     edit each = all[at]
     if edit each.naming is some(naming) {
-      naming.name = last.get_or_insert(names_in(each.steps[..naming.index + 1]), naming.name)
+      naming.name = last.get_or_insert(path.names(each.steps[..naming.index + 1]), naming.name)
     }
   }
 }
@@ -40,13 +38,13 @@ pub fn in_laying_order(members: [Member]) -> List<Assignment> {
   var all = List<Assignment>(), prefixes = Set<List<Text>>()
   for member in members {
     steps = path.of_key(member.key)
-    for size in 1..min(steps.size, path.max_steps) { prefixes.add(names_in(steps[..size])) }
+    for size in 1..min(steps.size, path.max_steps) { prefixes.add(path.names(steps[..size])) }
     all.push(Assignment { naming: naming_of(steps, member.node), steps, member })
   }
 
   all.sort_by(each => {
     if each.naming is some(naming) { return (naming.index + 1, naming.position, each.steps.size) }
-    (if prefixes.has(names_in(each.steps)) { each.steps.size } else { Int.max_value() }, 0, 0)
+    (if prefixes.has(path.names(each.steps)) { each.steps.size } else { Int.max_value() }, 0, 0)
   })
 
   keep_last_names(edit all)

@@ -1,6 +1,7 @@
 // Reads files with a `key = value` on each line: .env and .ini files, and Java's .properties.
 import scan
 import ./document { Member, Node, Scalar }
+import ./path
 import ./source
 
 const blanks = ascii_set(" \t")
@@ -63,10 +64,48 @@ fn read_env_value(edit input: scan.Scanner) -> Scalar? {
   Scalar { text, is_quoted: true }
 }
 
-// Reads a .env or .ini file. A heading such as `[db]` goes in front of the keys below it.
-pub fn read_env(file: Str, text: Str) -> Node {
+// `hosts[]` adds to the list `hosts`.
+fn without_brackets(key: Str) -> Str {
+  (key.strip_suffix("[]") else return key).trim_end().trim_suffix(".")
+}
+
+fn names_of(member: Member) -> List<Text> { path.names(path.of_key(without_brackets(member.key))) }
+
+// Gathers the values of each key that's repeated or ends in `[]` into a list, apart from the
+// members before `from`.
+fn with_lists(members: [Member], from: Size) -> List<Member> {
+  all_keys = Set.of(members.map(member => names_of(member)))
+  var gathered = copy members[..from]
+  for names, repeats in members[from..].group_by(member => names_of(member)) {
+    first = repeats[0]
+    if repeats.size == 1 and not first.key.ends_with("[]") {
+      gathered.push(first)
+      continue
+    }
+
+    var entries = List<Node>()
+    for member in repeats {
+      // A key such as `hosts[0]` would override an entry, so it's left a gap to fill.
+      while all_keys.has(names + ["{entries.size}"]) {
+        entries.push(Node { line: member.node.line, body: :null })
+      }
+
+      entries.push(member.node)
+    }
+
+    node = Node { line: first.node.line, body: :list(entries) }
+    gathered.push(Member { key: without_brackets(first.key), node })
+  }
+
+  gathered
+}
+
+// Reads a .env or .ini file. A heading such as `[db]` goes in front of the keys below it. Keys make
+// lists under a heading, or anywhere in an .ini file.
+pub fn read_env(file: Str, text: Str, is_ini: Bool = false) -> Node {
   lines = scan.LineIndex(text)
   var input = scan.new(text), members = List<Member>(), prefix = ""
+  var lists_from: Size? = if is_ini { 0 } else { none }
   while input.skip_to_token() is some(first) {
     line = lines.line_at(input.offset())
     if first is '#' | ';' {
@@ -75,6 +114,7 @@ pub fn read_env(file: Str, text: Str) -> Node {
       heading = without_comment(input.eat_until('\n')).strip_suffix("]")
         else fail source.problem(file, line, "expected a heading such as [name]")
       prefix = "{heading.trim()}."
+      if lists_from is none { lists_from = members.size }
     } else {
       key = input.eat_until_one_of(env_key_ends).trim_prefix("export ").trim()
 
@@ -89,6 +129,7 @@ pub fn read_env(file: Str, text: Str) -> Node {
     }
   }
 
+  if lists_from is some(from) { members = with_lists(members, from) }
   Node { line: 1, body: :section(members) }
 }
 

@@ -15,6 +15,7 @@ pub fn read(file: Str, contents: Str) -> Node {
     "yaml" | "yml" => yaml.read(file, text)
     "json" => yaml.read_json(file, text)
     "properties" => flat.read_properties(file, text)
+    "ini" => flat.read_env(file, text, is_ini: true)
     // It looks enough like an .ini file to be misread as one.
     "toml" => fail source.problem(file, 1, "TOML isn't supported")
     else => flat.read_env(file, text)

@@ -48,6 +48,9 @@ pub fn of_key(key: Str) -> List<Step> {
   }
 }
 
+// Returns what all the spellings of a path have in common.
+pub fn names(steps: [Step]) -> List<Text> { steps.map(step => step.name) }
+
 pub fn format(steps: [Step]) -> Text {
   var text = ""
   for index, step in steps {

@@ -41,11 +41,14 @@ fn marked(pairing: Pairing, rules: [Rule]) -> List<Bool> {
   is_marked
 }
 
-// Links each pair to those that it refers to, or could have, in either environment.
+// Links each pair to those that it refers to, or could have, in either environment. A repeated
+// key's values are the entries of a list, so a list is linked to its entries that have no names.
 fn references(pairing: Pairing) -> Graph {
   var edges = List<(Int, Int)>()
   for side in Side.all {
     for pair in 0..pairing.pairs.size {
+      is_unnamed = pairing.setting(pair, side)?.is_keyed_by_position() == true
+      if is_unnamed and pairing.pairs[pair].parent is some(list) { edges.push((list, pair)) }
       resolved = pairing.resolved(pair, side) else continue
       for _, id in resolved.uses { edges.push((pair, pairing.pair_of(side, id))) }
     }
