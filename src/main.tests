@@ -377,3 +377,47 @@ test "a secret that refers to a repeated key hides each of its values" with scen
     expect not shown.contains("hunter2") and not shown.contains("swordfish")
   })
 }
+
+test "a default that << brought in loses to a key that's spelled another way" with scenarios {
+  files = [
+    (
+      "s.yaml",
+      """
+        defaults: &d
+          db.pool: 5
+          db.host: x
+        app:
+          <<: *d
+          db:
+            pool: 50
+        """,
+    ),
+    (
+      "p.yaml",
+      """
+        defaults: &d
+          db.pool: 5
+          db.host: x
+        app:
+          <<: *d
+          db:
+            pool: 10
+        """,
+    ),
+  ]
+  with_files(files, () => {
+    expect run_command("-s s.yaml -p p.yaml") == CommandResult {
+      exit_code: 1,
+      stdout: """
+        Drift
+          s.yaml:7 and p.yaml:7
+            app.db.pool
+              staging     "50" (s.yaml:7)
+              production  "10" (p.yaml:7)
+
+        3 same, 1 drifted
+
+        """,
+    }
+  })
+}
