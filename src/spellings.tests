@@ -1,0 +1,122 @@
+// What a YAML file means when two of its keys, spelled in different ways, reach one setting.
+import ./path
+import ./secrets
+import ./stacks
+
+// Each gives `a.b.c` the value that's put in place of the `?`. No two begin with the same key.
+const spellings: List<Text> = [
+  `a.b.c: ?`,
+  `"a[b].c": ?`,
+  `"a.b[c]": ?`,
+  `a.b: {c: ?}`,
+  `"a[b]": {c: ?}`,
+  `a: {b.c: ?}`,
+]
+
+const bodies: List<Text> = ["?", "null", "[?, ?]", "[]", `[{name: ?}]`, `{?: ?}`]
+
+fn is_section(body: Str) -> Bool { body.starts_with(`{`) }
+
+// Returns every two spellings, in both orders.
+fn two_spellings() -> List<(Text, Text)> {
+  all = spellings.flat_map(first => spellings.map(second => (copy first, copy second)))
+  all.filter(((first, second)) => first != second)
+}
+
+fn given(spelling: Str, body: Str, word: Str) -> Text {
+  spelling.replace("?", body.replace("?", word))
+}
+
+// Lists each setting as path=value, with dots between all its steps.
+fn settings(base: Str, own: Str) -> List<Text> {
+  pairing = stacks.paired(base, own, "")
+  var listed = List<Text>()
+  for pair in 0..pairing.pairs.size {
+    found = pairing.resolved(pair, :staging) else continue
+    listed.push("{path.names(pairing.steps(pair)).join(".")}={found.value.text}")
+  }
+
+  listed.sorted()
+}
+
+// Returns files in which `<<` makes `loser` a default for `winner`.
+fn merges(winner: Str, loser: Str) -> List<Text> {
+  [
+    "<<: \{{loser}};{winner}",
+    "{winner};<<: \{{loser}}",
+    "<<: [\{{winner}}, \{{loser}}]",
+    "<<: \{<<: \{{loser}}, {winner}}",
+    "<<: [\{<<: \{{winner}}}, \{{loser}}]",
+  ]
+}
+
+test "a default that loses changes nothing, however either is spelled" {
+  set_time_limit(120s)
+  (own_body, default_body) = (each(bodies), each(bodies))
+  if is_section(own_body) and is_section(default_body) { return }
+  for base in ["", `a.b.c: {old: 1}`, `a.b.c: [{name: old}]`] {
+    for (first, second) in two_spellings() {
+      winner = given(first, own_body, "own")
+      alone = settings(base, winner)
+      for file in merges(winner, given(second, default_body, "default")) {
+        expect (settings(base, file), base, file) == (alone, base, file)
+      }
+    }
+  }
+}
+
+test "a default loses at whatever level it's merged in" {
+  file = each(
+    `a: {<<: {b.c: default}};a.b.c: own`,
+    `a: {b: {c: own}};a.b: {<<: {c: default}}`,
+    `a: {b: {<<: {c: default}}};a.b: {c: own}`,
+    `<<: {a.b.c: default};a: {<<: [{}, {b: {c: own}}]}`,
+    `<<: {a: {b.c: default}};a.b: {<<: {c: own}}`,
+  )
+  expect settings("", file) == ["a.b.c=own"]
+}
+
+test "a default loses in just the section that overrides it" {
+  expect settings("", `a: &a {<<: {x: 1}};b: *a;b.x: 2`) == ["a.x=1", "b.x=2"]
+}
+
+test "a default loses to an entry's own value, by its name or its position" {
+  own = each(`s: [{name: n, v: own}]`, "s[n].v: own", "s.0.v: own", `s[0]: {v: own}`)
+  for default in [`"s[0].v": default`, `s.n.v: default`, `s.n: {v: default}`] {
+    expect settings(`s: [{name: n}]`, "<<: \{{default}};{own}") == ["s.n.name=n", "s.n.v=own"]
+  }
+}
+
+test "an entry isn't keyed by a default's name" {
+  expect settings(`s[0]: {name: own};<<: {"s[0].name": default}`, "s[own].v: 1")
+    == ["s.own.name=own", "s.own.v=1"]
+}
+
+test "a default stays out of what its section removes, or lists without names" {
+  default = each("a.b: 1", `"a[1]": 1`, `a.b: {c: 1}`)
+  expect settings("", "<<: \{{default}};a: null;x: $\{a:-unset}") == ["x=unset"]
+  expect settings("", "<<: \{{default}};a: [own]") == ["a.0=own"]
+}
+
+test "a default that sets something else is kept" {
+  for (first, second) in two_spellings() {
+    for file in merges(given(first, `{x: 1}`, ""), given(second, `{y: 2}`, "")) {
+      expect (settings("", file), file) == (["a.b.c.x=1", "a.b.c.y=2"], file)
+    }
+  }
+
+  expect settings("", `<<: {s: [x, y]};s[0]: z`) == ["s.0=z", "s.1=y"]
+  expect settings("", `<<: {s.n.v: 1};s: [{name: n}]`) == ["s.n.name=n", "s.n.v=1"]
+  expect settings("", `<<: {log.shop: 1};log: 2`) == ["log.shop=1", "log=2"]
+}
+
+test "a default that loses is overridden, so it's secret if the setting is" {
+  (own_tag, default_tag) = each(("!secret ", ""), ("", "!secret "))
+  for (first, second) in two_spellings() {
+    winner = given(first, "{own_tag}?", "hunter2")
+    for file in merges(winner, given(second, "{default_tag}?", "swordfish")) {
+      redactor = secrets.find(stacks.paired("", file, ""), []).redactor
+      expect (redactor.show("hunter2 swordfish"), file) == ("<hidden> <hidden>", file)
+    }
+  }
+}
