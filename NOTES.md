@@ -12,7 +12,7 @@ SPEC.md is a brief, so these are guesses that the owner should confirm.
 - **Is 1.10 the same as 1.1?** Yes, unless either is in quotes, as a version should be. A
   .properties file has no quotes, so there the two versions can't be told apart.
 - **Should a file that sets one setting twice be refused?** In YAML and JSON, only the winner
-  is compared. So `a.b` hides the `b` inside `a`, even if YAML's `<<` brought it in as a default.
+  is compared. So `a.b` hides the `b` inside `a`.
 - **Is `100Mb` megabits?** A unit's case is ignored, apart from a lone `m` or `M`, so it's `100MB`.
   An ISO duration has to be in capitals, so `pt30s` is text.
 - **Should resolved values have a size limit?** There's none, so some 40 lines of references or
@@ -38,6 +38,8 @@ Files
 - Within a section, `a.b` is laid over `a`, whichever is written first.
 - A `;` only begins a comment at the start of an .ini file's line.
 - A repeated key is refused in YAML and JSON.
+- A default from `<<` loses to one that's earlier in the same list, or merged deeper in its section.
+  It also loses inside what the section sets to `null`, or to a list without names.
 - Where repeats make a list, `a.b`, `a[b]`, `a.b[]` and `b` under `[a]` are one key. The list skips
   the positions that keys such as `a.b[0]` have in its file.
 - Except in an .ini file, a value above the first heading joins no list, and loses to one below it.

@@ -5,7 +5,8 @@ import ./path { Step }
 // What `s[2].name = web` says: that the step at `index` is a position, whose entry has this name.
 pub data Naming { index: Size, position: Size, name: Text? }
 
-pub data Assignment { steps: List<Step>, member: read Member, naming: Naming? }
+// `at` is the member's position in its section.
+pub data Assignment { steps: List<Step>, member: read Member, at: Size, naming: Naming? }
 
 // A name that's a number doesn't count, since the keys around it use numbers for positions.
 fn naming_of(steps: [Step], node: Node) -> Naming? {
@@ -33,16 +34,19 @@ fn keep_last_names(edit all: [Assignment]) {
 }
 
 // A key that others go through comes before them, or it would replace what they had set. So does
-// one that names their entry. The rest stay in the file's order.
-pub fn in_laying_order(members: [Member]) -> List<Assignment> {
+// one that names their entry. The rest stay in the file's order. A default that has lost names
+// nothing, and comes last.
+pub fn in_laying_order(members: [Member], has_lost: [Bool]) -> List<Assignment> {
   var all = List<Assignment>(), prefixes = Set<List<Text>>()
-  for member in members {
+  for at, member in members {
     steps = path.of_key(member.key)
     for size in 1..min(steps.size, path.max_steps) { prefixes.add(path.names(steps[..size])) }
-    all.push(Assignment { naming: naming_of(steps, member.node), steps, member })
+    naming = if has_lost[at] { none } else { naming_of(steps, member.node) }
+    all.push(Assignment { steps, member, at, naming })
   }
 
   all.sort_by(each => {
+    if has_lost[each.at] { return (Int.max_value(), 1, 0) }
     if each.naming is some(naming) { return (naming.index + 1, naming.position, each.steps.size) }
     (if prefixes.has(path.names(each.steps)) { each.steps.size } else { Int.max_value() }, 0, 0)
   })

@@ -11,8 +11,9 @@ pub type Body = null | scalar(Scalar) | section(List<Member>) | list(List<Node>)
 pub data Node { line: Int, body: Body, is_secret: Bool = false }
 
 // The key may be a whole path, such as `db.host`. `losers` are what YAML's `<<` would have given
-// it.
-pub data Member { key: Text, node: Node, losers: List<Node> = [] }
+// it. In YAML and JSON, `rank` is 0 for a section's own key and more for a default from `<<`, and a
+// lower rank wins. In the other formats it's none, and a later key wins.
+pub data Member { key: Text, node: Node, losers: List<Node> = [], rank: Int? = none }
 
 // Returns what a list's entry is called, as it's written.
 pub fn Node.name(self) -> Text? {
@@ -20,4 +21,19 @@ pub fn Node.name(self) -> Text? {
   :scalar(name) =
     (try members.first_where(member => member.key == "name")).node.body else return none
   name.text
+}
+
+pub fn Node.is_named_list(self) -> Bool {
+  :list(entries) = @body else return false
+  not entries.is_empty() and entries.all(entry => entry.name() is not none)
+}
+
+// Returns whether `<<` brought in any of its keys, at any depth.
+pub fn Node.has_defaults(self) -> Bool {
+  match @body {
+    :null | :scalar(_) => false
+    :section(members) =>
+      members.any(member => (member.rank is some(rank) and rank > 0) or member.node.has_defaults())
+    :list(entries) => entries.any(entry => entry.has_defaults())
+  }
 }

@@ -1,7 +1,8 @@
 // One environment's settings: a tree that each file in its stack is laid over in turn.
 import ./assignment { Assignment }
-import ./document { Node, Scalar }
+import ./document { Member, Node, Scalar }
 import ./path { Step }
+import ./precedence { Ledger, Route }
 import ./source { Line }
 
 // A position in `Environment.settings`.
@@ -55,6 +56,7 @@ pub type Environment {
   pub readonly settings: List<Setting> = [Setting { depth: 0, shape: :section }],
   pub readonly files: List<Text> = [],
   lists: ListOverride,
+  ledger: Ledger = Ledger(),  // of the file that's being laid down
 }
 
 pub fn Environment.new(lists: ListOverride = :merge) -> Environment { Environment { lists } }
@@ -83,8 +85,8 @@ fn Environment.find_step(self, parent: Id, step: Step) -> Id? {
 }
 
 // Returns the setting at a path, which has no value if nothing has set it.
-pub fn Environment.locate(edit self, steps: [Step], line: Line) -> Id {
-  var id = root
+pub fn Environment.locate(edit self, steps: [Step], line: Line, start: Id = root) -> Id {
+  var id = start
   for step in steps { id = @find_step(id, step) else @child(id, step.name, line) }
   id
 }
@@ -146,11 +148,13 @@ fn Environment.add_path(
   edit self,
   start: Id,
   key: Assignment,
+  route: Route,
   line: Line,
   edit tried: TriedKeys,
 ) -> Id {
   var parent = start
   for index, step in key.steps {
+    @ledger.pass_through(parent, route)
     if step.is_entry and @settings[parent].shape is :implied {
       @settings[parent].shape = :named_list
     }
@@ -180,42 +184,80 @@ pub fn unused_name(edit used: Map<Text, Int>, name: Str) -> Text {
   candidate
 }
 
-fn Environment.set_list(edit self, id: Id, entries: [Node], line: Line) {
-  is_named = not entries.is_empty() and entries.all(entry => entry.name() is not none)
-  if not (is_named and @lists is :merge and @settings[id].shape is :named_list) { @clear(id, line) }
-  @settings[id].shape = if is_named { :named_list } else { :plain_list }
+fn Environment.set_entries(edit self, id: Id, entries: [Node], file: Str, route: Route) {
   var used = Map<Text, Int>()
   for position, entry in entries {
-    entry_line = Line { ..line, number: entry.line }
-    child = @child(id, unused_name(edit used, entry.name() else "{position}"), entry_line)
-    if @settings[child].added_at is none { @settings[child].added_at = entry_line }
+    line = Line { file, number: entry.line }
+    child = @child(id, unused_name(edit used, entry.name() else "{position}"), line)
+    if @settings[child].added_at is none { @settings[child].added_at = line }
     @place(id, child, @settings[id].next_position)
-    @set(child, entry, line.file)
+    @set(child, entry, file, route.to_entry(position))
   }
 }
 
-fn Environment.set(edit self, id: Id, node: Node, file: Str) {
+fn Environment.set_members(edit self, id: Id, members: [Member], file: Str, outer: Route) {
+  routes = List.filled_by(members.size, at => outer.to_member(at, members[at].rank))
+  has_lost = routes.map(route => @ledger.has_lost(route))
+  var tried: TriedKeys = Map()
+  for each in assignment.in_laying_order(members, has_lost) {
+    route = routes[each.at]
+    line = Line { file, number: each.member.node.line }
+    child = if has_lost[each.at] {
+      @locate(each.steps, line, start: id)
+    } else {
+      @add_path(id, each, route, line, edit tried)
+    }
+
+    @set(child, each.member.node, file, route)
+    for loser in each.member.losers { @set_overridden(child, loser, file) }
+  }
+}
+
+// Returns whether the node takes the place of all that's inside the setting.
+fn Environment.is_cleared_by(self, id: Id, node: Node) -> Bool {
+  shape = @settings[id].shape
+  match node.body {
+    :null => true
+    :scalar(_) => shape is not :implied
+    :section(_) => shape.is_list
+    :list(_) => not (node.is_named_list() and @lists is :merge and shape is :named_list)
+  }
+}
+
+// Returns the settings inside this one that have values.
+fn Environment.values_inside(self, id: Id) -> List<Id> {
+  var found = List<Id>()
+  for _, child in @settings[id].children {
+    if @settings[child].written is not none { found.push(child) }
+    found += @values_inside(child)
+  }
+
+  found
+}
+
+fn Environment.set(edit self, id: Id, node: Node, file: Str, route: Route) {
+  is_cleared = @is_cleared_by(id, node)
+  erased: List<Id> = if is_cleared { @values_inside(id) } else { [] }
+  if not @ledger.admit(id, node, route, erased) { return @set_overridden(id, node, file) }
+
   line = Line { file, number: node.line }
   if node.is_secret { @settings[id].is_tagged_secret = true }
+  if is_cleared { @clear(id, line) }
   match node.body {
-    :null => @remove(id, line)
+    :null => @settings[id].added_at = none
     :scalar(scalar) => {
-      if @settings[id].shape is not :implied { @clear(id, line) }
       _ = @settings[id].drop_value()
       @settings[id].written = Written { scalar, line }
     }
     :section(members) => {
-      if @settings[id].shape.is_list { @clear(id, line) }
       if @settings[id].drop_value() { @settings[id].removed_at = line }
       @settings[id].shape = :section
-      var tried: TriedKeys = Map()
-      for each in assignment.in_laying_order(members) {
-        child = @add_path(id, each, Line { file, number: each.member.node.line }, edit tried)
-        @set(child, each.member.node, file)
-        for loser in each.member.losers { @set_overridden(child, loser, file) }
-      }
+      @set_members(id, members, file, route)
     }
-    :list(entries) => @set_list(id, entries, line)
+    :list(entries) => {
+      @settings[id].shape = if node.is_named_list() { :named_list } else { :plain_list }
+      @set_entries(id, entries, file, route)
+    }
   }
 }
 
@@ -236,8 +278,21 @@ fn Environment.inherit(edit self, id: Id, lost: Environment, from: Id, line: Lin
 // What lost in a YAML merge leaves the same traces as what a later file overrode.
 fn Environment.set_overridden(edit self, id: Id, node: Node, file: Str) {
   var lost = Environment { settings: [Setting { depth: @settings[id].depth }], lists: @lists }
-  lost.set(root, node, file)
+  lost.set(root, node, file, Route())
   @inherit(id, lost, root, Line { file, number: node.line })
+}
+
+// A default may replace what earlier files set before it turns out to have lost. So if any loses,
+// the file is laid down again without them.
+fn Environment.set_file(edit self, file: Str, top: Node) {
+  before = if top.has_defaults() { some(copy self) } else { none }
+  @set(root, top, file, Route())
+  if before is some(earlier) and @ledger.for_rerun() is some(ledger) {
+    self = Environment { ..earlier, ledger }
+    @set(root, top, file, Route())
+  }
+
+  @ledger = Ledger()
 }
 
 // Lays a file over those before it.
@@ -245,7 +300,7 @@ pub fn Environment.apply(edit self, file: Str, top: Node) {
   @files.push(file)
   match top.body {
     :null => {}  // The file is empty.
-    :section(_) => @set(root, top, file)
+    :section(_) => @set_file(file, top)
     :scalar(_) | :list(_) => fail source.problem(file, top.line, "expected keys and their values")
   }
 }

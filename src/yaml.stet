@@ -11,6 +11,7 @@ type Reader {
   input: scan.Scanner,
   lines: scan.LineIndex,
   anchors: Map<Text, Node> = Map(),
+  last_rank: Int = 0,
 }
 
 const blanks = ascii_set(" \t")
@@ -57,10 +58,22 @@ fn Reader.alias(edit self) -> Node {
   node
 }
 
+// Ranks these after all that's been merged so far, keeping their order among themselves. So a merge
+// loses to those that are earlier in its list, or deeper in its section.
+fn Reader.as_defaults(edit self, members: [Member]) -> List<Member> {
+  var ranks = Map<Int, Int>()
+  for rank in Set.of(members.filter_map(member => member.rank)).keys().sorted() {
+    @last_rank += 1
+    ranks[rank] = @last_rank
+  }
+
+  members.map(member => Member { ..member, rank: member.rank.map(rank => ranks[rank]) })
+}
+
 // Returns the members that `<<: node` brings in.
-fn Reader.merged_members(self, node: Node) -> List<Member> {
+fn Reader.merged_members(edit self, node: Node) -> List<Member> {
   var merged = match node.body {
-    :section(members) => copy members
+    :section(members) => @as_defaults(members)
     :list(entries) => entries.flat_map(entry => @merged_members(entry))
     :null | :scalar(_) => fail source.problem(@file, node.line, "only sections can be merged")
   }
@@ -86,9 +99,10 @@ fn keep_losers(edit winners: [Member], losers: [Member]) {
 
 // A section's own keys win over merged ones, and earlier merged ones over later. `merge_at` is the
 // member whose key is `<<` without quotes.
-fn Reader.section(self, line: Int, take members: List<Member>, merge_at: Size?) -> Node {
+fn Reader.section(edit self, line: Int, take members: List<Member>, merge_at: Size?) -> Node {
   var keys = Set<Text>(), inherited = List<Member>(), losers = List<Member>()
-  for member in members {
+  for edit member in members {
+    member.rank = 0
     if keys.has(member.key) {
       fail source.problem(@file, member.node.line, "a key is repeated")
     }

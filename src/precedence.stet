@@ -1,0 +1,78 @@
+// Decides between two keys of one YAML or JSON file that reach the same setting. It goes by the
+// settings that they reach, since only the stack can tell whether `s[0]` is `s[web]`.
+import ./document { Node }
+import ./environment { Id }
+
+// A member of a section or an entry of a list, by its position. See `document.Member` for its rank.
+data Turn { at: Size, rank: Int }
+
+// The way from the top of a file to one of its nodes. It's empty in a format that has no ranks.
+pub type Route { turns: List<Turn> }
+
+pub fn Route.new() -> Route { Route { turns: [] } }
+
+pub fn Route.to_member(self, at: Size, rank: Int?) -> Route {
+  Route { turns: @turns + [Turn { at, rank: rank else return self }] }
+}
+
+pub fn Route.to_entry(self, at: Size) -> Route {
+  if @turns.is_empty() { self } else { @to_member(at, 0) }
+}
+
+// Returns the merges that brought the node in, outermost first.
+fn Route.ranks(self) -> List<Int> { @turns.map(turn => turn.rank).filter(rank => rank != 0) }
+
+fn Route.outranks(self, other: Route) -> Bool { @ranks() < other.ranks() }
+
+// Two sections merge. A `whole` is null or a list without names, to which no default can add.
+type Kind = section | whole | other
+
+fn kind_of(node: Node) -> Kind {
+  match node.body {
+    :section(_) => :section
+    :null => :whole
+    :list(_) if not node.is_named_list() => :whole
+    :list(_) | :scalar(_) => :other
+  }
+}
+
+data Given { route: Route, kind: Kind }
+
+// What one file has given each setting so far, and which of its defaults have lost.
+pub type Ledger { given: Map<Id, Given> = Map(), losers: Set<Route> = Set() }
+
+pub fn Ledger.new() -> Ledger { Ledger {} }
+
+// Returns the ledger for laying the file down again, or none if there's no need.
+pub fn Ledger.for_rerun(self) -> Ledger? {
+  if @losers.is_empty() { none } else { Ledger { losers: @losers } }
+}
+
+pub fn Ledger.has_lost(self, route: Route) -> Bool { @losers.has(route) }
+
+// Notes that a key goes through this setting, on its way to one inside it.
+pub fn Ledger.pass_through(edit self, id: Id, route: Route) {
+  given = @given.get(id) else return
+  if given.kind is :whole and given.route.outranks(route) { @losers.add(route) }
+}
+
+// Returns whether the setting gets this node, which would erase the values of `erased`.
+pub fn Ledger.admit(edit self, id: Id, node: Node, route: Route, erased: [Id]) -> Bool {
+  if route.turns.is_empty() { return true }
+  if @has_lost(route) { return false }
+  kind = kind_of(node)
+  is_merge = kind is :section and @given.get(id)?.kind is some(:section)
+  rivals =
+    (if is_merge { copy erased } else { [id] + erased }).filter_map(each => copy @given.get(each))
+  if rivals.any(rival => rival.route.outranks(route)) {
+    @losers.add(route)
+    return false
+  }
+
+  for rival in rivals {
+    if route.outranks(rival.route) { @losers.add(rival.route) }
+  }
+
+  if not is_merge or route.outranks(@given[id].route) { @given[id] = Given { route, kind } }
+  true
+}
