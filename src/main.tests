@@ -421,3 +421,24 @@ test "a default that << brought in loses to a key that's spelled another way" wi
     }
   })
 }
+
+test "a setting that's given twice, in two spellings, is refused" with scenarios {
+  files = [
+    ("s.yaml", "db.pool: 5\ndb:\n  host: x\n  pool: 50\n"),
+    ("p.yaml", "db.pool: 5\ndb:\n  host: x\n  pool: 10\n"),
+  ]
+  with_files(files, () => {
+    expect run_command("-s s.yaml -p p.yaml")
+      == refusal("s.yaml:4: this setting is also given on line 1")
+  })
+}
+
+test "keys that set different things in one section merge" with scenarios {
+  files = [
+    ("s.yaml", "db.pool: 5\ndb:\n  host: x\n"),
+    ("p.json", "\{\"db\": \{\"pool\": 5}, \"db.host\": \"x\"}\n"),
+  ]
+  with_files(files, () => {
+    expect run_command("-s s.yaml -p p.json") == CommandResult { stdout: "2 same, 0 drifted\n" }
+  })
+}
