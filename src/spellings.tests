@@ -1,7 +1,11 @@
 // What a YAML file means when two of its keys, spelled in different ways, reach one setting.
+import random { Rng }
+import ./environment { Environment }
 import ./path
 import ./secrets
+import ./source
 import ./stacks
+import ./yaml
 
 // Each gives `a.b.c` the value that's put in place of the `?`. No two begin with the same key.
 const spellings: List<Text> = [
@@ -118,5 +122,81 @@ test "a default that loses is overridden, so it's secret if the setting is" {
       redactor = secrets.find(stacks.paired("", file, ""), []).redactor
       expect (redactor.show("hunter2 swordfish"), file) == ("<hidden> <hidden>", file)
     }
+  }
+}
+
+// Returns the line at which a file is refused.
+fn refused_at(base: Str, own: Str) -> Int? {
+  _ = settings(base, own) catch problem { return problem.line.number }
+  none
+}
+
+test "a setting that's given twice is refused at the later line, however it's spelled" {
+  (first_body, second_body) = (each(bodies), each(bodies))
+  for (first, second) in two_spellings() {
+    keys = [given(first, first_body, "x"), "z: 1", given(second, second_body, "x")]
+    for file in [keys.join(";"), "s:;- {keys.join(";  ")}", "<<: \{{keys.join(",;")}}"] {
+      expect (refused_at("", file), file) == (file.count(";") + 1, file)
+    }
+  }
+}
+
+test "an entry's setting is given twice by its name and its position, in any file's list" {
+  keys = ["s[0].v: 1", "s[n].v: 1", "s.n.v: 1", `s.0: {v: 1}`, `s: [{name: n, v: 1}]`]
+  for first in keys {
+    for second in keys.filter(key => key != first) {
+      expect (refused_at(`s: [{name: n}]`, "{first};{second}"), first, second) == (2, first, second)
+    }
+  }
+}
+
+test "a repeat is refused even beside a default" {
+  expect refused_at("", `<<: {"a[b]": 1};a.b: 2;a: {b: 3}`) == 3
+}
+
+test "JSON refuses a setting that's given twice, and a later file may override one" {
+  twice = yaml.read_json("f", `{"a": {"b": 1},` + "\n" + `"a.b": 2}`)
+  var stack = Environment()
+  expect stack.apply("f", twice) fails source.Problem { line: source.Line { number: 2, .. }, .. }
+  expect settings(`a: {b: 1}`, "a.b: 2") == ["a.b=2"]
+}
+
+// Returns up to three members of a section. Each value is a word of its own, and counts as drawn.
+fn drawn_members(edit rng: Rng, depth: Int, edit drawn: Int) -> Text {
+  var keys = ["a", "b", "a.b", "b.a", "a[b]", "a.b.a", "a[0]", "a.0.b"]
+  rng.shuffle(edit keys)
+  members = keys.first_items(1 + rng.below(3)).map(key => {
+    value = match rng.below(if depth > 0 { 8 } else { 4 }) {
+      0 => "null".text()
+      1..=3 => {
+        drawn += 1
+        "v{drawn}"
+      }
+      4 => "[\{{drawn_members(edit rng, depth - 1, edit drawn)}}]"
+      else => "\{{drawn_members(edit rng, depth - 1, edit drawn)}}"
+    }
+
+    "'{key}': {value}"
+  })
+
+  members.join(", ")
+}
+
+test "a file with no merges keeps each of its values, or is refused" (seed: u64) {
+  var rng = random.new(seed)
+  for _ in 0..20 {
+    var drawn = 0
+    file = "\{{drawn_members(edit rng, 2, edit drawn)}}"
+    kept = settings("", file) catch _ { continue }
+    expect (kept.size, file) == (drawn, file)
+  }
+}
+
+test "keys that set different things are all kept" {
+  (first_body, second_body) =
+    each((`{x: 1}`, `{y: 2}`), (`{x: 1}`, `{x.y: 2}`), (`{x.y: 1}`, `{x: 2}`))
+  for (first, second) in two_spellings() {
+    file = "{given(first, first_body, "")};{given(second, second_body, "")}"
+    expect (settings("", file).size, file) == (2, file)
   }
 }
