@@ -11,8 +11,6 @@ SPEC.md is a brief, so these are guesses that the owner should confirm.
   megabytes or millicores. A bare number has no unit, so `30` differs from `30s`.
 - **Is 1.10 the same as 1.1?** Yes, unless either is in quotes, as a version should be. A
   .properties file has no quotes, so there the two versions can't be told apart.
-- **Should a file that sets one setting twice be refused?** In YAML and JSON, only the winner
-  is compared. So `a.b` hides the `b` inside `a`.
 - **Is `100Mb` megabits?** A unit's case is ignored, apart from a lone `m` or `M`, so it's `100MB`.
   An ISO duration has to be in capitals, so `pt30s` is text.
 - **Should resolved values have a size limit?** There's none, so some 40 lines of references or
@@ -37,7 +35,9 @@ Files
   `db.hosts`. `a.[b]` is `a[b]` in a key, but not in a reference or a pattern.
 - Within a section, `a.b` is laid over `a`, whichever is written first.
 - A `;` only begins a comment at the start of an .ini file's line.
-- A repeated key is refused in YAML and JSON.
+- In YAML and JSON, two spellings of one setting merge if both are sections, and are otherwise
+  refused, even if they're equal, `null` or lists with names. So is a key that would erase what
+  another key set, as `a.b: null` would beside `a: {b.c: 1}`.
 - A default from `<<` loses to one that's earlier in the same list, or merged deeper in its section.
   It also loses inside what the section sets to `null`, or to a list without names.
 - Where repeats make a list, `a.b`, `a[b]`, `a.b[]` and `b` under `[a]` are one key. The list skips

@@ -238,7 +238,7 @@ fn Environment.values_inside(self, id: Id) -> List<Id> {
 fn Environment.set(edit self, id: Id, node: Node, file: Str, route: Route) {
   is_cleared = @is_cleared_by(id, node)
   erased: List<Id> = if is_cleared { @values_inside(id) } else { [] }
-  if not @ledger.admit(id, node, route, erased) { return @set_overridden(id, node, file) }
+  if not @ledger.admit(id, node, file, route, erased) { return @set_overridden(id, node, file) }
 
   line = Line { file, number: node.line }
   if node.is_secret { @settings[id].is_tagged_secret = true }

@@ -2,6 +2,7 @@
 // settings that they reach, since only the stack can tell whether `s[0]` is `s[web]`.
 import ./document { Node }
 import ./environment { Id }
+import ./source
 
 // A member of a section or an entry of a list, by its position. See `document.Member` for its rank.
 data Turn { at: Size, rank: Int }
@@ -36,7 +37,7 @@ fn kind_of(node: Node) -> Kind {
   }
 }
 
-data Given { route: Route, kind: Kind }
+data Given { route: Route, kind: Kind, line: Int }
 
 // What one file has given each setting so far, and which of its defaults have lost.
 pub type Ledger { given: Map<Id, Given> = Map(), losers: Set<Route> = Set() }
@@ -57,22 +58,28 @@ pub fn Ledger.pass_through(edit self, id: Id, route: Route) {
 }
 
 // Returns whether the setting gets this node, which would erase the values of `erased`.
-pub fn Ledger.admit(edit self, id: Id, node: Node, route: Route, erased: [Id]) -> Bool {
+// Fails if it clashes with another key of the file, and neither is a default for the other.
+pub fn Ledger.admit(edit self, id: Id, node: Node, file: Str, route: Route, erased: [Id]) -> Bool {
   if route.turns.is_empty() { return true }
   if @has_lost(route) { return false }
   kind = kind_of(node)
   is_merge = kind is :section and @given.get(id)?.kind is some(:section)
-  rivals =
-    (if is_merge { copy erased } else { [id] + erased }).filter_map(each => copy @given.get(each))
+  contested = if is_merge { copy erased } else { [id] + erased }
+  rivals = contested.filter_map(each => copy @given.get(each))
+  if rivals.first_where(rival => rival.route.ranks() == route.ranks()) is some(repeat) {
+    message = "this setting is also given on line {min(repeat.line, node.line)}"
+    fail source.problem(file, max(repeat.line, node.line), message)
+  }
+
   if rivals.any(rival => rival.route.outranks(route)) {
     @losers.add(route)
     return false
   }
 
-  for rival in rivals {
-    if route.outranks(rival.route) { @losers.add(rival.route) }
+  for rival in rivals { @losers.add(rival.route) }
+  if not is_merge or route.outranks(@given[id].route) {
+    @given[id] = Given { route, kind, line: node.line }
   }
 
-  if not is_merge or route.outranks(@given[id].route) { @given[id] = Given { route, kind } }
   true
 }

@@ -170,7 +170,6 @@ table Alias         | own: Str                                      | pattern: S
   repeated_name     | `s: [{name: db, pw: x1}, {name: db, pw: hunter2}]` | "s[db].p*"
   position          | `s: [{name: a}, {name: db, pw: hunter2}]`     | "s[1].p*"
   written_position  | "s[7].name: db;s[7].pw: hunter2"              | "s[7].p*"
-  written_name      | `s: [{name: db, pw: hunter2}];s[db].name: b`  | "s[db].p*"
   written_reference | `e: a;s: [{name: "${e}", pw: hunter2}]`       | `s[${e}].p*`
   name_and_position | `s: [{name: a, t: [{name: b, pw: hunter2}]}]` | "s[a].t[0].p*"
 }
@@ -180,6 +179,14 @@ test "a secret covers an entry by any name that it has, in either environment" {
   (staging, production) = each((alias.own, ""), ("", alias.own))
   expect printed("", staging, production, "").contains("hunter2")
   expect not printed("", staging, production, "secret {alias.pattern}").contains("hunter2")
+}
+
+test "a secret covers an entry by the name that it had before a later file renamed it" {
+  base = `s: [{name: db}]`
+  own = "s[db].name: b;s[db].pw: hunter2"
+  (staging, production) = each((own, "s: null"), ("s: null", own))
+  expect printed(base, staging, production, "").contains("hunter2")
+  expect not printed(base, staging, production, "secret s[db].p*").contains("hunter2")
 }
 
 test "a secret at one position leaves the other entries shown" {
