@@ -64,17 +64,22 @@ data Candidates { first: Size, end: Size, matched: Size }
 
 // Returns those that go on with these bytes, if any do.
 fn Finder.narrowed(self, candidates: Candidates, bytes: [u8]) -> Candidates? {
-  var first = candidates.first, end = candidates.end, matched = candidates.matched
-  for byte in bytes {
-    first += @texts[first..end].partition_point(
-      text => text.size == matched or text[matched] < byte
-    )
-    end = first + @texts[first..end].partition_point(text => text[matched] == byte)
-    if first == end { return none }
-    matched += 1
-  }
+  Candidates { first, end, matched } = candidates
+  start = first + @texts[first..end].partition_point(text => text.bytes[matched..] < bytes)
+  count = @texts[start..end].partition_point(text => text.bytes[matched..].starts_with(bytes))
+  if count == 0 { return none }
+  Candidates { first: start, end: start + count, matched: matched + bytes.size }
+}
 
-  Candidates { first, end, matched }
+const escape_starts = ascii_set(`\&`)
+
+// Returns the next bytes to read as they stand. A lone candidate takes more and more at once, as
+// far as its end or the next escape.
+fn Finder.stride(self, candidates: Candidates, rest: [u8]) -> [u8] {
+  left = @texts[candidates.first].size - candidates.matched
+  most = if candidates.end - candidates.first == 1 { min(left, candidates.matched) } else { 1 }
+  ahead = rest.first_items(max(most, 1))
+  ahead[..1 + (ahead[1..].find_in(escape_starts) else ahead.size - 1)]
 }
 
 // Passes on the start and the end of each copy, but may skip one that's inside another.
@@ -93,8 +98,9 @@ pub fn Finder.for_each_copy(self, text: [u8], visit: fn(Int, Int)) {
         if @narrowed(candidates, "{char}") is some(left) { pending.push((at + size, left)) }
       }
 
-      byte = text.slice(at, at + 1) else continue
-      if @narrowed(candidates, byte) is some(left) { pending.push((at + 1, left)) }
+      if at == text.size { continue }
+      bytes = @stride(candidates, text[at..])
+      if @narrowed(candidates, bytes) is some(left) { pending.push((at + bytes.size, left)) }
     }
   }
 }
