@@ -46,3 +46,22 @@ done
 echo 'secret pw' > secret.rules
 expect_summary "$((n + 500)) drifted" -b urls.env -s s.env -p p.env -e secret.rules
 if grep -q hunter out; then echo "a secret was printed"; exit 1; fi
+
+# The same secrets, pasted with an escape.
+awk -v n="$n" 'BEGIN { for (i = 0; i < n; i++) printf "url%d=u:\\u0068unters%d&amp;\n", i, i % 500 }' > pasted.env
+expect_summary "$((n + 500)) drifted" -s pasted.env -s s.env -p p.env -e secret.rules
+if grep -q unter out; then echo "an escaped secret was printed"; exit 1; fi
+
+# A long secret that has a copy at each position of a value.
+awk -v n="$n" 'BEGIN { for (i = 0; i < n; i++) run = run "A"; print "pw=" run; print "x=" run run }' > run.env
+expect_summary "2 drifted" -s run.env -e secret.rules
+
+# One key that's repeated on every line.
+sed 's/.*/extension=e&/' positions > repeats.ini
+sed 's/.*/extension[&]=e&/' positions > keys.properties
+expect_summary "$n same, 0 drifted" -s repeats.ini -p keys.properties
+
+# Entries that each override a default in another spelling.
+{ echo 'd: &d {db.pool: none}'; echo 's:'; sed 's/.*/- {<<: *d, db: {pool: &}}/' positions; } > merges.yaml
+{ echo 'd.db.pool=none'; sed 's/.*/s[&].db.pool=&/' positions; } > keys.properties
+expect_summary "$((n + 1)) same, 0 drifted" -s merges.yaml -p keys.properties
