@@ -1,20 +1,7 @@
 # Notes
 
 ## Open questions
-SPEC.md is a brief, so these are guesses that the owner should confirm.
-
-- **Which file formats?** YAML, JSON, and `key = value` files (.env, .ini, .properties). TOML is
-  refused.
-- **Does a later file's list replace an earlier one?** A list whose entries all have names is merged
-  by name, as in Kubernetes. Helm and Spring replace it, and `--replace-lists` does that.
-- **Is 1GB 1000MB or 1024MB?** It's 1000MB, and 1GiB is 1024MiB. `m` means minutes, and never
-  megabytes or millicores. A bare number has no unit, so `30` differs from `30s`.
-- **Is 1.10 the same as 1.1?** Yes, unless either is in quotes, as a version should be. A
-  .properties file has no quotes, so there the two versions can't be told apart.
-- **Is `100Mb` megabits?** A unit's case is ignored, apart from a lone `m` or `M`, so it's `100MB`.
-  An ISO duration has to be in capitals, so `pt30s` is text.
-- **Should resolved values have a size limit?** There's none, so some 40 lines of references or
-  aliases that each double the last will use up all memory.
+None.
 
 ## Rules that must always hold
 1. Values that resolve to the same thing are never reported as drift.
@@ -27,6 +14,7 @@ SPEC.md is a brief, so these are guesses that the owner should confirm.
 
 ## Other rules
 Files
+- The formats are YAML, JSON and `key = value` lines. TOML is refused.
 - Keys are case-sensitive, and `DB_HOST` doesn't override `db.host`. A reference can link them.
 - A YAML key with nothing after it is `null`, so it removes what earlier files put there.
 - A value replaces a section, and the other way around. But dotted keys such as `log.com` and
@@ -44,7 +32,8 @@ Files
   the positions that keys such as `a.b[0]` have in its file.
 - Except in an .ini file, a value above the first heading joins no list, and loses to one below it.
 - YAML's other tags, `?` keys and multiple documents are refused, as is nesting beyond 200 levels.
-- Layers merge entries by their names as written. Repeats of a name become `run`, `run#2` and so on.
+- Layers merge a list whose entries all have names, by those names as written, unless
+  `--replace-lists` is given. Repeats of a name become `run`, `run#2` and so on.
 - `s[0].name = web` names its entry for later files and references if that section adds the entry,
   and the name isn't a number. Otherwise the name only counts when the environments are paired.
 - A key with brackets, such as `level[com.shop]`, makes a list, which a later section replaces.
@@ -59,12 +48,20 @@ References
 - A reference to a whole section or list is unresolved, as are a shell's `:?`, `:+` and `:=`.
 - `$${` is always an escape, even when it's written `"\$${` in a .env file. So a `$` that's right
   before a reference has to come from another reference.
+- Resolved values have no size limit, so some 40 lines of references or aliases that each double the
+  last will use up all memory.
 - A cycle stops the run, even if a value only refers to its own earlier value.
 - Single quotes in a .env or .ini file turn references off. In YAML they don't.
 
 Comparing
 - Identical text is the same with or without quotes. Unquoted, `true`, `yes` and `on` are the same
   in any case, as are their opposites. A number with a leading zero is text.
+- 1.10 is the same as 1.1, unless either is in quotes, as a version should be. A .properties file has
+  no quotes, so there the two versions can't be told apart.
+- 1GB is 1000MB, and 1GiB is 1024MiB. `m` means minutes, and never megabytes or millicores. A bare
+  number has no unit, so `30` differs from `30s`.
+- A unit's case is ignored, apart from a lone `m` or `M`, so `100Mb` is `100MB`. An ISO duration has
+  to be in capitals, so `pt30s` is text.
 - A duration or a size that references put inside both texts keeps its meaning. Against one that's
   spelled out, it's compared as text. So is a number, so `app:${version}` differs between 1.10 and
   1.1.
