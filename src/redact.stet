@@ -25,16 +25,31 @@ fn lines_of(secret: Str) -> List<Text> {
   })
 }
 
+fn in_base64(secrets: [Text]) -> List<Text> {
+  claim every secret in secrets {
+    codec.base64(secret).is_empty() or result.has(codec.base64(secret))
+  }
+
+  secrets.map(secret => codec.base64(secret)).filter(text => not text.is_empty())
+}
+
 // A secret is also hidden without the spaces or line break around it, which a copy may not have,
 // a line at a time, since a copy may be indented, as it would be written in a URL, and in base64.
 pub fn Redactor.new(secrets: [Text]) -> Redactor {
+  claim every secret in secrets {
+    secret.trim().is_empty() or result.secrets.has(secret.trim().text())
+  }
+
+  claim every secret in secrets {
+    codec.base64(secret).is_empty() or result.secrets.has(codec.base64(secret))
+  }
+
   trimmed = secrets.map(secret => secret.trim().text()).filter(secret => not secret.is_empty())
   pieces = trimmed + trimmed.flat_map(secret => lines_of(secret))
   encodable =
     pieces.filter(secret => secret.bytes.any(byte => not (byte.is_letter() or byte.is_digit())))
   in_urls = encodable.map(secret => secret.percent_encode())
-  in_base64 = (secrets + trimmed).map(secret => codec.base64(secret)).filter(text => text != "")
-  all = Set.of(pieces + in_urls + in_base64).keys()
+  all = Set.of(pieces + in_urls + in_base64(secrets) + in_base64(trimmed)).keys()
   Redactor {
     finder: Finder(all),
     secrets: all,
@@ -178,6 +193,15 @@ pub proof fn no_secret_is_shown(secrets: [Text], text: Str) {
   claim if Redactor(secrets).show(text) returns shown and shown != hidden {
     every secret in secrets {
       secret.trim().is_empty() or not shown.contains(secret.trim())
+    }
+  }
+}
+
+// Nor does it show the base64 of any.
+pub proof fn no_base64_is_shown(secrets: [Text], text: Str) {
+  claim if Redactor(secrets).show(text) returns shown and shown != hidden {
+    every secret in secrets {
+      codec.base64(secret).is_empty() or not shown.contains(codec.base64(secret))
     }
   }
 }
