@@ -111,6 +111,7 @@ test "a default that sets something else is kept" {
 
   expect settings("", `<<: {s: [x, y]};s[0]: z`) == ["s.0=z", "s.1=y"]
   expect settings("", `<<: {s.n.v: 1};s: [{name: n}]`) == ["s.n.name=n", "s.n.v=1"]
+  expect settings("", `<<: {s.0.v: 1, s.1.v: 2, s.1.w: 3};s: [{w: 4}]`) == ["s.0.v=1", "s.0.w=4"]
   expect settings("", `<<: {log.shop: 1};log: 2`) == ["log.shop=1", "log=2"]
 }
 
