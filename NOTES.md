@@ -27,7 +27,7 @@ Files
   refused, even if they're equal, `null` or lists with names. So is a key that would erase what
   another key set, as `a.b: null` would beside `a: {b.c: 1}`.
 - A default from `<<` loses to one that's earlier in the same list, or merged deeper in its section.
-  It also loses inside what the section sets to `null`, or to a list without names.
+  It adds nothing to what the section sets to `null`, and no entry to its list without names.
 - Where repeats make a list, `a.b`, `a[b]`, `a.b[]` and `b` under `[a]` are one key. The list skips
   the positions that keys such as `a.b[0]` have in its file.
 - Except in an .ini file, a value above the first heading joins no list, and loses to one below it.

@@ -154,7 +154,6 @@ fn Environment.add_path(
 ) -> Id {
   var parent = start
   for index, step in key.steps {
-    @ledger.pass_through(parent, route)
     if step.is_entry and @settings[parent].shape is :implied {
       @settings[parent].shape = :named_list
     }
@@ -166,6 +165,7 @@ fn Environment.add_path(
       if step.position() is some(position) { @place(parent, id, position) }
     }
 
+    @ledger.step(parent, id, route)
     parent = id
   }
 

@@ -51,10 +51,12 @@ pub fn Ledger.for_rerun(self) -> Ledger? {
 
 pub fn Ledger.has_lost(self, route: Route) -> Bool { @losers.has(route) }
 
-// Notes that a key goes through this setting, on its way to one inside it.
-pub fn Ledger.pass_through(edit self, id: Id, route: Route) {
-  given = @given.get(id) else return
-  if given.kind is :whole and given.route.outranks(route) { @losers.add(route) }
+// Notes that a key steps from one setting to another. Inside a whole, a default can only go where a
+// stronger key has been.
+pub fn Ledger.step(edit self, parent: Id, child: Id, route: Route) {
+  outer = @given.get(parent) else return
+  if outer.kind is not :whole or not outer.route.outranks(route) { return }
+  if not (@given.get(child) is some(inner) and inner.route.outranks(route)) { @losers.add(route) }
 }
 
 // Returns whether the setting gets this node, which would erase the values of `erased`.
