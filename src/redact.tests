@@ -202,3 +202,8 @@ test "the words that a copy runs into are hidden, however it's spelled" {
   expect Redactor(["p.w&d"]).show("a-b1{spelling}2c-e") == "a-<hidden>-e"
   expect Redactor(["p.w&d"]).show("a-b1cC53JmQ=2c-e") == "a-<hidden>2c-e"
 }
+
+test "a secret that's one long run is hidden promptly in a longer one" {
+  run = each(`\`, "&", "&amp;", "a").repeat(5977)
+  expect Redactor([run, "{run}x"]).show("({run}{run}{run}") == "(<hidden>"
+}
