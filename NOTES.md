@@ -93,5 +93,7 @@ Secrets
 - A secret's text is hidden in values, keys and rules, however short it is, but not in file names,
   line numbers or the report's own words. Its dots and brackets stand for each other, as in keys.
 - One copy may mix JSON's and XML's escapes. One that's escaped twice, as `&amp;quot;` is, is printed.
+- If a secret begins with a very long repeat, such as hundreds of backslashes, and a value has one
+  too, all the rest of that value may be hidden.
 - Each line of a secret is also hidden by itself, if it has at least four letters or digits.
 - The keys inside a secret section are shown. Errors give a file and a line, and never quote it.

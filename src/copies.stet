@@ -71,26 +71,22 @@ fn Finder.narrowed(self, candidates: Candidates, bytes: [u8]) -> Candidates? {
   Candidates { first: start, end: start + count, matched: matched + bytes.size }
 }
 
-const escape_starts = ascii_set(`\&`)
-
-// Returns the next bytes to read as they stand. A lone candidate takes more and more at once, as
-// far as its end or the next escape.
-fn Finder.stride(self, candidates: Candidates, rest: [u8]) -> [u8] {
-  left = @texts[candidates.first].size - candidates.matched
-  most = if candidates.end - candidates.first == 1 { min(left, candidates.matched) } else { 1 }
-  ahead = rest.first_items(max(most, 1))
-  ahead[..1 + (ahead[1..].find_in(escape_starts) else ahead.size - 1)]
-}
+// An ordinary text takes two or three steps for each byte. But one that repeats itself, as a long
+// run of backslashes does, can have a partial copy at each position, of each length.
+fn max_steps(text: [u8]) -> Int { 100_000 + 32 * text.size }
 
 // Passes on the start and the end of each copy, but may skip one that's inside another.
 // Decoding the text first would miss some, since what looks like an escape may be part of a copy as
 // it stands, or run into one. So each escape is read both ways.
+// After `max_steps`, all the rest of the text counts as a copy, so that none is ever missed.
 pub fn Finder.for_each_copy(self, text: [u8], visit: fn(Int, Int)) {
   if @texts.is_empty() { return }
-  var pending = List<(Size, Candidates)>(), tried = Set<(Size, Candidates)>()
+  var pending = List<(Size, Candidates)>(), tried = Set<(Size, Candidates)>(), steps = 0
   for start in 0..text.size {
     pending.push((start, Candidates { first: 0, end: @texts.size, matched: 0 }))
     while pending.pop() is some((at, candidates)) {
+      steps += 1
+      if steps > max_steps(text) { return visit(start, text.size) }
       if @texts[candidates.first].size == candidates.matched { visit(start, at) }
       if leading_escape(text[at..]) is some((char, size)) {
         if tried.has((at, candidates)) { continue }  // Or the ways would double at each escape.
@@ -98,9 +94,8 @@ pub fn Finder.for_each_copy(self, text: [u8], visit: fn(Int, Int)) {
         if @narrowed(candidates, "{char}") is some(left) { pending.push((at + size, left)) }
       }
 
-      if at == text.size { continue }
-      bytes = @stride(candidates, text[at..])
-      if @narrowed(candidates, bytes) is some(left) { pending.push((at + bytes.size, left)) }
+      byte = text.slice(at, at + 1) else continue
+      if @narrowed(candidates, byte) is some(left) { pending.push((at + 1, left)) }
     }
   }
 }
