@@ -56,8 +56,8 @@ References
 Comparing
 - Identical text is the same with or without quotes. Unquoted, `true`, `yes` and `on` are the same
   in any case, as are their opposites. A number with a leading zero is text.
-- 1.10 is the same as 1.1, unless either is in quotes, as a version should be. A .properties file has
-  no quotes, so there the two versions can't be told apart.
+- 1.10 is the same as 1.1, unless either is in quotes, as a version should be. A .properties file
+  has no quotes, so there the two versions can't be told apart.
 - 1GB is 1000MB, and 1GiB is 1024MiB. `m` means minutes, and never megabytes or millicores. A bare
   number has no unit, so `30` differs from `30s`.
 - A unit's case is ignored, apart from a lone `m` or `M`, so `100Mb` is `100MB`. An ISO duration has
@@ -92,7 +92,8 @@ Secrets
   One with a wildcard is only listed, so that a general rule can be kept ready. `\*` is no wildcard.
 - A secret's text is hidden in values, keys and rules, however short it is, but not in file names,
   line numbers or the report's own words. Its dots and brackets stand for each other, as in keys.
-- One copy may mix JSON's and XML's escapes. One that's escaped twice, as `&amp;quot;` is, is printed.
+- One copy may mix JSON's and XML's escapes. One that's escaped twice, as `&amp;quot;` is, is
+  printed.
 - If a secret begins with a very long repeat, such as hundreds of backslashes, and a value has one
   too, all the rest of that value may be hidden.
 - Each line of a secret is also hidden by itself, if it has at least four letters or digits.
