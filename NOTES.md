@@ -94,7 +94,7 @@ Secrets
   line numbers or the report's own words. Its dots and brackets stand for each other, as in keys.
 - One copy may mix JSON's and XML's escapes. One that's escaped twice, as `&amp;quot;` is, is
   printed.
-- If a secret begins with a very long repeat, such as hundreds of backslashes, and a value has one
-  too, all the rest of that value may be hidden.
+- If a secret begins with hundreds of repeats of something with a `\` or an `&` in it, and a value
+  has them too, all the rest of that value may be hidden.
 - Each line of a secret is also hidden by itself, if it has at least four letters or digits.
 - The keys inside a secret section are shown. Errors give a file and a line, and never quote it.

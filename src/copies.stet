@@ -71,8 +71,21 @@ fn Finder.narrowed(self, candidates: Candidates, bytes: [u8]) -> Candidates? {
   Candidates { first: start, end: start + count, matched: matched + bytes.size }
 }
 
-// An ordinary text takes two or three steps for each byte. But one that repeats itself, as a long
-// run of backslashes does, can have a partial copy at each position, of each length.
+const escape_starts = ascii_set(`\&`)
+
+// Returns the next bytes to read as they stand: one, or as many as the candidates agree on before
+// the next escape. It looks further ahead the more it has matched.
+fn Finder.stride(self, candidates: Candidates, rest: [u8]) -> [u8] {
+  Candidates { first, end, matched } = candidates
+  ahead = rest.first_items(matched)
+  agreed = ahead[..ahead.find_in_or_end(escape_starts)]
+    .common_prefix(@texts[first].bytes[matched..])
+    .common_prefix(@texts[end - 1].bytes[matched..])
+  rest[..max(agreed.size, 1)]
+}
+
+// An ordinary text takes two or three steps for each byte. But a long run of escapes can have a
+// partial copy at each position, of each length.
 fn max_steps(text: [u8]) -> Int { 100_000 + 32 * text.size }
 
 // Passes on the start and the end of each copy, but may skip one that's inside another.
@@ -94,8 +107,9 @@ pub fn Finder.for_each_copy(self, text: [u8], visit: fn(Int, Int)) {
         if @narrowed(candidates, "{char}") is some(left) { pending.push((at + size, left)) }
       }
 
-      byte = text.slice(at, at + 1) else continue
-      if @narrowed(candidates, byte) is some(left) { pending.push((at + 1, left)) }
+      if at == text.size { continue }
+      bytes = @stride(candidates, text[at..])
+      if @narrowed(candidates, bytes) is some(left) { pending.push((at + bytes.size, left)) }
     }
   }
 }

@@ -207,3 +207,10 @@ test "a secret that's one long run is hidden promptly in a longer one" {
   run = each(`\`, "&", "&amp;", "a").repeat(5977)
   expect Redactor([run, "{run}x"]).show("({run}{run}{run}") == "(<hidden>"
 }
+
+test "what follows a long secret that repeats itself is shown" {
+  secret = "pw".repeat(575) + "1"
+  for whole in [secret, codec.base64(secret)] {
+    expect Redactor(["{secret}\n"]).show("({whole})") == "(<hidden>)"
+  }
+}
