@@ -150,8 +150,15 @@ test "an escape of another character, or a malformed one, is no copy" {
 
 test "the base64 of any secret is hidden, with or without its line break" (text: Text) {
   secret = "pw{text}1"
+
+  // The whole text is hidden if the marker would spell one of the secret's lines.
+  is_in_marker = secret.split_in(ascii_set("\r\n")).any(line => {
+    "(<hidden>)".contains(line.trim()) and line.bytes.count(byte => byte.is_letter()) >= 4
+  })
+
   for whole in [secret, "{secret}\n"] {
-    expect Redactor(["{secret}\n"]).show("({codec.base64(whole)})") == "(<hidden>)"
+    expect Redactor(["{secret}\n"]).show("({codec.base64(whole)})")
+      == if is_in_marker { hidden } else { "(<hidden>)" }
   }
 }
 
