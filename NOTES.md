@@ -6,11 +6,15 @@ None.
 ## Rules that must always hold
 1. Values that resolve to the same thing are never reported as drift.
 2. A setting that's required to differ is flagged when it's identical.
-3. A value that's marked secret never appears in the output, even inside another value, as written
-   or in any of the spellings that README.md lists.
+3. A value that's marked secret never appears in the output, even inside another value or as an
+   entry's name, as written or in any of the spellings that README.md lists.
 4. A real difference is never passed over unless the team's expectations account for it.
 5. Each surprise is listed under the lines that caused it, and not under a line that only passes
    the value on.
+6. Reordering a list that `pair-by`, `unordered` or `assignments` names never changes what counts as
+   a surprise, so long as each entry has a name or value of its own, and nothing picks an entry by
+   position.
+7. No entry of a list is left out or paired twice.
 
 ## Other rules
 Files
@@ -74,6 +78,30 @@ Comparing
 - A rule that matches no setting is listed. It's a surprise if it's `must-differ`, `same`, `scale`
   or `replace`.
 
+List rules (`pair-by`, `unordered` and `assignments`)
+- Their patterns name an outer list's entry by its name as written, or by its position if it has
+  none. So `s[0].tags` misses an entry that has a name, even one that `s[0].name` gave it.
+- Where two lists pair under different written paths, a `pair-by` or `unordered` rule for either
+  pairs their entries. Each is still layered only by the rules that name its own path.
+- One that names a single value, a section, an empty list or something that was removed doesn't stop
+  the run. It's listed if there's no value there. Two only clash over a list.
+- Numbers after dots, as in `errors.404`, make no list. They're positions in one that's already
+  there, or for `unordered`, that the other environment has.
+- FIELD is a key, so it may be a path, such as `metadata.name`. Names pair by their text, so there
+  `60s` isn't `1m`.
+- In an `unordered` list, a value that a key added by name, as `level[db]=warn` does, keeps that
+  name. Sections and lists with no names are numbered without counting the single values.
+- Each environment numbers its own repeats, in the order of their positions.
+- `replace` rules pair what's left in the order that they're written. If one turns two of staging's
+  entries into the same thing, the one whose text sorts first gets the partner.
+- A value that a later list leaves out, or that a key such as `hosts[1]` overrides, was removed by
+  that line.
+- NAME is a key, so `a.b=1` compares with `a: {b: 1}`. Nothing is trimmed, `A=` is an empty text,
+  and `A=null` removes nothing. An entry that's `null` is refused.
+- In an `assignments` list, `env[0]` adds an entry to its own file's list, and overrides none of an
+  earlier file's. An empty list removes nothing, and two spellings of the list in one file merge.
+- An assignment that's overridden is still refused if it's malformed.
+
 Tracing
 - A line in a file that both stacks have is blamed only if no line of either's own explains it. Files
   go by their names on the command line, so `a.yaml` and `./a.yaml` count as two.
@@ -86,7 +114,11 @@ Secrets
   fallbacks, used or not, are secret too, as is what they're built from. If that's a list, so are
   its entries that have no names.
 - Unlike other patterns, a `secret` one ignores case, and also finds a list's entry by its position
-  or by its name in either environment, as written or resolved.
+  or by its name in either environment, as written or resolved. That includes an assignment by its
+  position in any file's list, and a value that an `unordered` list used to have.
+- In an `unordered` list, overriding still goes by position. So what a secret entry took the place
+  of is secret too, as is what takes the place of a tagged one.
+- If a whole `NAME=value` is secret, as in a list that an alias copies, so is the value by itself.
 - What YAML's `<<` merged in and another key won over counts as overridden, so its tags still apply.
 - A `secret` rule with no wildcard that names no setting stops the run, in case it's misspelled.
   One with a wildcard is only listed, so that a general rule can be kept ready. `\*` is no wildcard.
