@@ -230,7 +230,7 @@ pub fn compare(pairing: Pairing, rules: [Rule]) -> Comparison {
   }
 
   // If the team expects no differences, any one of them is a surprise, and nothing else is.
-  spec expects_nothing = every rule in rules { rule.expectation is :secret }
+  spec expects_nothing = every rule in rules { rule.expectation is :secret | :list(_) }
   claim if expects_nothing {
     result.has_surprises() == any pair in 0..pairing.pairs.size {
       meaning.differs(resolved_values(pairing, pair)) or not is_complete(pairing, pair)
@@ -279,7 +279,7 @@ pub fn compare(pairing: Pairing, rules: [Rule]) -> Comparison {
 
     // These two steps keep the proof quick.
     prove if expects_nothing {
-      every rule in covering { rule.expectation is :secret }
+      every rule in covering { rule.expectation is :secret | :list(_) }
     }
 
     prove if expects_nothing { not finding.follows and not finding.is_accounted_for }

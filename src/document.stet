@@ -15,17 +15,22 @@ pub data Node { line: Int, body: Body, is_secret: Bool = false }
 // lower rank wins. In the other formats it's none, and a later key wins.
 pub data Member { key: Text, node: Node, losers: List<Node> = [], rank: Int? = none }
 
-// Returns what a list's entry is called, as it's written.
-pub fn Node.name(self) -> Text? {
+// Returns what a list's entry is called, as it's written. `field` has the steps to its name.
+pub fn Node.name(self, field: [Text]) -> Text? {
+  if field.is_empty() and @body is :scalar(name) { return name.text }
   :section(members) = @body else return none
-  :scalar(name) =
-    (try members.first_where(member => member.key == "name")).node.body else return none
-  name.text
+  for size in 1..=field.size {
+    key = field[..size].join(".")
+    inner = members.first_where(member => member.key == key) else continue
+    if inner.node.name(field[size..]) is some(name) { return name }
+  }
+
+  none
 }
 
-pub fn Node.is_named_list(self) -> Bool {
+pub fn Node.is_named_list(self, field: [Text]) -> Bool {
   :list(entries) = @body else return false
-  not entries.is_empty() and entries.all(entry => entry.name() is not none)
+  not entries.is_empty() and entries.all(entry => entry.name(field) is not none)
 }
 
 // Returns whether `<<` brought in any of its keys, at any depth.

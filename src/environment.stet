@@ -1,6 +1,7 @@
 // One environment's settings: a tree that each file in its stack is laid over in turn.
 import ./assignment { Assignment }
 import ./document { Member, Node, Scalar }
+import ./list_rules { Field, ListRules }
 import ./path { Step }
 import ./precedence { Ledger, Route }
 import ./source { Line }
@@ -27,6 +28,7 @@ pub data Written { scalar: Scalar, line: Line }
 // A setting that's removed stays in the tree without a value, so that its removal can be traced.
 pub data Setting {
   key: Text = "",  // its name among its parent's children
+  parent: Id? = none,
   depth: Size,
   shape: Shape = :implied,
   children: Map<Text, Id> = Map(),
@@ -56,10 +58,43 @@ pub type Environment {
   pub readonly settings: List<Setting> = [Setting { depth: 0, shape: :section }],
   pub readonly files: List<Text> = [],
   lists: ListOverride,
+  rules: ListRules,
+  origin: List<Step> = [],    // the path of its root, if it only holds what one setting overrode
   ledger: Ledger = Ledger(),  // of the file that's being laid down
 }
 
-pub fn Environment.new(lists: ListOverride = :merge) -> Environment { Environment { lists } }
+pub fn Environment.new(
+  lists: ListOverride = :merge,
+  rules: ListRules = ListRules(),
+) -> Environment {
+  Environment { lists, rules }
+}
+
+// Returns a setting's path as the files write it, with no references resolved.
+pub fn Environment.path_of(self, id: Id) -> List<Step> {
+  var steps = List<Step>(), at = id
+  while @settings[at].parent is some(parent) {
+    steps.push(Step { name: @settings[at].key })
+    at = parent
+  }
+
+  @origin + steps.reversed()
+}
+
+// Returns the path that a key from `start` will have once it's laid down. It adds no settings.
+fn Environment.path_along(self, start: Id, steps: [Step]) -> List<Step> {
+  var id = start
+  for index, step in steps {
+    id = @find_step(id, step) else return @path_of(id) + steps[index..]
+  }
+
+  @path_of(id)
+}
+
+// Returns what the rules ask of a list that's at these steps from `start`.
+fn Environment.rule_at(self, start: Id, steps: [Step] = []) -> list_rules.Kind? {
+  if @rules.is_empty() { none } else { @rules.at(@path_along(start, steps)) }
+}
 
 fn Environment.child(edit self, parent: Id, name: Str, line: Line) -> Id {
   if @settings[parent].children.get(name) is some(found) { return found }
@@ -69,7 +104,7 @@ fn Environment.child(edit self, parent: Id, name: Str, line: Line) -> Id {
   }
 
   id = @settings.size
-  @settings.push(Setting { key: name, depth })
+  @settings.push(Setting { key: name, parent, depth })
   @settings[parent].children[name] = id
   id
 }
@@ -184,22 +219,38 @@ pub fn unused_name(edit used: Map<Text, Int>, name: Str) -> Text {
   candidate
 }
 
-fn Environment.set_entries(edit self, id: Id, entries: [Node], file: Str, route: Route) {
+fn Environment.set_entries(
+  edit self,
+  id: Id,
+  entries: [Node],
+  field: Field,
+  file: Str,
+  route: Route,
+) {
   var used = Map<Text, Int>()
   for position, entry in entries {
     line = Line { file, number: entry.line }
-    child = @child(id, unused_name(edit used, entry.name() else "{position}"), line)
+    child = @child(id, unused_name(edit used, entry.name(field) else "{position}"), line)
     if @settings[child].added_at is none { @settings[child].added_at = line }
     @place(id, child, @settings[id].next_position)
     @set(child, entry, file, route.to_entry(position))
   }
 }
 
+// A key only names an entry if it sets the field that its list goes by.
+fn Environment.fits(self, start: Id, key: Assignment) -> Bool {
+  naming = key.naming else return true
+  naming.field == list_rules.field_of(@rule_at(start, key.steps[..naming.index]))
+}
+
 fn Environment.set_members(edit self, id: Id, members: [Member], file: Str, outer: Route) {
   routes = List.filled_by(members.size, at => outer.to_member(at, members[at].rank))
   has_lost = routes.map(route => @ledger.has_lost(route))
-  var tried: TriedKeys = Map()
-  for each in assignment.in_laying_order(members, has_lost) {
+  fields = @rules.fields()
+  var tried: TriedKeys = Map(), is_laid = List.filled(members.size, false)
+  for each in assignment.in_laying_order(members, has_lost, fields) {
+    if is_laid[each.at] or not @fits(id, each) { continue }
+    is_laid[each.at] = true
     route = routes[each.at]
     line = Line { file, number: each.member.node.line }
     child = if has_lost[each.at] {
@@ -214,13 +265,13 @@ fn Environment.set_members(edit self, id: Id, members: [Member], file: Str, oute
 }
 
 // Returns whether the node takes the place of all that's inside the setting.
-fn Environment.is_cleared_by(self, id: Id, node: Node) -> Bool {
+fn Environment.is_cleared_by(self, id: Id, node: Node, field: Field) -> Bool {
   shape = @settings[id].shape
   match node.body {
     :null => true
     :scalar(_) => shape is not :implied
     :section(_) => shape.is_list
-    :list(_) => not (node.is_named_list() and @lists is :merge and shape is :named_list)
+    :list(_) => not (node.is_named_list(field) and @lists is :merge and shape is :named_list)
   }
 }
 
@@ -236,11 +287,14 @@ fn Environment.values_inside(self, id: Id) -> List<Id> {
 }
 
 fn Environment.set(edit self, id: Id, node: Node, file: Str, route: Route) {
-  is_cleared = @is_cleared_by(id, node)
+  field: Field = if node.body is :list(_) { list_rules.field_of(@rule_at(id)) } else { [] }
+  is_cleared = @is_cleared_by(id, node, field)
   erased: List<Id> = if is_cleared { @values_inside(id) } else { [] }
-  if not @ledger.admit(id, node, file, route, erased) { return @set_overridden(id, node, file) }
-
   line = Line { file, number: node.line }
+  if not @ledger.admit(id, precedence.kind_of(node, field), line, route, erased) {
+    return @set_overridden(id, node, file)
+  }
+
   if node.is_secret { @settings[id].is_tagged_secret = true }
   if is_cleared { @clear(id, line) }
   match node.body {
@@ -255,8 +309,8 @@ fn Environment.set(edit self, id: Id, node: Node, file: Str, route: Route) {
       @set_members(id, members, file, route)
     }
     :list(entries) => {
-      @settings[id].shape = if node.is_named_list() { :named_list } else { :plain_list }
-      @set_entries(id, entries, file, route)
+      @settings[id].shape = if node.is_named_list(field) { :named_list } else { :plain_list }
+      @set_entries(id, entries, field, file, route)
     }
   }
 }
@@ -277,7 +331,13 @@ fn Environment.inherit(edit self, id: Id, lost: Environment, from: Id, line: Lin
 
 // What lost in a YAML merge leaves the same traces as what a later file overrode.
 fn Environment.set_overridden(edit self, id: Id, node: Node, file: Str) {
-  var lost = Environment { settings: [Setting { depth: @settings[id].depth }], lists: @lists }
+  var lost = Environment {
+    settings: [Setting { depth: @settings[id].depth }],
+    lists: @lists,
+    rules: @rules,
+    origin: @path_of(id),
+  }
+
   lost.set(root, node, file, Route())
   @inherit(id, lost, root, Line { file, number: node.line })
 }

@@ -1,6 +1,8 @@
 // The team's expectations file, which has one rule on each line.
 import json
 import scan
+import ./list_rules
+import ./path
 import ./pattern { Pattern }
 import ./quantity { Amount }
 import ./side { Side }
@@ -15,6 +17,7 @@ pub type Expectation =
   | only_in(Side)
   | ignore
   | secret
+  | list(list_rules.Kind)  // How the list's entries are told apart.
 
 pub data Rule { pattern: Pattern, expectation: Expectation, line: Line, written: Text }
 
@@ -23,7 +26,7 @@ pub data Rule { pattern: Pattern, expectation: Expectation, line: Line, written:
 pub fn Expectation.is_demand(self) -> Bool {
   match self {
     :must_differ | :same | :scale(_) | :replace(_, _) => true
-    :may_differ | :only_in(_) | :ignore | :secret => false
+    :may_differ | :only_in(_) | :ignore | :secret | :list(_) => false
   }
 }
 
@@ -60,6 +63,7 @@ fn parse_expectation(keyword: Str, arguments: [Text]) -> Expectation? {
     ("only-in-production", []) => :only_in(:production)
     ("ignore", []) => :ignore
     ("secret", []) => :secret
+    ("pair-by", [field]) if not field.is_empty() => :list(:pair_by(path.names(path.of_key(field))))
     else => none
   }
 }
@@ -68,6 +72,7 @@ fn usage(keyword: Str) -> Text {
   match keyword {
     "scale" => "expected scale PATTERN FACTOR, with a factor such as 3, 1.5 or 1/3"
     "replace" => "expected replace PATTERN FROM TO"
+    "pair-by" => "expected pair-by PATTERN FIELD"
     else => "expected one pattern after may-differ, must-differ, same, only-in-staging, "
       + "only-in-production, ignore or secret"
   }

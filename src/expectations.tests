@@ -38,6 +38,9 @@ test "a malformed rule is refused, with its line" {
     "scale a 0",
     `replace a "" b`,
     `same "a`,
+    "pair-by a",
+    "pair-by a b c",
+    `pair-by a ""`,
   )
   expect parse("f", "same a\n{bad}") fails source.Problem { line: Line { number: 2, .. }, .. }
 }

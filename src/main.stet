@@ -5,8 +5,9 @@ import system
 import ./comparison
 import ./document
 import ./environment { Environment }
-import ./expectations
+import ./expectations { Rule }
 import ./formats
+import ./list_rules { ListRules }
 import ./pairing { Pairing }
 import ./report
 import ./resolve { Resolution }
@@ -39,8 +40,14 @@ const surprises: u8 = 1
 const trouble: u8 = 2
 
 // A file that both stacks have is read once, since it may be a pipe.
-fn load(options: Options, side: Side, edit documents: Map<Text, document.Node>) -> Resolution {
-  var settings = Environment(if options.replace_lists { :replace } else { :merge })
+fn load(
+  options: Options,
+  rules: [Rule],
+  side: Side,
+  edit documents: Map<Text, document.Node>,
+) -> Resolution {
+  var settings =
+    Environment(if options.replace_lists { :replace } else { :merge }, ListRules(rules))
   own = if side is :staging { options.staging } else { options.production }
   for file in options.base + own {
     name = file.text()
@@ -54,9 +61,9 @@ fn load(options: Options, side: Side, edit documents: Map<Text, document.Node>) 
   resolve.resolve(settings)
 }
 
-fn load_both(options: Options) -> Pairing {
+fn load_both(options: Options, rules: [Rule]) -> Pairing {
   var documents = Map<Text, document.Node>()
-  Pairing(both(side => load(options, side, edit documents)))
+  Pairing(both(side => load(options, rules, side, edit documents)), rules)
 }
 
 fn run(options: Options) -> u8 {
@@ -75,7 +82,7 @@ fn run(options: Options) -> u8 {
     expectations.parse(file.text(), formats.normalized(io.read_text(file.path())))
   })
 
-  paired = load_both(options)
+  paired = load_both(options, rules)
   hidden = secrets.find(paired, rules)
   compared = comparison.compare(paired, rules)
   written = report.write(paired, compared, hidden, lists_expected: not options.quiet)

@@ -113,6 +113,11 @@ test "an error never quotes the file" with scenarios {
 
 fn run_world(world: World, more_rules: Str = "", options: Str = "") -> CommandResult {
   for (name, text) in world.texts() { scenarios.write_file("./{name}", text) }
+  run_files(world, more_rules, options)
+}
+
+// The world's files have been written.
+fn run_files(world: World, more_rules: Str, options: Str = "") -> CommandResult {
   scenarios.write_file("./more", more_rules)
   lists = if world.replaces_lists { " --replace-lists" } else { "" }
   run_command("-b base.yaml -s staging.yaml -p production.yaml -e rules -e more{lists}{options}")
@@ -129,6 +134,24 @@ test "the report and the exit code agree with the model" (seed: u64) with scenar
       // The files are compared too, so that a failure shows them.
       expect (model.observed(result.stdout, result.exit_code), world.texts())
         == (model.predict(world), world.texts())
+    }
+  })
+}
+
+test "under pair-by, the field does all that name does" (seed: u64) with scenarios {
+  set_time_limit(120s)
+  with_files([], () => {
+    var rng = random.new(seed)
+    for _ in 0..10 {
+      world = worlds.draw(edit rng)
+      for (name, text) in world.texts() {
+        scenarios.write_file("./{name}", text.replace("name", "id"))
+      }
+
+      result = run_files(world, more_rules: "pair-by job* id")
+      var observed = model.observed(result.stdout.replace("].id", "].name"), result.exit_code)
+      observed.items.retain(item => not item.contains("pair-by"))
+      expect (observed, world.texts()) == (model.predict(world), world.texts())
     }
   })
 }
@@ -440,5 +463,62 @@ test "keys that set different things in one section merge" with scenarios {
   ]
   with_files(files, () => {
     expect run_command("-s s.yaml -p p.json") == CommandResult { stdout: "2 same, 0 drifted\n" }
+  })
+}
+
+test "pair-by has a list merge, pair and be named by another key" with scenarios {
+  files = [
+    (
+      "base.yaml",
+      """
+        routes:
+          - path: /api
+            name: api
+            timeout: 30s
+          - path: /static
+            name: cdn
+            timeout: 5s
+        client_timeout: $\{routes[/api].timeout}
+        """,
+    ),
+    (
+      "s.yaml",
+      """
+        routes:
+          - path: /debug
+            timeout: 1s
+          - path: /static
+            timeout: PT5S
+        """,
+    ),
+    ("p.yaml", "routes:\n  - path: /static\n    name: edge\n"),
+    ("p.env", "routes[/api].timeout=3s\n"),
+    ("team.rules", "pair-by routes path\nonly-in-staging routes[/debug]\n"),
+  ]
+  with_files(files, () => {
+    expect run_command("-b base.yaml -s s.yaml -p p.yaml -p p.env -e team.rules") == CommandResult {
+      exit_code: 1,
+      stdout: """
+        Drift
+          p.env:1
+            routes[/api].timeout
+              staging     "30s" (base.yaml:4)
+              production  "3s" (p.env:1)
+            client_timeout, built from routes[/api].timeout
+              staging     "30s" (base.yaml:8)
+              production  "3s" (base.yaml:8)
+          p.yaml:3
+            routes[/static].name
+              staging     "cdn" (base.yaml:6)
+              production  "edge" (p.yaml:3)
+
+        Expected differences
+          routes[/debug].path: "/debug" -> not set (team.rules:2)
+          routes[/debug].timeout: "1s" -> not set (team.rules:2)
+
+        4 same, 2 expected, 3 drifted
+
+        """,
+    }
   })
 }

@@ -1,5 +1,7 @@
 // Matches each of staging's settings with its counterpart in production.
 import ./environment { Id, Setting }
+import ./expectations { Rule }
+import ./list_rules { Field, Kind, ListRules }
 import ./path { Step }
 import ./resolve { Resolution, Resolved }
 import ./side { Both, Side, both }
@@ -14,6 +16,7 @@ pub type Pairing {
   pub readonly sides: Both<Resolution>,
   pub readonly pairs: List<Pair>,
   pair_ids: Both<List<PairId>>,
+  kinds: Map<PairId, Kind> = Map(),  // of the lists that a rule names
 }
 
 // A child of a setting, with the key that its file gave it.
@@ -23,18 +26,19 @@ fn is_list(side: Resolution, id: Id?) -> Bool {
   id is some(found) and side.setting(found).shape.is_list
 }
 
-fn resolved_name(side: Resolution, entry: Id) -> Text? {
-  name = try side.setting(entry).children.get("name")
-  side.resolved[name]?.value.text
+fn resolved_name(side: Resolution, entry: Id, field: Field) -> Text? {
+  var id = entry
+  for key in field { id = try side.setting(id).children.get(key) }
+  side.resolved[id]?.value.text
 }
 
 // An entry goes by its resolved name. Those with no name come last, and go by their positions, not
 // counting the others, which may be in any order.
-fn child_names(side: Resolution, parent: Setting) -> Map<Id, Text> {
+fn child_names(side: Resolution, parent: Setting, field: Field) -> Map<Id, Text> {
   var names = Map<Id, Text>(), unnamed = Map<Id, Text>()
   for position in parent.entries.keys().sorted() {
     id = parent.entries[position]
-    name = resolved_name(side, id)
+    name = resolved_name(side, id, field)
     if name is none and side.setting(id).is_keyed_by_position() {
       unnamed[id] = "{position - names.size}"
     } else {
@@ -44,7 +48,7 @@ fn child_names(side: Resolution, parent: Setting) -> Map<Id, Text> {
 
   for key, id in parent.children {
     if names.has(id) or unnamed.has(id) { continue }
-    names[id] = if parent.shape.is_list { resolved_name(side, id) else key } else { key }
+    names[id] = if parent.shape.is_list { resolved_name(side, id, field) else key } else { key }
   }
 
   for id, number in unnamed { names[id] = number }
@@ -55,9 +59,10 @@ fn child_names(side: Resolution, parent: Setting) -> Map<Id, Text> {
 // keys.
 data Children { present: Map<Text, Child> = Map(), absent: Map<Text, Id> = Map() }
 
-fn children_of(side: Resolution, parent: Id?) -> Children {
+fn children_of(side: Resolution, parent: Id?, kind: Kind?) -> Children {
   var children = Children {}, used = Map<Text, Int>()
-  for id, name in child_names(side, side.setting(parent else return children)) {
+  setting = side.setting(parent else return children)
+  for id, name in child_names(side, setting, list_rules.field_of(kind)) {
     child = side.setting(id)
     if child.added_at is none {
       children.absent[child.key] = id
@@ -106,23 +111,35 @@ fn match_children(take staging: Children, take production: Children) -> List<(Te
   matched
 }
 
-fn Pairing.add(edit self, pair: Pair) {
+// Returns the pair's path as the files write it, in each environment that has it.
+pub fn Pairing.written_paths(self, pair: PairId) -> List<List<Step>> {
+  Side.all.filter_map(side => @sides.on(side).environment.path_of(try @pairs[pair].ids.on(side)))
+}
+
+fn Pairing.add(edit self, pair: Pair, lists: ListRules) {
   parent = @pairs.size
   @pairs.push(pair)
   if pair.ids.staging is some(id) { @pair_ids.staging[id] = parent }
   if pair.ids.production is some(id) { @pair_ids.production[id] = parent }
   is_entry = Side.all.any(side => is_list(@sides.on(side), pair.ids.on(side)))
-  children = both(side => children_of(@sides.on(side), pair.ids.on(side)))
+  kind = if is_entry and not lists.is_empty() {
+    @written_paths(parent).filter_map(steps => lists.at(steps)).first()
+  } else {
+    none
+  }
+
+  if kind is some(found) { @kinds[parent] = found }
+  children = both(side => children_of(@sides.on(side), pair.ids.on(side), kind))
   for (name, ids) in match_children(children.staging, children.production) {
-    @add(Pair { parent, step: Step { name, is_entry }, ids })
+    @add(Pair { parent, step: Step { name, is_entry }, ids }, lists)
   }
 }
 
-pub fn Pairing.new(take sides: Both<Resolution>) -> Pairing {
+pub fn Pairing.new(take sides: Both<Resolution>, rules: [Rule] = []) -> Pairing {
   pair_ids = both(side => List<PairId>.filled(sides.on(side).resolved.size, 0))
   var pairing = Pairing { sides, pairs: [], pair_ids }
   roots = Both<Id?> { staging: environment.root, production: environment.root }
-  pairing.add(Pair { parent: none, step: Step { name: "" }, ids: roots })
+  pairing.add(Pair { parent: none, step: Step { name: "" }, ids: roots }, ListRules(rules))
   pairing
 }
 
@@ -160,11 +177,12 @@ pub fn Pairing.names(self, pair: PairId) -> List<Text> {
   step = @pairs[pair].step
   var names: List<Text> = [step.name]
   if not step.is_entry { return names }
+  field = list_rules.field_of(@kinds.get(@pairs[pair].parent else panic("it's in a list")))
   for side in Side.all {
     id = @pairs[pair].ids.on(side) else continue
     entry = @sides.on(side).setting(id)
     names.push_unique(entry.key)
-    if resolved_name(@sides.on(side), id) is some(name) { names.push_unique(name) }
+    if resolved_name(@sides.on(side), id, field) is some(name) { names.push_unique(name) }
     if entry.position is some(position) { names.push_unique("{position}") }
   }
 

@@ -1,8 +1,8 @@
 import ./stacks
 
 // Lists each setting that has a value, as path=staging/production.
-fn listed(base: Str, staging: Str, production: Str) -> Text {
-  pairing = stacks.paired(base, staging, production)
+fn listed(base: Str, staging: Str, production: Str, rules: Str = "") -> Text {
+  pairing = stacks.paired(base, staging, production, rules)
   var items = List<Text>()
   for pair in 0..pairing.pairs.size {
     texts = both(side => pairing.resolved(pair, side)?.value.text else "-")
@@ -88,4 +88,32 @@ test "each setting is in exactly one pair, however its entry is named" {
       }
     }
   }
+}
+
+test "under pair-by, entries go by the field, and name is an ordinary setting" {
+  staging = each(
+    `s: [{id: a, name: x}, {id: b, name: y}]`,
+    "s[1].name: y;s[0].name: x;s[1].id: b;s[0].id: a",
+    `s[0]: {id: a, name: x};s[1]: {id: b, name: y}`,
+  )
+  expect listed(staging, `r: ${s[a].name}`, `s: [{id: b, name: x}];r: ${s[x].id}`, "pair-by s id")
+    == `s[a].id=a/a s[a].name=x/x s[b].id=b/b s[b].name=y/x r=x/${s[x].id}`
+}
+
+test "pair-by leaves the lists inside its own, and all others, to their names" {
+  base = `s: [{id: a, t: [{id: b, name: c}]}];u[0].id: d;u[0].name: e`
+  expect listed(base, "", "", "pair-by s id")
+    == "u[e].name=e/e u[e].id=d/d s[a].id=a/a s[a].t[c].id=b/b s[a].t[c].name=c/c"
+}
+
+test "a rule finds a list inside an entry by its name as written, however a key gets there" {
+  base = each(`s: [{name: "${e}", t: [{id: b}]}]`, `s[0].t[0].id: b;s[0].name: ${e}`)
+  expect listed(base, `e: a;s[0].t[b].v: 1`, "e: a", `pair-by s[${e}].t id`)
+    == "s[a].name=a/a s[a].t[b].id=b/b s[a].t[b].v=1/- e=a/a"
+}
+
+test "a field may be a path" {
+  base = each(`s: [{m: {id: a}}]`, `s: [{m.id: a}]`, "s[0].m.id: a", `s[0].m: {id: a}`)
+  expect listed(base, "s[a].v: 1", `s: [{m: {id: b}}, {m: {id: a}, v: 2}]`, "pair-by s m.id")
+    == "s[a].m.id=a/a s[a].v=1/2 s[b].m.id=-/b"
 }

@@ -32,23 +32,38 @@ fn Pattern.step_matches(self, wanted: Str, name: Str) -> Bool {
 
 // Returns whether it matches the path, or a section or a list that the path is inside.
 pub fn Pattern.covers(self, steps: [Step]) -> Bool {
-  @covers_by(steps.size, (wanted, at) => @step_matches(wanted, steps[at].name))
+  @matches_by(steps.size, :any_prefix, (wanted, at) => @step_matches(wanted, steps[at].name))
 }
 
 // The same, for a path whose steps may each go by several names.
 pub fn Pattern.covers_any(self, steps: [read List<Text>]) -> Bool {
-  @covers_by(steps.size, (wanted, at) => steps[at].any(name => @step_matches(wanted, name)))
+  @matches_by(steps.size, :any_prefix, (wanted, at) => {
+    steps[at].any(name => @step_matches(wanted, name))
+  })
 }
 
-fn Pattern.covers_by(self, step_count: Size, matches: fn(Str, Int) -> Bool) -> Bool {
+// Returns whether it matches this very path.
+pub fn Pattern.names(self, steps: [Step]) -> Bool {
+  @matches_by(steps.size, :whole, (wanted, at) => @step_matches(wanted, steps[at].name))
+}
+
+// How much of a path has to match.
+type Extent = any_prefix | whole
+
+fn Pattern.matches_by(
+  self,
+  step_count: Size,
+  extent: Extent,
+  matches: fn(Str, Int) -> Bool,
+) -> Bool {
   var wanted = 0, at = 0, retry: (Int, Int)? = none
-  while wanted < @steps.size {
-    if @steps[wanted] == "**" {
+  while wanted < @steps.size or (extent is :whole and at < step_count) {
+    if wanted < @steps.size and @steps[wanted] == "**" {
       wanted += 1
       retry = (wanted, at + 1)
     } else if at >= step_count {
       return false
-    } else if matches(@steps[wanted], at) {
+    } else if wanted < @steps.size and matches(@steps[wanted], at) {
       wanted += 1
       at += 1
     } else {

@@ -26,13 +26,13 @@ fn Route.ranks(self) -> List<Int> { @turns.map(turn => turn.rank).filter(rank =>
 fn Route.outranks(self, other: Route) -> Bool { @ranks() < other.ranks() }
 
 // Two sections merge. A `whole` is null or a list without names, to which no default can add.
-type Kind = section | whole | other
+pub type Kind = section | whole | other
 
-fn kind_of(node: Node) -> Kind {
+pub fn kind_of(node: Node, field: [Text]) -> Kind {
   match node.body {
     :section(_) => :section
     :null => :whole
-    :list(_) if not node.is_named_list() => :whole
+    :list(_) if not node.is_named_list(field) => :whole
     :list(_) | :scalar(_) => :other
   }
 }
@@ -59,18 +59,24 @@ pub fn Ledger.step(edit self, parent: Id, child: Id, route: Route) {
   if not (@given.get(child) is some(inner) and inner.route.outranks(route)) { @losers.add(route) }
 }
 
-// Returns whether the setting gets this node, which would erase the values of `erased`.
+// Returns whether the setting gets a node of this kind, which would erase the values of `erased`.
 // Fails if it clashes with another key of the file, and neither is a default for the other.
-pub fn Ledger.admit(edit self, id: Id, node: Node, file: Str, route: Route, erased: [Id]) -> Bool {
+pub fn Ledger.admit(
+  edit self,
+  id: Id,
+  kind: Kind,
+  line: source.Line,
+  route: Route,
+  erased: [Id],
+) -> Bool {
   if route.turns.is_empty() { return true }
   if @has_lost(route) { return false }
-  kind = kind_of(node)
   is_merge = kind is :section and @given.get(id)?.kind is some(:section)
   contested = if is_merge { copy erased } else { [id] + erased }
   rivals = contested.filter_map(each => copy @given.get(each))
   if rivals.first_where(rival => rival.route.ranks() == route.ranks()) is some(repeat) {
-    message = "this setting is also given on line {min(repeat.line, node.line)}"
-    fail source.problem(file, max(repeat.line, node.line), message)
+    message = "this setting is also given on line {min(repeat.line, line.number)}"
+    fail source.problem(line.file, max(repeat.line, line.number), message)
   }
 
   if rivals.any(rival => rival.route.outranks(route)) {
@@ -80,7 +86,7 @@ pub fn Ledger.admit(edit self, id: Id, node: Node, file: Str, route: Route, eras
 
   for rival in rivals { @losers.add(rival.route) }
   if not is_merge or route.outranks(@given[id].route) {
-    @given[id] = Given { route, kind, line: node.line }
+    @given[id] = Given { route, kind, line: line.number }
   }
 
   true

@@ -3,7 +3,7 @@ import ./report
 import ./stacks
 
 fn printed(base: Str, staging: Str, production: Str, rules_text: Str) -> Text {
-  pairing = stacks.paired(base, staging, production)
+  pairing = stacks.paired(base, staging, production, rules_text)
   rules = expectations.parse("rules", stacks.lines(rules_text))
   compared = comparison.compare(pairing, rules)
   report.write(pairing, compared, find(pairing, rules), lists_expected: true).text

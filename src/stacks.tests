@@ -1,5 +1,7 @@
 // Builds two environments for a test, from YAML in which each `;` is a line break.
 import ./environment { Environment }
+import ./expectations
+import ./list_rules { ListRules }
 import ./pairing { Pairing }
 import ./resolve
 import ./side { Both, both }
@@ -8,12 +10,15 @@ import ./yaml
 pub fn lines(text: Str) -> Text { text.replace(";", "\n") }
 
 // The files are named base, staging and production.
-pub fn paired(base: Str, staging: Str, production: Str) -> Pairing {
+pub fn paired(base: Str, staging: Str, production: Str, rules_text: Str = "") -> Pairing {
+  rules = expectations.parse("rules", lines(rules_text))
   texts = Both { staging, production }
-  Pairing(both(side => {
-    var settings = Environment()
+  sides = both(side => {
+    var settings = Environment(rules: ListRules(rules))
     settings.apply("base", yaml.read("base", lines(base)))
     settings.apply(side.name, yaml.read(side.name, lines(texts.on(side))))
     resolve.resolve(settings)
-  }))
+  })
+
+  Pairing(sides, rules)
 }
