@@ -194,12 +194,31 @@ fn examine(
   }
 }
 
+// A rule about a list goes by the path that the files write, and not by the report's.
+fn covers_as_written(rule: Rule, pairing: Pairing, pair: PairId) -> Bool {
+  pairing.written_paths(pair).any(steps => rule.pattern.covers(steps))
+}
+
 fn rules_on(pairing: Pairing, pair: PairId, rules: [Rule]) -> List<Rule> {
-  claim every rule in rules { result.has(rule) == rule.pattern.covers(pairing.steps(pair)) }
+  claim every rule in rules {
+    result.has(rule)
+      == if rule.expectation is :list(_) {
+        covers_as_written(rule, pairing, pair)
+      } else {
+        rule.pattern.covers(pairing.steps(pair))
+      }
+  }
+
   claim every rule in result { rules.has(rule) }
 
   steps = pairing.steps(pair)
-  rules.filter(rule => rule.pattern.covers(steps))
+  rules.filter(rule => {
+    if rule.expectation is :list(_) {
+      covers_as_written(rule, pairing, pair)
+    } else {
+      rule.pattern.covers(steps)
+    }
+  })
 }
 
 pub fn compare(pairing: Pairing, rules: [Rule]) -> Comparison {

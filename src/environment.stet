@@ -92,8 +92,13 @@ fn Environment.path_along(self, start: Id, steps: [Step]) -> List<Step> {
 }
 
 // Returns what the rules ask of a list that's at these steps from `start`.
-fn Environment.rule_at(self, start: Id, steps: [Step] = []) -> list_rules.Kind? {
+fn Environment.rule_at(self, start: Id, steps: [Step]) -> list_rules.Kind? {
   if @rules.is_empty() { none } else { @rules.at(@path_along(start, steps)) }
+}
+
+// The same, for a setting that a file makes a list of. Fails if two rules disagree about it.
+fn Environment.rule_for_list(self, id: Id) -> list_rules.Kind? {
+  if @rules.is_empty() { none } else { @rules.of_list([@path_of(id)]) }
 }
 
 fn Environment.child(edit self, parent: Id, name: Str, line: Line) -> Id {
@@ -190,6 +195,7 @@ fn Environment.add_path(
   var parent = start
   for index, step in key.steps {
     if step.is_entry and @settings[parent].shape is :implied {
+      _ = @rule_for_list(parent)
       @settings[parent].shape = :named_list
     }
 
@@ -287,7 +293,7 @@ fn Environment.values_inside(self, id: Id) -> List<Id> {
 }
 
 fn Environment.set(edit self, id: Id, node: Node, file: Str, route: Route) {
-  field: Field = if node.body is :list(_) { list_rules.field_of(@rule_at(id)) } else { [] }
+  field: Field = if node.body is :list(_) { list_rules.field_of(@rule_for_list(id)) } else { [] }
   is_cleared = @is_cleared_by(id, node, field)
   erased: List<Id> = if is_cleared { @values_inside(id) } else { [] }
   line = Line { file, number: node.line }

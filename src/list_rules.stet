@@ -1,6 +1,8 @@
 // The rules that say how a list's entries are told apart.
 import ./expectations { Rule }
+import ./pairing { Pairing }
 import ./path { Step }
+import ./source
 
 // The steps from an entry to the setting that names it.
 pub type Field = List<Text>
@@ -34,7 +36,36 @@ pub fn ListRules.fields(self) -> List<Field> {
   fields
 }
 
-// Returns what the rules ask of a list at this path.
+// Returns what the first rule that names this path would ask of a list there.
 pub fn ListRules.at(self, steps: [Step]) -> Kind? {
   kind_of(try @rules.first_where(rule => rule.pattern.names(steps)))
+}
+
+// Returns what the rules ask of a list that goes by these paths. Fails if they disagree.
+pub fn ListRules.of_list(self, paths: [List<Step>]) -> Kind? {
+  naming = @rules.filter(rule => paths.any(steps => rule.pattern.names(steps)))
+  first = try naming.first()
+  if naming.first_where(rule => rule.expectation != first.expectation) is some(later) {
+    message = "this rule and the one at {first.line.label()} read one list in different ways"
+    fail source.Problem { line: later.line, message }
+  }
+
+  kind_of(first)
+}
+
+// Fails if a rule with no wildcard names no setting. A misspelled one could print a secret, which
+// another rule only finds by the name that this one would have given it.
+pub fn ListRules.check_spelling(self, pairing: Pairing) {
+  var unseen = @rules.filter(rule => not rule.pattern.has_wildcard())
+  for pair in 0..pairing.pairs.size {
+    if unseen.is_empty() { return }
+    for steps in pairing.written_paths(pair) {
+      unseen.retain(rule => not rule.pattern.names(steps))
+    }
+  }
+
+  if unseen.first() is some(rule) {
+    message = "this rule names no setting, so nothing is printed in case it's misspelled"
+    fail source.Problem { line: rule.line, message }
+  }
 }

@@ -522,3 +522,16 @@ test "pair-by has a list merge, pair and be named by another key" with scenarios
     }
   })
 }
+
+test "two rules that read one list in different ways stop the run" with scenarios {
+  files = [
+    ("s.yaml", "routes:\n  - path: /api\n    host: a\n"),
+    ("p.yaml", "routes:\n  - path: /api\n    host: a\n"),
+    ("team.rules", "pair-by routes path\npair-by **.routes path\npair-by route* host\n"),
+  ]
+  with_files(files, () => {
+    expect run_command("-s s.yaml -p p.yaml -e team.rules") == refusal(
+      "team.rules:3: this rule and the one at team.rules:1 read one list in different ways"
+    )
+  })
+}

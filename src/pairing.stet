@@ -123,7 +123,7 @@ fn Pairing.add(edit self, pair: Pair, lists: ListRules) {
   if pair.ids.production is some(id) { @pair_ids.production[id] = parent }
   is_entry = Side.all.any(side => is_list(@sides.on(side), pair.ids.on(side)))
   kind = if is_entry and not lists.is_empty() {
-    @written_paths(parent).filter_map(steps => lists.at(steps)).first()
+    lists.of_list(@written_paths(parent))
   } else {
     none
   }
@@ -135,11 +135,14 @@ fn Pairing.add(edit self, pair: Pair, lists: ListRules) {
   }
 }
 
+// Fails if the rules about lists disagree, or one seems to be misspelled.
 pub fn Pairing.new(take sides: Both<Resolution>, rules: [Rule] = []) -> Pairing {
   pair_ids = both(side => List<PairId>.filled(sides.on(side).resolved.size, 0))
   var pairing = Pairing { sides, pairs: [], pair_ids }
   roots = Both<Id?> { staging: environment.root, production: environment.root }
-  pairing.add(Pair { parent: none, step: Step { name: "" }, ids: roots }, ListRules(rules))
+  lists = ListRules(rules)
+  pairing.add(Pair { parent: none, step: Step { name: "" }, ids: roots }, lists)
+  lists.check_spelling(pairing)
   pairing
 }
 
