@@ -1,5 +1,8 @@
 // A setting's resolved value, and when two of them are the same.
+part value_partners
+
 import ./quantity { Quantity }
+import ./side { Both, Side, both }
 
 // A duration or a size keeps its meaning inside a longer text, so `?wait=30s` and `?wait=0.5m` are
 // the same if a reference put the duration there.

@@ -1,3 +1,5 @@
+import random { Rng }
+
 fn quoted(text: Str) -> Value { Value(text, is_quoted: true) }
 fn joined(parts: [Str]) -> Value { join(parts.map(part => Value(part))) }
 
@@ -77,4 +79,87 @@ test "parts can make up a duration" { expect joined(["120", "s"]).is_same(Value(
 
 test "the order of a comparison doesn't matter" (a: Text, b: Text, is_quoted: Bool) {
   expect Value(a, is_quoted).is_same(Value(b)) == Value(b).is_same(Value(a, is_quoted))
+}
+
+// Some are built from parts, so that they hold durations or only spell them out.
+fn drawn_values(edit rng: Rng) -> List<Value> {
+  words = ["1m", "60s", "2m", "1", "1.0", "yes", "ON", "a"]
+  pieces = ["/1m", "/60s", "1m", "60s", "2m"]
+  List.filled_by(rng.below(12), _ => {
+    if rng.below(2) == 0 {
+      return Value(words[rng.below(words.size)], rng.below(4) == 0)
+    }
+
+    parts = List.filled_by(1 + rng.below(3), _ => pieces[rng.below(pieces.size)])
+    join(parts.flat_map(part => if part.starts_with("/") {
+      [Value(part)]
+    } else {
+      [Value("/"), Value(part)]
+    }))
+  })
+}
+
+fn are_alike(a: Value, b: Value, likeness: Likeness) -> Bool {
+  if likeness is :same { a.is_same(b) } else { a.is_same_in_text(b) }
+}
+
+test "partners are the same, none is taken twice, and no two that are left over are the same" (
+  seed: u64,
+  likeness: Likeness,
+) {
+  var rng = random.new(seed)
+  for _ in 0..20 {
+    staging = drawn_values(edit rng)
+    production = drawn_values(edit rng)
+    found = partners(staging, production, likeness)
+    taken = found.filter_map(partner => partner)
+    expect Set.of(taken).size == taken.size
+    for at, ours in staging {
+      if found[at] is some(partner) { expect are_alike(ours, production[partner], likeness) }
+      for other, theirs in production {
+        if found[at] is none and not taken.has(other) {
+          expect not are_alike(ours, theirs, likeness)
+        }
+      }
+
+      // As many pair with an identical text as could.
+      copies = min(
+        staging.count(each => each.text == ours.text),
+        production.count(each => each.text == ours.text),
+      )
+      rank = staging[..at].count(each => each.text == ours.text)
+      expect (found[at].map(partner => production[partner].text == ours.text) == true)
+        == (rank < copies)
+    }
+  }
+}
+
+fn without_repeats(values: [Value]) -> List<Value> {
+  var kept = List<Value>()
+  for each in values {
+    if not kept.any(earlier => earlier.is_same(each)) { kept.push(each) }
+  }
+
+  kept
+}
+
+test "the order of the lists doesn't change which values pair" (seed: u64) {
+  var rng = random.new(seed)
+  for _ in 0..20 {
+    var staging = without_repeats(drawn_values(edit rng))
+    var production = without_repeats(drawn_values(edit rng))
+    var outcomes = Set<List<Text>>()
+    for _ in 0..4 {
+      rng.shuffle(edit staging)
+      rng.shuffle(edit production)
+      found = partners(staging, production, :same)
+      pairs = List.filled_by(staging.size, at => {
+        "{staging[at].text} {found[at].map(partner => copy production[partner].text) else "-"}"
+      })
+
+      outcomes.add(pairs.sorted())
+    }
+
+    expect outcomes.size == 1
+  }
 }
