@@ -64,6 +64,7 @@ fn parse_expectation(keyword: Str, arguments: [Text]) -> Expectation? {
     ("ignore", []) => :ignore
     ("secret", []) => :secret
     ("pair-by", [field]) if not field.is_empty() => :list(:pair_by(path.names(path.of_key(field))))
+    ("unordered", []) => :list(:unordered)
     else => none
   }
 }
@@ -74,7 +75,7 @@ fn usage(keyword: Str) -> Text {
     "replace" => "expected replace PATTERN FROM TO"
     "pair-by" => "expected pair-by PATTERN FIELD"
     else => "expected one pattern after may-differ, must-differ, same, only-in-staging, "
-      + "only-in-production, ignore or secret"
+      + "only-in-production, ignore, secret or unordered"
   }
 }
 

@@ -117,3 +117,43 @@ test "a field may be a path" {
   expect listed(base, "s[a].v: 1", `s: [{m: {id: b}}, {m: {id: a}, v: 2}]`, "pair-by s m.id")
     == "s[a].m.id=a/a s[a].v=1/2 s[b].m.id=-/b"
 }
+
+fn unordered(staging: Str, production: Str) -> Text {
+  listed("", staging, production, "unordered s")
+}
+
+test "unordered values pair when they're the same, and identical texts first" {
+  staging = each(
+    "s: [60s, 1m, a, a]",
+    "s[3]: a;s[1]: 1m;s[2]: a;s[0]: 60s",
+    "s.0: 60s;s.1: 1m;s.2: a;s.3: a",
+  )
+  expect unordered(staging, "s: [b, 1m, a, PT1M]")
+    == "s[60s]=60s/PT1M s[1m]=1m/1m s[a]=a/a s[a#2]=a/- s[b]=-/b"
+}
+
+test "a value doesn't pair with an entry whose name, repeat or position is spelled like it" {
+  expect unordered("s: [a, 0, b, b]", `s: [{name: a}, {v: 1}, b, b#2]`)
+    == "s[a]=a/- s[0]=0/- s[b]=b/b s[b#2]=b/- s[a].name=-/a s[b#2]=-/b#2 s[0].v=-/1"
+}
+
+test "sections and lists in an unordered list pair as before, wherever its values are" {
+  expect unordered(`s: [a, [x, y], {name: n, v: 1}]`, `s: [{name: n, v: 2}, [y, x], a]`)
+    == "s[a]=a/a s[n].name=n/n s[n].v=1/2 s[0][0]=x/y s[0][1]=y/x"
+}
+
+test "unordered values that are left over pair by their references" {
+  expect unordered(`x: a;s: ["${x}", "${x}", "${x}"]`, `x: b;s: ["${x}", a, "${x}"]`)
+    == `x=a/b s[a]=a/a s[${x}]=a/b s[${x}#2]=a/b`
+}
+
+test "keys and references still go by position in an unordered list" {
+  expect listed(`s: [a, b];r: ${s[1]}`, "s[0]: c", "s: [b, c]", "unordered s")
+    == "s[c]=c/c s[b]=b/b r=b/c"
+}
+
+test "unordered leaves a section as it is, and values that keys have named" {
+  expect unordered(`s: {0: a, 1: b}`, `s: {0: b, 1: a}`) == "s.0=a/b s.1=b/a"
+  expect unordered("s.0: a;s.1: b", "s.0: b;s.1: a") == "s.0=a/b s.1=b/a"
+  expect unordered("s[x]: a;s[y]: b", "s[x]: b;s[y]: a") == "s[x]=a/b s[y]=b/a"
+}

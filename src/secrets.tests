@@ -270,3 +270,26 @@ test "the rest of a secret's word is hidden in values, keys and rules" {
     expect (shown.contains(wanted), shown) == (true, shown)
   }
 }
+
+test "a secret isn't shown as the name of an unordered list's entry" {
+  (list, rule) = each(
+    ("s: [a1, hunter2]", "secret s"),
+    ("s: [a1, hunter2, hunter2]", "secret s[hunter2]"),
+    ("s: [a1, hunter2]", "secret s[HUNT*]"),
+    ("s: [a1, hunter2]", "secret s[1]"),
+    ("s: [a1, !secret hunter2]", ""),
+    ("s: [a1, !secret 'hunter2.[x]']", ""),
+    (`s: [a1, "u:${pw}@h"];pw: hunter2`, "secret pw"),
+    (`s: [a1, "${pw:-hunter2}"]`, "secret pw"),
+    (`s: [a1, "${pw}"];pw: hunter2`, `secret s[${pw}]`),
+  )
+  (staging, production) = each((list, "s: [b1]"), ("s: [b1]", list))
+  shown = printed("", staging, production, "unordered s;{rule}")
+  expect shown.contains("b1") == (rule != "secret s") and not shown.contains("hunter2")
+}
+
+test "a secret isn't shown as the name that pair-by gives an entry" {
+  list = each(`s: [{id: hunter2, v: 1}]`, "s[0].v: 1;s[0].id: hunter2")
+  rule = each("secret s[*].id", "secret s[0].id", "secret s[hunter2]")
+  expect not printed("", list, "", "pair-by s id;{rule}").contains("hunter2")
+}

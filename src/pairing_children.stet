@@ -1,0 +1,182 @@
+// Names the children of one section or list, and matches them with the other environment's.
+part of pairing
+
+fn is_list(side: Resolution, id: Id?) -> Bool {
+  id is some(found) and side.setting(found).shape.is_list
+}
+
+fn resolved_name(side: Resolution, entry: Id, field: Field) -> read Value? {
+  var id = entry
+  for key in field { id = try side.setting(id).children.get(key) }
+  (try side.resolved[id]).value
+}
+
+// Returns an entry's value if that's what it goes by, as a single value in an unordered list does.
+// One that a key added by name keeps its name, or swapping two such values would go unnoticed.
+fn value_as_name(side: Resolution, id: Id, kind: Kind?) -> read Resolved? {
+  if kind is not some(:unordered) { return none }
+  entry = side.setting(id)
+  list = side.setting(try entry.parent)
+  has_position = if list.shape is :implied {
+    Step { name: entry.key }.position() is not none  // The other environment has the list.
+  } else {
+    entry.position is some(position) and list.entries.get(position) == id
+  }
+
+  is_single = entry.children.all((_, child) => side.setting(child).added_at is none)
+  if has_position and is_single { side.resolved[id] } else { none }
+}
+
+// An entry goes by its resolved name. Those with no name come last, and go by their positions, not
+// counting the others, which may be in any order.
+fn child_names(side: Resolution, parent: Setting, kind: Kind?) -> Map<Id, Text> {
+  field = list_rules.field_of(kind)
+  var names = Map<Id, Text>(), unnamed = Map<Id, Text>()
+  for position in parent.entries.keys().sorted() {
+    id = parent.entries[position]
+    name = value_as_name(side, id, kind)?.value.text else resolved_name(side, id, field)?.text
+    if name is none and side.setting(id).is_keyed_by_position() {
+      unnamed[id] = "{position - names.size}"
+    } else {
+      names[id] = name else side.setting(id).key
+    }
+  }
+
+  for key, id in parent.children {
+    if names.has(id) or unnamed.has(id) { continue }
+    names[id] = if parent.shape.is_list {
+      resolved_name(side, id, field)?.text else key
+    } else {
+      value_as_name(side, id, kind)?.value.text else key
+    }
+  }
+
+  for id, number in unnamed { names[id] = number }
+  names
+}
+
+// A child of a setting, with the key that its file gave it. If it goes by its value, that's the
+// value as it was written. Such a child never pairs with one that doesn't.
+data Child { id: Id, name: Text, key: Text, is_value: Bool }
+
+// Those that exist go by their names. Those that were removed, or only referred to, go by their
+// keys.
+data Children { present: List<Child> = [], absent: Map<Text, Id> = Map() }
+
+fn Children.is_empty(self) -> Bool { @present.is_empty() and @absent.is_empty() }
+
+fn children_of(side: Resolution, parent: Id?, kind: Kind?) -> Children {
+  var children = Children {}, names = Map<Text, Int>(), values = Map<Text, Int>()
+  for id, name in child_names(side, side.setting(parent else return children), kind) {
+    child = side.setting(id)
+    if child.added_at is none {
+      children.absent[child.key] = id
+    } else if value_as_name(side, id, kind) is some(own) {
+      unique = environment.unused_name(edit values, name)
+      children.present.push(Child { id, name: unique, key: own.written, is_value: true })
+    } else {
+      unique = environment.unused_name(edit names, name)
+      children.present.push(Child { id, name: unique, key: child.key, is_value: false })
+    }
+  }
+
+  children
+}
+
+// The children that have been paired so far. `labels` has those that don't go by staging's name.
+type Matches {
+  sides: read Both<Resolution>,
+  present: Both<[Child]>,
+  partners: Both<Map<Id, Id>> = Both { staging: Map(), production: Map() },
+  labels: Map<Id, Text> = Map(),
+}
+
+fn Matches.add(edit self, staging: Id, production: Id) {
+  @partners.staging[staging] = production
+  @partners.production[production] = staging
+}
+
+fn Matches.left_over(self, side: Side, wanted: fn(Child) -> Bool) -> List<Child> {
+  @present.on(side).filter(child => wanted(child) and not @partners.on(side).has(child.id))
+}
+
+fn Matches.pair_by_name(edit self) {
+  var named = Map<Text, Id>()
+  for child in @present.production {
+    if not child.is_value { named[child.name] = child.id }
+  }
+
+  for at in 0..@present.staging.size {
+    child = @present.staging[at]
+    if not child.is_value and named.get(child.name) is some(id) { @add(child.id, id) }
+  }
+}
+
+fn Matches.value_of(self, side: Side, child: Child) -> Value {
+  (@sides.on(side).resolved[child.id] else panic("it goes by its value")).value
+}
+
+fn Matches.pair_by_value(edit self) {
+  left = both(side => @left_over(side, child => child.is_value))
+  values = both(side => left.on(side).map(child => @value_of(side, child)))
+  for at, partner in value.partners(values.staging, values.production, :same) {
+    if partner is some(other) { @add(left.staging[at].id, left.production[other].id) }
+  }
+}
+
+// `${env}-orders` is one queue, whatever `env` is.
+fn Matches.pair_by_references(edit self) {
+  left = both(side => @left_over(side, child => child.key.contains(`${`)))
+  spare = left.production.group_by(child => (child.is_value, copy child.key))
+  for (is_value, key), repeats in left.staging.group_by(child => (child.is_value, copy child.key)) {
+    others = spare.get((is_value, key)) else continue
+    var used = Map<Text, Int>()
+    for at, child in repeats {
+      @add(child.id, (others.get(at) else break).id)
+      @labels[child.id] = environment.unused_name(edit used, key)
+    }
+  }
+}
+
+// A child with no partner pairs with what's left of it, which knows the line that removed it.
+fn take_remains(edit absent: Map<Text, Id>, child: Child) -> Id? {
+  if child.is_value { return none }
+  absent.swap_remove(child.key) else absent.swap_remove(child.name)
+}
+
+// Entries pair by their resolved names or their values. Those left over pair if they were written
+// with the same references.
+fn match_children(
+  sides: Both<Resolution>,
+  take children: Both<Children>,
+) -> List<(Text, Both<Id?>)> {
+  var staging = take children.staging.absent, production = take children.production.absent
+  var matches = Matches {
+    sides,
+    present: Both<[Child]> {
+      staging: children.staging.present,
+      production: children.production.present,
+    },
+  }
+
+  matches.pair_by_name()
+  matches.pair_by_value()
+  matches.pair_by_references()
+  var matched = List<(Text, Both<Id?>)>()
+  for child in matches.present.staging {
+    label = matches.labels.get(child.id) else child.name
+    other = matches.partners.staging.get(child.id) else take_remains(edit production, child)
+    matched.push((label, Both<Id?> { staging: child.id, production: other }))
+  }
+
+  for child in matches.left_over(:production, _ => true) {
+    other = take_remains(edit staging, child)
+    matched.push((child.name, Both<Id?> { staging: other, production: child.id }))
+  }
+
+  for key in Set.of(staging.keys() + production.keys()) {
+    matched.push((key, Both<Id?> { staging: staging.get(key), production: production.get(key) }))
+  }
+
+  matched
+}
