@@ -12,8 +12,24 @@ pub data Node { line: Int, body: Body, is_secret: Bool = false }
 
 // The key may be a whole path, such as `db.host`. `losers` are what YAML's `<<` would have given
 // it. In YAML and JSON, `rank` is 0 for a section's own key and more for a default from `<<`, and a
-// lower rank wins. In the other formats it's none, and a later key wins.
-pub data Member { key: Text, node: Node, losers: List<Node> = [], rank: Int? = none }
+// lower rank wins. In the other formats it's none, and a later key wins. If the key is set
+// once where repeating it would make a list, `position` is where that list would have its value.
+pub data Member {
+  key: Text,
+  node: Node,
+  losers: List<Node> = [],
+  rank: Int? = none,
+  position: Size? = none,
+}
+
+// Returns what leaves a position in a repeated key's list for a numbered key to fill.
+pub fn gap(line: Int) -> Node { Node { line, body: :null } }
+
+// Returns its value as a list of one, if repeating its key would have made a list.
+pub fn Member.as_list(self) -> Node? {
+  entries = List.filled(try @position, gap(@node.line)) + [@node]
+  Node { line: @node.line, body: :list(entries) }
+}
 
 // Returns what a list's entry is called, as it's written. `field` has the steps to its name.
 pub fn Node.name(self, field: [Text]) -> Text? {

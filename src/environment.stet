@@ -249,6 +249,16 @@ fn Environment.fits(self, start: Id, key: Assignment) -> Bool {
   naming.field == list_rules.field_of(@rule_at(start, key.steps[..naming.index]))
 }
 
+// A key that could have been repeated is a list even if it isn't, if a rule expects values there.
+fn Environment.list_of_one(self, id: Id, member: Member) -> Node? {
+  if member.position is none or @rules.is_empty() { return none }
+  steps = @path_of(id)
+
+  // But `hosts[0]` stays one of the values that's expected in `hosts`, even if `**` names both.
+  is_value = @settings[id].position is not none and @rules.expects_values(steps[..steps.size - 1])
+  if @rules.expects_values(steps) and not is_value { member.as_list() } else { none }
+}
+
 fn Environment.set_members(edit self, id: Id, members: [Member], file: Str, outer: Route) {
   routes = List.filled_by(members.size, at => outer.to_member(at, members[at].rank))
   has_lost = routes.map(route => @ledger.has_lost(route))
@@ -265,7 +275,12 @@ fn Environment.set_members(edit self, id: Id, members: [Member], file: Str, oute
       @add_path(id, each, route, line, edit tried)
     }
 
-    @set(child, each.member.node, file, route)
+    if @list_of_one(child, each.member) is some(list) {
+      @set(child, list, file, route)
+    } else {
+      @set(child, each.member.node, file, route)
+    }
+
     for loser in each.member.losers { @set_overridden(child, loser, file) }
   }
 }

@@ -78,19 +78,19 @@ fn with_lists(members: [Member], from: Size) -> List<Member> {
   var gathered = copy members[..from]
   for names, repeats in members[from..].group_by(member => names_of(member)) {
     first = repeats[0]
-    if repeats.size == 1 and not first.key.ends_with("[]") {
-      gathered.push(first)
-      continue
-    }
-
     var entries = List<Node>()
     for member in repeats {
       // A key such as `hosts[0]` would override an entry, so it's left a gap to fill.
       while all_keys.has(names + ["{entries.size}"]) {
-        entries.push(Node { line: member.node.line, body: :null })
+        entries.push(document.gap(member.node.line))
       }
 
       entries.push(member.node)
+    }
+
+    if repeats.size == 1 and not first.key.ends_with("[]") {
+      gathered.push(Member { ..first, position: entries.size - 1 })
+      continue
     }
 
     node = Node { line: first.node.line, body: :list(entries) }

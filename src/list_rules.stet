@@ -41,6 +41,11 @@ pub fn ListRules.at(self, steps: [Step]) -> Kind? {
   kind_of(try @rules.first_where(rule => rule.pattern.names(steps)))
 }
 
+// Returns whether a rule names this path as a list of single values.
+pub fn ListRules.expects_values(self, steps: [Step]) -> Bool {
+  @rules.any(rule => kind_of(rule) is not :pair_by(_) and rule.pattern.names(steps))
+}
+
 // Returns what the rules ask of a list that goes by these paths. Fails if they disagree.
 pub fn ListRules.of_list(self, paths: [List<Step>]) -> Kind? {
   naming = @rules.filter(rule => paths.any(steps => rule.pattern.names(steps)))

@@ -535,3 +535,83 @@ test "two rules that read one list in different ways stop the run" with scenario
     )
   })
 }
+
+test "an unordered list of repeated keys pairs by value, and counts its repeats" with scenarios {
+  files = [
+    (
+      "s.ini",
+      """
+        [PHP]
+        extension=xdebug
+        extension=curl
+        extension=gd
+        extension=gd
+        zend_extension=opcache
+        [retry]
+        after[]=60s
+        after[]=5m
+        """,
+    ),
+    (
+      "p.ini",
+      """
+        [PHP]
+        extension=gd
+        extension=curl
+        zend_extension=apm
+        zend_extension=opcache
+        [retry]
+        after[]=300s
+        after[]=1m
+        """,
+    ),
+    (
+      "team.rules",
+      """
+        unordered PHP.*extension
+        unordered retry.after
+        only-in-staging PHP.extension[xdebug]
+        """,
+    ),
+  ]
+  with_files(files, () => {
+    expect run_command("-s s.ini -p p.ini -e team.rules") == CommandResult {
+      exit_code: 1,
+      stdout: """
+        Drift
+          p.ini:4
+            PHP.zend_extension[apm]
+              staging     not set
+              production  "apm" (p.ini:4)
+          s.ini:5
+            PHP.extension[gd#2]
+              staging     "gd" (s.ini:5)
+              production  not set
+
+        Expected differences
+          PHP.extension[xdebug]: "xdebug" -> not set (team.rules:3)
+
+        5 same, 1 expected, 2 drifted
+
+        """,
+    }
+  })
+}
+
+test "a key that's set once is only a list of one where repeats make lists, and a rule names it"
+    with scenarios {
+  (file, text, rule, summary) = each(
+    ("s.ini", "a.x=1", "unordered a.x", "1 same, 0 drifted"),
+    ("s.cnf", "[a]\nx=1", "unordered a.x", "1 same, 0 drifted"),
+    ("s.ini", "a.x=2\na.x[0]=1", "unordered a.x", "1 same, 1 drifted"),
+    ("s.ini", "a.x[0]=1", "unordered **", "1 same, 0 drifted"),
+    ("s.ini", "a.x=1", "unordered a", "2 drifted"),
+    ("s.ini", "a.x=1", "pair-by a.x id", "2 drifted"),
+    ("s.env", "a.x=1", "unordered a.x", "2 drifted"),
+    ("s.properties", "a.x=1", "unordered a.x", "2 drifted"),
+    ("s.yaml", "a.x: 1", "unordered a.x", "2 drifted"),
+  )
+  with_files([(file, text), ("p.yaml", "a.x: [1]"), ("rules", rule)], () => {
+    expect run_command("-s {file} -p p.yaml -e rules").stdout.lines().last() == summary
+  })
+}
