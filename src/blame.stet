@@ -28,7 +28,7 @@ fn line_that_added(pairing: Pairing, pair: PairId, side: Side, own: Line) -> Lin
 
 // Returns the line that leaves `side` with a value, and the other side with none.
 fn line_for_one_side(pairing: Pairing, pair: PairId, side: Side, own: Line) -> Line {
-  removal = pairing.setting(pair, side.other())?.removed_at
+  removal = pairing.removal(pair, side.other())
   if removal is some(line) and not is_shared(pairing, line) { return line }
   line_that_added(pairing, pair, side, own)
 }

@@ -42,21 +42,20 @@ pub data Setting {
   removed_at: Line? = none,        // the line that last dropped its value
 }
 
-// Returns whether it had one.
-fn Setting.drop_value(edit self) -> Bool {
-  written = @written.take() else return false
-  @overridden.push(written)
-  true
-}
-
 // A list's entry that was given no name has its position for a key.
 pub fn Setting.is_keyed_by_position(self) -> Bool {
   @position is some(position) and @key.cut('#').0 == "{position}"
 }
 
+// The values that a list has lost and not got back, as they were written, and the line that dropped
+// each repeat. An entry's own `removed_at` can't say, since other values may have had its position.
+pub type Dropped = Map<Text, List<Line>>
+
 pub type Environment {
   pub readonly settings: List<Setting> = [Setting { depth: 0, shape: :section }],
   pub readonly files: List<Text> = [],
+  // by list, and only if there are rules about lists
+  pub readonly dropped: Map<Id, Dropped> = Map(),
   lists: ListOverride,
   rules: ListRules,
   origin: List<Step> = [],    // the path of its root, if it only holds what one setting overrode
@@ -141,13 +140,37 @@ fn Environment.place(edit self, parent: Id, id: Id, position: Int) {
   list.next_position = max(list.next_position, position + 1)
 }
 
+// Returns the list that the setting is an entry of, if a rule might name its entries by value.
+fn Environment.list_around(self, id: Id) -> Id? {
+  parent = try @settings[id].parent
+  if not @rules.is_empty() and @settings[parent].shape.is_list { parent } else { none }
+}
+
+// Returns whether it had one.
+fn Environment.drop_value(edit self, id: Id, line: Line) -> Bool {
+  written = @settings[id].written.take() else return false
+  if @list_around(id) is some(list) {
+    @dropped.get_or_insert(list, Map()).get_or_insert(written.scalar.text, []).push(line)
+  }
+
+  @settings[id].overridden.push(written)
+  true
+}
+
+fn Environment.set_value(edit self, id: Id, scalar: Scalar, line: Line) {
+  _ = @drop_value(id, line)
+  @settings[id].written = Written { scalar, line }
+  edit lost = @dropped.get(@list_around(id) else return) else return
+  if edit lost.get(scalar.text) is some(lines) { _ = lines.pop() }
+}
+
 fn Environment.clear(edit self, id: Id, line: Line) {
   for child in @settings[id].children.values() { @remove(child, line) }
   edit setting = @settings[id]
   setting.shape = :implied
   setting.entries.clear()
   setting.next_position = 0
-  if setting.drop_value() { setting.removed_at = line }
+  if @drop_value(id, line) { @settings[id].removed_at = line }
 }
 
 fn Environment.remove(edit self, id: Id, line: Line) {
@@ -320,12 +343,9 @@ fn Environment.set(edit self, id: Id, node: Node, file: Str, route: Route) {
   if is_cleared { @clear(id, line) }
   match node.body {
     :null => @settings[id].added_at = none
-    :scalar(scalar) => {
-      _ = @settings[id].drop_value()
-      @settings[id].written = Written { scalar, line }
-    }
+    :scalar(scalar) => @set_value(id, scalar, line)
     :section(members) => {
-      if @settings[id].drop_value() { @settings[id].removed_at = line }
+      if @drop_value(id, line) { @settings[id].removed_at = line }
       @settings[id].shape = :section
       @set_members(id, members, file, route)
     }

@@ -52,3 +52,43 @@ test "a rule is in use by the path that the files write, and not by the report's
   base = `e: a;s: [{name: "${e}", t: [{id: 1}]}]`
   expect unused(base, `pair-by s[${e}].t id;pair-by s[a].t* id`) == [2]
 }
+
+// Lists each of staging's surprises under its line, and then swaps the environments.
+fn blamed(base: Str, staging: Str, production: Str) -> Text {
+  outcomes = [
+    (staging, production, "staging", "production"),
+    (production, staging, "production", "staging"),
+  ].map(((first, second, ours, theirs)) => {
+    pairing = stacks.paired(base, first, second, "unordered s")
+    surprises = comparison.compare(pairing, []).findings.filter(found => found.verdict.is_surprise)
+    items = surprises.map(found => {
+      line = found.causes[0].lines[0].label().replace(ours, "first").replace(theirs, "second")
+      "{path.format(pairing.steps(found.pair))}@{line}"
+    })
+
+    items.sorted().join(" ")
+  })
+
+  expect outcomes[0] == outcomes[1]
+  outcomes[0]
+}
+
+test "a value that one side dropped is blamed on the line that dropped it" {
+  removal = each("s: [b]", "s[0]: null", "s[0]: b;s[1]: null")
+  expect blamed("s: [a, b]", "", "#;{removal}") == "s[a]@second:2"
+  expect blamed("s: [a, b]", "", "s[0]: c;s[1]: d")
+    == "s[a]@second:1 s[b]@second:2 s[c]@second:1 s[d]@second:2"
+  expect blamed("s: [a]", "", each("s: null", "s: []")) == "s[a]@second:1"
+}
+
+test "a dropped value is found as it's written or resolved, and in any spelling" {
+  expect blamed(`x: a;s: ["${x}"]`, "", "s: []") == "s[a]@second:1"
+  expect blamed("s: [a]", `s: ["${x:-a}"]`, "s: []") == "s[a]@second:1"
+  expect blamed("s: [60s]", "s: [1m]", "s: []") == "s[1m]@second:1"
+}
+
+test "a value that the other side never had is blamed on its own line" {
+  expect blamed("s: [a, b]", "s:;- b;- c;- a", "s: [b, a]") == "s[c]@first:3"
+  expect blamed("s: [a]", "s:;- a;- a", "s: [a]") == "s[a#2]@first:3"
+  expect blamed("s: [a, b]", "s:;- a;- 1", "s: [a]") == "s[1]@first:3"
+}

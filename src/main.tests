@@ -615,3 +615,41 @@ test "a key that's set once is only a list of one where repeats make lists, and 
     expect run_command("-s {file} -p p.yaml -e rules").stdout.lines().last() == summary
   })
 }
+
+test "a value that a later unordered list leaves out is traced to that list" with scenarios {
+  files = [
+    ("base.yaml", "hosts:\n  - alpha\n  - beta\n  - gamma\n"),
+    ("s.yaml", "api_keys:\n  - key-one\n  - key-two\nsteps:\n  - [up, down]\n"),
+    ("p.yaml", "api_keys:\n  - key-two\nhosts:\n  - gamma\n  - alpha\nsteps:\n  - [down, up]\n"),
+    ("team.rules", "unordered *\nsecret api_keys\nunordered **.origins\n"),
+  ]
+  with_files(files, () => {
+    expect run_command("-b base.yaml -s s.yaml -p p.yaml -e team.rules") == CommandResult {
+      exit_code: 1,
+      stdout: """
+        Drift
+          p.yaml:3
+            hosts[beta]
+              staging     "beta" (base.yaml:3)
+              production  not set (removed by p.yaml:3)
+          s.yaml:2
+            api_keys[<hidden>]
+              staging     <hidden> (s.yaml:2)
+              production  not set
+          s.yaml:5 and p.yaml:7
+            steps[0][0]
+              staging     "up" (s.yaml:5)
+              production  "down" (p.yaml:7)
+            steps[0][1]
+              staging     "down" (s.yaml:5)
+              production  "up" (p.yaml:7)
+
+        Rules that match no setting
+          unordered **.origins (team.rules:3)
+
+        3 same, 4 drifted
+
+        """,
+    }
+  })
+}

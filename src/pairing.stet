@@ -7,6 +7,7 @@ import ./list_rules { Field, Kind, ListRules }
 import ./path { Step }
 import ./resolve { Resolution, Resolved }
 import ./side { Both, Side, both }
+import ./source { Line }
 import ./value { Value }
 
 // A position in `Pairing.pairs`. A pair comes after its parent.
@@ -19,7 +20,8 @@ pub type Pairing {
   pub readonly sides: Both<Resolution>,
   pub readonly pairs: List<Pair>,
   pair_ids: Both<List<PairId>>,
-  kinds: Map<PairId, Kind> = Map(),  // of the lists that a rule names
+  kinds: Map<PairId, Kind> = Map(),      // of the lists that a rule names
+  drops: Map<(Side, Id), Line> = Map(),  // where the other environment dropped each of these values
 }
 
 // Returns the pair's path as the files write it, in each environment that has it.
@@ -42,7 +44,8 @@ fn Pairing.add(edit self, pair: Pair, lists: ListRules) {
   if kind is some(found) { @kinds[parent] = found }
   children = both(side => children_of(@sides.on(side), pair.ids.on(side), kind))
   if Side.all.all(side => children.on(side).is_empty()) { return }
-  for (name, ids) in match_children(@sides, children) {
+  matched = match_children(@sides, pair.ids, children, edit @drops)
+  for (name, ids) in matched {
     @add(Pair { parent, step: Step { name, is_entry }, ids }, lists)
   }
 }
@@ -67,6 +70,12 @@ pub fn Pairing.setting(self, pair: PairId, side: Side) -> read Setting? {
 // Returns none if the setting has no value on that side.
 pub fn Pairing.resolved(self, pair: PairId, side: Side) -> read Resolved? {
   @sides.on(side).resolved[try @pairs[pair].ids.on(side)]
+}
+
+// Returns the line that took away the value that the pair had on that side.
+pub fn Pairing.removal(self, pair: PairId, side: Side) -> Line? {
+  if @setting(pair, side) is some(own) { return own.removed_at }
+  @drops.get((side.other(), try @pairs[pair].ids.on(side.other())))
 }
 
 // Returns the pair and the sections and lists that it's inside, outermost first, without the root.

@@ -144,11 +144,37 @@ fn take_remains(edit absent: Map<Text, Id>, child: Child) -> Id? {
   absent.swap_remove(child.key) else absent.swap_remove(child.name)
 }
 
+// Returns the line at which the other environment dropped each of `side`'s values that's left over.
+// As with a name, it looks for the value as it's written, and then as it's resolved.
+fn Matches.drops(self, side: Side, take dropped: environment.Dropped) -> Map<Id, Line> {
+  var found = Map<Id, Line>()
+  for child in @left_over(side, child => child.is_value) {
+    if edit dropped.get(child.key) is some(lines) and lines.pop() is some(line) {
+      found[child.id] = line
+    }
+  }
+
+  left = @left_over(side, child => child.is_value and not found.has(child.id))
+  var texts = List<Value>(), lines_of_texts = List<Line>()
+  for text, lines in dropped {
+    texts += lines.map(_ => Value(text))
+    lines_of_texts += lines.reversed()
+  }
+
+  for at, partner in value.partners(left.map(child => @value_of(side, child)), texts, :same) {
+    if partner is some(other) { found[left[at].id] = lines_of_texts[other] }
+  }
+
+  found
+}
+
 // Entries pair by their resolved names or their values. Those left over pair if they were written
 // with the same references.
 fn match_children(
   sides: Both<Resolution>,
+  parents: Both<Id?>,
   take children: Both<Children>,
+  edit drops: Map<(Side, Id), Line>,
 ) -> List<(Text, Both<Id?>)> {
   var staging = take children.staging.absent, production = take children.production.absent
   var matches = Matches {
@@ -162,6 +188,12 @@ fn match_children(
   matches.pair_by_name()
   matches.pair_by_value()
   matches.pair_by_references()
+  for side in Side.all {
+    other = parents.on(side.other()) else continue
+    dropped = sides.on(side.other()).environment.dropped.get(other) else continue
+    for id, line in matches.drops(side, copy dropped) { drops[(side, id)] = line }
+  }
+
   var matched = List<(Text, Both<Id?>)>()
   for child in matches.present.staging {
     label = matches.labels.get(child.id) else child.name

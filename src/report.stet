@@ -28,7 +28,7 @@ fn Writer.rule(self, rule: Rule) -> Printable { "{@show(rule.written)} ({rule.li
 
 fn Writer.origin(self, pair: PairId, side: Side) -> Printable {
   if @pairing.resolved(pair, side) is some(resolved) { return " ({resolved.line})" }
-  removal = @pairing.setting(pair, side)?.removed_at else return ""
+  removal = @pairing.removal(pair, side) else return ""
   " (removed by {removal})"
 }
 
