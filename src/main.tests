@@ -653,3 +653,70 @@ test "a value that a later unordered list leaves out is traced to that list" wit
     }
   })
 }
+
+test "entries that are left over pair by their references, and then by replace" with scenarios {
+  files = [
+    (
+      "s.yaml",
+      """
+        site: test.example
+        cors:
+          - https://admin.staging.example
+          - https://$\{site}
+          - https://cdn.example
+        ingress:
+          - host: api.staging.example
+            timeout: 30s
+          - host: www.staging.example
+            timeout: 5s
+        """,
+    ),
+    (
+      "p.yaml",
+      """
+        site: shop.example
+        cors:
+          - https://cdn.example
+          - https://admin.prod.example
+          - https://$\{site}
+        ingress:
+          - host: www.prod.example
+            timeout: 5s
+          - host: api.prod.example
+            timeout: 3s
+        """,
+    ),
+    (
+      "team.rules",
+      """
+        unordered cors
+        pair-by ingress host
+        must-differ site
+        replace cors staging prod
+        replace **.host staging prod
+        """,
+    ),
+  ]
+  with_files(files, () => {
+    expect run_command("-s s.yaml -p p.yaml -e team.rules") == CommandResult {
+      exit_code: 1,
+      stdout: """
+        Drift
+          s.yaml:8 and p.yaml:10
+            ingress[api.staging.example].timeout
+              staging     "30s" (s.yaml:8)
+              production  "3s" (p.yaml:10)
+
+        Expected differences
+          site: "test.example" -> "shop.example" (team.rules:3)
+          cors[https://admin.staging.example]: "https://admin.staging.example" -> "https://admin.prod.example" (team.rules:4)
+          cors[https://$\{site}]: "https://test.example" -> "https://shop.example" (built from site)
+          ingress[api.staging.example].host: "api.staging.example" -> "api.prod.example" (team.rules:5)
+          ingress[www.staging.example].host: "www.staging.example" -> "www.prod.example" (team.rules:5)
+
+        2 same, 5 expected, 1 drifted
+
+        """,
+    }
+  })
+}

@@ -29,7 +29,7 @@ pub fn Pairing.written_paths(self, pair: PairId) -> List<List<Step>> {
   Side.all.filter_map(side => @sides.on(side).environment.path_of(try @pairs[pair].ids.on(side)))
 }
 
-fn Pairing.add(edit self, pair: Pair, lists: ListRules) {
+fn Pairing.add(edit self, pair: Pair, rules: [Rule], lists: ListRules) {
   parent = @pairs.size
   @pairs.push(pair)
   if pair.ids.staging is some(id) { @pair_ids.staging[id] = parent }
@@ -42,11 +42,8 @@ fn Pairing.add(edit self, pair: Pair, lists: ListRules) {
   }
 
   if kind is some(found) { @kinds[parent] = found }
-  children = both(side => children_of(@sides.on(side), pair.ids.on(side), kind))
-  if Side.all.all(side => children.on(side).is_empty()) { return }
-  matched = match_children(@sides, pair.ids, children, edit @drops)
-  for (name, ids) in matched {
-    @add(Pair { parent, step: Step { name, is_entry }, ids }, lists)
+  for (name, ids) in @match_children(parent, rules) {
+    @add(Pair { parent, step: Step { name, is_entry }, ids }, rules, lists)
   }
 }
 
@@ -56,7 +53,7 @@ pub fn Pairing.new(take sides: Both<Resolution>, rules: [Rule] = []) -> Pairing 
   var pairing = Pairing { sides, pairs: [], pair_ids }
   roots = Both<Id?> { staging: environment.root, production: environment.root }
   lists = ListRules(rules)
-  pairing.add(Pair { parent: none, step: Step { name: "" }, ids: roots }, lists)
+  pairing.add(Pair { parent: none, step: Step { name: "" }, ids: roots }, rules, lists)
   lists.check_spelling(pairing)
   pairing
 }

@@ -157,3 +157,41 @@ test "unordered leaves a section as it is, and values that keys have named" {
   expect unordered("s.0: a;s.1: b", "s.0: b;s.1: a") == "s.0=a/b s.1=b/a"
   expect unordered("s[x]: a;s[y]: b", "s[x]: b;s[y]: a") == "s[x]=a/b s[y]=b/a"
 }
+
+test "replace only pairs what it covers, in a list that a rule names" {
+  (staging, production) = ("s: [stg-a, stg-b]", "s: [prod-b, prod-a]")
+  expect listed("", staging, production, "unordered s;replace s[*-b] stg prod;replace t stg prod")
+    == "s[stg-a]=stg-a/- s[stg-b]=stg-b/prod-b s[prod-a]=-/prod-a"
+
+  (first, second) = (`s: [{name: stg}]`, `s: [{name: prod}]`)
+  expect listed("", first, second, "pair-by s name;replace s[*].name stg prod")
+    == "s[stg].name=stg/prod"
+  rules = each(
+    "replace s stg prod",
+    "unordered s;replace s stg prod",
+    "pair-by s name;replace s[*].v stg prod",
+  )
+  expect listed("", first, second, rules) == "s[stg].name=stg/- s[prod].name=-/prod"
+}
+
+test "replace takes no entry from a partner with its name or its references" {
+  rules = "unordered s;replace s stg prod"
+  expect listed("", "s: [stg, prod]", "s: [prod]", rules) == "s[stg]=stg/- s[prod]=prod/prod"
+  expect listed("", `x: a;s: [stg, "${x}"]`, `x: prod;s: ["${x}"]`, rules)
+    == `x=a/prod s[stg]=stg/- s[${x}]=a/prod`
+}
+
+test "the list's order doesn't decide which of two entries gets a partner by replace" {
+  staging = each("s: [a-x, x-a, b]", "s: [b, x-a, a-x]")
+  found = listed("", staging, "s: [x-x]", "unordered s;replace s a x;replace s b x-x")
+  expect found.words().list().sorted() == ["s[a-x]=a-x/x-x", "s[b]=b/-", "s[x-a]=x-a/-"]
+}
+
+test "a duration that a reference puts in a replaced value keeps its meaning" {
+  expect listed(
+    "",
+    `t: 1m;s: ["stg/${t}"]`,
+    `t: 60s;s: ["prod/${t}"]`,
+    "unordered s;replace s stg prod",
+  ) == "t=1m/60s s[stg/1m]=stg/1m/prod/60s"
+}

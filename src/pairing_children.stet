@@ -138,6 +138,39 @@ fn Matches.pair_by_references(edit self) {
   }
 }
 
+// An entry, and the value or field that names it.
+data Named { child: Child, name: Value }
+
+// They're sorted, so that the list's order doesn't decide between two that want the same partner.
+fn Matches.named_left_overs(self, side: Side, kind: Kind) -> List<Named> {
+  named = @left_over(side, _ => true).filter_map(child => {
+    if child.is_value { return Named { child, name: @value_of(side, child) } }
+    :pair_by(field) = kind else return none
+    if not is_list(@sides.on(side), @sides.on(side).setting(child.id).parent) { return none }
+    Named { child, name: try resolved_name(@sides.on(side), child.id, field) }
+  })
+
+  named.sorted_by(each => each.name.text)
+}
+
+// `list` is the list's path in the report.
+fn Matches.pair_by_replacing(edit self, rule: Rule, list: [Step], kind: Kind) {
+  :replace(from, to) = rule.expectation else return
+  var steps = list + [Step { name: "" }]
+  if kind is :pair_by(field) { steps += field.map(name => Step { name }) }
+  staging = @named_left_overs(:staging, kind).filter(each => {
+    steps[list.size].name = each.child.name
+    each.name.text.contains(from) and rule.pattern.covers(steps)
+  })
+
+  if staging.is_empty() { return }
+  production = @named_left_overs(:production, kind)
+  wanted = staging.map(each => each.name.replaced(from, to))
+  for at, partner in value.partners(wanted, production.map(each => each.name), :same_in_text) {
+    if partner is some(other) { @add(staging[at].child.id, production[other].child.id) }
+  }
+}
+
 // A child with no partner pairs with what's left of it, which knows the line that removed it.
 fn take_remains(edit absent: Map<Text, Id>, child: Child) -> Id? {
   if child.is_value { return none }
@@ -169,16 +202,15 @@ fn Matches.drops(self, side: Side, take dropped: environment.Dropped) -> Map<Id,
 }
 
 // Entries pair by their resolved names or their values. Those left over pair if they were written
-// with the same references.
-fn match_children(
-  sides: Both<Resolution>,
-  parents: Both<Id?>,
-  take children: Both<Children>,
-  edit drops: Map<(Side, Id), Line>,
-) -> List<(Text, Both<Id?>)> {
+// with the same references, and then, in a list that a rule names, by the `replace` rules.
+fn Pairing.match_children(edit self, parent: PairId, rules: [Rule]) -> List<(Text, Both<Id?>)> {
+  ids = @pairs[parent].ids
+  kind = copy @kinds.get(parent)
+  var children = both(side => children_of(@sides.on(side), ids.on(side), kind))
+  if children.staging.is_empty() and children.production.is_empty() { return [] }
   var staging = take children.staging.absent, production = take children.production.absent
   var matches = Matches {
-    sides,
+    sides: @sides,
     present: Both<[Child]> {
       staging: children.staging.present,
       production: children.production.present,
@@ -188,10 +220,13 @@ fn match_children(
   matches.pair_by_name()
   matches.pair_by_value()
   matches.pair_by_references()
-  for side in Side.all {
-    other = parents.on(side.other()) else continue
-    dropped = sides.on(side.other()).environment.dropped.get(other) else continue
-    for id, line in matches.drops(side, copy dropped) { drops[(side, id)] = line }
+  if kind is some(found) {
+    for rule in rules { matches.pair_by_replacing(rule, @steps(parent), found) }
+    for side in Side.all {
+      other = ids.on(side.other()) else continue
+      dropped = @sides.on(side.other()).environment.dropped.get(other) else continue
+      for id, line in matches.drops(side, copy dropped) { @drops[(side, id)] = line }
+    }
   }
 
   var matched = List<(Text, Both<Id?>)>()
