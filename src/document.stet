@@ -2,13 +2,22 @@
 
 pub data Anchor { name: Text, line: Int }
 
+// The entry `NAME=value` of a list, by its NAME and its position.
+pub data Entry { name: Text, position: Size }
+
 // A single value as it's written, with its references still in it. A YAML alias's has its anchor.
-pub data Scalar { text: Text, is_quoted: Bool = false, anchor: Anchor? = none }
+// `origin` is the entry that it was split from, if it was.
+pub data Scalar {
+  text: Text,
+  is_quoted: Bool = false,
+  anchor: Anchor? = none,
+  origin: Entry? = none,
+}
 
 pub type Body = null | scalar(Scalar) | section(List<Member>) | list(List<Node>)
 
 // `line` is where the node's key is, or its dash if it's an entry of a list.
-pub data Node { line: Int, body: Body, is_secret: Bool = false }
+pub data Node { line: Int, body: Body, is_secret: Bool = false, is_gap: Bool = false }
 
 // The key may be a whole path, such as `db.host`. `losers` are what YAML's `<<` would have given
 // it. In YAML and JSON, `rank` is 0 for a section's own key and more for a default from `<<`, and a
@@ -23,7 +32,7 @@ pub data Member {
 }
 
 // Returns what leaves a position in a repeated key's list for a numbered key to fill.
-pub fn gap(line: Int) -> Node { Node { line, body: :null } }
+pub fn gap(line: Int) -> Node { Node { line, body: :null, is_gap: true } }
 
 // Returns its value as a list of one, if repeating its key would have made a list.
 pub fn Member.as_list(self) -> Node? {

@@ -1,4 +1,6 @@
 // One environment's settings: a tree that each file in its stack is laid over in turn.
+part environment_assignments
+
 import ./assignment { Assignment }
 import ./document { Member, Node, Scalar }
 import ./list_rules { Field, ListRules }
@@ -12,10 +14,12 @@ pub type Id = Size
 pub const root: Id = 0
 
 // An `implied` setting is only a step of a dotted key. It may have a value as well as children, as
-// `log.level.com` and `log.level.com.shop` do, and neither replaces the other.
+// `log.level.com` and `log.level.com.shop` do, and neither replaces the other. An `assigned` one is
+// a list that's read as a section.
 pub table Shape | is_list: Bool {
   implied       | false
   section       | false
+  assigned      | false
   named_list    | true
   plain_list    | true
 }
@@ -58,8 +62,8 @@ pub type Environment {
   pub readonly dropped: Map<Id, Dropped> = Map(),
   lists: ListOverride,
   rules: ListRules,
-  origin: List<Step> = [],    // the path of its root, if it only holds what one setting overrode
-  ledger: Ledger = Ledger(),  // of the file that's being laid down
+  root_path: List<Step> = [],  // not empty if it only holds what one setting overrode
+  ledger: Ledger = Ledger(),   // of the file that's being laid down
 }
 
 pub fn Environment.new(
@@ -77,7 +81,7 @@ pub fn Environment.path_of(self, id: Id) -> List<Step> {
     at = parent
   }
 
-  @origin + steps.reversed()
+  @root_path + steps.reversed()
 }
 
 // Returns the path that a key from `start` will have once it's laid down. It adds no settings.
@@ -218,8 +222,8 @@ fn Environment.add_path(
   var parent = start
   for index, step in key.steps {
     if step.is_entry and @settings[parent].shape is :implied {
-      _ = @rule_for_list(parent)
-      @settings[parent].shape = :named_list
+      is_assigned = @rule_for_list(parent) is some(:assignments)
+      @settings[parent].shape = if is_assigned { :assigned } else { :named_list }
     }
 
     name = if key.naming?.index == index { key.naming?.name } else { none }
@@ -331,7 +335,13 @@ fn Environment.values_inside(self, id: Id) -> List<Id> {
 }
 
 fn Environment.set(edit self, id: Id, node: Node, file: Str, route: Route) {
-  field: Field = if node.body is :list(_) { list_rules.field_of(@rule_for_list(id)) } else { [] }
+  var field: Field = []
+  if node.body is :list(entries) {
+    kind = @rule_for_list(id)
+    if kind is some(:assignments) { return @set_assignments(id, node, entries, file, route) }
+    field = list_rules.field_of(kind)
+  }
+
   is_cleared = @is_cleared_by(id, node, field)
   erased: List<Id> = if is_cleared { @values_inside(id) } else { [] }
   line = Line { file, number: node.line }
@@ -376,7 +386,7 @@ fn Environment.set_overridden(edit self, id: Id, node: Node, file: Str) {
     settings: [Setting { depth: @settings[id].depth }],
     lists: @lists,
     rules: @rules,
-    origin: @path_of(id),
+    root_path: @path_of(id),
   }
 
   lost.set(root, node, file, Route())

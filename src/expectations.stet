@@ -65,6 +65,7 @@ fn parse_expectation(keyword: Str, arguments: [Text]) -> Expectation? {
     ("secret", []) => :secret
     ("pair-by", [field]) if not field.is_empty() => :list(:pair_by(path.names(path.of_key(field))))
     ("unordered", []) => :list(:unordered)
+    ("assignments", []) => :list(:assignments)
     else => none
   }
 }
@@ -75,7 +76,7 @@ fn usage(keyword: Str) -> Text {
     "replace" => "expected replace PATTERN FROM TO"
     "pair-by" => "expected pair-by PATTERN FIELD"
     else => "expected one pattern after may-differ, must-differ, same, only-in-staging, "
-      + "only-in-production, ignore, secret or unordered"
+      + "only-in-production, ignore, secret, unordered or assignments"
   }
 }
 

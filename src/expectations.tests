@@ -12,6 +12,9 @@ test "every kind of rule is read, past comments and blank lines" {
     only-in-staging g
     only-in-production h
     ignore i[a#2]
+    pair-by j k.l
+    unordered m
+    assignments n
     """
   rules = parse("f", text)
   three = quantity.parse_factor("3") else panic("it's a factor")
@@ -24,6 +27,9 @@ test "every kind of rule is read, past comments and blank lines" {
     :only_in(:staging),
     :only_in(:production),
     :ignore,
+    :list(:pair_by(["k", "l"])),
+    :list(:unordered),
+    :list(:assignments),
   ]
   expect rules[0].line.number == 2 and rules[0].written == "may-differ a"
 }
@@ -38,6 +44,8 @@ test "a malformed rule is refused, with its line" {
     "scale a 0",
     `replace a "" b`,
     `same "a`,
+    "unordered a b",
+    "assignments",
     "pair-by a",
     "pair-by a b c",
     `pair-by a ""`,

@@ -7,7 +7,7 @@ import ./source
 // The steps from an entry to the setting that names it.
 pub type Field = List<Text>
 
-pub type Kind = pair_by(Field) | unordered
+pub type Kind = pair_by(Field) | unordered | assignments
 
 pub const usual_field: Field = ["name"]
 

@@ -92,3 +92,9 @@ test "a value that the other side never had is blamed on its own line" {
   expect blamed("s: [a]", "s:;- a;- a", "s: [a]") == "s[a#2]@first:3"
   expect blamed("s: [a, b]", "s:;- a;- 1", "s: [a]") == "s[1]@first:3"
 }
+
+test "rules of different kinds disagree" {
+  rules = ["pair-by s name", "unordered s", "assignments s"]
+  (first, second) = (each(rules), each(rules))
+  expect (refused_at("s: [A=1]", "", "{first};{second}") == "rules:2") == (first != second)
+}

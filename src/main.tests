@@ -720,3 +720,93 @@ test "entries that are left over pair by their references, and then by replace" 
     }
   })
 }
+
+test "a list of assignments is read as a section" with scenarios {
+  files = [
+    (
+      "compose.yaml",
+      """
+        services:
+          api:
+            environment:
+              - TIMEOUT=30s
+              - WORKERS=2
+              - OPTS=-Dmode=fast
+              - REGION
+              - "VERSION=1.10"
+        """,
+    ),
+    (
+      "s.yaml",
+      """
+        REGION: eu
+        services:
+          api:
+            environment:
+              - DB_PASSWORD=hunter2
+              - LOG_LEVEL=debug
+        """,
+    ),
+    (
+      "p.yaml",
+      """
+        REGION: us
+        services:
+          api:
+            environment:
+              WORKERS: 6
+              TIMEOUT: PT30S
+              DB_PASSWORD: swordfish
+              VERSION: 1.1
+        """,
+    ),
+    (
+      "team.rules",
+      """
+        assignments services.*.environment
+        secret *password*
+        must-differ REGION
+        scale **.WORKERS 3
+        must-differ **.DB_PASSWORD
+        """,
+    ),
+  ]
+  with_files(files, () => {
+    expect run_command("-b compose.yaml -s s.yaml -p p.yaml -e team.rules --replace-lists")
+      == CommandResult {
+        exit_code: 1,
+        stdout: """
+          Drift
+            p.yaml:8
+              services.api.environment.VERSION
+                staging     "1.10" (compose.yaml:8)
+                production  "1.1" (p.yaml:8)
+            s.yaml:6
+              services.api.environment.LOG_LEVEL
+                staging     "debug" (s.yaml:6)
+                production  not set
+
+          Expected differences
+            services.api.environment.WORKERS: "2" -> "6" (team.rules:4)
+            services.api.environment.REGION: "eu" -> "us" (built from REGION)
+            services.api.environment.DB_PASSWORD: <hidden> -> <hidden> (team.rules:5)
+            REGION: "eu" -> "us" (team.rules:3)
+
+          2 same, 4 expected, 2 drifted
+
+          """,
+      }
+  })
+}
+
+test "a NAME that one list repeats is refused" with scenarios {
+  files = [
+    ("s.yaml", "env:\n  - POOL=5\n  - MODE=live\n  - POOL=50\n"),
+    ("p.yaml", "env:\n  - POOL=50\n  - MODE=live\n"),
+    ("team.rules", "assignments env\n"),
+  ]
+  with_files(files, () => {
+    expect run_command("-s s.yaml -p p.yaml -e team.rules")
+      == refusal("s.yaml:4: this list already has an entry with this NAME")
+  })
+}

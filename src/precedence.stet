@@ -2,6 +2,7 @@
 // settings that they reach, since only the stack can tell whether `s[0]` is `s[web]`.
 import ./document { Node }
 import ./environment { Id }
+import ./path { Step }
 import ./source
 
 // A member of a section or an entry of a list, by its position. See `document.Member` for its rank.
@@ -15,6 +16,8 @@ pub fn Route.new() -> Route { Route { turns: [] } }
 pub fn Route.to_member(self, at: Size, rank: Int?) -> Route {
   Route { turns: @turns + [Turn { at, rank: rank else return self }] }
 }
+
+pub fn Route.has_ranks(self) -> Bool { not @turns.is_empty() }
 
 pub fn Route.to_entry(self, at: Size) -> Route {
   if @turns.is_empty() { self } else { @to_member(at, 0) }
@@ -39,8 +42,13 @@ pub fn kind_of(node: Node, field: [Text]) -> Kind {
 
 data Given { route: Route, kind: Kind, line: Int }
 
-// What one file has given each setting so far, and which of its defaults have lost.
-pub type Ledger { given: Map<Id, Given> = Map(), losers: Set<Route> = Set() }
+// What one file has given each setting so far, and which of its defaults have lost. `names` has
+// the path of each `NAME=value` entry, and the merges that brought it in.
+pub type Ledger {
+  given: Map<Id, Given> = Map(),
+  losers: Set<Route> = Set(),
+  names: Set<(List<Text>, List<Int>)> = Set(),
+}
 
 pub fn Ledger.new() -> Ledger { Ledger {} }
 
@@ -50,6 +58,12 @@ pub fn Ledger.for_rerun(self) -> Ledger? {
 }
 
 pub fn Ledger.has_lost(self, route: Route) -> Bool { @losers.has(route) }
+
+// Notes the path that a `NAME=value` entry sets. One that's only a default for another is no
+// repeat.
+pub fn Ledger.is_new_name(edit self, steps: [Step], route: Route) -> Bool {
+  @names.add((path.names(steps), route.ranks()))
+}
 
 // Notes that a key steps from one setting to another. Inside a whole, a default can only go where a
 // stronger key has been.

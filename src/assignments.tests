@@ -1,0 +1,97 @@
+// What a list means when the rule `assignments` names it.
+import ./environment { Environment }
+import ./expectations
+import ./formats
+import ./list_rules { ListRules }
+import ./pairing { Pairing }
+import ./path
+import ./resolve
+import ./side { both }
+import ./stacks
+
+// Lists a stack's settings as path=value@line. Each file's text comes after its name and a space.
+fn read(files: [Str], rule: Str = "assignments **.env") -> Text {
+  rules = expectations.parse("rules", rule)
+  var settings = Environment(:replace, ListRules(rules))
+  for file in files {
+    (name, text) = file.cut(' ')
+    settings.apply(name, formats.read(name, stacks.lines(text else "")))
+  }
+
+  resolved = resolve.resolve(settings)
+  paired = Pairing(both(_ => copy resolved), rules)
+  var listed = List<Text>()
+  for pair in 0..paired.pairs.size {
+    found = paired.resolved(pair, :staging) else continue
+    listed.push("{path.format(paired.steps(pair))}={found.value.text}@{found.line.number}")
+  }
+
+  listed.join(" ")
+}
+
+// Returns the line at which a stack is refused.
+fn refused_at(files: [Str]) -> Text? {
+  _ = read(files) catch problem { return problem.line.label() }
+  none
+}
+
+test "an entry is split at its first =, and keeps its line" {
+  expect read(["f.yaml env:;- A=b=c;- B=;- C=null;- d.e= x;- 0=y"])
+    == "env.A=b=c@2 env.B=@3 env.C=null@4 env.d.e= x@5 env.0=y@6"
+}
+
+test "a bare name refers to the setting of that name" {
+  expect read([`f.yaml A_1: x;env:;- A_1;- B;- C=${env.A_1}`])
+    == `A_1=x@1 env.A_1=x@3 env.B=${B}@4 env.C=x@5`
+}
+
+test "the lists and sections of all the layers merge" {
+  expect read([
+    "a.yaml env: [A=1, B=1, C=1]",
+    `b.json {"env": {"B": 2, "C": null}}`,
+    "c.yaml env: [D=3]",
+    "d.yaml env: []",
+  ]) == "env.A=1@1 env.B=2@1 env.D=3@1"
+  expect read(["a.env env[A]=1", "b.yaml env: [B=2]"]) == "env.A=1@1 env.B=2@1"
+  expect read(["a.yaml env: [A=1]", "b.yaml env: null", "c.yaml env: [B=2]"]) == "env.B=2@1"
+}
+
+test "repeated keys make a list of assignments, and so does one that's set once" {
+  expect read(["a.ini env=A=1", "b.service [s];env=A=1;env=B=2", "c.ini env[]=B=2"])
+    == "env.A=1@1 env.B=2@1 s.env.A=1@2 s.env.B=2@3"
+}
+
+test "what isn't a list is left as it is, and so is a list inside the one that's named" {
+  expect read([each("f.yaml env: A=1", "f.env env=A=1", "f.properties env=A=1")]) == "env=A=1@1"
+  expect read([`f.yaml env: {0: A=1, s: [B=2]}`]) == "env.0=A=1@1 env.s[0]=B=2@1"
+}
+
+test "a malformed entry is refused at its line" {
+  bad = each(
+    "a-b",
+    "a.b",
+    "é",
+    `${A}`,
+    "''",
+    "=1",
+    "A=2",
+    "A",
+    "",
+    "null",
+    "[B=1]",
+    `{B: 1}`,
+    "B: 1",
+  )
+  expect refused_at(["a.yaml env: [A=0]", "b.yaml env:;- A=1;- {bad};- C=1"]) == "b.yaml:3"
+  expect refused_at(["f.yaml env:;- a.b=1;- a[b]=2"]) == "f.yaml:3"
+  expect refused_at(["f.ini env=A=1;env=A=1"]) == "f.ini:2"
+}
+
+test "a default's entry loses to the section's own, and is no repeat of it" {
+  expect read([`f.yaml <<: {a.env: [A=1, B=1]};a: {env: [A=2]}`]) == "a.env.A=2@2 a.env.B=1@1"
+  expect read([`f.yaml <<: {env: [A=1, B=1]};env: [A=2]`]) == "env.A=2@2"
+}
+
+test "a NAME that a section of the same file also gives is refused" {
+  expect refused_at(["f.yaml env: [A=1];env.A: 2"]) == "f.yaml:2"
+}
