@@ -95,3 +95,65 @@ test "a default's entry loses to the section's own, and is no repeat of it" {
 test "a NAME that a section of the same file also gives is refused" {
   expect refused_at(["f.yaml env: [A=1];env.A: 2"]) == "f.yaml:2"
 }
+
+test "numbered keys add entries, and override no earlier file's by position" {
+  later = each(
+    "b.properties env[0]=B=2",
+    "b.env env.0=B=2",
+    "b.ini env[0]=B=2",
+    "b.yaml env[0]: B=2",
+    `b.yaml env: {"[0]": B=2}`,
+  )
+  expect read([each("a.yaml env: [A=1]", "a.env env[0]=A=1"), later]) == "env.A=1@1 env.B=2@1"
+}
+
+test "numbered keys and repeated ones make one list" {
+  expect read(["f.ini env=A=1;env[0]=B=2;env=C=3"]) == "env.A=1@1 env.C=3@3 env.B=2@2"
+  expect read(["f.ini env=A=1;env[0]=B=2"]) == "env.A=1@1 env.B=2@2"
+  expect read(["f.env env[0]=A=1;env.1=B=2"]) == "env.A=1@1 env.B=2@2"
+  expect refused_at([
+    each(
+      "f.ini env=A=1;env[0]=A=2",
+      "f.env env[0]=A=1;env[1]=A=2",
+      "f.yaml env: [A=1];env[1]: A=2",
+    ),
+  ])?.cut(':').1 == "2"
+}
+
+test "the last value wins, for a position or for a NAME's own key" {
+  expect read(["f.properties env[0]=A=1;env[0]=B=2;env[1]=A=3"]) == "env.B=2@2 env.A=3@3"
+  expect read([each("f.env env[0]=A=1;env.A=2", "f.env env.A=1;env[0]=A=2")]) == "env.A=2@2"
+  expect read([`f.yaml <<: {"env[0]": A=1};env[0]: B=2`]) == "env.B=2@2"
+  expect read([`f.yaml <<: {"env[0]": A=1};env: null;b: 2`]) == "b=2@3"
+}
+
+test "a numbered entry that isn't a single value is refused" {
+  bad = each("env[1].name: B", "env[1][0]: B=1", "env[1]: null", "env[1]: [B=1]", "env[1]: a-b")
+  expect refused_at(["f.yaml env[0]: A=1;{bad}"]) == "f.yaml:2"
+}
+
+test "a number that's a section's key stays one" {
+  expect read(["f.env env.404=a=b"]) == "env.404=a=b@1"
+  expect read([`a.yaml env: {404: a}`, "b.env env[404]=b"]) == "env.404=b@1"
+}
+
+test "a rule finds numbered assignments inside an entry by its name" {
+  keys = "b.properties s[0].env[0]=A=1;s[1].env[0]=B=2;s[1].id=db;s[0].id=web"
+  expect read([keys], "pair-by s id\nassignments s[web].env")
+    == "s[web].id=web@4 s[web].env.A=1@1 s[db].id=db@3 s[db].env[0]=B=2@2"
+}
+
+test "a value replaces assignments, however they were written" {
+  expect read([each("a.yaml env: [A=1]", "a.env env[0]=A=1"), "b.env env=off"]) == "env=off@1"
+}
+
+test "no entry erases another, in any order or format" {
+  entries = each(["a=1", "a[b]=2"], ["a[b]=2", "a=1"])
+  for file in [
+    "f.yaml env:;- {entries.join(";- ")}",
+    "f.ini env={entries.join(";env=")}",
+    "f.env env[0]={entries.join(";env[1]=")}",
+  ] {
+    expect (read([file]).words().count(), file) == (2, file)
+  }
+}

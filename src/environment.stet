@@ -84,14 +84,18 @@ pub fn Environment.path_of(self, id: Id) -> List<Step> {
   @root_path + steps.reversed()
 }
 
-// Returns the path that a key from `start` will have once it's laid down. It adds no settings.
-fn Environment.path_along(self, start: Id, steps: [Step]) -> List<Step> {
+// Follows a key from `start` for as long as its settings exist. Returns the last, and the steps
+// left.
+fn Environment.follow(self, start: Id, steps: [Step]) -> (Id, [Step]) {
   var id = start
-  for index, step in steps {
-    id = @find_step(id, step) else return @path_of(id) + steps[index..]
-  }
+  for index, step in steps { id = @find_step(id, step) else return (id, steps[index..]) }
+  (id, [])
+}
 
-  @path_of(id)
+// Returns the path that a key from `start` will have once it's laid down.
+fn Environment.path_along(self, start: Id, steps: [Step]) -> List<Step> {
+  (id, rest) = @follow(start, steps)
+  @path_of(id) + rest
 }
 
 // Returns what the rules ask of a list that's at these steps from `start`.
@@ -286,13 +290,24 @@ fn Environment.list_of_one(self, id: Id, member: Member) -> Node? {
   if @rules.expects_values(steps) and not is_value { member.as_list() } else { none }
 }
 
-fn Environment.set_members(edit self, id: Id, members: [Member], file: Str, outer: Route) {
-  routes = List.filled_by(members.size, at => outer.to_member(at, members[at].rank))
+// `routes` has each member's. Until `are_split`, some may be the numbered entries of assignments.
+fn Environment.set_members(
+  edit self,
+  id: Id,
+  members: [Member],
+  routes: [Route],
+  file: Str,
+  are_split: Bool = false,
+) {
   has_lost = routes.map(route => @ledger.has_lost(route))
   fields = @rules.fields()
   var tried: TriedKeys = Map(), is_laid = List.filled(members.size, false)
   for each in assignment.in_laying_order(members, has_lost, fields) {
     if is_laid[each.at] or not @fits(id, each) { continue }
+    if not are_split and @numbered_entry(id, each.member, each.steps, Set()) is not none {
+      return @set_with_numbered_entries(id, members, routes, is_laid, file)
+    }
+
     is_laid[each.at] = true
     route = routes[each.at]
     line = Line { file, number: each.member.node.line }
@@ -357,7 +372,8 @@ fn Environment.set(edit self, id: Id, node: Node, file: Str, route: Route) {
     :section(members) => {
       if @drop_value(id, line) { @settings[id].removed_at = line }
       @settings[id].shape = :section
-      @set_members(id, members, file, route)
+      routes = List.filled_by(members.size, at => route.to_member(at, members[at].rank))
+      @set_members(id, members, routes, file)
     }
     :list(entries) => {
       @settings[id].shape = if node.is_named_list(field) { :named_list } else { :plain_list }

@@ -3,10 +3,13 @@ part of environment
 
 const variable_bytes = ascii_set_where(byte => byte.is_letter() or byte.is_digit() or byte == '_')
 
+fn not_single(file: Str, line: Int) -> source.Problem {
+  source.problem(file, line, "expected a single value, as NAME=value")
+}
+
 // Returns the key and the value that the entry at this position stands for.
 fn split_entry(entry: Node, position: Size, file: Str) -> Member {
-  :scalar(scalar) =
-    entry.body else fail source.problem(file, entry.line, "expected a single value, as NAME=value")
+  :scalar(scalar) = entry.body else fail not_single(file, entry.line)
   (name, given) = scalar.text.cut('=')
   if name.is_empty() or (given is none and not name.bytes.all(byte => variable_bytes.has(byte))) {
     fail source.problem(file, entry.line, "expected NAME=value")
@@ -18,9 +21,9 @@ fn split_entry(entry: Node, position: Size, file: Str) -> Member {
 }
 
 // Fails if the file has given the list at this path that NAME already.
-fn Environment.note_name(edit self, list: [Step], member: Member, file: Str, route: Route) {
-  if not @ledger.is_new_name(list + path.of_key(member.key), route) {
-    fail source.problem(file, member.node.line, "this list already has an entry with this NAME")
+fn Environment.note_name(edit self, list: [Step], entry: Member, file: Str, route: Route) {
+  if not @ledger.is_new_name(list + path.of_key(entry.key), route) {
+    fail source.problem(file, entry.node.line, "this list already has an entry with this NAME")
   }
 }
 
@@ -48,4 +51,109 @@ fn Environment.set_assignments(
     route,
   )
   if @settings[id].shape is :section { @settings[id].shape = :assigned }
+}
+
+// A key such as `env[0]`, whose step at `index` is a position in the assignments at the path
+// `list`.
+data NumberedEntry { list: List<Step>, index: Size, position: Size }
+
+// As in any list, a number is first of all a name, and after a dot it makes no list by itself.
+// `is_begun` says that an earlier key has made the list, but hasn't been laid down yet.
+fn Environment.is_position(self, start: Id, list: [Step], step: Step, is_begun: Bool) -> Bool {
+  (id, rest) = @follow(start, list)
+  shape: Shape = if rest.is_empty() { @settings[id].shape } else { :implied }
+  is_name = rest.is_empty() and @existing_child(id, step.name) is not none
+  if step.is_entry {
+    not (is_name and shape is :section)
+  } else {
+    not is_name and (is_begun or shape is :assigned)
+  }
+}
+
+fn Environment.numbered_entry(
+  self,
+  start: Id,
+  member: Member,
+  steps: [Step],
+  begun: Set<List<Text>>,
+) -> NumberedEntry? {
+  if @rules.is_empty() or (member.node.body is :scalar(scalar) and scalar.origin is not none) {
+    return none
+  }
+
+  for index, step in steps {
+    position = step.position() else continue
+    list = @path_along(start, steps[..index])
+    if @rules.at(list) is some(:assignments)
+        and @is_position(start, steps[..index], step, begun.has(path.names(list))) {
+      return NumberedEntry { list, index, position }
+    }
+  }
+
+  none
+}
+
+// Returns the member that `env[0]: A=1` stands for, which is `env.A: 1`.
+fn NumberedEntry.split(self, steps: [Step], node: Node, file: Str) -> Member {
+  if @index < steps.size - 1 { fail not_single(file, node.line) }
+  member = split_entry(node, @position, file)
+  if @index == 0 { return member }
+  Member { ..member, key: "{path.format(steps[..@index])}.{member.key}" }
+}
+
+// Lays down the members that are left, with each numbered entry as the key that it stands for. By
+// now the entries around them have their names, which the rules' patterns go by.
+fn Environment.set_with_numbered_entries(
+  edit self,
+  id: Id,
+  members: [Member],
+  routes: [Route],
+  is_laid: [Bool],
+  file: Str,
+) {
+  var begun = Set<List<Text>>(), last = Map<(List<Text>, Size), Size>()
+  entries = List.filled_by(members.size, at => {
+    if is_laid[at] { return none }
+    entry = try @numbered_entry(id, members[at], path.of_key(members[at].key), begun)
+    if begun.add(path.names(entry.list)) { _ = @rules.of_list([entry.list]) }
+    last[(path.names(entry.list), entry.position)] = at
+    some(entry)
+  })
+
+  var left = List<Member>(), left_routes = List<Route>(), overridden = List<Member>()
+  for at, member in members {
+    if is_laid[at] { continue }
+    if entries[at] is some(entry) {
+      steps = path.of_key(member.key)
+      split = entry.split(steps, member.node, file)
+      overridden += member.losers.map(loser => entry.split(steps, loser, file))
+
+      // In a format with no ranks, the last value for a position wins.
+      if member.rank is none and last[(path.names(entry.list), entry.position)] != at {
+        overridden.push(split)
+        continue
+      }
+
+      @note_name(entry.list, split_entry(member.node, entry.position, file), file, routes[at])
+      left.push(split)
+    } else {
+      left.push(member)
+    }
+
+    left_routes.push(routes[at])
+  }
+
+  @set_members(id, left, left_routes, file, are_split: true)
+  for member in overridden {
+    line = Line { file, number: member.node.line }
+    @set_overridden(@locate(path.of_key(member.key), line, start: id), member.node, file)
+  }
+
+  for at, each in entries {
+    entry = each else continue
+    (list, rest) = @follow(id, path.of_key(members[at].key)[..entry.index])
+    if rest.is_empty() and @settings[list].added_at is not none {
+      @settings[list].shape = :assigned
+    }
+  }
 }

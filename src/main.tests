@@ -810,3 +810,16 @@ test "a NAME that one list repeats is refused" with scenarios {
       == refusal("s.yaml:4: this list already has an entry with this NAME")
   })
 }
+
+test "assignments may be written with repeated or numbered keys" with scenarios {
+  files = [
+    ("base.service", "[Service]\nEnvironment=MODE=live\n"),
+    ("s.service", "[Service]\nEnvironment=POOL=5\nEnvironment=CACHE=1GiB\n"),
+    ("p.properties", "Service.Environment[0]=CACHE=1024Mi\nService.Environment[1]=POOL=5\n"),
+    ("team.rules", "assignments Service.Environment\n"),
+  ]
+  with_files(files, () => {
+    expect run_command("-b base.service -s s.service -p p.properties -e team.rules")
+      == CommandResult { stdout: "3 same, 0 drifted\n" }
+  })
+}
