@@ -46,6 +46,17 @@ pub data Setting {
   removed_at: Line? = none,        // the line that last dropped its value
 }
 
+// Returns its value and its earlier ones, if they were split from entries such as `NAME=value`.
+pub fn Setting.split_values(self) -> List<Scalar> {
+  var found = List<Scalar>()
+  for each in @overridden {
+    if each.scalar.origin is not none { found.push(each.scalar) }
+  }
+
+  if @written is some(own) and own.scalar.origin is not none { found.push(own.scalar) }
+  found
+}
+
 // A list's entry that was given no name has its position for a key.
 pub fn Setting.is_keyed_by_position(self) -> Bool {
   @position is some(position) and @key.cut('#').0 == "{position}"

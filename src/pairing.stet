@@ -75,6 +75,8 @@ pub fn Pairing.removal(self, pair: PairId, side: Side) -> Line? {
   @drops.get((side.other(), try @pairs[pair].ids.on(side.other())))
 }
 
+pub fn Pairing.is_unordered(self, list: PairId) -> Bool { @kinds.get(list) is some(:unordered) }
+
 // Returns the pair and the sections and lists that it's inside, outermost first, without the root.
 pub fn Pairing.lineage(self, pair: PairId) -> List<PairId> {
   var lineage = List<PairId>(), at = pair

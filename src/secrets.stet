@@ -2,6 +2,7 @@
 import graph { Graph }
 import ./expectations { Rule }
 import ./pairing { PairId, Pairing }
+import ./path
 import ./redact { Redactor }
 import ./side { Side }
 import ./source
@@ -11,44 +12,99 @@ pub type Secrets { is_secret: List<Bool>, pub readonly redactor: Redactor }
 
 pub fn Secrets.has(self, pair: PairId) -> Bool { @is_secret[pair] }
 
-// A tag in one environment marks the setting in both, and all that's inside it.
-// Fails if a rule names a setting that doesn't exist, since a misspelling would print the secret.
-fn marked(pairing: Pairing, rules: [Rule]) -> List<Bool> {
-  marks = rules.filter(rule => rule.expectation is :secret)
-  names = List.filled_by(pairing.pairs.size, pair => pairing.names(pair))
-  var is_marked = List<Bool>(), is_used = List.filled(marks.size, false)
-  for pair in 0..pairing.pairs.size {
-    steps: List<read List<Text>> = pairing.lineage(pair).map(each => names[each])
-    var is_covered = Side.all.any(side => pairing.setting(pair, side)?.is_tagged_secret == true)
-      or (pairing.pairs[pair].parent is some(parent) and is_marked[parent])
-    for index, rule in marks {
-      if rule.pattern.covers_any(steps) {
-        is_used[index] = true
-        is_covered = true
-      }
-    }
+// The `secret` rules. `names` has all that each pair's last step goes by.
+type Marker {
+  pairing: read Pairing,
+  rules: List<Rule>,
+  is_used: List<Bool>,
+  names: List<List<Text>>,
+}
 
-    is_marked.push(is_covered)
+// Returns whether a rule covers the pair, or a child of it that goes by the names in `child`.
+fn Marker.covers(edit self, pair: PairId, child: List<Text>? = none) -> Bool {
+  var steps: List<read List<Text>> = @pairing.lineage(pair).map(each => @names[each])
+  if child is some(names) { steps.push(names) }
+  var is_covered = false
+  for index, rule in @rules {
+    if rule.pattern.covers_any(steps) {
+      @is_used[index] = true
+      is_covered = true
+    }
   }
 
-  for index, rule in marks {
-    if not is_used[index] and not rule.pattern.has_wildcard() {
+  is_covered
+}
+
+// An assignment is still found by the position that it had in any file's list.
+fn Marker.covers_as_entry(edit self, pair: PairId) -> Bool {
+  var is_covered = false
+  for side in Side.all {
+    for scalar in (@pairing.setting(pair, side) else continue).split_values() {
+      entry = scalar.origin else continue
+      list = @pairing.lineage(pair).reversed().get(path.of_key(entry.name).size) else continue
+      if @covers(list, ["{entry.position}"]) { is_covered = true }
+    }
+  }
+
+  is_covered
+}
+
+// `texts` are secret although the settings that used to have them aren't.
+data Marks { is_marked: List<Bool>, texts: List<Text> = [] }
+
+// A pattern finds a value that an unordered list used to have, as it does an entry that's been
+// removed. Whatever has its position now is another entry.
+fn Marker.mark_earlier_values(edit self, side: Side, edit marks: Marks) {
+  for earlier in @pairing.sides.on(side).alternatives {
+    list = @pairing.pairs[@pairing.pair_of(side, earlier.setting)].parent else continue
+    if @pairing.is_unordered(list) and @covers(list, [earlier.text, earlier.written]) {
+      marks.texts += [earlier.text, earlier.written]
+      for id in earlier.uses { marks.is_marked[@pairing.pair_of(side, id)] = true }
+    }
+  }
+}
+
+// A tag in one environment marks the setting in both, and all that's inside it.
+// Fails if a rule names a setting that doesn't exist, since a misspelling would print the secret.
+fn marked(pairing: Pairing, rules: [Rule]) -> Marks {
+  secret = rules.filter(rule => rule.expectation is :secret)
+  names = List.filled_by(pairing.pairs.size, pair => pairing.names(pair))
+  var marker = Marker { pairing, is_used: List.filled(secret.size, false), rules: secret, names }
+  var marks = Marks { is_marked: [] }
+  for pair in 0..pairing.pairs.size {
+    reasons = [
+      Side.all.any(side => pairing.setting(pair, side)?.is_tagged_secret == true),
+      pairing.pairs[pair].parent is some(parent) and marks.is_marked[parent],
+      marker.covers(pair),
+      marker.covers_as_entry(pair),
+    ]
+    marks.is_marked.push(reasons.has(true))
+  }
+
+  for side in Side.all { marker.mark_earlier_values(side, edit marks) }
+  for index, rule in marker.rules {
+    if not marker.is_used[index] and not rule.pattern.has_wildcard() {
       message = "this secret names no setting, so nothing is printed in case it's misspelled"
       fail source.Problem { line: rule.line, message }
     }
   }
 
-  is_marked
+  marks
 }
 
 // Links each pair to those that it refers to, or could have, in either environment. A repeated
-// key's values are the entries of a list, so a list is linked to its entries that have no names.
+// key's values are the entries of a list, so a list is linked to its entries that have no names,
+// and to its assignments.
 fn references(pairing: Pairing) -> Graph {
   var edges = List<(Int, Int)>()
   for side in Side.all {
     for pair in 0..pairing.pairs.size {
       is_unnamed = pairing.setting(pair, side)?.is_keyed_by_position() == true
-      if is_unnamed and pairing.pairs[pair].parent is some(list) { edges.push((list, pair)) }
+      if pairing.pairs[pair].parent is some(list)
+          and (is_unnamed or pairing.setting(list, side)?.shape is some(:assigned)) {
+        edges.push((list, pair))
+      }
+
       resolved = pairing.resolved(pair, side) else continue
       for _, id in resolved.uses { edges.push((pair, pairing.pair_of(side, id))) }
     }
@@ -81,9 +137,29 @@ fn secret_texts(pairing: Pairing, is_secret: [Bool], side: Side) -> List<Text> {
   texts
 }
 
+// Returns the value of each assignment whose whole `NAME=value` is one of these. The report would
+// print the two halves apart, where the redactor couldn't find them.
+fn split_secrets(pairing: Pairing, texts: [Text], side: Side) -> List<Text> {
+  secret = Set.of(texts.map(text => text.trim().text()))
+  var values = List<Text>()
+  for pair in 0..pairing.pairs.size {
+    for scalar in (pairing.setting(pair, side) else continue).split_values() {
+      if not secret.has("{(scalar.origin else continue).name}={scalar.text}".trim()) { continue }
+      values.push(scalar.text)
+      if pairing.resolved(pair, side) is some(own) and own.written == scalar.text {
+        values.push(own.value.text)
+      }
+    }
+  }
+
+  values
+}
+
 // What a secret is built from is secret too, or its parts would give it away.
 pub fn find(pairing: Pairing, rules: [Rule]) -> Secrets {
-  is_secret = references(pairing).descendants(marked(pairing, rules))
-  texts = Side.all.flat_map(side => secret_texts(pairing, is_secret, side))
-  Secrets { is_secret, redactor: Redactor(texts) }
+  marks = marked(pairing, rules)
+  is_secret = references(pairing).descendants(marks.is_marked)
+  texts = marks.texts + Side.all.flat_map(side => secret_texts(pairing, is_secret, side))
+  halves = Side.all.flat_map(side => split_secrets(pairing, texts, side))
+  Secrets { is_secret, redactor: Redactor(texts + halves) }
 }

@@ -293,3 +293,37 @@ test "a secret isn't shown as the name that pair-by gives an entry" {
   rule = each("secret s[*].id", "secret s[0].id", "secret s[hunter2]")
   expect not printed("", list, "", "pair-by s id;{rule}").contains("hunter2")
 }
+
+// In each of these, the environment with the `own` file prints hunter2 unless it's marked.
+table ListRoute            | base: Str           | own: Str                                        | mark: Str {
+  by_name                  | ""                  | "env: [A=1, PW=hunter2]"                        | "secret *pw*"
+  by_position              | "env: [PW=x1, A=1]" | "env: [A=1, PW=hunter2]"                        | "secret **.env[0]"
+  by_numbered_key          | ""                  | "env[3]: a.b=hunter2"                           | "secret env[3]"
+  bare                     | "env: [PW]"         | "PW: hunter2"                                   | "secret env.PW"
+  overridden               | "env: [PW=hunter2]" | "env: [PW=x1];x: hunter2"                       | "secret env.PW"
+  default                  | ""                  | `<<: {env: [PW=hunter2]};env: [A=1];x: hunter2` | "secret env.PW"
+  numbered_default         | ""                  | `<<: {"env[0]": PW=hunter2};env[0]: A=1;x: hunter2` | "secret env.PW"
+  referred_to              | `pw: ${env}`        | "env: [A=hunter2]"                              | "secret pw"
+  aliased                  | ""                  | "raw: &r [A=hunter2];env: *r"                   | "secret raw"
+  aliased_with_a_reference | "y: x1"             | `raw: &r ["A=hunter2-${y}"];env: *r`            | "secret raw"
+  dropped                  | "s: [hunter2]"      | "s: [a1];x: hunter2"                            | "secret s[hunt*]"
+  dropped_reference        | `s: ["k-${y}"]`     | "s: [a1];y: hunter2"                            | "secret s[k-*]"
+}
+
+test "a secret doesn't appear by any route through assignments or an unordered list" {
+  route = each(ListRoute.all)
+  (staging, production) = each((route.own, "s: []"), ("s: []", route.own))
+  rules = "assignments *nv;unordered s*"
+  expect printed(route.base, staging, production, rules).contains("hunter2")
+  expect not printed(route.base, staging, production, "{rules};{route.mark}").contains("hunter2")
+}
+
+test "a tag on an assignment, or on its list, marks the NAME in both environments" {
+  base = each("env: [!secret PW=x1]", "env: !secret [A=1]", "env[0]: !secret PW=x1")
+  expect not printed(base, "env: [B=1, PW=hunter2]", "", "assignments env").contains("hunter2")
+}
+
+test "a value that a secret one's position goes to is still shown" {
+  shown = printed("s: [hunter2]", "", "s: [public]", "unordered s;secret s[hunter2]")
+  expect shown.contains(`"public"`) and not shown.contains("hunter2")
+}
