@@ -156,6 +156,34 @@ test "under pair-by, the field does all that name does" (seed: u64) with scenari
   })
 }
 
+// Returns the file with the section db as a list of assignments, unless it removes one of them.
+fn with_assignments(text: Str) -> Text {
+  if text.contains("host: null") or text.contains("pool: null") { return text }
+  listed = text.replace("  host: ", "  - host=").replace("  pool: ", "  - pool=")
+  listed.replace(`=""`, "=")
+}
+
+test "a list of assignments does all that a section does" (seed: u64) with scenarios {
+  set_time_limit(120s)
+  with_files([], () => {
+    var rng = random.new(seed)
+    for _ in 0..10 {
+      world = worlds.draw(edit rng)
+      for (name, text) in world.texts() {
+        scenarios.write_file(
+          "./{name}",
+          if rng.below(3) == 0 { text } else { with_assignments(text) },
+        )
+      }
+
+      result = run_files(world, more_rules: "assignments d*")
+      var observed = model.observed(result.stdout, result.exit_code)
+      observed.items.retain(item => not item.contains("assignments"))
+      expect (observed, world.texts()) == (model.predict(world), world.texts())
+    }
+  })
+}
+
 test "--quiet leaves out the expected differences, and nothing else" (seed: u64) with scenarios {
   set_time_limit(120s)
   with_files([], () => {

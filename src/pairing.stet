@@ -106,7 +106,7 @@ pub fn Pairing.names(self, pair: PairId) -> List<Text> {
     entry = @sides.on(side).setting(id)
     names.push_unique(entry.key)
     if resolved_name(@sides.on(side), id, list_rules.field_of(kind)) is some(name) {
-      names.push_unique(name.text)
+      names.push_unique(name.value.text)
     }
 
     if value_as_name(@sides.on(side), id, kind) is some(own) {

@@ -195,3 +195,11 @@ test "a duration that a reference puts in a replaced value keeps its meaning" {
     "unordered s;replace s stg prod",
   ) == "t=1m/60s s[stg/1m]=stg/1m/prod/60s"
 }
+
+test "under pair-by, any entries that are left over pair by the references in their fields" {
+  (staging, production) =
+    (`x: a;s: [{id: b}, {id: "${x}"}]`, `x: b;s: [{id: "${x}"}, {id: "${x}"}]`)
+  expect listed("", staging, production, "pair-by s id") == `x=a/b s[b].id=b/b s[${x}].id=a/b`
+  expect listed("s[0].v: 1", `x: a;s[0].id: ${x}`, `x: b;s[0].id: ${x}`, "pair-by s id")
+    == `s[${x}].v=1/1 s[${x}].id=a/b x=a/b`
+}

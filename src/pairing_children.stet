@@ -5,10 +5,10 @@ fn is_list(side: Resolution, id: Id?) -> Bool {
   id is some(found) and side.setting(found).shape.is_list
 }
 
-fn resolved_name(side: Resolution, entry: Id, field: Field) -> read Value? {
+fn resolved_name(side: Resolution, entry: Id, field: Field) -> read Resolved? {
   var id = entry
   for key in field { id = try side.setting(id).children.get(key) }
-  (try side.resolved[id]).value
+  side.resolved[id]
 }
 
 // Returns an entry's value if that's what it goes by, as a single value in an unordered list does.
@@ -34,7 +34,7 @@ fn child_names(side: Resolution, parent: Setting, kind: Kind?) -> Map<Id, Text> 
   var names = Map<Id, Text>(), unnamed = Map<Id, Text>()
   for position in parent.entries.keys().sorted() {
     id = parent.entries[position]
-    name = value_as_name(side, id, kind)?.value.text else resolved_name(side, id, field)?.text
+    name = (value_as_name(side, id, kind) else resolved_name(side, id, field))?.value.text
     if name is none and side.setting(id).is_keyed_by_position() {
       unnamed[id] = "{position - names.size}"
     } else {
@@ -45,7 +45,7 @@ fn child_names(side: Resolution, parent: Setting, kind: Kind?) -> Map<Id, Text> 
   for key, id in parent.children {
     if names.has(id) or unnamed.has(id) { continue }
     names[id] = if parent.shape.is_list {
-      resolved_name(side, id, field)?.text else key
+      resolved_name(side, id, field)?.value.text else key
     } else {
       value_as_name(side, id, kind)?.value.text else key
     }
@@ -55,9 +55,18 @@ fn child_names(side: Resolution, parent: Setting, kind: Kind?) -> Map<Id, Text> 
   names
 }
 
-// A child of a setting, with the key that its file gave it. If it goes by its value, that's the
-// value as it was written. Such a child never pairs with one that doesn't.
-data Child { id: Id, name: Text, key: Text, is_value: Bool }
+// Returns the setting that names an entry under `pair-by`.
+fn field_as_name(side: Resolution, id: Id, kind: Kind?) -> read Resolved? {
+  some(:pair_by(field)) = kind else return none
+  if is_list(side, side.setting(id).parent) { resolved_name(side, id, field) } else { none }
+}
+
+// A child of a setting, with the key that its file gave it. Under a rule, `written` has the
+// references in its value or its field. One that goes by its value never pairs with one that
+// doesn't.
+data Child { id: Id, name: Text, key: Text, written: Text? = none, is_value: Bool = false }
+
+fn Child.as_written(self) -> Text { @written else @key }
 
 // Those that exist go by their names. Those that were removed, or only referred to, go by their
 // keys.
@@ -73,10 +82,18 @@ fn children_of(side: Resolution, parent: Id?, kind: Kind?) -> Children {
       children.absent[child.key] = id
     } else if value_as_name(side, id, kind) is some(own) {
       unique = environment.unused_name(edit values, name)
-      children.present.push(Child { id, name: unique, key: own.written, is_value: true })
+      children.present.push(Child {
+        id,
+        name: unique,
+        key: child.key,
+        written: own.written,
+        is_value: true,
+      })
     } else {
       unique = environment.unused_name(edit names, name)
-      children.present.push(Child { id, name: unique, key: child.key, is_value: false })
+      field = field_as_name(side, id, kind)?.written
+      written: Text? = if field?.contains(`${`) == true { field } else { none }
+      children.present.push(Child { id, name: unique, key: child.key, written })
     }
   }
 
@@ -126,9 +143,11 @@ fn Matches.pair_by_value(edit self) {
 
 // `${env}-orders` is one queue, whatever `env` is.
 fn Matches.pair_by_references(edit self) {
-  left = both(side => @left_over(side, child => child.key.contains(`${`)))
-  spare = left.production.group_by(child => (child.is_value, copy child.key))
-  for (is_value, key), repeats in left.staging.group_by(child => (child.is_value, copy child.key)) {
+  left = both(side => @left_over(side, child => child.as_written().contains(`${`)))
+  spare = left.production.group_by(child => (child.is_value, child.as_written()))
+  for (is_value, key), repeats in left.staging.group_by(
+    child => (child.is_value, child.as_written())
+  ) {
     others = spare.get((is_value, key)) else continue
     var used = Map<Text, Int>()
     for at, child in repeats {
@@ -145,9 +164,7 @@ data Named { child: Child, name: Value }
 fn Matches.named_left_overs(self, side: Side, kind: Kind) -> List<Named> {
   named = @left_over(side, _ => true).filter_map(child => {
     if child.is_value { return Named { child, name: @value_of(side, child) } }
-    :pair_by(field) = kind else return none
-    if not is_list(@sides.on(side), @sides.on(side).setting(child.id).parent) { return none }
-    Named { child, name: try resolved_name(@sides.on(side), child.id, field) }
+    Named { child, name: (try field_as_name(@sides.on(side), child.id, kind)).value }
   })
 
   named.sorted_by(each => each.name.text)
@@ -182,7 +199,7 @@ fn take_remains(edit absent: Map<Text, Id>, child: Child) -> Id? {
 fn Matches.drops(self, side: Side, take dropped: environment.Dropped) -> Map<Id, Line> {
   var found = Map<Id, Line>()
   for child in @left_over(side, child => child.is_value) {
-    if edit dropped.get(child.key) is some(lines) and lines.pop() is some(line) {
+    if edit dropped.get(child.as_written()) is some(lines) and lines.pop() is some(line) {
       found[child.id] = line
     }
   }
