@@ -1,15 +1,16 @@
 // Makes text from the input files safe to print.
 import codec
 import ./copies { Finder }
+import ./exact { Texts }
 import ./path { separators }
 
 pub const hidden = "<hidden>"
 
 pub type Redactor {
-  secrets: List<Text>,
-  finder: Finder,         // of all those
-  encodable: List<Text>,  // those that a URL might spell in another way
-  paths: List<Text>,      // those that a key in the report might, with dots between their steps
+  secrets: Texts,
+  finder: Finder,    // of all those
+  encodable: Texts,  // those that a URL might spell in another way
+  paths: Texts,      // those that a key in the report might, with dots between their steps
 }
 
 const line_ends = ascii_set("\r\n")
@@ -37,11 +38,11 @@ fn in_base64(secrets: [Text]) -> List<Text> {
 // a line at a time, since a copy may be indented, as it would be written in a URL, and in base64.
 pub fn Redactor.new(secrets: [Text]) -> Redactor {
   claim every secret in secrets {
-    secret.trim().is_empty() or result.secrets.has(secret.trim().text())
+    secret.trim().is_empty() or result.secrets.all.has(secret.trim().text())
   }
 
   claim every secret in secrets {
-    codec.base64(secret).is_empty() or result.secrets.has(codec.base64(secret))
+    codec.base64(secret).is_empty() or result.secrets.all.has(codec.base64(secret))
   }
 
   trimmed = secrets.map(secret => secret.trim().text()).filter(secret => not secret.is_empty())
@@ -52,21 +53,9 @@ pub fn Redactor.new(secrets: [Text]) -> Redactor {
   all = Set.of(pieces + in_urls + in_base64(secrets) + in_base64(trimmed)).keys()
   Redactor {
     finder: Finder(all),
-    secrets: all,
-    encodable: Set.of(encodable).keys(),
-    paths: Set.of(encodable.filter_map(secret => as_path(secret))).keys(),
-  }
-}
-
-// Passes on the start and the end of each copy of a secret. Copies may overlap.
-fn for_each_copy(secrets: [Text], bytes: [u8], visit: fn(Int, Int)) {
-  for secret in secrets {
-    var from = 0
-    while bytes[from..].find_bytes(secret) is some(offset) {
-      start = from + offset
-      visit(start, start + secret.size)
-      from = start + 1
-    }
+    secrets: Texts(all),
+    encodable: Texts(encodable),
+    paths: Texts(encodable.filter_map(secret => as_path(secret))),
   }
 }
 
@@ -113,8 +102,8 @@ fn as_path(secret: Str) -> Text? {
 }
 
 // Sets the flag of each byte of the original that's part of one of these.
-fn Decoded.mark(self, secrets: [Text], edit is_secret: [Bool]) {
-  for_each_copy(secrets, @bytes, (start, end) => {
+fn Decoded.mark(self, secrets: Texts, edit is_secret: [Bool]) {
+  secrets.for_each_copy(@bytes, (start, end) => {
     for at in @starts[start]..@starts[end] { is_secret[at] = true }
   })
 }
@@ -180,11 +169,11 @@ fn Redactor.masked(self, text: Str) -> Text {
 
 // Returns the text with each secret in it replaced, and its control characters escaped.
 pub fn Redactor.show(self, text: Str) -> Text {
-  claim result == hidden or every secret in @secrets { not result.contains(secret) }
+  claim result == hidden or every secret in @secrets.all { not result.contains(secret) }
 
   // An escape or the marker could itself complete a secret.
   shown = @masked(text)
-  has_secret = @secrets.any(secret => shown.contains(secret)) or @finder.has_copy_in(shown)
+  has_secret = @secrets.has_copy_in(shown) or @finder.has_copy_in(shown)
   if has_secret { hidden } else { shown }
 }
 

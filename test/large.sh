@@ -65,3 +65,44 @@ expect_summary "$n same, 0 drifted" -s repeats.ini -p keys.properties
 { echo 'd: &d {db.pool: none}'; echo 's:'; sed 's/.*/- {<<: *d, db: {pool: &}}/' positions; } > merges.yaml
 { echo 'd.db.pool=none'; sed 's/.*/s[&].db.pool=&/' positions; } > keys.properties
 expect_summary "$((n + 1)) same, 0 drifted" -s merges.yaml -p keys.properties
+
+# Entries that go by another key, in opposite orders, and then with every name replaced.
+sort -rn positions > backward
+{ echo 's:'; sed 's/.*/- {path: stg-&, name: x}/' positions; } > routes.yaml
+awk '{ printf "s[%d].name=x\ns[%d].path=stg-%d\n", NR - 1, NR - 1, $1 }' backward > routes.properties
+echo 'pair-by s path' > routes.rules
+expect_summary "$((2 * n)) same, 0 drifted" -b routes.yaml -s routes.yaml -p routes.yaml -e routes.rules
+expect_summary "$((2 * n)) same, 0 drifted" -s routes.yaml -p routes.properties -e routes.rules
+sed 's/stg/prod/' routes.properties > replaced.properties
+echo 'replace s[*].path stg prod' >> routes.rules
+expect_summary "$n same, $n expected, 0 drifted" -s routes.yaml -p replaced.properties -e routes.rules
+
+# Unordered values that pair in each way, or not at all. Production's list replaces staging's.
+printf 'unordered s\nmust-differ env\nreplace s stg prod\n' > values.rules
+expect_values() {
+  { echo 'env=a'; echo 't=1m'; sed "s,.*,s=$2," positions; } > values.ini
+  { echo 'env: b'; echo 't: 60s'; echo 's:'; sed "s,.*,- $3," backward; } > values.yaml
+  expect_summary "$1" -b values.ini -p values.yaml -e values.rules
+}
+expect_values "$((n + 1)) same, 1 expected, 0 drifted" 'one' 'one'
+expect_values "$((n + 1)) same, 1 expected, 0 drifted" '&s' 'PT&S'
+expect_values "$((n + 1)) same, 1 expected, 0 drifted" '${t}/&/${t}' '${t}/&/${t}'
+expect_values "1 same, $((n + 1)) expected, 0 drifted" '${env}-&' '${env}-&'
+expect_values "1 same, $((n + 1)) expected, 0 drifted" 'stg-&' 'prod-&'
+expect_values "1 same, 1 expected, $((2 * n)) drifted" '${t}/a&/${t}' '${t}/b&/${t}'
+
+# Assignments with dashes, repeated keys and numbered keys.
+{ echo 'env:'; sed 's/.*/- K&=hunter&/' positions; } > env.yaml
+sed 's/.*/env=K&=hunter&/' backward > env.ini
+sed 's/.*/env[&]=K&=hunter&/' backward > env.properties
+echo 'assignments env' > env.rules
+expect_summary "$n same, 0 drifted" -s env.yaml -p env.ini -p env.properties -e env.rules
+
+# A list that's all secrets, and all drift.
+{ echo 'env:'; sed 's/.*/- hunter-&.key/' positions; } > keys.yaml
+printf 'unordered env\nsecret env\n' > keys.rules
+expect_summary "$n drifted" -s keys.yaml -e keys.rules
+if grep -q hunter out; then echo "a secret was printed as a name"; exit 1; fi
+echo 'secret env' >> env.rules
+expect_summary "$n drifted" -s env.yaml -e env.rules
+if grep -q hunter out; then echo "an assignment's secret was printed"; exit 1; fi
