@@ -91,6 +91,8 @@ List rules (`pair-by`, `unordered` and `assignments`)
   `60s` isn't `1m`.
 - In an `unordered` list, a value that a key added by name, as `level[db]=warn` does, keeps that
   name. Sections and lists with no names are numbered without counting the single values.
+- Under a pattern such as `**`, which names both, `hosts[0]` is a value of `hosts` and not a list of
+  one.
 - Each environment numbers its own repeats, in the order of their positions.
 - `replace` rules pair what's left in the order that they're written. If one turns two of staging's
   entries into the same thing, the one whose text sorts first gets the partner.
@@ -103,16 +105,16 @@ List rules (`pair-by`, `unordered` and `assignments`)
 - An assignment that's overridden is still refused if it's malformed.
 
 Tracing
-- A line in a file that both stacks have is blamed only if no line of either's own explains it. Files
-  go by their names on the command line, so `a.yaml` and `./a.yaml` count as two.
-- A value that both environments take from the same YAML alias is listed under the anchors, but needs
-  a rule of its own. The values in an aliased section are always listed where they're written.
+- A line in a file that both stacks have is blamed only if no line of either's own explains it.
+  Files go by their names on the command line, so `a.yaml` and `./a.yaml` count as two.
+- A value that both environments take from the same YAML alias is listed under the anchors, but
+  needs a rule of its own. The values in an aliased section are always listed where they're written.
 - A surprise with several causes is listed under each, and counted once.
 
 Secrets
 - A setting that's secret in one environment is secret in both. Its overridden values and its
   fallbacks, used or not, are secret too, as is what they're built from. If that's a list, so are
-  its entries that have no names.
+  its entries that have no names, or its assignments.
 - Unlike other patterns, a `secret` one ignores case, and also finds a list's entry by its position
   or by its name in either environment, as written or resolved. That includes an assignment by its
   position in any file's list, and a value that an `unordered` list used to have.

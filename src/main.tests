@@ -851,3 +851,45 @@ test "assignments may be written with repeated or numbered keys" with scenarios 
       == CommandResult { stdout: "3 same, 0 drifted\n" }
   })
 }
+
+test "the README's example of the rules about lists" with scenarios {
+  staging = """
+    routes:
+      - \{path: /api, timeout: 60s}
+      - \{path: /static, timeout: 5s}
+    origins:
+      - https://staging.example
+      - https://cdn.example
+    environment:
+      - DB_PASSWORD=hunter2
+    """
+  production = """
+    routes:
+      - \{path: /static, timeout: 5s}
+      - \{path: /api, timeout: 1m}
+    origins:
+      - https://cdn.example
+      - https://prod.example
+    environment:
+      DB_PASSWORD: swordfish
+    """
+  rules = """
+    pair-by      routes path
+    unordered    origins
+    assignments  environment
+    replace      origins staging prod
+    secret       *password*
+    """
+  with_files([("s.yaml", staging), ("p.yaml", production), ("rules", rules)], () => {
+    expect run_command("-s s.yaml -p p.yaml -e rules -q").stdout == """
+      Drift
+        s.yaml:8 and p.yaml:8
+          environment.DB_PASSWORD
+            staging     <hidden> (s.yaml:8)
+            production  <hidden> (p.yaml:8)
+
+      5 same, 1 expected, 1 drifted
+
+      """
+  })
+}
