@@ -11,7 +11,7 @@ pub data Scalar {
   text: Text,
   is_quoted: Bool = false,
   anchor: Anchor? = none,
-  origin: Entry? = none,
+  origin: Frozen<Entry>? = none,
 }
 
 pub type Body = null | scalar(Scalar) | section(List<Member>) | list(List<Node>)

@@ -288,6 +288,7 @@ fn Environment.set_entries(
 // A key only names an entry if it sets the field that its list goes by.
 fn Environment.fits(self, start: Id, key: Assignment) -> Bool {
   naming = key.naming else return true
+  if @rules.is_empty() { return true }
   naming.field == list_rules.field_of(@rule_at(start, key.steps[..naming.index]))
 }
 
@@ -311,7 +312,7 @@ fn Environment.set_members(
   are_split: Bool = false,
 ) {
   has_lost = routes.map(route => @ledger.has_lost(route))
-  fields = @rules.fields()
+  fields = @rules.fields
   var tried: TriedKeys = Map(), is_laid = List.filled(members.size, false)
   for each in assignment.in_laying_order(members, has_lost, fields) {
     if is_laid[each.at] or not @fits(id, each) { continue }
@@ -413,7 +414,7 @@ fn Environment.set_overridden(edit self, id: Id, node: Node, file: Str) {
     settings: [Setting { depth: @settings[id].depth }],
     lists: @lists,
     rules: @rules,
-    root_path: @path_of(id),
+    root_path: if @rules.is_empty() { [] } else { @path_of(id) },
   }
 
   lost.set(root, node, file, Route())

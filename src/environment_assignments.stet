@@ -16,7 +16,7 @@ fn split_entry(entry: Node, position: Size, file: Str) -> Member {
   }
 
   text = if given is some(value) { value.text() } else { "$\{{name}}" }
-  origin = document.Entry { name, position }
+  origin = Frozen.of(document.Entry { name, position })
   Member { key: name, node: Node { ..entry, body: :scalar(Scalar { ..scalar, text, origin }) } }
 }
 

@@ -11,15 +11,19 @@ pub type Kind = pair_by(Field) | unordered | assignments
 
 pub const usual_field: Field = ["name"]
 
-pub fn field_of(kind: Kind?) -> Field {
+pub fn field_of(kind: Kind?) -> read Field {
   if kind is some(:pair_by(field)) { field } else { usual_field }
 }
 
-pub type ListRules { rules: List<Rule> }
+// `fields` has each one that names the entries of some list.
+pub type ListRules { rules: List<Rule>, pub readonly fields: Frozen<List<Field>> }
 
 // Keeps those of the team's rules that are about lists.
 pub fn ListRules.new(rules: [Rule] = []) -> ListRules {
-  ListRules { rules: rules.filter(rule => rule.expectation is :list(_)) }
+  kept = rules.filter(rule => rule.expectation is :list(_))
+  var fields: List<Field> = [usual_field]
+  for rule in kept { fields.push_unique(field_of(kind_of(rule))) }
+  ListRules { rules: kept, fields: Frozen.of(fields) }
 }
 
 pub fn ListRules.is_empty(self) -> Bool { @rules.is_empty() }
@@ -27,13 +31,6 @@ pub fn ListRules.is_empty(self) -> Bool { @rules.is_empty() }
 fn kind_of(rule: Rule) -> Kind {
   :list(kind) = rule.expectation else panic("it's a rule about lists")
   kind
-}
-
-// Returns each field that names the entries of some list.
-pub fn ListRules.fields(self) -> List<Field> {
-  var fields: List<Field> = [usual_field]
-  for rule in @rules { fields.push_unique(field_of(kind_of(rule))) }
-  fields
 }
 
 // Returns what the first rule that names this path would ask of a list there.

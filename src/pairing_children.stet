@@ -118,7 +118,7 @@ fn Matches.left_over(self, side: Side, wanted: fn(Child) -> Bool) -> List<Child>
 }
 
 fn Matches.pair_by_name(edit self) {
-  var named = Map<Text, Id>()
+  var named = Map<Str, Id>()
   for child in @present.production {
     if not child.is_value { named[child.name] = child.id }
   }
@@ -235,7 +235,7 @@ fn Pairing.match_children(edit self, parent: PairId, rules: [Rule]) -> List<(Tex
   }
 
   matches.pair_by_name()
-  matches.pair_by_value()
+  if kind is some(:unordered) { matches.pair_by_value() }
   matches.pair_by_references()
   if kind is some(found) {
     for rule in rules { matches.pair_by_replacing(rule, @steps(parent), found) }
