@@ -1,7 +1,9 @@
 # Notes
 
 ## Open questions
-None.
+- Should a `not-secret` rule count a fallback as a single value? Where no file sets `TOKEN_TTL`,
+  `not-secret TOKEN_TTL` is listed as matching no setting, so the `30m` in `${TOKEN_TTL:-30m}` stays
+  hidden. It's only shown if the rule names some value too, as `**.TOKEN_TTL` may.
 
 ## Rules that must always hold
 1. Values that resolve to the same thing are never reported as drift.
@@ -15,6 +17,7 @@ None.
    a surprise, so long as each entry has a name or value of its own, and nothing picks an entry by
    position.
 7. No entry of a list is left out or paired twice.
+8. A `not-secret` rule never changes what counts as a surprise, or the line that one is traced to.
 
 ## Other rules
 Files
@@ -132,3 +135,14 @@ Secrets
   has them too, all the rest of that value may be hidden.
 - Each line of a secret is also hidden by itself, if it has at least four letters or digits.
 - The keys inside a secret section are shown. Errors give a file and a line, and never quote it.
+
+`not-secret`
+- It only undoes what a `secret` rule with a wildcard does to the value that it names. A value stays
+  secret under a tag or a rule with no wildcard, on it or around it, or if a secret is built from it.
+  A secret's text is still hidden inside it.
+- It frees the setting's overridden values and fallbacks too, even if the setting is now unset, but
+  not if it's a section or a list. A rule that's listed as matching no setting frees nothing.
+- In an `unordered` list, it finds an earlier value by that value's own text, and not by the entry
+  that took its position.
+- Where a key has both a value and keys inside it, as `log.com` may, it frees only the value.
+- A `secret` rule whose values are all freed isn't listed as matching no setting.
