@@ -204,6 +204,8 @@ fn rules_on(pairing: Pairing, pair: PairId, rules: [Rule]) -> List<Rule> {
     result.has(rule)
       == if rule.expectation is :list(_) {
         covers_as_written(rule, pairing, pair)
+      } else if rule.expectation is :not_secret {
+        rule.pattern.names(pairing.steps(pair))
       } else {
         rule.pattern.covers(pairing.steps(pair))
       }
@@ -215,6 +217,8 @@ fn rules_on(pairing: Pairing, pair: PairId, rules: [Rule]) -> List<Rule> {
   rules.filter(rule => {
     if rule.expectation is :list(_) {
       covers_as_written(rule, pairing, pair)
+    } else if rule.expectation is :not_secret {
+      rule.pattern.names(steps)
     } else {
       rule.pattern.covers(steps)
     }
@@ -249,7 +253,10 @@ pub fn compare(pairing: Pairing, rules: [Rule]) -> Comparison {
   }
 
   // If the team expects no differences, any one of them is a surprise, and nothing else is.
-  spec expects_nothing = every rule in rules { rule.expectation is :secret | :list(_) }
+  spec expects_nothing = every rule in rules {
+    rule.expectation is :secret | :not_secret | :list(_)
+  }
+
   claim if expects_nothing {
     result.has_surprises() == any pair in 0..pairing.pairs.size {
       meaning.differs(resolved_values(pairing, pair)) or not is_complete(pairing, pair)
@@ -298,7 +305,7 @@ pub fn compare(pairing: Pairing, rules: [Rule]) -> Comparison {
 
     // These two steps keep the proof quick.
     prove if expects_nothing {
-      every rule in covering { rule.expectation is :secret | :list(_) }
+      every rule in covering { rule.expectation is :secret | :not_secret | :list(_) }
     }
 
     prove if expects_nothing { not finding.follows and not finding.is_accounted_for }

@@ -176,3 +176,15 @@ test "an alias of a value is traced as a reference to it is" {
     }
   }
 }
+
+test "a not-secret rule that names no single value is unused, and no surprise" {
+  pairing = stacks.paired("db: \{ttl: 1, gone: null, none: []};s: [\{name: a}]", "", "")
+  for wanted in ["db.ttl", "db.*", "**.ttl", "db.**", "s[a].name"] {
+    expect (wanted, compared(pairing, "not-secret {wanted}").unused_rules.size) == (wanted, 0)
+  }
+
+  for wanted in ["db", "*", "*ttl*", "db.TTL", "db.gone", "db.none", "s[a]", "s[0].name"] {
+    result = compared(pairing, "not-secret {wanted}")
+    expect (wanted, result.unused_rules.size, result.has_surprises()) == (wanted, 1, false)
+  }
+}

@@ -17,6 +17,7 @@ pub type Expectation =
   | only_in(Side)
   | ignore
   | secret
+  | not_secret             // Secret rules that have a wildcard pass over the value.
   | list(list_rules.Kind)  // How the list's entries are told apart.
 
 pub data Rule { pattern: Pattern, expectation: Expectation, line: Line, written: Text }
@@ -26,7 +27,7 @@ pub data Rule { pattern: Pattern, expectation: Expectation, line: Line, written:
 pub fn Expectation.is_demand(self) -> Bool {
   match self {
     :must_differ | :same | :scale(_) | :replace(_, _) => true
-    :may_differ | :only_in(_) | :ignore | :secret | :list(_) => false
+    :may_differ | :only_in(_) | :ignore | :secret | :not_secret | :list(_) => false
   }
 }
 
@@ -63,6 +64,7 @@ fn parse_expectation(keyword: Str, arguments: [Text]) -> Expectation? {
     ("only-in-production", []) => :only_in(:production)
     ("ignore", []) => :ignore
     ("secret", []) => :secret
+    ("not-secret", []) => :not_secret
     ("pair-by", [field]) if not field.is_empty() => :list(:pair_by(path.names(path.of_key(field))))
     ("unordered", []) => :list(:unordered)
     ("assignments", []) => :list(:assignments)
@@ -76,7 +78,7 @@ fn usage(keyword: Str) -> Text {
     "replace" => "expected replace PATTERN FROM TO"
     "pair-by" => "expected pair-by PATTERN FIELD"
     else => "expected one pattern after may-differ, must-differ, same, only-in-staging, "
-      + "only-in-production, ignore, secret, unordered or assignments"
+      + "only-in-production, ignore, secret, not-secret, unordered or assignments"
   }
 }
 

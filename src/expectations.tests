@@ -15,6 +15,7 @@ test "every kind of rule is read, past comments and blank lines" {
     pair-by j k.l
     unordered m
     assignments n
+    not-secret o
     """
   rules = parse("f", text)
   three = quantity.parse_factor("3") else panic("it's a factor")
@@ -30,6 +31,7 @@ test "every kind of rule is read, past comments and blank lines" {
     :list(:pair_by(["k", "l"])),
     :list(:unordered),
     :list(:assignments),
+    :not_secret,
   ]
   expect rules[0].line.number == 2 and rules[0].written == "may-differ a"
 }
@@ -49,12 +51,15 @@ test "a malformed rule is refused, with its line" {
     "pair-by a",
     "pair-by a b c",
     `pair-by a ""`,
+    "not-secret",
+    "not-secret a b",
   )
   expect parse("f", "same a\n{bad}") fails source.Problem { line: Line { number: 2, .. }, .. }
 }
 
 test "only a secret's lone wildcard reaches below the top" {
-  rule = each("may-differ", "must-differ", "same", "only-in-staging", "ignore", "secret")
+  rule =
+    each("may-differ", "must-differ", "same", "only-in-staging", "ignore", "secret", "not-secret")
   chosen = parse("f", "{rule} *word*")[0].pattern
   expect chosen.covers(path.of_key("password"))
   expect chosen.covers(path.of_key("db.password")) == (rule == "secret")

@@ -893,3 +893,51 @@ test "the README's example of the rules about lists" with scenarios {
       """
   })
 }
+
+test "a not-secret rule that names no single value is listed, and shows nothing" with scenarios {
+  files = [
+    ("s.yaml", "password_policy:\n  history: five\n"),
+    ("p.yaml", "password_policy:\n  history: nine\n  max_age: 90d\n"),
+    (
+      "team.rules",
+      """
+        secret *password*
+        may-differ password_policy.history
+        only-in-production password_policy.max_age
+        not-secret password_policy
+        not-secret *history*
+        not-secret password_policy.MAX_AGE
+        """,
+    ),
+  ]
+  with_files(files, () => {
+    expect run_command("-s s.yaml -p p.yaml -e team.rules") == CommandResult {
+      exit_code: 0,
+      stdout: """
+        Rules that match no setting
+          not-secret password_policy (team.rules:4)
+          not-secret *history* (team.rules:5)
+          not-secret password_policy.MAX_AGE (team.rules:6)
+
+        Expected differences
+          password_policy.history: <hidden> -> <hidden> (team.rules:2)
+          password_policy.max_age: not set -> <hidden> (team.rules:3)
+
+        2 expected, 0 drifted
+
+        """,
+    }
+  })
+}
+
+test "a not-secret rule with two patterns is refused" with scenarios {
+  files = [
+    ("s.env", "TOKEN_TTL=30m\n"),
+    ("p.env", "TOKEN_TTL=30d\n"),
+    ("team.rules", "secret *token*\nnot-secret TOKEN_TTL TOKEN_RETRIES\n"),
+  ]
+  with_files(files, () => {
+    result = run_command("-s s.env -p p.env -e team.rules")
+    expect result.exit_code == 2 and result.stdout == "" and result.stderr.contains("team.rules:2")
+  })
+}

@@ -55,7 +55,7 @@ pub spec fn permits(rule: Expectation, values: Values) -> Bool {
     :replace(from, to) => has_text_to_replace(values, from) and is_replaced(values, from, to)
     :only_in(side) => is_only_in(side, values)
     :ignore => true
-    :same | :secret | :list(_) => false
+    :same | :secret | :not_secret | :list(_) => false
   }
 }
 
@@ -66,6 +66,6 @@ pub spec fn is_broken(rule: Expectation, values: Values) -> Bool {
     :scale(factor) => is_in_both(values) and not is_scaled(values, factor)
     :replace(from, to) => has_text_to_replace(values, from) and not is_replaced(values, from, to)
     :only_in(side) => is_in_both(values) or (is_one_sided(values) and not is_only_in(side, values))
-    :may_differ | :ignore | :secret | :list(_) => false
+    :may_differ | :ignore | :secret | :not_secret | :list(_) => false
   }
 }

@@ -44,7 +44,8 @@ fn stance_on_one_side(expectation: Expectation, values: Values) -> Stance {
     :only_in(side) => allows_if(values.on(side) is not none)
     :ignore => :allows
     :same => :forbids
-    :may_differ | :must_differ | :scale(_) | :replace(_, _) | :secret | :list(_) => :silent
+    :may_differ | :must_differ | :scale(_) | :replace(_, _) | :secret | :not_secret | :list(_) =>
+      :silent
   }
 }
 
@@ -63,7 +64,7 @@ pub fn stance(expectation: Expectation, values: Values) -> Stance {
     :replace(from, _) if not staging.text.contains(from) => :silent
     :replace(from, to) => allows_if(staging.replaced(from, to).is_same_in_text(production))
     :only_in(_) => :forbids
-    :secret | :list(_) => :silent
+    :secret | :not_secret | :list(_) => :silent
   }
 }
 
@@ -75,7 +76,7 @@ pub fn judge(
   is_complete: Bool,
   follows: Bool,
 ) -> Verdict {
-  spec expects_nothing = every each in expectations { each is :secret | :list(_) }
+  spec expects_nothing = every each in expectations { each is :secret | :not_secret | :list(_) }
 
   // Values that are the same are never drift, and with no expectations they're no surprise.
   claim if values.staging is some(a) and values.production is some(b) and a.is_same(b) {

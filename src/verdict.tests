@@ -66,3 +66,9 @@ test "an unresolved reference is a surprise unless it's ignored" {
   expect verdict("a", each("a", "b"), "may-differ x", is_complete: false) == :unresolved
   expect verdict("a", "a", "ignore x", is_complete: false) == :same
 }
+
+test "not-secret allows no difference, and forbids none" {
+  expect verdict("a", "a", "not-secret x") == :same
+  expect verdict("a", each("b", "-"), "not-secret x") == :drift
+  expect verdict("a", "b", "not-secret x;may-differ x") == :expected
+}
