@@ -1,5 +1,6 @@
 // Works out which values are secret.
 import graph { Graph }
+import ./exemptions { Exemptions }
 import ./expectations { Rule }
 import ./pairing { PairId, Pairing }
 import ./path
@@ -12,41 +13,63 @@ pub type Secrets { is_secret: List<Bool>, pub readonly redactor: Redactor }
 
 pub fn Secrets.has(self, pair: PairId) -> Bool { @is_secret[pair] }
 
-// The `secret` rules. `names` has all that each pair's last step goes by.
+// A mark is `wide` if only rules with a wildcard make it, and then `not-secret` can undo it.
+type Mark = unmarked | wide | firm
+
+fn Mark.join(self, other: Mark) -> Mark {
+  if self is :firm or other is :unmarked { self } else { other }
+}
+
+fn Mark.hides(self, is_exempt: Bool) -> Bool { self is :firm or (self is :wide and not is_exempt) }
+
+// The `secret` rules, and the mark that each makes. `names` has all that each pair's last step
+// goes by.
 type Marker {
   pairing: read Pairing,
   rules: List<Rule>,
+  marks: List<Mark>,
   is_used: List<Bool>,
   names: List<List<Text>>,
 }
 
-// Returns whether a rule covers the pair, or a child of it that goes by the names in `child`.
-fn Marker.covers(edit self, pair: PairId, child: List<Text>? = none) -> Bool {
+fn Marker.new(pairing: Pairing, rules: [Rule]) -> Marker {
+  secret = rules.filter(rule => rule.expectation is :secret)
+  Marker {
+    pairing,
+    marks: secret.map(rule => if rule.pattern.has_wildcard() { Mark.wide } else { :firm }),
+    is_used: List.filled(secret.size, false),
+    rules: secret,
+    names: List.filled_by(pairing.pairs.size, pair => pairing.names(pair)),
+  }
+}
+
+// Returns the mark of the rules that cover the pair, or a child of it with the names in `child`.
+fn Marker.by_path(edit self, pair: PairId, child: List<Text>? = none) -> Mark {
   var steps: List<read List<Text>> = @pairing.lineage(pair).map(each => @names[each])
   if child is some(names) { steps.push(names) }
-  var is_covered = false
+  var mark = Mark.unmarked
   for index, rule in @rules {
     if rule.pattern.covers_any(steps) {
       @is_used[index] = true
-      is_covered = true
+      mark = mark.join(@marks[index])
     }
   }
 
-  is_covered
+  mark
 }
 
 // An assignment is still found by the position that it had in any file's list.
-fn Marker.covers_as_entry(edit self, pair: PairId) -> Bool {
-  var is_covered = false
+fn Marker.by_position(edit self, pair: PairId) -> Mark {
+  var mark = Mark.unmarked
   for side in Side.all {
     for scalar in (@pairing.setting(pair, side) else continue).split_values() {
       entry = scalar.origin else continue
       list = @pairing.lineage(pair).reversed().get(path.of_key(entry.name).size) else continue
-      if @covers(list, ["{entry.position}"]) { is_covered = true }
+      mark = mark.join(@by_path(list, ["{entry.position}"]))
     }
   }
 
-  is_covered
+  mark
 }
 
 // `texts` are secret although the settings that used to have them aren't.
@@ -57,7 +80,8 @@ data Marks { is_marked: List<Bool>, texts: List<Text> = [] }
 fn Marker.mark_earlier_values(edit self, side: Side, edit marks: Marks) {
   for earlier in @pairing.sides.on(side).alternatives {
     list = @pairing.pairs[@pairing.pair_of(side, earlier.setting)].parent else continue
-    if @pairing.is_unordered(list) and @covers(list, [earlier.text, earlier.written]) {
+    if @pairing.is_unordered(list)
+        and @by_path(list, [earlier.text, earlier.written]) is not :unmarked {
       marks.texts += [earlier.text, earlier.written]
       for id in earlier.uses { marks.is_marked[@pairing.pair_of(side, id)] = true }
     }
@@ -67,18 +91,14 @@ fn Marker.mark_earlier_values(edit self, side: Side, edit marks: Marks) {
 // A tag in one environment marks the setting in both, and all that's inside it.
 // Fails if a rule names a setting that doesn't exist, since a misspelling would print the secret.
 fn marked(pairing: Pairing, rules: [Rule]) -> Marks {
-  secret = rules.filter(rule => rule.expectation is :secret)
-  names = List.filled_by(pairing.pairs.size, pair => pairing.names(pair))
-  var marker = Marker { pairing, is_used: List.filled(secret.size, false), rules: secret, names }
-  var marks = Marks { is_marked: [] }
+  exempt = Exemptions(pairing, rules)
+  var marker = Marker(pairing, rules), marks = Marks { is_marked: [] }, of_pairs = List<Mark>()
   for pair in 0..pairing.pairs.size {
-    reasons = [
-      Side.all.any(side => pairing.setting(pair, side)?.is_tagged_secret == true),
-      pairing.pairs[pair].parent is some(parent) and marks.is_marked[parent],
-      marker.covers(pair),
-      marker.covers_as_entry(pair),
-    ]
-    marks.is_marked.push(reasons.has(true))
+    var mark = marker.by_path(pair).join(marker.by_position(pair))
+    if pairing.pairs[pair].parent is some(parent) { mark = mark.join(of_pairs[parent]) }
+    if Side.all.any(side => pairing.setting(pair, side)?.is_tagged_secret == true) { mark = :firm }
+    of_pairs.push(mark)
+    marks.is_marked.push(mark.hides(is_exempt: exempt.has(pair)))
   }
 
   for side in Side.all { marker.mark_earlier_values(side, edit marks) }

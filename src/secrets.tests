@@ -327,3 +327,57 @@ test "a value that a secret one's position goes to is still shown" {
   shown = printed("s: [hunter2]", "", "s: [public]", "unordered s;secret s[hunter2]")
   expect shown.contains(`"public"`) and not shown.contains("hunter2")
 }
+
+test "not-secret shows a value in both environments, wherever the wide rule finds it" {
+  wide = each("*token*", "auth.*", "au*", "**", "AUTH.TOKEN_TT?")
+  free = "not-secret {each("auth.token_ttl", "**.token_ttl", "auth.*", "auth.**")}"
+  rules = each("secret {wide};{free}", "{free};secret {wide}")
+  shown = printed("", "auth.token_ttl: 30m;x: 30m", "auth.token_ttl: 30d", rules)
+  expect shown.contains(`"30d"`) and not shown.contains("match no setting")
+
+  // `**` makes x a secret, whose text is hidden wherever it turns up.
+  expect shown.count(`"30m"`) == if wide == "**" { 0 } else { 2 }
+}
+
+test "not-secret frees a value's fallbacks, its earlier values and what it's built from" {
+  base = `token_ttl: 8;x: ${token_ttl:-9}`
+  own = `token_ttl: ${days}d;days: 7;ports: 8080 9090 7070`
+  expect printed(base, own, "", "secret *token*").contains(`"<hidden> <hidden> <hidden>"`)
+  expect not printed(base, own, "", "secret *token*;not-secret token_ttl").contains("<hidden>")
+}
+
+test "not-secret leaves a value secret for any reason but a wide rule" {
+  (own, rule) = each(
+    ("db.token: hunter2", "secret db.token"),
+    ("db.token: hunter2", "secret DB"),
+    ("db*.token: hunter2", `secret db\*`),
+    ("db.token: !secret hunter2", ""),
+    ("db: !secret \{token: hunter2}", ""),
+    (`db.token: hunter2;api_token: a-${db.token}`, ""),
+    (`db.token: u:${api_token}@h;api_token: hunter2`, ""),
+    ("db.token: hunter2;api_token: hunter2", ""),
+    ("db.token: a1;db.token.old: hunter2", ""),
+    ("db: [token=hunter2]", "assignments db;secret db[0]"),
+  )
+  (staging, production) = each((own, ""), ("", own))
+  rules = each("{rule};secret *token*", "secret *token*;{rule}")
+  shown = printed("", staging, production, "{rules};not-secret db*.token")
+  expect not shown.contains("hunter2") and not shown.contains("not-secret")
+}
+
+test "a tag in one environment, or on what was overridden, outlasts not-secret" {
+  (base, other) = each(("token: !secret x1", ""), ("", "token: !secret x1"))
+  expect not printed(base, "token: hunter2", other, "not-secret token").contains("hunter2")
+}
+
+test "not-secret frees a value in one environment, and not the section in the other" {
+  shown = printed("", "token: off", "token.id: hunter2", "secret *token*;not-secret token")
+  expect shown.contains(`"off"`) and not shown.contains("hunter2")
+}
+
+test "not-secret names an entry only as the report does" {
+  own = "s: [\{name: a, token: public}]"
+  expect printed("", own, "", "secret *token*;not-secret s[a].token").contains("public")
+  missed = each("s[0].token", "s[A].token", "s[a]", "*token*")
+  expect not printed("", own, "", "secret *token*;not-secret {missed}").contains("public")
+}
