@@ -72,19 +72,29 @@ fn Marker.by_position(edit self, pair: PairId) -> Mark {
   mark
 }
 
-// `texts` are secret although the settings that used to have them aren't.
-data Marks { is_marked: List<Bool>, texts: List<Text> = [] }
+// `texts` are the marked settings' earlier values and fallbacks. A source is a setting that
+// something marked refers to, and no `not-secret` rule reaches it.
+data Marks { is_marked: List<Bool> = [], is_source: List<Bool>, texts: List<Text> = [] }
 
 // A pattern finds a value that an unordered list used to have, as it does an entry that's been
 // removed. Whatever has its position now is another entry.
-fn Marker.mark_earlier_values(edit self, side: Side, edit marks: Marks) {
+fn Marker.mark_alternatives(edit self, side: Side, edit marks: Marks) {
   for earlier in @pairing.sides.on(side).alternatives {
-    list = @pairing.pairs[@pairing.pair_of(side, earlier.setting)].parent else continue
-    if @pairing.is_unordered(list)
-        and @by_path(list, [earlier.text, earlier.written]) is not :unmarked {
+    pair = @pairing.pair_of(side, earlier.setting)
+    is_named = @pairing.pairs[pair].parent is some(list)
+      and @pairing.is_unordered(list)
+      and @by_path(list, [earlier.text, earlier.written]) is not :unmarked
+    if is_named or marks.is_marked[pair] {
       marks.texts += [earlier.text, earlier.written]
-      for id in earlier.uses { marks.is_marked[@pairing.pair_of(side, id)] = true }
+      for id in earlier.uses { marks.is_source[@pairing.pair_of(side, id)] = true }
     }
+  }
+}
+
+fn Marks.add_sources(edit self, pairing: Pairing, pair: PairId) {
+  for side in Side.all {
+    resolved = pairing.resolved(pair, side) else continue
+    for _, id in resolved.uses { @is_source[pairing.pair_of(side, id)] = true }
   }
 }
 
@@ -92,16 +102,18 @@ fn Marker.mark_earlier_values(edit self, side: Side, edit marks: Marks) {
 // Fails if a rule names a setting that doesn't exist, since a misspelling would print the secret.
 fn marked(pairing: Pairing, rules: [Rule]) -> Marks {
   exempt = Exemptions(pairing, rules)
-  var marker = Marker(pairing, rules), marks = Marks { is_marked: [] }, of_pairs = List<Mark>()
+  var marker = Marker(pairing, rules), of_pairs = List<Mark>()
+  var marks = Marks { is_source: List.filled(pairing.pairs.size, false) }
   for pair in 0..pairing.pairs.size {
     var mark = marker.by_path(pair).join(marker.by_position(pair))
     if pairing.pairs[pair].parent is some(parent) { mark = mark.join(of_pairs[parent]) }
     if Side.all.any(side => pairing.setting(pair, side)?.is_tagged_secret == true) { mark = :firm }
     of_pairs.push(mark)
     marks.is_marked.push(mark.hides(is_exempt: exempt.has(pair)))
+    if marks.is_marked[pair] { marks.add_sources(pairing, pair) }
   }
 
-  for side in Side.all { marker.mark_earlier_values(side, edit marks) }
+  for side in Side.all { marker.mark_alternatives(side, edit marks) }
   for index, rule in marker.rules {
     if not marker.is_used[index] and not rule.pattern.has_wildcard() {
       message = "this secret names no setting, so nothing is printed in case it's misspelled"
@@ -138,9 +150,9 @@ fn references(pairing: Pairing) -> Graph {
   Graph.from_edges(pairing.pairs.size, edges) else panic("each setting is in a pair")
 }
 
-// Returns each text that a secret setting has, used to have, or is given by a fallback. Each counts
-// as it's written too, since that's how an unresolved reference or an entry's name may be printed.
-fn secret_texts(pairing: Pairing, is_secret: [Bool], side: Side) -> List<Text> {
+// Returns each text that a secret has, and that a source used to have or is given by a fallback.
+// Each counts as it's written too, since an unresolved reference or a name may be printed that way.
+fn secret_texts(pairing: Pairing, is_secret: [Bool], is_source: [Bool], side: Side) -> List<Text> {
   var texts = List<Text>()
   for pair in 0..pairing.pairs.size {
     if is_secret[pair] and pairing.resolved(pair, side) is some(resolved) {
@@ -149,7 +161,7 @@ fn secret_texts(pairing: Pairing, is_secret: [Bool], side: Side) -> List<Text> {
   }
 
   for alternative in pairing.sides.on(side).alternatives {
-    if is_secret[pairing.pair_of(side, alternative.setting)] {
+    if is_source[pairing.pair_of(side, alternative.setting)] {
       texts += [alternative.text, alternative.written]
     }
   }
@@ -178,8 +190,9 @@ fn split_secrets(pairing: Pairing, texts: [Text], side: Side) -> List<Text> {
 // What a secret is built from is secret too, or its parts would give it away.
 pub fn find(pairing: Pairing, rules: [Rule]) -> Secrets {
   marks = marked(pairing, rules)
-  is_secret = references(pairing).descendants(marks.is_marked)
-  texts = marks.texts + Side.all.flat_map(side => secret_texts(pairing, is_secret, side))
+  is_source = references(pairing).descendants(marks.is_source)
+  is_secret = List.filled_by(pairing.pairs.size, pair => marks.is_marked[pair] or is_source[pair])
+  texts = marks.texts + Side.all.flat_map(side => secret_texts(pairing, is_secret, is_source, side))
   halves = Side.all.flat_map(side => split_secrets(pairing, texts, side))
   Secrets { is_secret, redactor: Redactor(texts + halves) }
 }

@@ -381,3 +381,25 @@ test "not-secret names an entry only as the report does" {
   missed = each("s[0].token", "s[A].token", "s[a]", "*token*")
   expect not printed("", own, "", "secret *token*;not-secret {missed}").contains("public")
 }
+
+// In each of these, the wide rule names the list, and `free` names its value `public`.
+table Listed  | own: Str                           | rule: Str            | free: Str {
+  by_position | "tokens: [public, hunter2]"        | ""                   | "tokens[0]"
+  nested      | "tokens: [[public, hunter2]]"      | ""                   | "tokens[0][0]"
+  by_value    | "tokens: [hunter2, public]"        | "unordered tokens"   | "tokens[public]"
+  assigned    | "tokens: [ID=hunter2, TTL=public]" | "assignments tokens" | "tokens.TTL"
+}
+
+test "not-secret frees one value of a list that a wide rule names" {
+  listed = each(Listed.all)
+  (staging, production) = each((listed.own, ""), ("", listed.own))
+  rules = "{listed.rule};secret *token*;not-secret {listed.free}"
+  shown = printed("", staging, production, rules)
+  expect shown.contains(`"public"`) and not shown.contains("hunter2")
+}
+
+test "not-secret frees no value of a list that a secret refers to" {
+  listed = each(Listed.all)
+  rules = "{listed.rule};secret *token*;not-secret {listed.free}"
+  expect not printed(`api_token: ${tokens}`, listed.own, "", rules).contains("public")
+}
