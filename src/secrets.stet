@@ -3,8 +3,9 @@ import graph { Graph }
 import ./exemptions { Exemptions }
 import ./expectations { Rule }
 import ./pairing { PairId, Pairing }
-import ./path
+import ./path { Step }
 import ./redact { Redactor }
+import ./resolve { Alternative }
 import ./side { Side }
 import ./source
 
@@ -72,19 +73,43 @@ fn Marker.by_position(edit self, pair: PairId) -> Mark {
   mark
 }
 
-// `texts` are the marked settings' earlier values and fallbacks. A source is a setting that
-// something marked refers to, and no `not-secret` rule reaches it.
-data Marks { is_marked: List<Bool> = [], is_source: List<Bool>, texts: List<Text> = [] }
+// A source is a setting that something marked refers to, and no `not-secret` rule reaches it.
+data Marks {
+  of_pairs: List<Mark> = [],   // before `not-secret` has undone any
+  is_marked: List<Bool> = [],  // and after
+  is_source: List<Bool>,
+  texts: List<Text> = [],  // the earlier values and fallbacks that are marked
+}
 
 // A pattern finds a value that an unordered list used to have, as it does an entry that's been
-// removed. Whatever has its position now is another entry.
-fn Marker.mark_alternatives(edit self, side: Side, edit marks: Marks) {
+// removed. Whatever has its position now is another entry, so freeing one doesn't free the other.
+fn Marker.hides(
+  edit self,
+  earlier: Alternative,
+  side: Side,
+  marks: Marks,
+  exempt: Exemptions,
+) -> Bool {
+  pair = @pairing.pair_of(side, earlier.setting)
+  list = @pairing.pairs[pair].parent else return marks.is_marked[pair]
+  if not @pairing.is_unordered(list) { return marks.is_marked[pair] }
+  names: List<Text> = [earlier.text, earlier.written]
+  entry = @pairing.sides.on(side).setting(earlier.setting)
+  position = if entry.is_keyed_by_position() {
+    entry.position
+  } else {
+    Step { name: entry.key }.position()
+  }
+
+  // One that a key added by name is still the same entry.
+  at = position else return marks.of_pairs[pair].join(@by_path(list, names)).hides(exempt.has(pair))
+  inherited = marks.of_pairs[if marks.is_marked[pair] { pair } else { list }]
+  inherited.join(@by_path(list, names + ["{at}"])).hides(exempt.has_entry(list, names))
+}
+
+fn Marker.mark_alternatives(edit self, side: Side, exempt: Exemptions, edit marks: Marks) {
   for earlier in @pairing.sides.on(side).alternatives {
-    pair = @pairing.pair_of(side, earlier.setting)
-    is_named = @pairing.pairs[pair].parent is some(list)
-      and @pairing.is_unordered(list)
-      and @by_path(list, [earlier.text, earlier.written]) is not :unmarked
-    if is_named or marks.is_marked[pair] {
+    if @hides(earlier, side, marks, exempt) {
       marks.texts += [earlier.text, earlier.written]
       for id in earlier.uses { marks.is_source[@pairing.pair_of(side, id)] = true }
     }
@@ -102,18 +127,18 @@ fn Marks.add_sources(edit self, pairing: Pairing, pair: PairId) {
 // Fails if a rule names a setting that doesn't exist, since a misspelling would print the secret.
 fn marked(pairing: Pairing, rules: [Rule]) -> Marks {
   exempt = Exemptions(pairing, rules)
-  var marker = Marker(pairing, rules), of_pairs = List<Mark>()
+  var marker = Marker(pairing, rules)
   var marks = Marks { is_source: List.filled(pairing.pairs.size, false) }
   for pair in 0..pairing.pairs.size {
     var mark = marker.by_path(pair).join(marker.by_position(pair))
-    if pairing.pairs[pair].parent is some(parent) { mark = mark.join(of_pairs[parent]) }
+    if pairing.pairs[pair].parent is some(parent) { mark = mark.join(marks.of_pairs[parent]) }
     if Side.all.any(side => pairing.setting(pair, side)?.is_tagged_secret == true) { mark = :firm }
-    of_pairs.push(mark)
+    marks.of_pairs.push(mark)
     marks.is_marked.push(mark.hides(is_exempt: exempt.has(pair)))
     if marks.is_marked[pair] { marks.add_sources(pairing, pair) }
   }
 
-  for side in Side.all { marker.mark_alternatives(side, edit marks) }
+  for side in Side.all { marker.mark_alternatives(side, exempt, edit marks) }
   for index, rule in marker.rules {
     if not marker.is_used[index] and not rule.pattern.has_wildcard() {
       message = "this secret names no setting, so nothing is printed in case it's misspelled"

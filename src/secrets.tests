@@ -403,3 +403,67 @@ test "not-secret frees no value of a list that a secret refers to" {
   rules = "{listed.rule};secret *token*;not-secret {listed.free}"
   expect not printed(`api_token: ${tokens}`, listed.own, "", rules).contains("public")
 }
+
+test "not-secret frees the fallback of a variable that's passed through" {
+  own = `env: ["TOKEN_SIZE=${TOKEN_SIZE:-8}"];port: 8080`
+  shown = printed("", own, "", "assignments env;secret *token*;not-secret **.TOKEN_SIZE")
+  expect shown.contains(`"8"`) and shown.contains(`"8080"`)
+}
+
+test "not-secret frees the name of an entry that both environments removed" {
+  base = `a.env: [{name: DB_PASSWORD, value: hunter2}]`
+  own = `a: null;b.env: [{name: DB_PASSWORD, value: x1}];pasted: hunter2`
+  shown = printed(base, own, "a: null", "secret *password*;not-secret **.env[*].name")
+  expect shown.contains("b.env[DB_PASSWORD].value") and not shown.contains("hunter2")
+}
+
+test "a not-secret rule that's listed as matching no setting frees nothing" {
+  (base, own) = each(("token: hunter2", "token: null"), (`y: ${token:-hunter2}`, ""))
+  shown = printed(base, "{own};x: hunter2", own, "secret *token*;not-secret token")
+  expect shown.contains("not-secret token (rules:2)") and not shown.contains("hunter2")
+}
+
+test "not-secret doesn't free the value that a section or a list replaced" {
+  own = "db.token: {each(`{file: a1}`, "[a1]")}"
+  rules = "secret *token*;not-secret db.*"
+  expect not printed("db: \{token: hunter2, port: 5}", "{own};x: hunter2", own, rules)
+    .contains("hunter2")
+}
+
+test "in an unordered list, not-secret doesn't free the value that its own took the place of" {
+  own = each("tokens: [public]", "tokens[0]: public", "tokens: [public, a1]")
+  rules = "unordered tokens;secret {each("*token*", "**.tokens[0]", "tokens[hunt*]")}"
+  shown = printed("tokens: [hunter2]", "{own};x: hunter2", own, "{rules};not-secret tokens[public]")
+  expect not shown.contains("hunter2")
+}
+
+test "in an unordered list, not-secret frees a value wherever an earlier file had it" {
+  base = "tokens: {each("[public, hunter2]", "[hunter2, public]", "[a1, hunter2, public]")}"
+  own = "tokens: {each("[public, hunter2]", "[hunter2, public]")}"
+  rules = "unordered tokens;secret *token*;not-secret tokens[public]"
+  shown = printed(base, own, "tokens: [b1]", rules)
+  expect shown.contains(`"public"`) and not shown.contains("hunter2")
+}
+
+test "in an unordered list, a freed value no longer hides the one that it took the place of" {
+  rules = "unordered s;secret *password*;not-secret s[/reset-password]"
+  shown = printed("s: [/home]", "", "s: [/reset-password]", rules)
+  expect shown.contains("s[/home]") and not shown.contains("<hidden>")
+}
+
+test "in an unordered list, an earlier value stays secret under a tag or a rule with no wildcard" {
+  (base, rule) = each(
+    ("tokens: [!secret hunter2]", ""),
+    ("tokens: [hunter2]", "secret tokens"),
+    ("tokens: [hunter2]", "secret tokens[0]"),
+    ("tokens: [hunter2]", "secret tokens[hunter2]"),
+  )
+  rules = "unordered tokens;secret *token*;not-secret tokens[*];{rule}"
+  expect not printed(base, "tokens: [a1];x: hunter2", "tokens: [a1]", rules).contains("hunter2")
+}
+
+test "in an unordered list, not-secret frees the earlier values of an entry that has a name" {
+  (base, own) = ("tokens[size]: 8;tokens[id]: hunter2", "tokens[size]: 12;port: 8080;x: hunter2")
+  shown = printed(base, own, "", "unordered tokens;secret *token*;not-secret tokens[size]")
+  expect shown.contains(`"8080"`) and not shown.contains("hunter2")
+}
