@@ -2,7 +2,7 @@
 import random
 import server/scenarios { CommandResult, run_command, start_command }
 import ./model
-import ./worlds { World }
+import ./worlds { Key, World }
 
 const example: [(Str, [u8])] = embed "../example/"
 const example_report: Str = embed "../test/example.out"
@@ -215,6 +215,72 @@ test "a secret changes no verdict, and no word of it is printed" (seed: u64) wit
       leaks =
         world.secret_words(secret).filter(word => word.size > 1 and result.stdout.contains(word))
       expect (leaks, secret, world.texts()) == ([], secret, world.texts())
+    }
+  })
+}
+
+// Each pattern, and the keys that it stands for.
+const wide_secrets: List<(Text, List<Key>)> = [
+  ("**", copy Key.all),
+  ("d?", [:host, :pool]),
+  ("*PORT*", [:first_port, :second_port]),
+  ("jobs[*]", [:mail, :mail_size, :scan, :scan_size]),
+  ("*o*e", [:zone]),
+]
+
+const exemptions: List<(Text, List<Key>)> = [
+  ("*", [:zone, :wait, :url]),
+  ("db", []),
+  ("db.*", [:host, :pool]),
+  ("ports[*]", [:first_port, :second_port]),
+  ("jobs[mail]", []),
+  ("**.name", [:mail, :scan]),
+] + Key.all.map(key => (key.path.text(), [key]))
+
+// Returns the section and the lines that each surprise is under, which hold nothing secret.
+fn headings(outcome: model.Outcome) -> List<Text> {
+  surprises = outcome.items.filter(item => item.contains(" | production  "))
+  surprises.map(item => item.split_text(" | ").list()[..2].join(" | ")).sorted()
+}
+
+fn without_secret_rules(result: CommandResult) -> List<Text> {
+  model.observed(result.stdout, result.exit_code).items.filter(item => not item.contains("(more:"))
+}
+
+test "not-secret changes no surprise or line, and hides as naming each other secret does" (
+  seed: u64,
+) with scenarios {
+  set_time_limit(120s)
+  with_files([], () => {
+    var rng = random.new(seed)
+    for _ in 0..10 {
+      world = worlds.draw(edit rng)
+      wide = wide_secrets.filter(_ => rng.below(3) == 0)
+      freed = exemptions.filter(_ => rng.below(4) == 0)
+      exact = Key.all.filter(
+        key => rng.below(6) == 0
+          and world.file(:base).any(line => line is :set(own, _) and own == key)
+      )
+      var rules = wide.map(each => "secret {each.0}")
+        + freed.map(each => "not-secret {each.0}")
+        + exact.map(key => "secret {key.path}")
+      rng.shuffle(edit rules)
+      context = (rules, world.texts())
+
+      result = run_world(world, more_rules: rules.join("\n"))
+      (observed, predicted) =
+        (model.observed(result.stdout, result.exit_code), model.predict(world))
+      expect (observed.exit_code, observed.summary, headings(observed), context)
+        == (predicted.exit_code, predicted.summary, headings(predicted), context)
+
+      secret = model.marked(world, wide.flat_map(each => each.1), exact, freed.map(each => each.1))
+      one_by_one = run_files(world, secret.map(key => "secret **.{key.path}").join("\n"))
+      expect (without_secret_rules(result), context) == (without_secret_rules(one_by_one), context)
+
+      // A word of one character may be a line's number or a count.
+      words = secret.flat_map(key => world.secret_words(key))
+      leaks = words.filter(word => word.size > 1 and result.stdout.contains(word))
+      expect (leaks, context) == ([], context)
     }
   })
 }

@@ -317,6 +317,14 @@ pub fn predict(world: World) -> Outcome {
   }
 }
 
+// Returns the keys that stay marked, given those that the `secret` rules with a wildcard cover,
+// those that the other `secret` rules cover, and those that each `not-secret` rule names.
+pub fn marked(world: World, wide: [Key], exact: [Key], freed: [List<Key>]) -> List<Key> {
+  stacks = [stacked(world, :staging), stacked(world, :production)]
+  in_use = freed.filter(keys => keys.any(key => stacks.any(stack => stack.settings.has(key))))
+  Key.all.filter(key => exact.has(key) or (wide.has(key) and not in_use.any(keys => keys.has(key))))
+}
+
 // Reads a real report into the same form.
 pub fn observed(report: Str, exit_code: Int) -> Outcome {
   var items = List<Text>(), title = "", heading = ""
