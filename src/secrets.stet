@@ -123,13 +123,29 @@ fn Marks.add_sources(edit self, pairing: Pairing, pair: PairId) {
   }
 }
 
+spec fn is_tagged(pairing: Pairing, pair: PairId) -> Bool {
+  pairing.setting(pair, :staging)?.is_tagged_secret == true
+    or pairing.setting(pair, :production)?.is_tagged_secret == true
+}
+
 // A tag in one environment marks the setting in both, and all that's inside it.
 // Fails if a rule names a setting that doesn't exist, since a misspelling would print the secret.
 fn marked(pairing: Pairing, rules: [Rule]) -> Marks {
+  claim if succeeds {
+    result.is_marked.size == pairing.pairs.size and every pair in 0..pairing.pairs.size {
+      if is_tagged(pairing, pair) { result.is_marked[pair] }
+    }
+  }
+
   exempt = Exemptions(pairing, rules)
   var marker = Marker(pairing, rules)
   var marks = Marks { is_source: List.filled(pairing.pairs.size, false) }
   for pair in 0..pairing.pairs.size {
+    invariant marks.is_marked.size == pair
+    invariant every seen in 0..pair {
+      if is_tagged(pairing, seen) { marks.is_marked[seen] }
+    }
+
     var mark = marker.by_path(pair).join(marker.by_position(pair))
     if pairing.pairs[pair].parent is some(parent) { mark = mark.join(marks.of_pairs[parent]) }
     if Side.all.any(side => pairing.setting(pair, side)?.is_tagged_secret == true) { mark = :firm }
@@ -214,6 +230,13 @@ fn split_secrets(pairing: Pairing, texts: [Text], side: Side) -> List<Text> {
 
 // What a secret is built from is secret too, or its parts would give it away.
 pub fn find(pairing: Pairing, rules: [Rule]) -> Secrets {
+  // No rule can free a setting that has the tag `!secret`.
+  claim if succeeds {
+    every pair in 0..pairing.pairs.size {
+      if is_tagged(pairing, pair) { result.is_secret[pair] }
+    }
+  }
+
   marks = marked(pairing, rules)
   is_source = references(pairing).descendants(marks.is_source)
   is_secret = List.filled_by(pairing.pairs.size, pair => marks.is_marked[pair] or is_source[pair])

@@ -128,3 +128,19 @@ pub fn judge(
     :drift
   }
 }
+
+// Adding or removing `not-secret` rules changes no verdict.
+pub proof fn not_secret_changes_no_verdict(
+  values: Values,
+  before: [Expectation],
+  after: [Expectation],
+  is_complete: Bool,
+  follows: Bool,
+) {
+  require every each in before { each is :not_secret or after.has(each) }
+  require every each in after { each is :not_secret or before.has(each) }
+
+  claim if judge(values, before, is_complete, follows) returns verdict {
+    if judge(values, after, is_complete, follows) returns other { other == verdict }
+  }
+}
