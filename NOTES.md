@@ -137,9 +137,6 @@ Secrets
 - The keys inside a secret section are shown. Errors give a file and a line, and never quote it.
 
 `not-secret`
-- It only undoes what a `secret` rule with a wildcard does to the value that it names. A value stays
-  secret under a tag or a rule with no wildcard, on it or around it, or if a secret is built from it.
-  A secret's text is still hidden inside it.
 - It frees the setting's overridden values and fallbacks too, even if the setting is now unset, but
   not if it's a section or a list. A rule that's listed as matching no setting frees nothing.
 - In an `unordered` list, it finds an earlier value by that value's own text, and not by the entry

@@ -1201,3 +1201,40 @@ test "not-secret names an assignment, and an entry that pair-by names" with scen
     }
   })
 }
+
+test "the README's example of not-secret" with scenarios {
+  files = [
+    (
+      "s.yaml",
+      "PASSWORD_MIN_LENGTH: 8\nport: 8080\nenv:\n  - name: DB_PASSWORD\n    value: hunter2",
+    ),
+    (
+      "p.yaml",
+      "PASSWORD_MIN_LENGTH: 12\nport: 8081\nenv:\n  - name: DB_PASSWORD\n    value: swordfish",
+    ),
+    ("wide", "secret *password*"),
+    ("harmless", "not-secret PASSWORD_MIN_LENGTH\nnot-secret **.env[*].name"),
+  ]
+  with_files(files, () => {
+    expect run_command("-s s.yaml -p p.yaml -e wide -e harmless").stdout == """
+      Drift
+        s.yaml:1 and p.yaml:1
+          PASSWORD_MIN_LENGTH
+            staging     "8" (s.yaml:1)
+            production  "12" (p.yaml:1)
+        s.yaml:2 and p.yaml:2
+          port
+            staging     "8080" (s.yaml:2)
+            production  "8081" (p.yaml:2)
+        s.yaml:5 and p.yaml:5
+          env[DB_PASSWORD].value
+            staging     <hidden> (s.yaml:5)
+            production  <hidden> (p.yaml:5)
+
+      1 same, 3 drifted
+
+      """
+    wide = run_command("-s s.yaml -p p.yaml -e wide").stdout
+    expect wide.contains("env[<hidden>].value") and wide.count("<hidden>") == 7
+  })
+}
