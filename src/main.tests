@@ -1238,3 +1238,46 @@ test "the README's example of not-secret" with scenarios {
     expect wide.contains("env[<hidden>].value") and wide.count("<hidden>") == 7
   })
 }
+
+test "JSON is read as JSON whatever its file is called, so its secrets are hidden" with scenarios {
+  files = [
+    ("s.plain", `{"db_password":"hunter2","url":"pg://u:hunter2@a?ssl=1","pool":5}`),
+    (
+      "p.plain",
+      """
+
+        \{
+          "db_password": "swordfish",
+          "url": "pg://u:swordfish@b?ssl=1",
+          "pool": 5
+        }
+        """,
+    ),
+    ("team.rules", "secret *password*\nmust-differ db_password"),
+  ]
+  with_files(files, () => {
+    expect run_command("-s s.plain -p p.plain -e team.rules") == CommandResult {
+      exit_code: 1,
+      stdout: """
+        Drift
+          s.plain:1 and p.plain:4
+            url
+              staging     "pg://u:<hidden>@a?ssl=1" (s.plain:1)
+              production  "pg://u:<hidden>@b?ssl=1" (p.plain:4)
+
+        Expected differences
+          db_password: <hidden> -> <hidden> (team.rules:2)
+
+        1 same, 1 expected, 1 drifted
+
+        """,
+    }
+  })
+}
+
+test "a JSON list isn't taken for a heading" with scenarios {
+  with_files([("s.plain", `["A=1"]`), ("p.env", "A=1")], () => {
+    expect run_command("-s s.plain -p p.env")
+      == refusal("s.plain:1: expected keys and their values")
+  })
+}
