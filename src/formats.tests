@@ -94,3 +94,49 @@ test "a list's entries don't take the positions that other keys of its file have
 test "a key that ends in [] is only a key where the last value wins" {
   expect settings_in([(each(".env", "a.properties"), "s[]=a;s[]=b")]) == ["s[[]]=b@2"]
 }
+
+// Returns the words and marks of a JSON value.
+fn drawn_json(edit rng: random.Rng, depth: Int) -> List<Text> {
+  kind = rng.below(if depth > 0 { 4 } else { 2 })
+  if kind < 2 {
+    return [[`"A=1"`, `"x ; y"`, `"]"`, "5", "null"][rng.below(5)]]
+  }
+
+  var tokens: List<Text> = [if kind == 2 { "[" } else { `{` }]
+  for at in 0..rng.below(3) {
+    if at > 0 { tokens.push(",") }
+    if kind == 3 { tokens += ["\"k{at}\"", ":"] }
+    tokens += drawn_json(edit rng, depth - 1)
+  }
+
+  tokens + [if kind == 2 { "]" } else { "}" }]
+}
+
+fn read_or_refused(file: Str, text: Str) -> (Node?, Int, Text) {
+  node = read(file, text) catch problem { return (none, problem.line.number, problem.message) }
+  (node, 0, "")
+}
+
+test "JSON, whole or cut short, means the same under any name that gives no format" (seed: u64) {
+  var rng = random.new(seed)
+  for _ in 0..20 {
+    tokens = drawn_json(edit rng, 3)
+    is_list = tokens[0] == "[" and (tokens[1] == `{` or tokens[1].starts_with(`"`))
+    if tokens[0] != `{` and not is_list { continue }
+    var text = ["", "\u{feff}"][rng.below(2)].text()
+    for at, token in tokens {
+      text.add("{["", "", " ", "\t", "\n", "\r\n  "][rng.below(6)]}{token}")
+      if is_list and at == 0 { continue }
+      for file in ["/dev/fd/63", "secrets.json.plain", ".env", "a.ini"] {
+        expect (read_or_refused(file, text), text) == (read_or_refused("a.json", text), text)
+      }
+    }
+  }
+}
+
+test "a heading, a later brace or a .properties file isn't taken for JSON" {
+  expect settings_in([("f", "{each("[db]", " [ db ]")};a=\{1}")]) == [`db.a={1}@2`]
+  expect settings_in([("f", `[remote "x"];a=1`)]) == [`remote "x".a=1@2`]
+  expect settings_in([("f", `#;{a}=1`)]) == [`{a}=1@2`]
+  expect settings_in([("f.properties", `{a}=1`)]) == [`{a}=1@1`]
+}
