@@ -22,6 +22,8 @@
 ## Other rules
 Files
 - The formats are YAML, JSON and `key = value` lines. TOML is refused.
+- A .properties file is never read as JSON. An .ini file is, even if it only begins with a heading
+  such as `["db"]`. Any other JSON list, such as `[1]` or `[]`, is taken for a heading.
 - Keys are case-sensitive, and `DB_HOST` doesn't override `db.host`. A reference can link them.
 - A YAML key with nothing after it is `null`, so it removes what earlier files put there.
 - A value replaces a section, and the other way around. But dotted keys such as `log.com` and
