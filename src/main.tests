@@ -1281,3 +1281,67 @@ test "a JSON list isn't taken for a heading" with scenarios {
       == refusal("s.plain:1: expected keys and their values")
   })
 }
+
+test "an .ini value keeps a # that begins no comment" with scenarios {
+  files = [
+    (
+      "s.ini",
+      """
+        [slack]
+        channel = #alerts-staging
+        title = Shop #1
+        retries = 3 # for now
+        [db]
+        password = #hunter2
+        url = pg://u:%23hunter2@a
+        """,
+    ),
+    (
+      "p.ini",
+      """
+        [slack]
+        channel = #alerts
+        title = Shop #2
+        retries = 3
+        [db]
+        password = #hunter2
+        url = pg://u:%23hunter2@b
+        """,
+    ),
+    ("team.rules", "secret db.password"),
+  ]
+  with_files(files, () => {
+    expect run_command("-s s.ini -p p.ini -e team.rules") == CommandResult {
+      exit_code: 1,
+      stdout: """
+        Drift
+          s.ini:2 and p.ini:2
+            slack.channel
+              staging     "#alerts-staging" (s.ini:2)
+              production  "#alerts" (p.ini:2)
+          s.ini:3 and p.ini:3
+            slack.title
+              staging     "Shop #1" (s.ini:3)
+              production  "Shop #2" (p.ini:3)
+          s.ini:7 and p.ini:7
+            db.url
+              staging     "pg://u:<hidden>@a" (s.ini:7)
+              production  "pg://u:<hidden>@b" (p.ini:7)
+
+        2 same, 3 drifted
+
+        """,
+    }
+  })
+}
+
+test "two .ini values don't differ by their comments" with scenarios {
+  files = [
+    ("s.ini", "password = hunter2 ; staging"),
+    ("p.ini", "password = hunter2 ; production"),
+    ("rules", "must-differ password"),
+  ]
+  with_files(files, () => {
+    expect run_command("-s s.ini -p p.ini -e rules").stdout.ends_with("0 drifted, 1 broken\n")
+  })
+}
