@@ -1,4 +1,5 @@
 import json
+import random
 import ./outline
 
 fn env(text: Str) -> Text { outline.of(read_env("f", text)) }
@@ -41,4 +42,43 @@ test "a .properties file has Java's separators, escapes and continued lines" {
 test "each of Java's escapes stands for the character that it does in JSON" {
   escape = each(`\t`, `\n`, `\f`, `\r`, `\\`, `\"`, `\/`, `\u000c`, `\ud83d\ude00`)
   expect properties("a={escape}") == "(a={json.unquote("\"{escape}\"") else panic("it's valid")}@1)"
+}
+
+// Returns up to `most` of the choices, joined.
+fn drawn(edit rng: random.Rng, choices: [Str], most: Int) -> Text {
+  List.filled_by(rng.below(most + 1), _ => choices[rng.below(choices.size)]).join("")
+}
+
+// Each line is put together from what it should mean, and a comment.
+test "an .ini line keeps all of its heading or value, and none of its comment" (seed: u64) {
+  var rng = random.new(seed)
+  for _ in 0..50 {
+    blank = [" ", "\t", " \t "][rng.below(3)]
+    mark = ["#", ";"][rng.below(2)]
+    remark = drawn(edit rng, ["x", " ", "#", ";", "]", `"`], 4)
+    value = drawn(edit rng, ["a", "é", "#b", ";c", " #d", "\t;e", " ##f", "g# h", "i; j", "k;"], 4)
+    after_value = ["", blank, "{blank}{mark}", "{blank}{mark}{blank}{remark}"][rng.below(4)]
+    after_end = ["", blank, "{blank}{mark}{remark}"][rng.below(3)]
+    (line, meaning) = match rng.below(3) {
+      0 => ("k ={drawn(edit rng, [" "], 1)}{value}{after_value}", "{value.trim()}")
+      1 => ("k = \"{value} ; # \"{after_end}", "'{value} ; # '")
+      else => ("k = '{value} # ; '{after_end}", "'{value} # ; '")
+    }
+
+    expect (outline.of(read_env("f", line, is_ini: true)), line) == ("(k={meaning}@1)", line)
+    text = "[s{value}]{after_end}\n{line}\nz=1"
+    expect (env(text), text) == ("(s{value}.k={meaning}@2 s{value}.z=1@3)", text)
+  }
+}
+
+test "a mark with no blank before it begins no comment" {
+  mark = each("#", ";")
+  expect env("[s]\nk={mark} x") == "(s.k={mark} x@2)"
+  bad = each("[s]{mark} x", "k = \"a\"{mark} x", "k = 'a'{mark} x")
+  expect env("[t]\n{bad}") fails source.Problem { line: source.Line { number: 2, .. }, .. }
+}
+
+test "above the first heading, a .env file's comments are any blank and #" {
+  expect env("A=a #b\nB=a ; b\nC='c' #d\n[s]\nD=a #b") == "(A=a@1 B=a ; b@2 C='c'@3 s.D=a #b@5)"
+  expect env("A='a' ; b") fails source.Problem { .. }
 }
