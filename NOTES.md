@@ -31,7 +31,9 @@ Files
 - A key is split for as long as it's a path, so where `db.hosts[]` makes no list, it's `[]` inside
   `db.hosts`. `a.[b]` is `a[b]` in a key, but not in a reference or a pattern.
 - Within a section, `a.b` is laid over `a`, whichever is written first.
-- A `;` only begins a comment at the start of an .ini file's line.
+- A line that begins with `#` or `;` is a comment in a .env or .ini file. Above a .env file's first
+  heading, so is all from a blank and `#` on, outside quotes.
+- No comment begins inside a heading's brackets, so `[Shop #1]` is a heading.
 - In YAML and JSON, two spellings of one setting merge if both are sections, and are otherwise
   refused, even if they're equal, `null` or lists with names. So is a key that would erase what
   another key set, as `a.b: null` would beside `a: {b.c: 1}`.

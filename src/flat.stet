@@ -1,5 +1,6 @@
 // Reads files with a `key = value` on each line: .env and .ini files, and Java's .properties.
 import scan
+import ./comments { Dialect }
 import ./document { Member, Node, Scalar }
 import ./path
 import ./source
@@ -43,11 +44,9 @@ fn read_double_quoted(edit input: scan.Scanner) -> Text? {
   }
 }
 
-fn without_comment(text: Str) -> Str { text.cut_text(" #").0.cut_text("\t#").0.trim() }
-
-fn read_env_value(edit input: scan.Scanner) -> Scalar? {
+fn read_env_value(edit input: scan.Scanner, dialect: Dialect) -> Scalar? {
   if not (input.rest.trim_start_chars(blanks).get(0) is some('"' | '\'')) {
-    return Scalar { text: without_comment(input.eat_until('\n')) }
+    return Scalar { text: dialect.value_in(input.eat_until('\n')) }
   }
 
   input.skip_while(blanks)
@@ -60,7 +59,7 @@ fn read_env_value(edit input: scan.Scanner) -> Scalar? {
     text = try read_double_quoted(edit input)
   }
 
-  if not without_comment(input.eat_until('\n')).is_empty() { return none }
+  if not dialect.is_blank_or_comment(input.eat_until('\n')) { return none }
   Scalar { text, is_quoted: true }
 }
 
@@ -101,7 +100,7 @@ fn with_lists(members: [Member], from: Size) -> List<Member> {
 }
 
 // Reads a .env or .ini file. A heading such as `[db]` goes in front of the keys below it. Keys make
-// lists under a heading, or anywhere in an .ini file.
+// lists, and comments follow the .ini rule, under a heading or anywhere in an .ini file.
 pub fn read_env(file: Str, text: Str, is_ini: Bool = false) -> Node {
   lines = scan.LineIndex(text)
   var input = scan.new(text), members = List<Member>(), prefix = ""
@@ -111,9 +110,9 @@ pub fn read_env(file: Str, text: Str, is_ini: Bool = false) -> Node {
     if first is '#' | ';' {
       _ = input.eat_until('\n')
     } else if input.eat("[") {
-      heading = without_comment(input.eat_until('\n')).strip_suffix("]")
+      heading = comments.heading_in(input.eat_until('\n'))
         else fail source.problem(file, line, "expected a heading such as [name]")
-      prefix = "{heading.trim()}."
+      prefix = "{heading}."
       if lists_from is none { lists_from = members.size }
     } else {
       key = input.eat_until_one_of(env_key_ends).trim_prefix("export ").trim()
@@ -123,7 +122,7 @@ pub fn read_env(file: Str, text: Str, is_ini: Bool = false) -> Node {
         fail source.problem(file, line, "expected key = value")
       }
 
-      scalar = read_env_value(edit input)
+      scalar = read_env_value(edit input, if lists_from is none { :env } else { :ini })
         else fail source.problem(file, line, "a quoted value is malformed")
       members.push(Member { key: "{prefix}{key}", node: Node { line, body: :scalar(scalar) } })
     }

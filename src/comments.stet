@@ -1,0 +1,38 @@
+// Where a comment begins on a line of a .env or .ini file.
+
+// A .env file follows the rules for .ini files from its first heading on.
+pub type Dialect = env | ini
+
+const blanks = ascii_set(" \t")
+
+// Returns the position of each `#` or `;` that has a blank before it.
+fn marks(text: Str) -> List<Size> {
+  var found = List<Size>()
+  for at, byte in text.bytes {
+    if byte is '#' | ';' and at > 0 and blanks.has(text[at - 1]) { found.push(at) }
+  }
+
+  found
+}
+
+// Returns the rest of a line up to its comment, given that it begins with an unquoted value.
+pub fn Dialect.value_in(self, rest: Str) -> Str {
+  start = marks(rest).first_where(at => match self {
+    :env => rest[at] == '#'
+    :ini => at + 1 == rest.size or blanks.has(rest[at + 1])
+  })
+
+  rest.first_bytes(start else rest.size).trim()
+}
+
+// Returns whether the rest of a line may follow a closing quote.
+pub fn Dialect.is_blank_or_comment(self, rest: Str) -> Bool {
+  start = marks(rest).first_where(at => self is :ini or rest[at] == '#')
+  rest.first_bytes(start else rest.size).trim().is_empty()
+}
+
+// Returns a heading's name, given what follows its `[`, or none if it isn't closed.
+pub fn heading_in(rest: Str) -> Str? {
+  start = marks(rest).first_where(at => rest.first_bytes(at).trim_end().ends_with("]"))
+  (try rest.first_bytes(start else rest.size).trim_end().strip_suffix("]")).trim()
+}
