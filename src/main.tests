@@ -1345,3 +1345,51 @@ test "two .ini values don't differ by their comments" with scenarios {
     expect run_command("-s s.ini -p p.ini -e rules").stdout.ends_with("0 drifted, 1 broken\n")
   })
 }
+
+test "an .ini secret is hidden with and without what may be a comment" with scenarios {
+  files = [
+    (
+      "s.ini",
+      """
+        [db] ;main
+        password = hunter2 ; staging
+        token = tkAlpha #old
+        pool = "5" ;tuned
+        dsn = host=a; key=tkAlpha; pw=hunter2
+        """,
+    ),
+    (
+      "p.conf",
+      """
+        [db]
+        password = hunter2 ; production
+        token = tkAlpha #old
+        pool = 5
+        dsn = host=b; key=tkAlpha; pw=hunter2
+        """,
+    ),
+    ("team.rules", "secret db.password\nsecret db.token\nmust-differ db.password"),
+  ]
+  with_files(files, () => {
+    expect run_command("-s s.ini -p p.conf -e team.rules") == CommandResult {
+      exit_code: 1,
+      stdout: """
+        Drift
+          s.ini:5 and p.conf:5
+            db.dsn
+              staging     "host=a; key=<hidden>; pw=<hidden>" (s.ini:5)
+              production  "host=b; key=<hidden>; pw=<hidden>" (p.conf:5)
+
+        Broken expectations
+          s.ini:2 and p.conf:2
+            db.password, the same in both
+              staging     <hidden> (s.ini:2)
+              production  <hidden> (p.conf:2)
+              breaks      must-differ db.password (team.rules:3)
+
+        2 same, 1 drifted, 1 broken
+
+        """,
+    }
+  })
+}
