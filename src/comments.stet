@@ -1,4 +1,5 @@
 // Where a comment begins on a line of a .env or .ini file.
+import ./document { Scalar }
 
 // A .env file follows the rules for .ini files from its first heading on.
 pub type Dialect = env | ini
@@ -15,14 +16,15 @@ fn marks(text: Str) -> List<Size> {
   found
 }
 
-// Returns the rest of a line up to its comment, given that it begins with an unquoted value.
-pub fn Dialect.value_in(self, rest: Str) -> Str {
+// Reads the rest of a line, which is an unquoted value and any comment.
+pub fn Dialect.value_in(self, rest: Str) -> Scalar {
   start = marks(rest).first_where(at => match self {
     :env => rest[at] == '#'
     :ini => at + 1 == rest.size or blanks.has(rest[at + 1])
   })
 
-  rest.first_bytes(start else rest.size).trim()
+  text = rest.first_bytes(start else rest.size).trim()
+  Scalar { text, comment: if self is :ini { rest.trim()[text.size..] } else { none } }
 }
 
 // Returns whether the rest of a line may follow a closing quote.
@@ -35,4 +37,11 @@ pub fn Dialect.is_blank_or_comment(self, rest: Str) -> Bool {
 pub fn heading_in(rest: Str) -> Str? {
   start = marks(rest).first_where(at => rest.first_bytes(at).trim_end().ends_with("]"))
   (try rest.first_bytes(start else rest.size).trim_end().strip_suffix("]")).trim()
+}
+
+// Returns each text that some program might read for a value. See `document.Scalar` for `comment`.
+pub fn readings(value: Str, comment: Str?) -> List<Text> {
+  whole = "{value}{comment else return [value]}"
+  cuts = marks(whole).map(at => whole.first_bytes(at).trim_end().text())
+  cuts + [value, whole]
 }

@@ -6,12 +6,14 @@ pub data Anchor { name: Text, line: Int }
 pub data Entry { name: Text, position: Size }
 
 // A single value as it's written, with its references still in it. A YAML alias's has its anchor.
-// `origin` is the entry that it was split from, if it was.
+// `origin` is the entry that it was split from, if it was. If it's unquoted under the rule for .ini
+// files, `comment` is all that follows it on its line, which may be nothing.
 pub data Scalar {
   text: Text,
   is_quoted: Bool = false,
   anchor: Anchor? = none,
   origin: Frozen<Entry>? = none,
+  comment: Text? = none,
 }
 
 pub type Body = null | scalar(Scalar) | section(List<Member>) | list(List<Node>)

@@ -46,7 +46,7 @@ fn read_double_quoted(edit input: scan.Scanner) -> Text? {
 
 fn read_env_value(edit input: scan.Scanner, dialect: Dialect) -> Scalar? {
   if not (input.rest.trim_start_chars(blanks).get(0) is some('"' | '\'')) {
-    return Scalar { text: dialect.value_in(input.eat_until('\n')) }
+    return dialect.value_in(input.eat_until('\n'))
   }
 
   input.skip_while(blanks)

@@ -1,4 +1,5 @@
 // Replaces each reference with the value that it names, once all the files have been laid down.
+import ./document { Scalar }
 import ./environment { Environment, Id, Setting, Written }
 import ./path
 import ./source { Line }
@@ -9,13 +10,15 @@ pub data Resolved {
   value: Value,
   line: Line,
   written: Text,
+  comment: Text?,       // see `document.Scalar`
   uses: Map<Text, Id>,  // what its references looked up, by path, including what was unset
   is_complete: Bool,    // false if a reference named no value, and was left as it was written
 }
 
 // What a setting could have been: a value that was overridden, a reference that isn't supported, or
-// a fallback that some reference gives it, whether or not that was used.
-pub data Alternative { setting: Id, written: Text, text: Text, uses: List<Id> }
+// a fallback that some reference gives it, whether or not that was used. See `document.Scalar` for
+// `comment`.
+pub data Alternative { setting: Id, written: Text, text: Text, comment: Text?, uses: List<Id> }
 
 // `resolved` has an item for each setting, which is none if the setting has no value.
 pub data Resolution {
@@ -54,7 +57,7 @@ fn terms_of(written: Written, edit environment: Environment) -> List<Term> {
 }
 
 // The terms of a setting's value, and of each value that it overrode.
-data Formulas { current: List<Term>, overridden: List<(Text, List<Term>)> }
+data Formulas { current: List<Term>, overridden: List<(Scalar, List<Term>)> }
 
 // Looking up a setting that's unset adds it to the tree, so the list grows as this goes.
 fn look_up_all(edit environment: Environment) -> List<Formulas> {
@@ -64,7 +67,7 @@ fn look_up_all(edit environment: Environment) -> List<Formulas> {
     overridden = copy environment.settings[all.size].overridden
     all.push(Formulas {
       current: current.map(written => terms_of(written, edit environment)) else [],
-      overridden: overridden.map(each => (copy each.scalar.text, terms_of(each, edit environment))),
+      overridden: overridden.map(each => (copy each.scalar, terms_of(each, edit environment))),
     })
   }
 
@@ -135,6 +138,7 @@ fn Resolution.settle(edit self, start: Id, formulas: [Formulas]) {
         value: value.join(draft.parts),
         line: written.line,
         written: written.scalar.text,
+        comment: written.scalar.comment,
         uses: take draft.uses,
         is_complete: draft.is_complete,
       }
@@ -150,22 +154,24 @@ fn Resolution.settle(edit self, start: Id, formulas: [Formulas]) {
   }
 }
 
-fn Resolution.add_alternative(edit self, setting: Id, written: Str, terms: [Term]) {
+fn Resolution.add_alternative(edit self, setting: Id, written: Str, comment: Str?, terms: [Term]) {
   var draft = Draft { is_quoted: false }
   draft.add_terms(terms, self)
   text = draft.parts.map(part => part.text).join("")
-  @alternatives.push(Alternative { setting, written, text, uses: draft.uses.values() })
-  @add_alternatives_in(setting, terms)
+  @alternatives.push(Alternative { setting, written, text, comment, uses: draft.uses.values() })
+  @add_alternatives_in(setting, comment, terms)
 }
 
-fn Resolution.add_alternatives_in(edit self, owner: Id, terms: [Term]) {
+// `owner_comment` follows the whole value, so none of it follows what's inside a reference.
+fn Resolution.add_alternatives_in(edit self, owner: Id, owner_comment: Str?, terms: [Term]) {
+  comment: Str? = if owner_comment is none { none } else { "" }
   for term in terms {
     match term {
       :text(_) => {}
       :link(link) => if link.fallback is some(fallback) {
-        @add_alternative(link.target, fallback.written, fallback.terms)
+        @add_alternative(link.target, fallback.written, comment, fallback.terms)
       }
-      :unsupported(written, inside) => @add_alternative(owner, written, inside)
+      :unsupported(written, inside) => @add_alternative(owner, written, comment, inside)
     }
   }
 }
@@ -176,8 +182,10 @@ pub fn resolve(take environment: Environment) -> Resolution {
   var resolution = Resolution { environment, resolved: List.filled(formulas.size, none) }
   for id in 0..formulas.size { resolution.settle(id, formulas) }
   for id, each in formulas {
-    resolution.add_alternatives_in(id, each.current)
-    for (written, terms) in each.overridden { resolution.add_alternative(id, written, terms) }
+    resolution.add_alternatives_in(id, resolution.resolved[id]?.comment, each.current)
+    for (scalar, terms) in each.overridden {
+      resolution.add_alternative(id, scalar.text, scalar.comment, terms)
+    }
   }
 
   resolution

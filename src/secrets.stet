@@ -1,5 +1,6 @@
 // Works out which values are secret.
 import graph { Graph }
+import ./comments
 import ./exemptions { Exemptions }
 import ./expectations { Rule }
 import ./pairing { PairId, Pairing }
@@ -73,6 +74,12 @@ fn Marker.by_position(edit self, pair: PairId) -> Mark {
   mark
 }
 
+// A text counts as it's written too, since an unresolved reference or a name may be printed that
+// way.
+fn readings(text: Str, written: Str, comment: Str?) -> List<Text> {
+  comments.readings(text, comment) + comments.readings(written, comment)
+}
+
 // A source is a setting that something marked refers to, and no `not-secret` rule reaches it.
 data Marks {
   of_pairs: List<Mark> = [],   // before `not-secret` has undone any
@@ -110,7 +117,7 @@ fn Marker.hides(
 fn Marker.mark_alternatives(edit self, side: Side, exempt: Exemptions, edit marks: Marks) {
   for earlier in @pairing.sides.on(side).alternatives {
     if @hides(earlier, side, marks, exempt) {
-      marks.texts += [earlier.text, earlier.written]
+      marks.texts += readings(earlier.text, earlier.written, earlier.comment)
       for id in earlier.uses { marks.is_source[@pairing.pair_of(side, id)] = true }
     }
   }
@@ -192,18 +199,17 @@ fn references(pairing: Pairing) -> Graph {
 }
 
 // Returns each text that a secret has, and that a source used to have or is given by a fallback.
-// Each counts as it's written too, since an unresolved reference or a name may be printed that way.
 fn secret_texts(pairing: Pairing, is_secret: [Bool], is_source: [Bool], side: Side) -> List<Text> {
   var texts = List<Text>()
   for pair in 0..pairing.pairs.size {
     if is_secret[pair] and pairing.resolved(pair, side) is some(resolved) {
-      texts += [resolved.value.text, resolved.written]
+      texts += readings(resolved.value.text, resolved.written, resolved.comment)
     }
   }
 
   for alternative in pairing.sides.on(side).alternatives {
     if is_source[pairing.pair_of(side, alternative.setting)] {
-      texts += [alternative.text, alternative.written]
+      texts += readings(alternative.text, alternative.written, alternative.comment)
     }
   }
 
@@ -217,10 +223,12 @@ fn split_secrets(pairing: Pairing, texts: [Text], side: Side) -> List<Text> {
   var values = List<Text>()
   for pair in 0..pairing.pairs.size {
     for scalar in (pairing.setting(pair, side) else continue).split_values() {
-      if not secret.has("{(scalar.origin else continue).name}={scalar.text}".trim()) { continue }
-      values.push(scalar.text)
+      name = (scalar.origin else continue).name
+      written = comments.readings(scalar.text, scalar.comment)
+      if not written.any(text => secret.has("{name}={text}".trim())) { continue }
+      values += written
       if pairing.resolved(pair, side) is some(own) and own.written == scalar.text {
-        values.push(own.value.text)
+        values += comments.readings(own.value.text, own.comment)
       }
     }
   }
