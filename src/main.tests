@@ -1393,3 +1393,44 @@ test "an .ini secret is hidden with and without what may be a comment" with scen
     }
   })
 }
+
+test "a later list leaves a longer YAML key alone" with scenarios {
+  files = [
+    ("base.yaml", "allow:\n  example.com: [x, y]"),
+    ("s.yaml", "allow:\n  example.com.au: [b]"),
+    ("p.yaml", "allow:\n  example.com.au: [c]"),
+    ("last.yaml", "allow:\n  example.com: [z]"),
+    ("team.rules", "must-differ allow.example.com.au"),
+  ]
+  with_files(files, () => {
+    expect run_command(
+      "-q -b base.yaml -s s.yaml -s last.yaml -p p.yaml -p last.yaml -e team.rules"
+    ) == CommandResult { exit_code: 0, stdout: "1 same, 1 expected, 0 drifted\n" }
+  })
+}
+
+test "a later null leaves a longer YAML key alone, but not a section's or another format's"
+    with scenarios {
+  files = [
+    ("base.yaml", "labels:\n  app: shop\n  app.kubernetes.io/version: v1\nold:\n  a.b: 1"),
+    ("p.yaml", "labels:\n  app.kubernetes.io/version: v2\nold:\n  a.b: 2"),
+    ("p.properties", "cache.host=x"),
+    ("last.yaml", "labels:\n  app: null\nold: null\ncache: null"),
+  ]
+  with_files(files, () => {
+    expect run_command("-b base.yaml -s last.yaml -p p.yaml -p p.properties -p last.yaml")
+      == CommandResult {
+        exit_code: 1,
+        stdout: """
+          Drift
+            p.yaml:2
+              labels.app.kubernetes.io/version
+                staging     "v1" (base.yaml:3)
+                production  "v2" (p.yaml:2)
+
+          1 drifted
+
+          """,
+      }
+  })
+}
