@@ -28,6 +28,11 @@ Files
 - A YAML key with nothing after it is `null`, so it removes what earlier files put there.
 - A value replaces a section, and the other way around. But dotted keys such as `log.com` and
   `log.com.shop` both keep their values.
+- A section that replaces a list also leaves a longer YAML or JSON key alone. A `NAME=value` entry
+  in those formats counts as a key.
+- Once a setting has been written inside a section, or in another format, it goes with the shorter
+  key for good. A list without names counts as one setting for this.
+- While a longer key is left, a reference to the shorter one names a section, even after `null`.
 - A key is split for as long as it's a path, so where `db.hosts[]` makes no list, it's `[]` inside
   `db.hosts`. `a.[b]` is `a[b]` in a key, but not in a reference or a pattern.
 - Within a section, `a.b` is laid over `a`, whichever is written first.
@@ -35,8 +40,8 @@ Files
   heading, so is all from a blank and `#` on, outside quotes.
 - No comment begins inside a heading's brackets, so `[Shop #1]` is a heading.
 - In YAML and JSON, two spellings of one setting merge if both are sections, and are otherwise
-  refused, even if they're equal, `null` or lists with names. So is a key that would erase what
-  another key set, as `a.b: null` would beside `a: {b.c: 1}`.
+  refused, even if they're equal, `null` or lists with names. So is a key that would clear a
+  setting that another key went into, as `a.b: null` would beside `a: {b.c: 1}`.
 - A default from `<<` loses to one that's earlier in the same list, or merged deeper in its section.
   It adds nothing to what the section sets to `null`, and no entry to its list without names.
 - Where repeats make a list, `a.b`, `a[b]`, `a.b[]` and `b` under `[a]` are one key. The list skips

@@ -36,7 +36,7 @@ test "files that both stacks have, but in another order, are both blamed" {
 }
 
 test "a missing value is blamed on the line that removed it, or else the one that added it" {
-  expect blamed("a.x", "a.x: 1", "a.x: 2", "y: 1;a: null") == "production:2"
+  expect blamed("a.x", `a: {x: 1}`, "a.x: 2", "y: 1;a: null") == "production:2"
   expect blamed("s[1]", "s: [a, b]", "", "s:;- a") == "production:1"
   expect blamed("a.x", "", "a:;  x: 1", "") == "staging:2"
   expect blamed("a.x", "a.x: 1;a: null", "a.x: 2", "") == "staging:1"

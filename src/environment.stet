@@ -27,6 +27,14 @@ pub table Shape | is_list: Bool {
 // What a later file does to an earlier list, when the entries of both have names.
 pub type ListOverride = merge | replace
 
+// The depths of the settings that YAML or JSON keys only pass through, with a dot, on their way to
+// another. `a: {b.c: 1}` passes through `a.b`, so its value isn't part of what `a.b` holds.
+pub type Dots = List<Size>
+
+fn in_common(dots: Dots, others: Dots?) -> Dots {
+  dots.filter(depth => others?.has(depth) != false)
+}
+
 pub data Written { scalar: Scalar, line: Line }
 
 // A setting that's removed stays in the tree without a value, so that its removal can be traced.
@@ -41,6 +49,7 @@ pub data Setting {
   position: Int? = none,          // the last that a dash or a numbered key gave it
   written: Written? = none,
   overridden: List<Written> = [],  // its earlier values
+  dots: Dots? = none,              // those that it's had each time that it was written
   is_tagged_secret: Bool = false,  // by any file, even if a later one overrides it
   added_at: Line? = none,          // none while it doesn't exist
   removed_at: Line? = none,        // the line that last dropped its value
@@ -183,18 +192,32 @@ fn Environment.set_value(edit self, id: Id, scalar: Scalar, line: Line) {
   if edit lost.get(scalar.text) is some(lines) { _ = lines.pop() }
 }
 
-fn Environment.clear(edit self, id: Id, line: Line) {
-  for child in @settings[id].children.values() { @remove(child, line) }
-  edit setting = @settings[id]
-  setting.shape = :implied
-  setting.entries.clear()
-  setting.next_position = 0
-  if @drop_value(id, line) { @settings[id].removed_at = line }
-}
+// Drops each value in a setting, but for those whose keys only pass through the one at `depth`.
+// Returns the dots that those have in common, or none if nothing is left.
+fn Environment.clear(edit self, id: Id, depth: Size, line: Line) -> Dots? {
+  var left: Dots? = none
+  for child in @settings[id].children.values() {
+    if @clear(child, depth, line) is some(dots) {
+      left = in_common(dots, left)
+    } else {
+      @settings[child].added_at = none
+    }
+  }
 
-fn Environment.remove(edit self, id: Id, line: Line) {
-  @clear(id, line)
-  @settings[id].added_at = none
+  // It's still a section or a list if it holds something that's left.
+  edit setting = @settings[id]
+  if left?.has(setting.depth) != false {
+    setting.shape = :implied
+    setting.entries.clear()
+    setting.next_position = 0
+  }
+
+  if setting.written is not none and setting.dots is some(dots) and dots.has(depth) {
+    return in_common(dots, left)
+  }
+
+  if @drop_value(id, line) { @settings[id].removed_at = line }
+  left
 }
 
 // The keys that a section has tried for each list's new entries, so that none is tried twice.
@@ -255,6 +278,30 @@ fn Environment.add_path(
   parent
 }
 
+// Returns `outer` and the dots of a key that has just been followed to `id`. What follows a dot is
+// still part of a list if it's a position there, or the NAME of an assignment.
+fn Environment.dots_of(self, key: Assignment, id: Id, outer: Dots) -> Dots {
+  name_at = if key.member.node.body is :scalar(scalar) and scalar.origin is some(entry) {
+    key.steps.size - path.of_key(entry.name).size
+  } else {
+    0
+  }
+
+  var dots = copy outer, child = id
+  for index in reverse 1..key.steps.size {
+    step = key.steps[index]
+    parent = @settings[child].parent else panic("a step led to it")
+    is_position = step.position() is some(at) and @settings[parent].entries.get(at) == child
+    if not (step.is_entry or step.name.starts_with("[") or is_position or index == name_at) {
+      dots.push(@settings[parent].depth)
+    }
+
+    child = parent
+  }
+
+  dots
+}
+
 // Tells repeats of a name apart, as "run", "run#2" and "run#3".
 pub fn unused_name(edit used: Map<Text, Int>, name: Str) -> Text {
   var candidate = name.text()
@@ -274,6 +321,7 @@ fn Environment.set_entries(
   field: Field,
   file: Str,
   route: Route,
+  dots: Dots,
 ) {
   var used = Map<Text, Int>()
   for position, entry in entries {
@@ -281,7 +329,7 @@ fn Environment.set_entries(
     child = @child(id, unused_name(edit used, entry.name(field) else "{position}"), line)
     if @settings[child].added_at is none { @settings[child].added_at = line }
     @place(id, child, @settings[id].next_position)
-    @set(child, entry, file, route.to_entry(position))
+    @set(child, entry, file, route.to_entry(position), dots)
   }
 }
 
@@ -309,6 +357,7 @@ fn Environment.set_members(
   members: [Member],
   routes: [Route],
   file: Str,
+  dots: Dots,
   are_split: Bool = false,
 ) {
   has_lost = routes.map(route => @ledger.has_lost(route))
@@ -317,7 +366,7 @@ fn Environment.set_members(
   for each in assignment.in_laying_order(members, has_lost, fields) {
     if is_laid[each.at] or not @fits(id, each) { continue }
     if not are_split and @numbered_entry(id, each.member, each.steps, Set()) is not none {
-      return @set_with_numbered_entries(id, members, routes, is_laid, file)
+      return @set_with_numbered_entries(id, members, routes, is_laid, file, dots)
     }
 
     is_laid[each.at] = true
@@ -329,17 +378,18 @@ fn Environment.set_members(
       @add_path(id, each, route, line, edit tried)
     }
 
+    own_dots: Dots = if route.has_ranks() { @dots_of(each, child, dots) } else { [] }
     if @list_of_one(child, each.member) is some(list) {
-      @set(child, list, file, route)
+      @set(child, list, file, route, own_dots)
     } else {
-      @set(child, each.member.node, file, route)
+      @set(child, each.member.node, file, route, own_dots)
     }
 
     for loser in each.member.losers { @set_overridden(child, loser, file) }
   }
 }
 
-// Returns whether the node takes the place of all that's inside the setting.
+// Returns whether the node takes the place of all that the setting holds.
 fn Environment.is_cleared_by(self, id: Id, node: Node, field: Field) -> Bool {
   shape = @settings[id].shape
   match node.body {
@@ -361,14 +411,19 @@ fn Environment.values_inside(self, id: Id) -> List<Id> {
   found
 }
 
-fn Environment.set(edit self, id: Id, node: Node, file: Str, route: Route) {
+// `dots` are those of all the keys that lead to the node.
+fn Environment.set(edit self, id: Id, node: Node, file: Str, route: Route, dots: Dots = []) {
   var field: Field = []
   if node.body is :list(entries) {
     kind = @rule_for_list(id)
-    if kind is some(:assignments) { return @set_assignments(id, node, entries, file, route) }
+    if kind is some(:assignments) {
+      return @set_assignments(id, node, entries, file, route, dots)
+    }
+
     field = list_rules.field_of(kind)
   }
 
+  // Two keys of one file contest all that's inside a setting, whatever their dots.
   is_cleared = @is_cleared_by(id, node, field)
   erased: List<Id> = if is_cleared { @values_inside(id) } else { [] }
   line = Line { file, number: node.line }
@@ -377,19 +432,24 @@ fn Environment.set(edit self, id: Id, node: Node, file: Str, route: Route) {
   }
 
   if node.is_secret { @settings[id].is_tagged_secret = true }
-  if is_cleared { @clear(id, line) }
+  is_emptied = is_cleared and @clear(id, @settings[id].depth, line) is none
+  usual_dots = in_common(dots, @settings[id].dots)
+  if node.body is not :null { @settings[id].dots = usual_dots }
   match node.body {
-    :null => @settings[id].added_at = none
+    :null => if is_emptied { @settings[id].added_at = none }
     :scalar(scalar) => @set_value(id, scalar, line)
     :section(members) => {
       if @drop_value(id, line) { @settings[id].removed_at = line }
       @settings[id].shape = :section
       routes = List.filled_by(members.size, at => route.to_member(at, members[at].rank))
-      @set_members(id, members, routes, file)
+      @set_members(id, members, routes, file, dots)
     }
     :list(entries) => {
-      @settings[id].shape = if node.is_named_list(field) { :named_list } else { :plain_list }
-      @set_entries(id, entries, field, file, route)
+      is_named = node.is_named_list(field)
+      @settings[id].shape = if is_named { :named_list } else { :plain_list }
+
+      // A list without names stays or goes as a whole.
+      @set_entries(id, entries, field, file, route, if is_named { dots } else { usual_dots })
     }
   }
 }

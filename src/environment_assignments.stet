@@ -34,6 +34,7 @@ fn Environment.set_assignments(
   entries: [Node],
   file: Str,
   route: Route,
+  dots: Dots,
 ) {
   steps = @path_of(id)
   var members = List<Member>()
@@ -49,6 +50,7 @@ fn Environment.set_assignments(
     Node { line: list.line, body: :section(members), is_secret: list.is_secret },
     file,
     route,
+    dots,
   )
   if @settings[id].shape is :section { @settings[id].shape = :assigned }
 }
@@ -110,6 +112,7 @@ fn Environment.set_with_numbered_entries(
   routes: [Route],
   is_laid: [Bool],
   file: Str,
+  dots: Dots,
 ) {
   var begun = Set<List<Text>>(), last = Map<(List<Text>, Size), Size>()
   entries = List.filled_by(members.size, at => {
@@ -143,7 +146,7 @@ fn Environment.set_with_numbered_entries(
     left_routes.push(routes[at])
   }
 
-  @set_members(id, left, left_routes, file, are_split: true)
+  @set_members(id, left, left_routes, file, dots, are_split: true)
   for member in overridden {
     line = Line { file, number: member.node.line }
     @set_overridden(@locate(path.of_key(member.key), line, start: id), member.node, file)

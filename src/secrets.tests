@@ -37,7 +37,7 @@ table Route                   | base: Str                          | own: Str {
   through_a_fallback          | ""                                 | `x: ${db.pw:-${y}};y: hunter2`
   pasted                      | "db.pw: hunter2"                   | "x: u:hunter2@h"
   overridden                  | "db.pw: hunter2"                   | "db.pw: other;x: hunter2"
-  removed                     | "db.pw: hunter2"                   | "db: null;x: hunter2"
+  removed                     | `db: {pw: hunter2}`                | "db: null;x: hunter2"
   as_an_alias                 | ""                                 | "db.pw: &pw hunter2;x: *pw"
   as_a_key                    | "db.pw: hunter2"                   | "users.hunter2: admin"
   as_a_name                   | "db.pw: hunter2"                   | `s:;- name: ${db.pw}`
@@ -411,7 +411,7 @@ test "not-secret frees the fallback of a variable that's passed through" {
 }
 
 test "not-secret frees the name of an entry that both environments removed" {
-  base = `a.env: [{name: DB_PASSWORD, value: hunter2}]`
+  base = `a: {env: [{name: DB_PASSWORD, value: hunter2}]}`
   own = `a: null;b.env: [{name: DB_PASSWORD, value: x1}];pasted: hunter2`
   shown = printed(base, own, "a: null", "secret *password*;not-secret **.env[*].name")
   expect shown.contains("b.env[DB_PASSWORD].value") and not shown.contains("hunter2")
