@@ -1434,3 +1434,45 @@ test "a later null leaves a longer YAML key alone, but not a section's or anothe
       }
   })
 }
+
+test "a secret rule that hides a fallback or an entry isn't listed" with scenarios {
+  files = [
+    (
+      "s.yaml",
+      """
+        url: pg://u:$\{DB_PASSWORD:-hunter2}@a
+        users: [\{name: al, pw: opensesame}]
+        env: [KEY=tkAlpha]
+        """,
+    ),
+    ("p.yaml", "url: pg://b\nusers: [\{name: al, pw: opensesame}]\nenv: [KEY=tkAlpha]"),
+    (
+      "team.rules",
+      """
+        secret *password*
+        secret users[0].pw
+        assignments env
+        secret env[0]
+        secret *token*
+        """,
+    ),
+  ]
+  with_files(files, () => {
+    expect run_command("-s s.yaml -p p.yaml -e team.rules") == CommandResult {
+      exit_code: 1,
+      stdout: """
+        Drift
+          s.yaml:1 and p.yaml:1
+            url
+              staging     "pg://u:<hidden>@a" (s.yaml:1)
+              production  "pg://b" (p.yaml:1)
+
+        Rules that match no setting
+          secret *token* (team.rules:5)
+
+        3 same, 1 drifted
+
+        """,
+    }
+  })
+}
