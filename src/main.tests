@@ -199,7 +199,9 @@ test "--quiet leaves out the expected differences, and nothing else" (seed: u64)
   })
 }
 
-test "a secret changes no verdict, and no word of it is printed" (seed: u64) with scenarios {
+test "a secret changes no verdict, no word of it is printed, and it's only listed if it has none" (
+  seed: u64,
+) with scenarios {
   set_time_limit(120s)
   with_files([], () => {
     var rng = random.new(seed)
@@ -215,6 +217,8 @@ test "a secret changes no verdict, and no word of it is printed" (seed: u64) wit
       leaks =
         world.secret_words(secret).filter(word => word.size > 1 and result.stdout.contains(word))
       expect (leaks, secret, world.texts()) == ([], secret, world.texts())
+      expect (result.stdout.contains("(more:1)"), secret, world.texts())
+        == (not model.has_text(world, secret), secret, world.texts())
     }
   })
 }

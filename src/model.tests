@@ -317,6 +317,19 @@ pub fn predict(world: World) -> Outcome {
   }
 }
 
+fn has_fallback(world: World, key: Key) -> Bool {
+  world.files.flat_map(file => file).any(line => {
+    line is :set(_, :references(all))
+      and all.any(reference => reference.target == key and reference.fallback is not none)
+  })
+}
+
+// Returns whether a `secret` rule for the key would find anything to hide.
+pub fn has_text(world: World, key: Key) -> Bool {
+  has_fallback(world, key)
+    or world.files.any(file => file.any(line => line is :set(own, _) and own == key))
+}
+
 // Returns the keys that stay marked, given those that the `secret` rules with a wildcard cover,
 // those that the other `secret` rules cover, and those that each `not-secret` rule names.
 pub fn marked(world: World, wide: [Key], exact: [Key], freed: [List<Key>]) -> List<Key> {

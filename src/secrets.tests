@@ -467,3 +467,51 @@ test "in an unordered list, not-secret frees the earlier values of an entry that
   shown = printed(base, own, "", "unordered tokens;secret *token*;not-secret tokens[size]")
   expect shown.contains(`"8080"`) and not shown.contains("hunter2")
 }
+
+// Returns the report's lines, apart from the rules that it lists.
+fn findings_in(report: Str) -> List<Text> {
+  lines = report.lines().map(line => line.text())
+  lines.filter(
+    line => not (line.is_empty() or line.starts_with("Rules") or line.contains(" secret "))
+  )
+}
+
+const some_secrets: List<Text> = [
+  "*pw*", "d?", "db.p*", "*raw*", "**.k", "s[0].p*", "s*[0]", "s*[1]", "s[db].p*", "s[*].t[0].*",
+  "s[hunt*]", "s[k-*]", "e*[0]", "e*[3]", "e*.A", "*nothing*",
+]
+
+test "deleting a secret rule that's listed uncovers nothing, whatever route a value takes" {
+  set_time_limit(120s)
+  stacks = Route.all.map(route => (route.base, route.own))
+    + Alias.all.map(alias => (""[..], alias.own))
+    + ListRoute.all.map(route => (route.base, route.own))
+  (base, own) = each(stacks)
+  others = each("", "assignments *nv;unordered s*", "not-secret **.pw")
+  for (staging, production) in [(own, ""[..]), (""[..], own), (own, own)] {
+    without = findings_in(printed(base, staging, production, others))
+    for wanted in some_secrets {
+      shown = printed(base, staging, production, "{others};secret {wanted}")
+      if shown.contains("  secret ") { expect (findings_in(shown), wanted) == (without, wanted) }
+    }
+  }
+}
+
+test "a secret rule isn't listed if it finds something to hide, even if the report has no copy" {
+  (base, own, rule) = each(
+    (`x: ${pw:-a1}`, "x: 1", "pw"),
+    ("pw: a1", "pw: null", "pw"),
+    (`db: {pw: a1}`, "db: off", "db.pw"),
+    (`<<: {db: {pw: a1}};db: off`, "", "db.pw"),
+    (`s: [{name: a, pw: a1}]`, "", "s[0].pw"),
+    (`s: [{name: "${e}", pw: a1}];e: a`, "e: b", "s[b].pw"),
+    ("s: [a1]", "s: [b1]", "s[a1];unordered s"),
+    ("env: [A=a1]", "", "env[0];assignments env"),
+  )
+  expect not printed(base, each("", own), own, "secret {rule}").contains("match no setting")
+}
+
+test "a secret rule is listed if all that it names has never had a value" {
+  base = each(`x: ${pw}`, "pw: null", `pw: {}`, "pw: []", "pw.old: null")
+  expect printed(base, "", "", "secret pw").contains("secret pw (rules:1)")
+}
