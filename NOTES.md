@@ -18,6 +18,7 @@
    position.
 7. No entry of a list is left out or paired twice.
 8. A `not-secret` rule never changes what counts as a surprise, or the line that one is traced to.
+9. Deleting a `secret` rule that's listed as matching no setting never uncovers anything.
 
 ## Other rules
 Files

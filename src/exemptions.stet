@@ -7,17 +7,13 @@ import ./side { Side }
 
 pub type Exemptions { pairing: read Pairing, patterns: List<Pattern> }
 
-fn has_value(pairing: Pairing, pair: PairId) -> Bool {
-  Side.all.any(side => pairing.resolved(pair, side) is not none)
-}
-
 // Leaves out the rules that name no single value, since the report says that they match nothing.
 pub fn Exemptions.new(pairing: Pairing, rules: [Rule]) -> Exemptions {
   all = rules.filter(rule => rule.expectation is :not_secret).map(rule => copy rule.pattern)
   var unused = copy all
   for pair in 0..pairing.pairs.size {
     if unused.is_empty() { break }
-    if not has_value(pairing, pair) { continue }
+    if not pairing.has_value(pair) { continue }
     steps = pairing.steps(pair)
     unused.retain(pattern => not pattern.names(steps))
   }
@@ -32,7 +28,7 @@ fn Exemptions.names(self, steps: [Step]) -> Bool { @patterns.any(pattern => patt
 pub fn Exemptions.has(self, pair: PairId) -> Bool {
   if @patterns.is_empty() { return false }
   is_unset = Side.all.all(side => @pairing.setting(pair, side)?.added_at is none)
-  (is_unset or has_value(@pairing, pair)) and @names(@pairing.steps(pair))
+  (is_unset or @pairing.has_value(pair)) and @names(@pairing.steps(pair))
 }
 
 // The same, for a value that an unordered list used to have, which would go by one of `names`.

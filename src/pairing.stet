@@ -69,6 +69,10 @@ pub fn Pairing.resolved(self, pair: PairId, side: Side) -> read Resolved? {
   @sides.on(side).resolved[try @pairs[pair].ids.on(side)]
 }
 
+pub fn Pairing.has_value(self, pair: PairId) -> Bool {
+  Side.all.any(side => @resolved(pair, side) is not none)
+}
+
 // Returns the line that took away the value that the pair had on that side.
 pub fn Pairing.removal(self, pair: PairId, side: Side) -> Line? {
   if @setting(pair, side) is some(own) { return own.removed_at }

@@ -11,9 +11,13 @@ import ./side { Side }
 import ./source
 
 // A reference copies its target's text, so hiding the text hides it in all that's built from it.
-pub type Secrets { is_secret: List<Bool>, pub readonly redactor: Redactor }
+pub type Secrets { is_secret: List<Bool>, at_work: Set<Rule>, pub readonly redactor: Redactor }
 
 pub fn Secrets.has(self, pair: PairId) -> Bool { @is_secret[pair] }
+
+// Returns whether it's a `secret` rule that finds anything to hide. That may be something that's
+// never compared, such as a fallback.
+pub fn Secrets.depends_on(self, rule: Rule) -> Bool { @at_work.has(rule) }
 
 // A mark is `wide` if only rules with a wildcard make it, and then `not-secret` can undo it.
 type Mark = unmarked | wide | firm
@@ -25,27 +29,39 @@ fn Mark.join(self, other: Mark) -> Mark {
 fn Mark.hides(self, is_exempt: Bool) -> Bool { self is :firm or (self is :wide and not is_exempt) }
 
 // The `secret` rules, and the mark that each makes. `names` has all that each pair's last step
-// goes by.
+// goes by, and `has_text` says whether it has a value, an earlier one or a fallback.
 type Marker {
   pairing: read Pairing,
   rules: List<Rule>,
   marks: List<Mark>,
-  is_used: List<Bool>,
+  is_used: List<Bool>,     // whether it names a setting, which may be unset
+  is_at_work: List<Bool>,  // whether it finds some text
   names: List<List<Text>>,
+  has_text: List<Bool>,
 }
 
 fn Marker.new(pairing: Pairing, rules: [Rule]) -> Marker {
   secret = rules.filter(rule => rule.expectation is :secret)
+  var has_text = List.filled_by(pairing.pairs.size, pair => pairing.has_value(pair))
+  for side in Side.all {
+    for each in pairing.sides.on(side).alternatives {
+      has_text[pairing.pair_of(side, each.setting)] = true
+    }
+  }
+
   Marker {
     pairing,
     marks: secret.map(rule => if rule.pattern.has_wildcard() { Mark.wide } else { :firm }),
     is_used: List.filled(secret.size, false),
+    is_at_work: List.filled(secret.size, false),
     rules: secret,
     names: List.filled_by(pairing.pairs.size, pair => pairing.names(pair)),
+    has_text,
   }
 }
 
-// Returns the mark of the rules that cover the pair, or a child of it with the names in `child`.
+// Returns the mark of the rules that cover the pair, or a child of it with the names in `child`,
+// which has some text.
 fn Marker.by_path(edit self, pair: PairId, child: List<Text>? = none) -> Mark {
   var steps: List<read List<Text>> = @pairing.lineage(pair).map(each => @names[each])
   if child is some(names) { steps.push(names) }
@@ -53,6 +69,7 @@ fn Marker.by_path(edit self, pair: PairId, child: List<Text>? = none) -> Mark {
   for index, rule in @rules {
     if rule.pattern.covers_any(steps) {
       @is_used[index] = true
+      if child is not none or @has_text[pair] { @is_at_work[index] = true }
       mark = mark.join(@marks[index])
     }
   }
@@ -86,6 +103,7 @@ data Marks {
   is_marked: List<Bool> = [],  // and after
   is_source: List<Bool>,
   texts: List<Text> = [],  // the earlier values and fallbacks that are marked
+  at_work: Set<Rule> = Set(),
 }
 
 // A pattern finds a value that an unordered list used to have, as it does an entry that's been
@@ -163,6 +181,7 @@ fn marked(pairing: Pairing, rules: [Rule]) -> Marks {
 
   for side in Side.all { marker.mark_alternatives(side, exempt, edit marks) }
   for index, rule in marker.rules {
+    if marker.is_at_work[index] { marks.at_work.add(rule) }
     if not marker.is_used[index] and not rule.pattern.has_wildcard() {
       message = "this secret names no setting, so nothing is printed in case it's misspelled"
       fail source.Problem { line: rule.line, message }
@@ -250,5 +269,5 @@ pub fn find(pairing: Pairing, rules: [Rule]) -> Secrets {
   is_secret = List.filled_by(pairing.pairs.size, pair => marks.is_marked[pair] or is_source[pair])
   texts = marks.texts + Side.all.flat_map(side => secret_texts(pairing, is_secret, is_source, side))
   halves = Side.all.flat_map(side => split_secrets(pairing, texts, side))
-  Secrets { is_secret, redactor: Redactor(texts + halves) }
+  Secrets { is_secret, at_work: marks.at_work, redactor: Redactor(texts + halves) }
 }
