@@ -1,9 +1,12 @@
 # Notes
 
 ## Open questions
-- Should a `not-secret` rule count a fallback as a single value? Where no file sets `TOKEN_TTL`,
-  `not-secret TOKEN_TTL` is listed as matching no setting, so the `30m` in `${TOKEN_TTL:-30m}` stays
-  hidden. It's only shown if the rule names some value too, as `**.TOKEN_TTL` may.
+- Should `workers[mail]: null` remove a YAML key written only as `workers[mail].memory`? It doesn't,
+  since that key goes on from the shorter one with a dot. `workers: null` does.
+- Should a section's own `app: null` leave alone an `app.kubernetes.io/version` that `<<` brings in?
+  It doesn't, since that's no later line, and a default adds nothing to what's set to `null`.
+- Should JSON in a .properties file be read as JSON? It isn't, since the name gives another format.
+  So on one line, most of it is printed as the first key's value, secrets included.
 
 ## Rules that must always hold
 1. Values that resolve to the same thing are never reported as drift.
@@ -23,8 +26,8 @@
 ## Other rules
 Files
 - The formats are YAML, JSON and `key = value` lines. TOML is refused.
-- A .properties file is never read as JSON. An .ini file is, even if it only begins with a heading
-  such as `["db"]`. Any other JSON list, such as `[1]` or `[]`, is taken for a heading.
+- An .ini file that begins with a heading such as `["db"]` is read as JSON, and refused. A JSON list
+  that begins in another way, such as `[1]` or `[]`, is taken for a heading.
 - Keys are case-sensitive, and `DB_HOST` doesn't override `db.host`. A reference can link them.
 - A YAML key with nothing after it is `null`, so it removes what earlier files put there.
 - A value replaces a section, and the other way around. But dotted keys such as `log.com` and
@@ -149,8 +152,10 @@ Secrets
 - The keys inside a secret section are shown. Errors give a file and a line, and never quote it.
 
 `not-secret`
-- It frees the setting's overridden values and fallbacks too, even if the setting is now unset, but
-  not if it's a section or a list. A rule that's listed as matching no setting frees nothing.
+- It frees the setting's overridden values too, even if the setting is now unset, but not if it's a
+  section or a list. Its fallbacks are freed either way, and count even in an overridden value.
+- A rule that only names overridden or removed values is listed as matching no setting. One that's
+  listed frees nothing.
 - In an `unordered` list, it finds an earlier value by that value's own text, and not by the entry
   that took its position.
 - Where a key has both a value and keys inside it, as `log.com` may, it frees only the value.

@@ -1480,3 +1480,30 @@ test "a secret rule that hides a fallback or an entry isn't listed" with scenari
     }
   })
 }
+
+test "not-secret shows the fallback of a name that no file sets" with scenarios {
+  files = [
+    ("s.env", "TTL=$\{TOKEN_TTL:-30m}\nURL=x?t=$\{API_TOKEN:-tkAlpha}"),
+    ("p.env", "TTL=1h\nURL=x"),
+    ("team.rules", "secret *token*\nnot-secret TOKEN_TTL"),
+  ]
+  with_files(files, () => {
+    expect run_command("-s s.env -p p.env -e team.rules") == CommandResult {
+      exit_code: 1,
+      stdout: """
+        Drift
+          s.env:1 and p.env:1
+            TTL
+              staging     "30m" (s.env:1)
+              production  "1h" (p.env:1)
+          s.env:2 and p.env:2
+            URL
+              staging     "x?t=<hidden>" (s.env:2)
+              production  "x" (p.env:2)
+
+        2 drifted
+
+        """,
+    }
+  })
+}

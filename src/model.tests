@@ -334,7 +334,10 @@ pub fn has_text(world: World, key: Key) -> Bool {
 // those that the other `secret` rules cover, and those that each `not-secret` rule names.
 pub fn marked(world: World, wide: [Key], exact: [Key], freed: [List<Key>]) -> List<Key> {
   stacks = [stacked(world, :staging), stacked(world, :production)]
-  in_use = freed.filter(keys => keys.any(key => stacks.any(stack => stack.settings.has(key))))
+  in_use = freed.filter(keys => {
+    keys.any(key => has_fallback(world, key) or stacks.any(stack => stack.settings.has(key)))
+  })
+
   Key.all.filter(key => exact.has(key) or (wide.has(key) and not in_use.any(keys => keys.has(key))))
 }
 

@@ -18,7 +18,14 @@ pub data Resolved {
 // What a setting could have been: a value that was overridden, a reference that isn't supported, or
 // a fallback that some reference gives it, whether or not that was used. See `document.Scalar` for
 // `comment`.
-pub data Alternative { setting: Id, written: Text, text: Text, comment: Text?, uses: List<Id> }
+pub data Alternative {
+  setting: Id,
+  written: Text,
+  text: Text,
+  comment: Text?,
+  uses: List<Id>,
+  is_fallback: Bool,
+}
 
 // `resolved` has an item for each setting, which is none if the setting has no value.
 pub data Resolution {
@@ -154,11 +161,26 @@ fn Resolution.settle(edit self, start: Id, formulas: [Formulas]) {
   }
 }
 
-fn Resolution.add_alternative(edit self, setting: Id, written: Str, comment: Str?, terms: [Term]) {
+fn Resolution.add_alternative(
+  edit self,
+  setting: Id,
+  written: Str,
+  comment: Str?,
+  terms: [Term],
+  is_fallback: Bool = false,
+) {
   var draft = Draft { is_quoted: false }
   draft.add_terms(terms, self)
   text = draft.parts.map(part => part.text).join("")
-  @alternatives.push(Alternative { setting, written, text, comment, uses: draft.uses.values() })
+  @alternatives.push(Alternative {
+    setting,
+    written,
+    text,
+    comment,
+    uses: draft.uses.values(),
+    is_fallback,
+  })
+
   @add_alternatives_in(setting, comment, terms)
 }
 
@@ -169,7 +191,7 @@ fn Resolution.add_alternatives_in(edit self, owner: Id, owner_comment: Str?, ter
     match term {
       :text(_) => {}
       :link(link) => if link.fallback is some(fallback) {
-        @add_alternative(link.target, fallback.written, comment, fallback.terms)
+        @add_alternative(link.target, fallback.written, comment, fallback.terms, is_fallback: true)
       }
       :unsupported(written, inside) => @add_alternative(owner, written, comment, inside)
     }

@@ -15,8 +15,8 @@ pub type Secrets { is_secret: List<Bool>, at_work: Set<Rule>, pub readonly redac
 
 pub fn Secrets.has(self, pair: PairId) -> Bool { @is_secret[pair] }
 
-// Returns whether it's a `secret` rule that finds anything to hide. That may be something that's
-// never compared, such as a fallback.
+// Returns whether it's a `secret` rule that finds anything to hide, or a `not-secret` rule that
+// counts. Either may name something that's never compared, such as a fallback.
 pub fn Secrets.depends_on(self, rule: Rule) -> Bool { @at_work.has(rule) }
 
 // A mark is `wide` if only rules with a wildcard make it, and then `not-secret` can undo it.
@@ -103,7 +103,7 @@ data Marks {
   is_marked: List<Bool> = [],  // and after
   is_source: List<Bool>,
   texts: List<Text> = [],  // the earlier values and fallbacks that are marked
-  at_work: Set<Rule> = Set(),
+  at_work: Set<Rule>,
 }
 
 // A pattern finds a value that an unordered list used to have, as it does an entry that's been
@@ -116,8 +116,12 @@ fn Marker.hides(
   exempt: Exemptions,
 ) -> Bool {
   pair = @pairing.pair_of(side, earlier.setting)
+  is_freed = earlier.is_fallback and exempt.has_fallbacks(pair)
   list = @pairing.pairs[pair].parent else return marks.is_marked[pair]
-  if not @pairing.is_unordered(list) { return marks.is_marked[pair] }
+  if not @pairing.is_unordered(list) {
+    return marks.is_marked[pair] and marks.of_pairs[pair].hides(is_freed)
+  }
+
   names: List<Text> = [earlier.text, earlier.written]
   entry = @pairing.sides.on(side).setting(earlier.setting)
   position = if entry.is_keyed_by_position() {
@@ -127,9 +131,11 @@ fn Marker.hides(
   }
 
   // One that a key added by name is still the same entry.
-  at = position else return marks.of_pairs[pair].join(@by_path(list, names)).hides(exempt.has(pair))
+  at = position
+    else return marks.of_pairs[pair].join(@by_path(list, names)).hides(is_freed or exempt.has(pair))
+
   inherited = marks.of_pairs[if marks.is_marked[pair] { pair } else { list }]
-  inherited.join(@by_path(list, names + ["{at}"])).hides(exempt.has_entry(list, names))
+  inherited.join(@by_path(list, names + ["{at}"])).hides(is_freed or exempt.has_entry(list, names))
 }
 
 fn Marker.mark_alternatives(edit self, side: Side, exempt: Exemptions, edit marks: Marks) {
@@ -164,7 +170,11 @@ fn marked(pairing: Pairing, rules: [Rule]) -> Marks {
 
   exempt = Exemptions(pairing, rules)
   var marker = Marker(pairing, rules)
-  var marks = Marks { is_source: List.filled(pairing.pairs.size, false) }
+  var marks = Marks {
+    is_source: List.filled(pairing.pairs.size, false),
+    at_work: Set.of(exempt.rules),
+  }
+
   for pair in 0..pairing.pairs.size {
     invariant marks.is_marked.size == pair
     invariant every seen in 0..pair {

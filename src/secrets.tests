@@ -418,16 +418,43 @@ test "not-secret frees the name of an entry that both environments removed" {
 }
 
 test "a not-secret rule that's listed as matching no setting frees nothing" {
-  (base, own) = each(("token: hunter2", "token: null"), (`y: ${token:-hunter2}`, ""))
+  (base, own) = each(("token: hunter2", "token: null"), (`token: hunter2;y: ${token}`, `token: {}`))
   shown = printed(base, "{own};x: hunter2", own, "secret *token*;not-secret token")
   expect shown.contains("not-secret token (rules:2)") and not shown.contains("hunter2")
+}
+
+test "not-secret frees a fallback and isn't listed, whatever has become of its name" {
+  own = each("", "token: null", "token: a1", `token: {id: hunter2}`, "token: [hunter2]")
+  base = each(`x: ${token:-public}`, `x: ${y:-${token:public}}`, `<<: {x: "${token:-public}"};x: 1`)
+  (staging, production) = each(("{base};z: public;{own}", ""), ("", "{base};z: public;{own}"))
+  expect not printed("", staging, production, "secret *token*").contains("public")
+  shown = printed("", staging, production, "secret *token*;not-secret token")
+  expect shown.contains(`"public"`) and not shown.contains("hunter2")
+  expect not shown.contains("match no setting")
+}
+
+test "not-secret frees the fallback for a position that an unordered list doesn't have" {
+  own = `tokens: [hunter2];x: ${tokens[1]:-public}`
+  shown = printed("", own, "", "unordered tokens;secret *token*;not-secret tokens[1]")
+  expect shown.contains(`"public"`) and not shown.contains("hunter2")
+}
+
+test "not-secret leaves a fallback secret for any reason but a wide rule" {
+  (own, rule) = each(
+    ("", "secret ttl_token"),
+    ("ttl_token: !secret", ""),
+    (`api_token: ${ttl_token}`, ""),
+    (`api_token: ${x}`, ""),
+  )
+  rules = "secret *token*;not-secret ttl_token;{rule}"
+  expect not printed("", `x: ${ttl_token:-hunter2};` + own, "", rules).contains("hunter2")
 }
 
 test "not-secret doesn't free the value that a section or a list replaced" {
   own = "db.token: {each(`{file: a1}`, "[a1]")}"
   rules = "secret *token*;not-secret db.*"
-  expect not printed("db: \{token: hunter2, port: 5}", "{own};x: hunter2", own, rules)
-    .contains("hunter2")
+  base = `db: {token: hunter2, port: 5}` + each("", `;y: ${db.token:-public}`)
+  expect not printed(base, "{own};x: hunter2", own, rules).contains("hunter2")
 }
 
 test "in an unordered list, not-secret doesn't free the value that its own took the place of" {
