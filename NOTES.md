@@ -147,7 +147,8 @@ Secrets
 - If a secret begins with hundreds of repeats of something with a `\` or an `&` in it, and a value
   has them too, all the rest of that value may be hidden.
 - An unquoted .ini secret is hidden up to each blank and `#` or `;` in it, even in a fallback or in
-  what a reference put there. A reference in a comment is only text.
+  what a reference put there. A reference in a comment is only text. Memory grows as the square of
+  the marks in one secret, to 100 MB for 1,000 and 2.6 GB for 5,000.
 - Each line of a secret is also hidden by itself, if it has at least four letters or digits.
 - The keys inside a secret section are shown. Errors give a file and a line, and never quote it.
 
