@@ -36,6 +36,8 @@ Files
   in those formats counts as a key.
 - Once a setting has been written inside a section, or in another format, it goes with the shorter
   key for good. A list without names counts as one setting for this.
+- A number after a dot only goes with the shorter key if it was a position in a list there. So a
+  later `v1: [z]` leaves a YAML `v1.1` alone, though its first entry overrides `v1.0`.
 - While a longer key is left, a reference to the shorter one names a section, even after `null`.
 - A key is split for as long as it's a path, so where `db.hosts[]` makes no list, it's `[]` inside
   `db.hosts`. `a.[b]` is `a[b]` in a key, but not in a reference or a pattern.

@@ -1,4 +1,5 @@
 # Reviews
+Bugs 1 to 4 are fixed, as are the two items about an .ini file's `;` comments. Bugs 5 to 9 are open.
 
 ## 2027-01-07, at 8844795
 Three bugs, each seen in the built program. None is in `not-secret`.

@@ -103,7 +103,7 @@ data Marks {
   is_marked: List<Bool> = [],  // and after
   is_source: List<Bool>,
   texts: List<Text> = [],  // the earlier values and fallbacks that are marked
-  at_work: Set<Rule>,
+  at_work: Set<Rule>,      // see `Secrets.depends_on`
 }
 
 // A pattern finds a value that an unordered list used to have, as it does an entry that's been
