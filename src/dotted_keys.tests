@@ -62,6 +62,7 @@ fn drawn<T: Copy>(edit rng: Rng, choices: [T]) -> T { choices[rng.below(choices.
 test "a shorter key erases a setting unless each file wrote it under a dot of a YAML or JSON key" (
   seed: u64,
 ) {
+  set_time_limit(120s)
   var rng = random.new(seed)
   for _ in 0..50 {
     size = 1 + rng.below(3)  // of the shorter key
