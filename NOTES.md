@@ -1,13 +1,5 @@
 # Notes
 
-## Open questions
-- Should `workers[mail]: null` remove a YAML key written only as `workers[mail].memory`? It doesn't,
-  since that key goes on from the shorter one with a dot. `workers: null` does.
-- Should a section's own `app: null` leave alone an `app.kubernetes.io/version` that `<<` brings in?
-  It doesn't, since that's no later line, and a default adds nothing to what's set to `null`.
-- Should JSON in a .properties file be read as JSON? It isn't, since the name gives another format.
-  So on one line, most of it is printed as the first key's value, secrets included.
-
 ## Rules that must always hold
 1. Values that resolve to the same thing are never reported as drift.
 2. A setting that's required to differ is flagged when it's identical.
@@ -28,6 +20,8 @@ Files
 - The formats are YAML, JSON and `key = value` lines. TOML is refused.
 - An .ini file that begins with a heading such as `["db"]` is read as JSON, and refused. A JSON list
   that begins in another way, such as `[1]` or `[]`, is taken for a heading.
+- A .properties file is never read as JSON. So of JSON on one line there, most is printed as the
+  first key's value, secrets included.
 - Keys are case-sensitive, and `DB_HOST` doesn't override `db.host`. A reference can link them.
 - A YAML key with nothing after it is `null`, so it removes what earlier files put there.
 - A value replaces a section, and the other way around. But dotted keys such as `log.com` and
@@ -38,6 +32,8 @@ Files
   key for good. A list without names counts as one setting for this.
 - A number after a dot only goes with the shorter key if it was a position in a list there. So a
   later `v1: [z]` leaves a YAML `v1.1` alone, though its first entry overrides `v1.0`.
+- `workers[mail]: null` leaves a YAML key written only as `workers[mail].memory`, since that goes on
+  from the shorter key with a dot.
 - While a longer key is left, a reference to the shorter one names a section, even after `null`.
 - A key is split for as long as it's a path, so where `db.hosts[]` makes no list, it's `[]` inside
   `db.hosts`. `a.[b]` is `a[b]` in a key, but not in a reference or a pattern.
@@ -49,7 +45,8 @@ Files
   refused, even if they're equal, `null` or lists with names. So is a key that would clear a
   setting that another key went into, as `a.b: null` would beside `a: {b.c: 1}`.
 - A default from `<<` loses to one that's earlier in the same list, or merged deeper in its section.
-  It adds nothing to what the section sets to `null`, and no entry to its list without names.
+  It adds nothing to what the section sets to `null`, and no entry to its list without names. So a
+  section's own `app: null` drops an `app.kubernetes.io/version` that `<<` brings in.
 - Where repeats make a list, `a.b`, `a[b]`, `a.b[]` and `b` under `[a]` are one key. The list skips
   the positions that keys such as `a.b[0]` have in its file.
 - Except in an .ini file, a value above the first heading joins no list, and loses to one below it.
