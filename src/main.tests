@@ -1507,3 +1507,212 @@ test "not-secret shows the fallback of a name that no file sets" with scenarios 
     }
   })
 }
+
+test "a reference that only one side resolves is unresolved, unless it's ignored" with scenarios {
+  files = [
+    ("base.yaml", "url: https://$\{HOST}/api\nhome: $\{HOME}\n"),
+    ("s.env", "HOST=stage.example\n"),
+    ("p.env", "# HOST comes later\n"),
+    ("team.rules", "ignore home\nmust-differ db.host\n"),
+  ]
+  with_files(files, () => {
+    expect run_command("-b base.yaml -s s.env -p p.env -e team.rules") == CommandResult {
+      exit_code: 1,
+      stdout: """
+        Drift
+          s.env:1
+            HOST
+              staging     "stage.example" (s.env:1)
+              production  not set
+
+        Unresolved references
+          base.yaml:1
+            url, built from HOST
+              staging     "https://stage.example/api" (base.yaml:1)
+              production  "https://$\{HOST}/api" (base.yaml:1)
+
+        Rules that match no setting
+          must-differ db.host (team.rules:2)
+
+        1 same, 1 drifted, 1 unresolved, 1 rule with nothing to check
+
+        """,
+    }
+  })
+}
+
+test "a value with two causes is listed under each, and counted once" with scenarios {
+  files = [
+    ("base.env", "HOST=db\nPORT=5432\nURL=$\{HOST}:$\{PORT}\n"),
+    ("s.env", "HOST=db2\n"),
+    ("p.env", "PORT=6432\n"),
+  ]
+  with_files(files, () => {
+    expect run_command("-b base.env -s s.env -p p.env") == CommandResult {
+      exit_code: 1,
+      stdout: """
+        Drift
+          p.env:1
+            PORT
+              staging     "5432" (base.env:2)
+              production  "6432" (p.env:1)
+            URL, built from HOST, PORT
+              staging     "db2:5432" (base.env:3)
+              production  "db:6432" (base.env:3)
+          s.env:1
+            HOST
+              staging     "db2" (s.env:1)
+              production  "db" (base.env:1)
+            URL, built from HOST, PORT
+              staging     "db2:5432" (base.env:3)
+              production  "db:6432" (base.env:3)
+
+        3 drifted
+
+        """,
+    }
+  })
+}
+
+test "a tagged value is hidden after it's overridden, and so are those that override it"
+    with scenarios {
+  files = [
+    ("base.yaml", "db:\n  password: !secret changeme\n  url: pg://shop:$\{db.password}@db\n"),
+    ("s.env", "db.password=hunter2\n"),
+    ("p.env", "db.password=swordfish\nNOTE=was changeme\n"),
+  ]
+  with_files(files, () => {
+    expect run_command("-b base.yaml -s s.env -p p.env") == CommandResult {
+      exit_code: 1,
+      stdout: """
+        Drift
+          p.env:2
+            NOTE
+              staging     not set
+              production  "was <hidden>" (p.env:2)
+          s.env:1 and p.env:1
+            db.password
+              staging     <hidden> (s.env:1)
+              production  <hidden> (p.env:1)
+            db.url, built from db.password
+              staging     "pg://shop:<hidden>@db" (base.yaml:3)
+              production  "pg://shop:<hidden>@db" (base.yaml:3)
+
+        3 drifted
+
+        """,
+    }
+  })
+}
+
+test "each setting of an entry that a replaced list lost is traced to that list" with scenarios {
+  files = [
+    ("base.yaml", "workers:\n  - name: mail\n    memory: 1Gi\n  - name: scan\n    memory: 2Gi\n"),
+    ("p.yaml", "workers:\n  - name: scan\n    memory: 2048Mi\n"),
+  ]
+  with_files(files, () => {
+    expect run_command("-b base.yaml -p p.yaml --replace-lists") == CommandResult {
+      exit_code: 1,
+      stdout: """
+        Drift
+          p.yaml:1
+            workers[mail].name
+              staging     "mail" (base.yaml:2)
+              production  not set (removed by p.yaml:1)
+            workers[mail].memory
+              staging     "1Gi" (base.yaml:3)
+              production  not set (removed by p.yaml:1)
+
+        2 same, 2 drifted
+
+        """,
+    }
+  })
+}
+
+test "each rule that's broken is named, even inside a section that's ignored" with scenarios {
+  files = [
+    ("s.yaml", "build:\n  id: 41\n  java: 21\ncache: 512Mi\ndebug: true\n"),
+    ("p.yaml", "build:\n  id: 40\n  java: 17\ncache: 1Gi\ndebug: off\n"),
+    ("team.rules", "ignore build\nsame build.java\nscale cache 3\nonly-in-staging debug\n"),
+  ]
+  with_files(files, () => {
+    expect run_command("-s s.yaml -p p.yaml -e team.rules") == CommandResult {
+      exit_code: 1,
+      stdout: """
+        Broken expectations
+          s.yaml:3 and p.yaml:3
+            build.java
+              staging     "21" (s.yaml:3)
+              production  "17" (p.yaml:3)
+              breaks      same build.java (team.rules:2)
+          s.yaml:4 and p.yaml:4
+            cache
+              staging     "512Mi" (s.yaml:4)
+              production  "1Gi" (p.yaml:4)
+              breaks      scale cache 3 (team.rules:3)
+          s.yaml:5 and p.yaml:5
+            debug
+              staging     "true" (s.yaml:5)
+              production  "off" (p.yaml:5)
+              breaks      only-in-staging debug (team.rules:4)
+
+        Expected differences
+          build.id: "41" -> "40" (team.rules:1)
+
+        1 expected, 0 drifted, 3 broken
+
+        """,
+    }
+  })
+}
+
+test "a pattern with ** finds the assignments under a key with dots" with scenarios {
+  files = [
+    (
+      "s.yaml",
+      "services:\n  laravel.test:\n    environment:\n      - DB_PASSWORD=hunter2\n      - TTL=60s\n",
+    ),
+    (
+      "p.yaml",
+      "services:\n  laravel.test:\n    environment:\n      - TTL=1m\n      - DB_PASSWORD=swordfish\n",
+    ),
+    ("team.rules", "assignments **.environment\nsecret *password*\n"),
+  ]
+  with_files(files, () => {
+    expect run_command("-s s.yaml -p p.yaml -e team.rules") == CommandResult {
+      exit_code: 1,
+      stdout: """
+        Drift
+          s.yaml:4 and p.yaml:5
+            services.laravel.test.environment.DB_PASSWORD
+              staging     <hidden> (s.yaml:4)
+              production  <hidden> (p.yaml:5)
+
+        1 same, 1 drifted
+
+        """,
+    }
+  })
+}
+
+test "a misspelled secret stops the run before anything is printed" with scenarios {
+  files = [
+    ("s.env", "DB_PASSWORD=hunter2\n"),
+    ("p.env", "DB_PASSWORD=swordfish\n"),
+    ("team.rules", "secret DB_PASWORD\n"),
+  ]
+  with_files(files, () => {
+    expect run_command("-s s.env -p p.env -e team.rules") == refusal(
+      "team.rules:1: this secret names no setting, so nothing is printed in case it's misspelled"
+    )
+  })
+}
+
+test "a cycle through two values stops the run" with scenarios {
+  files = [("s.env", "A=$\{B}\nB=x$\{A}\n"), ("p.env", "A=1\n")]
+  with_files(files, () => {
+    expect run_command("-s s.env -p p.env")
+      == refusal("s.env:1: references form a cycle: s.env:1 -> s.env:2 -> s.env:1")
+  })
+}
