@@ -3,6 +3,7 @@ part environment_assignments
 
 import ./assignment { Assignment }
 import ./document { Member, Node, Scalar }
+import ./dropped { Dropped }
 import ./list_rules { Field, ListRules }
 import ./path { Step }
 import ./precedence { Ledger, Route }
@@ -71,15 +72,10 @@ pub fn Setting.is_keyed_by_position(self) -> Bool {
   @position is some(position) and @key.cut('#').0 == "{position}"
 }
 
-// The values that a list has lost and not got back, as they were written, and the line that dropped
-// each repeat. An entry's own `removed_at` can't say, since other values may have had its position.
-pub type Dropped = Map<Text, List<Line>>
-
 pub type Environment {
   pub readonly settings: List<Setting> = [Setting { depth: 0, shape: :section }],
   pub readonly files: List<Text> = [],
-  // by list, and only if there are rules about lists
-  pub readonly dropped: Map<Id, Dropped> = Map(),
+  pub readonly dropped: Dropped,
   lists: ListOverride,
   rules: ListRules,
   root_path: List<Step> = [],  // not empty if it only holds what one setting overrode
@@ -90,7 +86,7 @@ pub fn Environment.new(
   lists: ListOverride = :merge,
   rules: ListRules = ListRules(),
 ) -> Environment {
-  Environment { lists, rules }
+  Environment { dropped: Dropped(is_needed: not rules.is_empty()), lists, rules }
 }
 
 // Returns a setting's path as the files write it, with no references resolved.
@@ -168,19 +164,16 @@ fn Environment.place(edit self, parent: Id, id: Id, position: Int) {
   list.next_position = max(list.next_position, position + 1)
 }
 
-// Returns the list that the setting is an entry of, if a rule might name its entries by value.
+// Returns the list that the setting is an entry of.
 fn Environment.list_around(self, id: Id) -> Id? {
   parent = try @settings[id].parent
-  if not @rules.is_empty() and @settings[parent].shape.is_list { parent } else { none }
+  if @settings[parent].shape.is_list { parent } else { none }
 }
 
 // Returns whether it had one.
 fn Environment.drop_value(edit self, id: Id, line: Line) -> Bool {
   written = @settings[id].written.take() else return false
-  if @list_around(id) is some(list) {
-    @dropped.get_or_insert(list, Map()).get_or_insert(written.scalar.text, []).push(line)
-  }
-
+  if @list_around(id) is some(list) { @dropped.note_loss(list, written.scalar.text, line) }
   @settings[id].overridden.push(written)
   true
 }
@@ -188,8 +181,7 @@ fn Environment.drop_value(edit self, id: Id, line: Line) -> Bool {
 fn Environment.set_value(edit self, id: Id, scalar: Scalar, line: Line) {
   _ = @drop_value(id, line)
   @settings[id].written = Written { scalar, line }
-  edit lost = @dropped.get(@list_around(id) else return) else return
-  if edit lost.get(scalar.text) is some(lines) { _ = lines.pop() }
+  if @list_around(id) is some(list) { @dropped.note_gain(list, scalar.text) }
 }
 
 // Drops each value in a setting, but for those whose keys only pass through the one at `depth`.
@@ -472,6 +464,7 @@ fn Environment.inherit(edit self, id: Id, lost: Environment, from: Id, line: Lin
 fn Environment.set_overridden(edit self, id: Id, node: Node, file: Str) {
   var lost = Environment {
     settings: [Setting { depth: @settings[id].depth }],
+    dropped: Dropped(is_needed: false),
     lists: @lists,
     rules: @rules,
     root_path: if @rules.is_empty() { [] } else { @path_of(id) },

@@ -1,6 +1,7 @@
 // Matches each of staging's settings with its counterpart in production.
 part pairing_children
 
+import ./dropped { Losses }
 import ./environment { Id, Setting }
 import ./expectations { Rule }
 import ./list_rules { Field, Kind, ListRules }

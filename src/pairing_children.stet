@@ -196,17 +196,17 @@ fn take_remains(edit absent: Map<Text, Id>, child: Child) -> Id? {
 
 // Returns the line at which the other environment dropped each of `side`'s values that's left over.
 // As with a name, it looks for the value as it's written, and then as it's resolved.
-fn Matches.drops(self, side: Side, take dropped: environment.Dropped) -> Map<Id, Line> {
+fn Matches.drops(self, side: Side, take losses: Losses) -> Map<Id, Line> {
   var found = Map<Id, Line>()
   for child in @left_over(side, child => child.is_value) {
-    if edit dropped.get(child.as_written()) is some(lines) and lines.pop() is some(line) {
+    if edit losses.get(child.as_written()) is some(lines) and lines.pop() is some(line) {
       found[child.id] = line
     }
   }
 
   left = @left_over(side, child => child.is_value and not found.has(child.id))
   var texts = List<Value>(), lines_of_texts = List<Line>()
-  for text, lines in dropped {
+  for text, lines in losses {
     texts += lines.map(_ => Value(text))
     lines_of_texts += lines.reversed()
   }
@@ -241,8 +241,8 @@ fn Pairing.match_children(edit self, parent: PairId, rules: [Rule]) -> List<(Tex
     for rule in rules { matches.pair_by_replacing(rule, @steps(parent), found) }
     for side in Side.all {
       other = ids.on(side.other()) else continue
-      dropped = @sides.on(side.other()).environment.dropped.get(other) else continue
-      for id, line in matches.drops(side, copy dropped) { @drops[(side, id)] = line }
+      losses = @sides.on(side.other()).environment.dropped.losses(other) else continue
+      for id, line in matches.drops(side, copy losses) { @drops[(side, id)] = line }
     }
   }
 
