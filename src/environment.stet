@@ -1,9 +1,9 @@
 // One environment's settings: a tree that each file in its stack is laid over in turn.
 part environment_assignments
 
-import ./assignment { Assignment }
 import ./document { Member, Node, Scalar }
 import ./dropped { Dropped }
+import ./key_order { KeyPath }
 import ./list_rules { Field, ListRules }
 import ./path { Step }
 import ./precedence { Ledger, Route }
@@ -244,7 +244,7 @@ fn Environment.new_child(
 fn Environment.add_path(
   edit self,
   start: Id,
-  key: Assignment,
+  key: KeyPath,
   route: Route,
   line: Line,
   edit tried: TriedKeys,
@@ -272,7 +272,7 @@ fn Environment.add_path(
 
 // Returns `outer` and the dots of a key that has just been followed to `id`. What follows a dot is
 // still part of a list if it's a position there, or the NAME of an assignment.
-fn Environment.dots_of(self, key: Assignment, id: Id, outer: Dots) -> Dots {
+fn Environment.dots_of(self, key: KeyPath, id: Id, outer: Dots) -> Dots {
   name_at = if key.member.node.body is :scalar(scalar) and scalar.origin is some(entry) {
     key.steps.size - path.of_key(entry.name).size
   } else {
@@ -326,7 +326,7 @@ fn Environment.set_entries(
 }
 
 // A key only names an entry if it sets the field that its list goes by.
-fn Environment.fits(self, start: Id, key: Assignment) -> Bool {
+fn Environment.fits(self, start: Id, key: KeyPath) -> Bool {
   naming = key.naming else return true
   if @rules.is_empty() { return true }
   naming.field == list_rules.field_of(@rule_at(start, key.steps[..naming.index]))
@@ -355,7 +355,7 @@ fn Environment.set_members(
   has_lost = routes.map(route => @ledger.has_lost(route))
   fields = @rules.fields
   var tried: TriedKeys = Map(), is_laid = List.filled(members.size, false)
-  for each in assignment.in_laying_order(members, has_lost, fields) {
+  for each in key_order.in_laying_order(members, has_lost, fields) {
     if is_laid[each.at] or not @fits(id, each) { continue }
     if not are_split and @numbered_entry(id, each.member, each.steps, Set()) is not none {
       return @set_with_numbered_entries(id, members, routes, is_laid, file, dots)

@@ -8,7 +8,7 @@ import ./path { Step }
 pub data Naming { index: Size, position: Size, name: Text?, field: Field }
 
 // `at` is the member's position in its section.
-pub data Assignment { steps: List<Step>, member: read Member, at: Size, naming: Naming? }
+pub data KeyPath { steps: List<Step>, member: read Member, at: Size, naming: Naming? }
 
 // A name that's a number doesn't count, since the keys around it use numbers for positions.
 fn naming_of(steps: [Step], node: Node, field: Field) -> Naming? {
@@ -26,7 +26,7 @@ fn naming_of(steps: [Step], node: Node, field: Field) -> Naming? {
 }
 
 // Where several keys name one entry, the first adds it, but it's the last one's name that it keeps.
-fn keep_last_names(edit all: [Assignment]) {
+fn keep_last_names(edit all: [KeyPath]) {
   var last = Map<(List<Text>, Field), Text?>()
   for at in reverse 0..all.size {
     edit each = all[at]
@@ -43,8 +43,8 @@ fn keep_last_names(edit all: [Assignment]) {
 // Which of the `fields` a list has can depend on the names of the entries that it's inside, which
 // aren't known until they're laid down. So a key is listed for each, and the first that fits
 // counts.
-pub fn in_laying_order(members: [Member], has_lost: [Bool], fields: [Field]) -> List<Assignment> {
-  var all = List<Assignment>(), prefixes = Set<List<Text>>()
+pub fn in_laying_order(members: [Member], has_lost: [Bool], fields: [Field]) -> List<KeyPath> {
+  var all = List<KeyPath>(), prefixes = Set<List<Text>>()
   for at, member in members {
     steps = path.of_key(member.key)
     for size in 1..min(steps.size, path.max_steps) { prefixes.add(path.names(steps[..size])) }
@@ -52,11 +52,11 @@ pub fn in_laying_order(members: [Member], has_lost: [Bool], fields: [Field]) -> 
     for field in fields {
       if has_lost[at] { break }
       naming = naming_of(steps, member.node, field) else continue
-      all.push(Assignment { steps, member, at, naming })
+      all.push(KeyPath { steps, member, at, naming })
       namings += 1
     }
 
-    if namings < fields.size { all.push(Assignment { steps, member, at, naming: none }) }
+    if namings < fields.size { all.push(KeyPath { steps, member, at, naming: none }) }
   }
 
   all.sort_by(each => {
