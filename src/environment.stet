@@ -370,7 +370,7 @@ fn Environment.set_members(
       @add_path(id, each, route, line, edit tried)
     }
 
-    own_dots: Dots = if route.has_ranks() { @dots_of(each, child, dots) } else { [] }
+    own_dots: Dots = if route.is_yaml_or_json() { @dots_of(each, child, dots) } else { [] }
     if @list_of_one(child, each.member) is some(list) {
       @set(child, list, file, route, own_dots)
     } else {

@@ -42,7 +42,7 @@ fn Environment.set_assignments(
     if entry.is_gap { continue }
     member = split_entry(entry, position, file)
     @note_name(steps, member, file, route)
-    members.push(Member { ..member, rank: if route.has_ranks() { 0 } else { none } })
+    members.push(Member { ..member, rank: if route.is_yaml_or_json() { 0 } else { none } })
   }
 
   @set(
@@ -131,8 +131,8 @@ fn Environment.set_with_numbered_entries(
       split = entry.split(steps, member.node, file)
       overridden += member.losers.map(loser => entry.split(steps, loser, file))
 
-      // In a format with no ranks, the last value for a position wins.
-      if member.rank is none and last[(path.names(entry.list), entry.position)] != at {
+      // Except in YAML and JSON, the last value for a position wins.
+      if not routes[at].is_yaml_or_json() and last[(path.names(entry.list), entry.position)] != at {
         overridden.push(split)
         continue
       }

@@ -17,10 +17,12 @@ pub fn Route.to_member(self, at: Size, rank: Int?) -> Route {
   Route { turns: @turns + [Turn { at, rank: rank else return self }] }
 }
 
-pub fn Route.has_ranks(self) -> Bool { not @turns.is_empty() }
+// Returns whether a key of a YAML or JSON file leads here. Only those have ranks, clash when they
+// reach one setting, and fall under the rule for keys with dots.
+pub fn Route.is_yaml_or_json(self) -> Bool { not @turns.is_empty() }
 
 pub fn Route.to_entry(self, at: Size) -> Route {
-  if @turns.is_empty() { self } else { @to_member(at, 0) }
+  if @is_yaml_or_json() { @to_member(at, 0) } else { self }
 }
 
 // Returns the merges that brought the node in, outermost first.
@@ -83,7 +85,7 @@ pub fn Ledger.admit(
   route: Route,
   erased: [Id],
 ) -> Bool {
-  if route.turns.is_empty() { return true }
+  if not route.is_yaml_or_json() { return true }
   if @has_lost(route) { return false }
   is_merge = kind is :section and @given.get(id)?.kind is some(:section)
   contested = if is_merge { copy erased } else { [id] + erased }
