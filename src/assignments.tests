@@ -1,7 +1,7 @@
 // What a list means when the rule `assignments` names it.
-import ./environment { Environment }
 import ./expectations
 import ./formats
+import ./layering { Stack }
 import ./list_rules { ListRules }
 import ./pairing { Pairing }
 import ./path
@@ -12,13 +12,13 @@ import ./stacks
 // Lists a stack's settings as path=value@line. Each file's text comes after its name and a space.
 fn read(files: [Str], rule: Str = "assignments **.env") -> Text {
   rules = expectations.parse("rules", rule)
-  var settings = Environment(:replace, ListRules(rules))
+  var settings = Stack(:replace, ListRules(rules))
   for file in files {
     (name, text) = file.cut(' ')
     settings.apply(name, formats.read(name, stacks.lines(text else "")))
   }
 
-  resolved = resolve.resolve(settings)
+  resolved = resolve.resolve(settings.into_environment())
   paired = Pairing(both(_ => copy resolved), rules)
   var listed = List<Text>()
   for pair in 0..paired.pairs.size {

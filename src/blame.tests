@@ -1,4 +1,4 @@
-import ./environment
+import ./layering { Stack }
 import ./path
 import ./resolve
 import ./stacks
@@ -24,12 +24,12 @@ test "an override is blamed, and not the line that it overrides" {
 
 test "files that both stacks have, but in another order, are both blamed" {
   pairing = Pairing(side.both(each_side => {
-    var settings = environment.Environment()
+    var settings = Stack()
     for name in if each_side is :staging { ["a", "b"] } else { ["b", "a"] } {
       settings.apply(name, yaml.read(name, "x: {name}"))
     }
 
-    resolve.resolve(settings)
+    resolve.resolve(settings.into_environment())
   }))
 
   expect direct_cause(pairing, 1)?.lines.map(line => line.label()) == ["b:1", "a:1"]

@@ -1,9 +1,9 @@
 // Programs disagree about comments, so a secret has to be hidden however its line is read.
 import codec
 import random
-import ./environment { Environment }
 import ./expectations
 import ./formats
+import ./layering { Stack }
 import ./list_rules { ListRules }
 import ./pairing { Pairing }
 import ./redact { Redactor, hidden }
@@ -15,12 +15,12 @@ import ./side { Side, both }
 fn redactor_for(files: [(Str, Str)], side: Side, rules_text: Str) -> Redactor {
   rules = expectations.parse("rules", rules_text)
   sides = both(each => {
-    var settings = Environment(rules: ListRules(rules))
+    var settings = Stack(rules: ListRules(rules))
     for (file, text) in files {
       if each == side { settings.apply(file, formats.read(file, text)) }
     }
 
-    resolve.resolve(settings)
+    resolve.resolve(settings.into_environment())
   })
 
   secrets.find(Pairing(sides, rules), rules).redactor

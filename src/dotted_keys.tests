@@ -1,8 +1,8 @@
 // What a later line does to the settings whose keys begin with its own.
 import random { Rng }
-import ./environment { Environment }
 import ./expectations
 import ./formats
+import ./layering { Stack }
 import ./list_rules { ListRules }
 import ./pairing { Pairing }
 import ./path
@@ -13,9 +13,9 @@ import ./side
 fn settings_in(files: [(Text, Text)], rules_text: Str = "") -> List<Text> {
   rules = expectations.parse("rules", rules_text)
   sides = side.both(_ => {
-    var settings = Environment(rules: ListRules(rules))
+    var settings = Stack(rules: ListRules(rules))
     for (file, text) in files { settings.apply(file, formats.read(file, text)) }
-    resolve.resolve(settings)
+    resolve.resolve(settings.into_environment())
   })
 
   paired = Pairing(sides, rules)

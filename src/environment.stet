@@ -1,12 +1,8 @@
-// One environment's settings: a tree that each file in its stack is laid over in turn.
-part environment_assignments
-
-import ./document { Member, Node, Scalar }
+// One environment's settings, as a tree. layering.stet decides what each file does to it.
+import ./document { Scalar }
 import ./dropped { Dropped }
 import ./key_order { KeyPath }
-import ./list_rules { Field, ListRules }
 import ./path { Step }
-import ./precedence { Ledger, Route }
 import ./source { Line }
 
 // A position in `Environment.settings`.
@@ -25,14 +21,11 @@ pub table Shape | is_list: Bool {
   plain_list    | true
 }
 
-// What a later file does to an earlier list, when the entries of both have names.
-pub type ListOverride = merge | replace
-
 // The depths of the settings that YAML or JSON keys only pass through, with a dot, on their way to
 // another. `a: {b.c: 1}` passes through `a.b`, so its value isn't part of what `a.b` holds.
 pub type Dots = List<Size>
 
-fn in_common(dots: Dots, others: Dots?) -> Dots {
+pub fn in_common(dots: [Size], others: Dots?) -> Dots {
   dots.filter(depth => others?.has(depth) != false)
 }
 
@@ -76,18 +69,20 @@ pub type Environment {
   pub readonly settings: List<Setting> = [Setting { depth: 0, shape: :section }],
   pub readonly files: List<Text> = [],
   pub readonly dropped: Dropped,
-  lists: ListOverride,
-  rules: ListRules,
-  root_path: List<Step> = [],  // not empty if it only holds what one setting overrode
-  ledger: Ledger = Ledger(),   // of the file that's being laid down
+  root_path: List<Step> = [],  // not empty if it's a branch of another
 }
 
-pub fn Environment.new(
-  lists: ListOverride = :merge,
-  rules: ListRules = ListRules(),
-) -> Environment {
-  Environment { dropped: Dropped(is_needed: not rules.is_empty()), lists, rules }
+pub fn Environment.new(records_drops: Bool) -> Environment {
+  Environment { dropped: Dropped(is_needed: records_drops) }
 }
+
+// Returns an empty tree whose root stands where this setting does, but has the path `root_path`.
+pub fn Environment.empty_branch(self, id: Id, take root_path: List<Step>) -> Environment {
+  settings = [Setting { depth: @settings[id].depth }]
+  Environment { settings, dropped: Dropped(is_needed: false), root_path }
+}
+
+pub fn Environment.add_file(edit self, file: Str) { @files.push(file) }
 
 // Returns a setting's path as the files write it, with no references resolved.
 pub fn Environment.path_of(self, id: Id) -> List<Step> {
@@ -102,29 +97,20 @@ pub fn Environment.path_of(self, id: Id) -> List<Step> {
 
 // Follows a key from `start` for as long as its settings exist. Returns the last, and the steps
 // left.
-fn Environment.follow(self, start: Id, steps: [Step]) -> (Id, [Step]) {
+pub fn Environment.follow(self, start: Id, steps: [Step]) -> (Id, [Step]) {
   var id = start
   for index, step in steps { id = @find_step(id, step) else return (id, steps[index..]) }
   (id, [])
 }
 
 // Returns the path that a key from `start` will have once it's laid down.
-fn Environment.path_along(self, start: Id, steps: [Step]) -> List<Step> {
+pub fn Environment.path_along(self, start: Id, steps: [Step]) -> List<Step> {
   (id, rest) = @follow(start, steps)
   @path_of(id) + rest
 }
 
-// Returns what the rules ask of a list that's at these steps from `start`.
-fn Environment.rule_at(self, start: Id, steps: [Step]) -> list_rules.Kind? {
-  if @rules.is_empty() { none } else { @rules.at(@path_along(start, steps)) }
-}
-
-// The same, for a setting that a file makes a list of. Fails if two rules disagree about it.
-fn Environment.rule_for_list(self, id: Id) -> list_rules.Kind? {
-  if @rules.is_empty() { none } else { @rules.of_list([@path_of(id)]) }
-}
-
-fn Environment.child(edit self, parent: Id, name: Str, line: Line) -> Id {
+// Returns the parent's child of that name, which doesn't exist until it's been added.
+pub fn Environment.child(edit self, parent: Id, name: Str, line: Line) -> Id {
   if @settings[parent].children.get(name) is some(found) { return found }
   depth = @settings[parent].depth + 1
   if depth > path.max_steps {
@@ -137,13 +123,13 @@ fn Environment.child(edit self, parent: Id, name: Str, line: Line) -> Id {
   id
 }
 
-fn Environment.existing_child(self, parent: Id, name: Str) -> Id? {
+pub fn Environment.existing_child(self, parent: Id, name: Str) -> Id? {
   id = try @settings[parent].children.get(name)
   if @settings[id].added_at is none { none } else { id }
 }
 
 // A number that isn't the name of an entry is a position in the list.
-fn Environment.find_step(self, parent: Id, step: Step) -> Id? {
+pub fn Environment.find_step(self, parent: Id, step: Step) -> Id? {
   @existing_child(parent, step.name) else @settings[parent].entries.get(try step.position())
 }
 
@@ -154,8 +140,24 @@ pub fn Environment.locate(edit self, steps: [Step], line: Line, start: Id = root
   id
 }
 
+// Makes the setting exist. Returns false if it did already.
+pub fn Environment.add(edit self, id: Id, line: Line) -> Bool {
+  if @settings[id].added_at is not none { return false }
+  @settings[id].added_at = line
+  true
+}
+
+// The setting stays in the tree, but no longer exists.
+pub fn Environment.remove(edit self, id: Id) { @settings[id].added_at = none }
+
+pub fn Environment.tag_as_secret(edit self, id: Id) { @settings[id].is_tagged_secret = true }
+
+pub fn Environment.set_shape(edit self, id: Id, shape: Shape) { @settings[id].shape = shape }
+
+pub fn Environment.set_dots(edit self, id: Id, dots: Dots) { @settings[id].dots = dots }
+
 // An entry keeps a position that it already has, even one from before it was removed.
-fn Environment.place(edit self, parent: Id, id: Id, position: Int) {
+pub fn Environment.place(edit self, parent: Id, id: Id, position: Int) {
   if not @settings[parent].shape.is_list { return }
   if @settings[id].position is some(held) and @settings[parent].entries.get(held) == id { return }
   @settings[id].position = position
@@ -178,15 +180,19 @@ fn Environment.drop_value(edit self, id: Id, line: Line) -> Bool {
   true
 }
 
-fn Environment.set_value(edit self, id: Id, scalar: Scalar, line: Line) {
+pub fn Environment.set_value(edit self, id: Id, scalar: Scalar, line: Line) {
   _ = @drop_value(id, line)
   @settings[id].written = Written { scalar, line }
   if @list_around(id) is some(list) { @dropped.note_gain(list, scalar.text) }
 }
 
+pub fn Environment.remove_value(edit self, id: Id, line: Line) {
+  if @drop_value(id, line) { @settings[id].removed_at = line }
+}
+
 // Drops each value in a setting, but for those whose keys only pass through the one at `depth`.
 // Returns the dots that those have in common, or none if nothing is left.
-fn Environment.clear(edit self, id: Id, depth: Size, line: Line) -> Dots? {
+pub fn Environment.clear(edit self, id: Id, depth: Size, line: Line) -> Dots? {
   var left: Dots? = none
   for child in @settings[id].children.values() {
     if @clear(child, depth, line) is some(dots) {
@@ -208,71 +214,13 @@ fn Environment.clear(edit self, id: Id, depth: Size, line: Line) -> Dots? {
     return in_common(dots, left)
   }
 
-  if @drop_value(id, line) { @settings[id].removed_at = line }
+  @remove_value(id, line)
   left
-}
-
-// The keys that a section has tried for each list's new entries, so that none is tried twice.
-type TriedKeys = Map<Id, Map<Text, Int>>
-
-// An entry that's added by position is keyed by its name if it has one, as it is after a dash.
-fn Environment.new_child(
-  edit self,
-  parent: Id,
-  step: Step,
-  name: Str?,
-  line: Line,
-  edit tried: TriedKeys,
-) -> Id {
-  if not @settings[parent].shape.is_list or step.position() is none {
-    return @child(parent, step.name, line)
-  }
-
-  given = name else {
-    @settings[parent].shape = :plain_list
-    return @child(parent, step.name, line)
-  }
-
-  edit used = tried.get_or_insert(parent, Map())
-  loop {
-    key = unused_name(edit used, given)
-    if @existing_child(parent, key) is none { return @child(parent, key, line) }
-  }
-}
-
-// Follows a key down from `start`, and adds each step that doesn't exist yet.
-fn Environment.add_path(
-  edit self,
-  start: Id,
-  key: KeyPath,
-  route: Route,
-  line: Line,
-  edit tried: TriedKeys,
-) -> Id {
-  var parent = start
-  for index, step in key.steps {
-    if step.is_entry and @settings[parent].shape is :implied {
-      is_assigned = @rule_for_list(parent) is some(:assignments)
-      @settings[parent].shape = if is_assigned { :assigned } else { :named_list }
-    }
-
-    name = if key.naming?.index == index { key.naming?.name } else { none }
-    id = @find_step(parent, step) else @new_child(parent, step, name, line, edit tried)
-    if @settings[id].added_at is none {
-      @settings[id].added_at = line
-      if step.position() is some(position) { @place(parent, id, position) }
-    }
-
-    @ledger.step(parent, id, route)
-    parent = id
-  }
-
-  parent
 }
 
 // Returns `outer` and the dots of a key that has just been followed to `id`. What follows a dot is
 // still part of a list if it's a position there, or the NAME of an assignment.
-fn Environment.dots_of(self, key: KeyPath, id: Id, outer: Dots) -> Dots {
+pub fn Environment.dots_of(self, key: KeyPath, id: Id, outer: [Size]) -> Dots {
   name_at = if key.member.node.body is :scalar(scalar) and scalar.origin is some(entry) {
     key.steps.size - path.of_key(entry.name).size
   } else {
@@ -306,94 +254,8 @@ pub fn unused_name(edit used: Map<Text, Int>, name: Str) -> Text {
   candidate
 }
 
-fn Environment.set_entries(
-  edit self,
-  id: Id,
-  entries: [Node],
-  field: Field,
-  file: Str,
-  route: Route,
-  dots: Dots,
-) {
-  var used = Map<Text, Int>()
-  for position, entry in entries {
-    line = Line { file, number: entry.line }
-    child = @child(id, unused_name(edit used, entry.name(field) else "{position}"), line)
-    if @settings[child].added_at is none { @settings[child].added_at = line }
-    @place(id, child, @settings[id].next_position)
-    @set(child, entry, file, route.to_entry(position), dots)
-  }
-}
-
-// A key only names an entry if it sets the field that its list goes by.
-fn Environment.fits(self, start: Id, key: KeyPath) -> Bool {
-  naming = key.naming else return true
-  if @rules.is_empty() { return true }
-  naming.field == list_rules.field_of(@rule_at(start, key.steps[..naming.index]))
-}
-
-// A key that could have been repeated is a list even if it isn't, if a rule expects values there.
-fn Environment.list_of_one(self, id: Id, member: Member) -> Node? {
-  if member.position is none or @rules.is_empty() { return none }
-  steps = @path_of(id)
-
-  // But `hosts[0]` stays one of the values that's expected in `hosts`, even if `**` names both.
-  is_value = @settings[id].position is not none and @rules.expects_values(steps[..steps.size - 1])
-  if @rules.expects_values(steps) and not is_value { member.as_list() } else { none }
-}
-
-// `routes` has each member's. Until `are_split`, some may be the numbered entries of assignments.
-fn Environment.set_members(
-  edit self,
-  id: Id,
-  members: [Member],
-  routes: [Route],
-  file: Str,
-  dots: Dots,
-  are_split: Bool = false,
-) {
-  has_lost = routes.map(route => @ledger.has_lost(route))
-  fields = @rules.fields
-  var tried: TriedKeys = Map(), is_laid = List.filled(members.size, false)
-  for each in key_order.in_laying_order(members, has_lost, fields) {
-    if is_laid[each.at] or not @fits(id, each) { continue }
-    if not are_split and @numbered_entry(id, each.member, each.steps, Set()) is not none {
-      return @set_with_numbered_entries(id, members, routes, is_laid, file, dots)
-    }
-
-    is_laid[each.at] = true
-    route = routes[each.at]
-    line = Line { file, number: each.member.node.line }
-    child = if has_lost[each.at] {
-      @locate(each.steps, line, start: id)
-    } else {
-      @add_path(id, each, route, line, edit tried)
-    }
-
-    own_dots: Dots = if route.is_yaml_or_json() { @dots_of(each, child, dots) } else { [] }
-    if @list_of_one(child, each.member) is some(list) {
-      @set(child, list, file, route, own_dots)
-    } else {
-      @set(child, each.member.node, file, route, own_dots)
-    }
-
-    for loser in each.member.losers { @set_overridden(child, loser, file) }
-  }
-}
-
-// Returns whether the node takes the place of all that the setting holds.
-fn Environment.is_cleared_by(self, id: Id, node: Node, field: Field) -> Bool {
-  shape = @settings[id].shape
-  match node.body {
-    :null => true
-    :scalar(_) => shape is not :implied
-    :section(_) => shape.is_list
-    :list(_) => not (node.is_named_list(field) and @lists is :merge and shape is :named_list)
-  }
-}
-
 // Returns the settings inside this one that have values.
-fn Environment.values_inside(self, id: Id) -> List<Id> {
+pub fn Environment.values_inside(self, id: Id) -> List<Id> {
   var found = List<Id>()
   for _, child in @settings[id].children {
     if @settings[child].written is not none { found.push(child) }
@@ -403,52 +265,9 @@ fn Environment.values_inside(self, id: Id) -> List<Id> {
   found
 }
 
-// `dots` are those of all the keys that lead to the node.
-fn Environment.set(edit self, id: Id, node: Node, file: Str, route: Route, dots: Dots = []) {
-  var field: Field = []
-  if node.body is :list(entries) {
-    kind = @rule_for_list(id)
-    if kind is some(:assignments) {
-      return @set_assignments(id, node, entries, file, route, dots)
-    }
-
-    field = list_rules.field_of(kind)
-  }
-
-  // Two keys of one file contest all that's inside a setting, whatever their dots.
-  is_cleared = @is_cleared_by(id, node, field)
-  erased: List<Id> = if is_cleared { @values_inside(id) } else { [] }
-  line = Line { file, number: node.line }
-  if not @ledger.admit(id, precedence.kind_of(node, field), line, route, erased) {
-    return @set_overridden(id, node, file)
-  }
-
-  if node.is_secret { @settings[id].is_tagged_secret = true }
-  is_emptied = is_cleared and @clear(id, @settings[id].depth, line) is none
-  usual_dots = in_common(dots, @settings[id].dots)
-  if node.body is not :null { @settings[id].dots = usual_dots }
-  match node.body {
-    :null => if is_emptied { @settings[id].added_at = none }
-    :scalar(scalar) => @set_value(id, scalar, line)
-    :section(members) => {
-      if @drop_value(id, line) { @settings[id].removed_at = line }
-      @settings[id].shape = :section
-      routes = List.filled_by(members.size, at => route.to_member(at, members[at].rank))
-      @set_members(id, members, routes, file, dots)
-    }
-    :list(entries) => {
-      is_named = node.is_named_list(field)
-      @settings[id].shape = if is_named { :named_list } else { :plain_list }
-
-      // A list without names stays or goes as a whole.
-      @set_entries(id, entries, field, file, route, if is_named { dots } else { usual_dots })
-    }
-  }
-}
-
 // Copies the tags of a setting in `lost`, and its values as earlier ones, and those of its
 // children.
-fn Environment.inherit(edit self, id: Id, lost: Environment, from: Id, line: Line) {
+pub fn Environment.inherit(edit self, id: Id, lost: Environment, line: Line, from: Id = root) {
   loser = lost.settings[from]
   edit setting = @settings[id]
   if loser.is_tagged_secret { setting.is_tagged_secret = true }
@@ -456,43 +275,6 @@ fn Environment.inherit(edit self, id: Id, lost: Environment, from: Id, line: Lin
   if loser.written is some(written) { setting.overridden.push(written) }
   for key, child in loser.children {
     heir = @find_step(id, Step { name: key }) else @child(id, key, line)
-    @inherit(heir, lost, child, line)
-  }
-}
-
-// What lost in a YAML merge leaves the same traces as what a later file overrode.
-fn Environment.set_overridden(edit self, id: Id, node: Node, file: Str) {
-  var lost = Environment {
-    settings: [Setting { depth: @settings[id].depth }],
-    dropped: Dropped(is_needed: false),
-    lists: @lists,
-    rules: @rules,
-    root_path: if @rules.is_empty() { [] } else { @path_of(id) },
-  }
-
-  lost.set(root, node, file, Route())
-  @inherit(id, lost, root, Line { file, number: node.line })
-}
-
-// A default may replace what earlier files set before it turns out to have lost. So if any loses,
-// the file is laid down again without them.
-fn Environment.set_file(edit self, file: Str, top: Node) {
-  before = if top.has_defaults() { some(copy self) } else { none }
-  @set(root, top, file, Route())
-  if before is some(earlier) and @ledger.for_rerun() is some(ledger) {
-    self = Environment { ..earlier, ledger }
-    @set(root, top, file, Route())
-  }
-
-  @ledger = Ledger()
-}
-
-// Lays a file over those before it.
-pub fn Environment.apply(edit self, file: Str, top: Node) {
-  @files.push(file)
-  match top.body {
-    :null => {}  // The file is empty.
-    :section(_) => @set_file(file, top)
-    :scalar(_) | :list(_) => fail source.problem(file, top.line, "expected keys and their values")
+    @inherit(heir, lost, line, from: child)
   }
 }

@@ -1,5 +1,5 @@
 import random
-import ./environment { Environment }
+import ./layering { Stack }
 import ./pairing { Pairing }
 import ./path
 import ./resolve
@@ -18,9 +18,9 @@ test "a file reads the same with any line ending, in each format" {
 // Lists each setting of a stack, whose files have a `;` for each line break, as path=value@line.
 fn settings_in(files: [(Str, Str)]) -> List<Text> {
   paired = Pairing(side.both(_ => {
-    var settings = Environment()
+    var settings = Stack()
     for (file, text) in files { settings.apply(file, read(file, text.replace(";", "\n"))) }
-    resolve.resolve(settings)
+    resolve.resolve(settings.into_environment())
   }))
 
   var listed = List<Text>()

@@ -2,9 +2,9 @@
 // README.md and NOTES.md, compares every two entries and calls none of the program's code.
 import random { Rng }
 import ./comparison
-import ./environment { Environment }
 import ./expectations
 import ./formats
+import ./layering { Stack }
 import ./list_rules { ListRules }
 import ./pairing { Pairing }
 import ./resolve
@@ -80,9 +80,9 @@ fn World.observed(self) -> List<Text> {
   rules = expectations.parse("rules", "must-differ env\n{list_rule}\n{replace_rule}")
   sides = both(side => {
     name = "{side.name}.{@formats.on(side).name}"
-    var settings = Environment(rules: ListRules(rules))
+    var settings = Stack(rules: ListRules(rules))
     settings.apply(name, formats.read(name, @file(side)))
-    resolve.resolve(settings)
+    resolve.resolve(settings.into_environment())
   })
 
   paired = Pairing(sides, rules)

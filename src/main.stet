@@ -4,9 +4,9 @@ import io
 import system
 import ./comparison
 import ./document
-import ./environment { Environment }
 import ./expectations { Rule }
 import ./formats
+import ./layering { Stack }
 import ./list_rules { ListRules }
 import ./pairing { Pairing }
 import ./report
@@ -46,8 +46,7 @@ fn load(
   side: Side,
   edit documents: Map<Text, document.Node>,
 ) -> Resolution {
-  var settings =
-    Environment(if options.replace_lists { :replace } else { :merge }, ListRules(rules))
+  var stack = Stack(if options.replace_lists { :replace } else { :merge }, ListRules(rules))
   own = if side is :staging { options.staging } else { options.production }
   for file in options.base + own {
     name = file.text()
@@ -55,10 +54,10 @@ fn load(
       documents[name] = formats.read(name, io.read_text(file.path()))
     }
 
-    settings.apply(name, documents[name])
+    stack.apply(name, documents[name])
   }
 
-  resolve.resolve(settings)
+  resolve.resolve(stack.into_environment())
 }
 
 fn load_both(options: Options, rules: [Rule]) -> Pairing {

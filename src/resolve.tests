@@ -1,12 +1,14 @@
 import ./flat
+import ./layering { Stack }
 
 // Resolves a stack of .env files, and returns the setting `x`.
 fn x_in(files: [Str]) -> Resolved {
-  var settings = Environment()
+  var stack = Stack()
   for file in files {
-    settings.apply("f", flat.read_env("f", file.replace(";", "\n")))
+    stack.apply("f", flat.read_env("f", file.replace(";", "\n")))
   }
 
+  var settings = stack.into_environment()
   id = settings.locate(path.of_key("x"), Line { file: "f", number: 1 })
   resolve(settings).resolved[id] else panic("x is set")
 }

@@ -1,6 +1,6 @@
 // What a YAML file means when two of its keys, spelled in different ways, reach one setting.
 import random { Rng }
-import ./environment { Environment }
+import ./layering { Stack }
 import ./path
 import ./secrets
 import ./source
@@ -157,7 +157,7 @@ test "a repeat is refused even beside a default" {
 
 test "JSON refuses a setting that's given twice, and a later file may override one" {
   twice = yaml.read_json("f", `{"a": {"b": 1},` + "\n" + `"a.b": 2}`)
-  var stack = Environment()
+  var stack = Stack()
   expect stack.apply("f", twice) fails source.Problem { line: source.Line { number: 2, .. }, .. }
   expect settings(`a: {b: 1}`, "a.b: 2") == ["a.b=2"]
 }

@@ -1,6 +1,6 @@
 // Builds two environments for a test, from YAML in which each `;` is a line break.
-import ./environment { Environment }
 import ./expectations
+import ./layering { Stack }
 import ./list_rules { ListRules }
 import ./pairing { Pairing }
 import ./resolve
@@ -14,10 +14,10 @@ pub fn paired(base: Str, staging: Str, production: Str, rules_text: Str = "") ->
   rules = expectations.parse("rules", lines(rules_text))
   texts = Both { staging, production }
   sides = both(side => {
-    var settings = Environment(rules: ListRules(rules))
+    var settings = Stack(rules: ListRules(rules))
     settings.apply("base", yaml.read("base", lines(base)))
     settings.apply(side.name, yaml.read(side.name, lines(texts.on(side))))
-    resolve.resolve(settings)
+    resolve.resolve(settings.into_environment())
   })
 
   Pairing(sides, rules)

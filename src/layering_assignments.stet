@@ -1,5 +1,5 @@
 // Reads a list of `NAME=value` entries as a section, for the rule `assignments`.
-part of environment
+part of layering
 
 const variable_bytes = ascii_set_where(byte => byte.is_letter() or byte.is_digit() or byte == '_')
 
@@ -21,38 +21,24 @@ fn split_entry(entry: Node, position: Size, file: Str) -> Member {
 }
 
 // Fails if the file has given the list at this path that NAME already.
-fn Environment.note_name(edit self, list: [Step], entry: Member, file: Str, route: Route) {
+fn Stack.note_name(edit self, list: [Step], entry: Member, route: Route) {
   if not @ledger.is_new_name(list + path.of_key(entry.key), route) {
-    fail source.problem(file, entry.node.line, "this list already has an entry with this NAME")
+    fail source.problem(@file, entry.node.line, "this list already has an entry with this NAME")
   }
 }
 
-fn Environment.set_assignments(
-  edit self,
-  id: Id,
-  list: Node,
-  entries: [Node],
-  file: Str,
-  route: Route,
-  dots: Dots,
-) {
-  steps = @path_of(id)
+fn Stack.set_assignments(edit self, id: Id, list: Node, entries: [Node], trail: Trail) {
+  steps = @tree.path_of(id)
   var members = List<Member>()
   for position, entry in entries {
     if entry.is_gap { continue }
-    member = split_entry(entry, position, file)
-    @note_name(steps, member, file, route)
-    members.push(Member { ..member, rank: if route.is_yaml_or_json() { 0 } else { none } })
+    member = split_entry(entry, position, @file)
+    @note_name(steps, member, trail.route)
+    members.push(Member { ..member, rank: if trail.route.is_yaml_or_json() { 0 } else { none } })
   }
 
-  @set(
-    id,
-    Node { line: list.line, body: :section(members), is_secret: list.is_secret },
-    file,
-    route,
-    dots,
-  )
-  if @settings[id].shape is :section { @settings[id].shape = :assigned }
+  @set(id, Node { line: list.line, body: :section(members), is_secret: list.is_secret }, trail)
+  if @tree.settings[id].shape is :section { @tree.set_shape(id, :assigned) }
 }
 
 // A key such as `env[0]`, whose step at `index` is a position in the assignments at the path
@@ -61,10 +47,10 @@ data NumberedEntry { list: List<Step>, index: Size, position: Size }
 
 // As in any list, a number is first of all a name, and after a dot it makes no list by itself.
 // `is_begun` says that an earlier key has made the list, but hasn't been laid down yet.
-fn Environment.is_position(self, start: Id, list: [Step], step: Step, is_begun: Bool) -> Bool {
-  (id, rest) = @follow(start, list)
-  shape: Shape = if rest.is_empty() { @settings[id].shape } else { :implied }
-  is_name = rest.is_empty() and @existing_child(id, step.name) is not none
+fn Stack.is_position(self, start: Id, list: [Step], step: Step, is_begun: Bool) -> Bool {
+  (id, rest) = @tree.follow(start, list)
+  shape: Shape = if rest.is_empty() { @tree.settings[id].shape } else { :implied }
+  is_name = rest.is_empty() and @tree.existing_child(id, step.name) is not none
   if step.is_entry {
     not (is_name and shape is :section)
   } else {
@@ -72,7 +58,7 @@ fn Environment.is_position(self, start: Id, list: [Step], step: Step, is_begun: 
   }
 }
 
-fn Environment.numbered_entry(
+fn Stack.numbered_entry(
   self,
   start: Id,
   member: Member,
@@ -85,7 +71,7 @@ fn Environment.numbered_entry(
 
   for index, step in steps {
     position = step.position() else continue
-    list = @path_along(start, steps[..index])
+    list = @tree.path_along(start, steps[..index])
     if @rules.at(list) is some(:assignments)
         and @is_position(start, steps[..index], step, begun.has(path.names(list))) {
       return NumberedEntry { list, index, position }
@@ -105,14 +91,13 @@ fn NumberedEntry.split(self, steps: [Step], node: Node, file: Str) -> Member {
 
 // Lays down the members that are left, with each numbered entry as the key that it stands for. By
 // now the entries around them have their names, which the rules' patterns go by.
-fn Environment.set_with_numbered_entries(
+fn Stack.set_with_numbered_entries(
   edit self,
   id: Id,
   members: [Member],
   routes: [Route],
   is_laid: [Bool],
-  file: Str,
-  dots: Dots,
+  dots: [Size],
 ) {
   var begun = Set<List<Text>>(), last = Map<(List<Text>, Size), Size>()
   entries = List.filled_by(members.size, at => {
@@ -128,8 +113,8 @@ fn Environment.set_with_numbered_entries(
     if is_laid[at] { continue }
     if entries[at] is some(entry) {
       steps = path.of_key(member.key)
-      split = entry.split(steps, member.node, file)
-      overridden += member.losers.map(loser => entry.split(steps, loser, file))
+      split = entry.split(steps, member.node, @file)
+      overridden += member.losers.map(loser => entry.split(steps, loser, @file))
 
       // Except in YAML and JSON, the last value for a position wins.
       if not routes[at].is_yaml_or_json() and last[(path.names(entry.list), entry.position)] != at {
@@ -137,7 +122,7 @@ fn Environment.set_with_numbered_entries(
         continue
       }
 
-      @note_name(entry.list, split_entry(member.node, entry.position, file), file, routes[at])
+      @note_name(entry.list, split_entry(member.node, entry.position, @file), routes[at])
       left.push(split)
     } else {
       left.push(member)
@@ -146,17 +131,17 @@ fn Environment.set_with_numbered_entries(
     left_routes.push(routes[at])
   }
 
-  @set_members(id, left, left_routes, file, dots, are_split: true)
+  @set_members(id, left, left_routes, dots, are_split: true)
   for member in overridden {
-    line = Line { file, number: member.node.line }
-    @set_overridden(@locate(path.of_key(member.key), line, start: id), member.node, file)
+    loser = @tree.locate(path.of_key(member.key), @line_of(member.node), start: id)
+    @set_overridden(loser, member.node)
   }
 
   for at, each in entries {
     entry = each else continue
-    (list, rest) = @follow(id, path.of_key(members[at].key)[..entry.index])
-    if rest.is_empty() and @settings[list].added_at is not none {
-      @settings[list].shape = :assigned
+    (list, rest) = @tree.follow(id, path.of_key(members[at].key)[..entry.index])
+    if rest.is_empty() and @tree.settings[list].added_at is not none {
+      @tree.set_shape(list, :assigned)
     }
   }
 }

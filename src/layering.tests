@@ -1,4 +1,4 @@
-import ./document { Member }
+import ./document { Scalar }
 
 fn scalar(text: Str) -> Node { Node { line: 1, body: :scalar(Scalar { text }) } }
 fn null() -> Node { Node { line: 1, body: :null } }
@@ -14,15 +14,15 @@ fn server(name: Str, port: Str) -> Node {
   section([("name", scalar(name)), ("port", scalar(port))])
 }
 
-fn Environment.list_values(self, id: Id, steps: [Step]) -> List<Text> {
-  setting = @settings[id]
+fn list_values(tree: Environment, id: Id, steps: [Step]) -> List<Text> {
+  setting = tree.settings[id]
   var values = List<Text>()
   if setting.written is some(written) {
     values.push("{path.format(steps)}={written.scalar.text}@{written.line.file}")
   }
 
   for name, child in setting.children {
-    values += @list_values(child, steps + [Step { name, is_entry: setting.shape.is_list }])
+    values += list_values(tree, child, steps + [Step { name, is_entry: setting.shape.is_list }])
   }
 
   values
@@ -30,9 +30,9 @@ fn Environment.list_values(self, id: Id, steps: [Step]) -> List<Text> {
 
 // Returns each value that's left, with the position of the file that set it.
 fn stacked(files: [Node], lists: ListOverride = :merge) -> Text {
-  var environment = Environment(lists)
-  for index, file in files { environment.apply("{index}", file) }
-  environment.list_values(root, []).join(" ")
+  var stack = Stack(lists)
+  for index, file in files { stack.apply("{index}", file) }
+  list_values(stack.tree, environment.root, []).join(" ")
 }
 
 test "a later file overrides a value and leaves its neighbors" {
