@@ -1,7 +1,6 @@
 // One environment's settings, as a tree. layering.stet decides what each file does to it.
 import ./document { Scalar }
 import ./dropped { Dropped }
-import ./key_order { KeyPath }
 import ./path { Step }
 import ./source { Line }
 
@@ -21,14 +20,6 @@ pub table Shape | is_list: Bool {
   plain_list    | true
 }
 
-// The depths of the settings that YAML or JSON keys only pass through, with a dot, on their way to
-// another. `a: {b.c: 1}` passes through `a.b`, so its value isn't part of what `a.b` holds.
-pub type Dots = List<Size>
-
-pub fn in_common(dots: [Size], others: Dots?) -> Dots {
-  dots.filter(depth => others?.has(depth) != false)
-}
-
 pub data Written { scalar: Scalar, line: Line }
 
 // A setting that's removed stays in the tree without a value, so that its removal can be traced.
@@ -43,7 +34,6 @@ pub data Setting {
   position: Int? = none,          // the last that a dash or a numbered key gave it
   written: Written? = none,
   overridden: List<Written> = [],  // its earlier values
-  dots: Dots? = none,              // those that it's had each time that it was written
   is_tagged_secret: Bool = false,  // by any file, even if a later one overrides it
   added_at: Line? = none,          // none while it doesn't exist
   removed_at: Line? = none,        // the line that last dropped its value
@@ -154,7 +144,13 @@ pub fn Environment.tag_as_secret(edit self, id: Id) { @settings[id].is_tagged_se
 
 pub fn Environment.set_shape(edit self, id: Id, shape: Shape) { @settings[id].shape = shape }
 
-pub fn Environment.set_dots(edit self, id: Id, dots: Dots) { @settings[id].dots = dots }
+// It's no longer a section or a list, and its children have no positions in it.
+pub fn Environment.forget_shape(edit self, id: Id) {
+  edit setting = @settings[id]
+  setting.shape = :implied
+  setting.entries.clear()
+  setting.next_position = 0
+}
 
 // An entry keeps a position that it already has, even one from before it was removed.
 pub fn Environment.place(edit self, parent: Id, id: Id, position: Int) {
@@ -188,58 +184,6 @@ pub fn Environment.set_value(edit self, id: Id, scalar: Scalar, line: Line) {
 
 pub fn Environment.remove_value(edit self, id: Id, line: Line) {
   if @drop_value(id, line) { @settings[id].removed_at = line }
-}
-
-// Drops each value in a setting, but for those whose keys only pass through the one at `depth`.
-// Returns the dots that those have in common, or none if nothing is left.
-pub fn Environment.clear(edit self, id: Id, depth: Size, line: Line) -> Dots? {
-  var left: Dots? = none
-  for child in @settings[id].children.values() {
-    if @clear(child, depth, line) is some(dots) {
-      left = in_common(dots, left)
-    } else {
-      @settings[child].added_at = none
-    }
-  }
-
-  // It's still a section or a list if it holds something that's left.
-  edit setting = @settings[id]
-  if left?.has(setting.depth) != false {
-    setting.shape = :implied
-    setting.entries.clear()
-    setting.next_position = 0
-  }
-
-  if setting.written is not none and setting.dots is some(dots) and dots.has(depth) {
-    return in_common(dots, left)
-  }
-
-  @remove_value(id, line)
-  left
-}
-
-// Returns `outer` and the dots of a key that has just been followed to `id`. What follows a dot is
-// still part of a list if it's a position there, or the NAME of an assignment.
-pub fn Environment.dots_of(self, key: KeyPath, id: Id, outer: [Size]) -> Dots {
-  name_at = if key.member.node.body is :scalar(scalar) and scalar.origin is some(entry) {
-    key.steps.size - path.of_key(entry.name).size
-  } else {
-    0
-  }
-
-  var dots = copy outer, child = id
-  for index in reverse 1..key.steps.size {
-    step = key.steps[index]
-    parent = @settings[child].parent else panic("a step led to it")
-    is_position = step.position() is some(at) and @settings[parent].entries.get(at) == child
-    if not (step.is_entry or step.name.starts_with("[") or is_position or index == name_at) {
-      dots.push(@settings[parent].depth)
-    }
-
-    child = parent
-  }
-
-  dots
 }
 
 // Tells repeats of a name apart, as "run", "run#2" and "run#3".

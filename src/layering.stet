@@ -2,7 +2,8 @@
 part layering_keys, layering_assignments, layering_defaults
 
 import ./document { Member, Node, Scalar }
-import ./environment { Dots, Environment, Id, Shape, in_common }
+import ./dotted_keys { Dots, DottedKeys }
+import ./environment { Environment, Id, Shape }
 import ./key_order { KeyPath }
 import ./list_rules { Field, ListRules }
 import ./path { Step }
@@ -14,6 +15,7 @@ pub type ListOverride = merge | replace
 
 pub type Stack {
   tree: Environment,
+  dotted: DottedKeys = DottedKeys(),
   lists: ListOverride,
   rules: ListRules,
   file: Text = "",            // the one that's being laid down
@@ -78,9 +80,8 @@ fn Stack.set(edit self, id: Id, node: Node, trail: Trail) {
   }
 
   if node.is_secret { @tree.tag_as_secret(id) }
-  is_emptied = is_cleared and @tree.clear(id, @tree.settings[id].depth, line) is none
-  usual_dots = in_common(trail.dots, @tree.settings[id].dots)
-  if node.body is not :null { @tree.set_dots(id, usual_dots) }
+  is_emptied = is_cleared and @dotted.clear(edit @tree, id, line)
+  if node.body is not :null { @dotted.note_write(id, trail.dots) }
   match node.body {
     :null => if is_emptied { @tree.remove(id) }
     :scalar(scalar) => @tree.set_value(id, scalar, line)
@@ -98,7 +99,8 @@ fn Stack.set(edit self, id: Id, node: Node, trail: Trail) {
       @tree.set_shape(id, :plain_list)
 
       // A list without names stays or goes as a whole.
-      @set_entries(id, entries, field, Trail { ..trail, dots: usual_dots })
+      dots = @dotted.lasting_among(trail.dots, id)
+      @set_entries(id, entries, field, Trail { ..trail, dots })
     }
   }
 }

@@ -28,7 +28,12 @@ fn Stack.set_members(
       @add_path(id, each, route, line, edit tried)
     }
 
-    own_dots: Dots = if route.is_yaml_or_json() { @tree.dots_of(each, child, dots) } else { [] }
+    own_dots: Dots = if route.is_yaml_or_json() {
+      dotted_keys.dots_of(each, @tree, child, dots)
+    } else {
+      []
+    }
+
     if @list_of_one(child, each.member) is some(list) {
       @set(child, list, Trail { route, dots: own_dots })
     } else {
