@@ -1,9 +1,10 @@
 // Lays each file of a stack over those before it.
-part layering_keys, layering_assignments, layering_defaults
+part layering_keys, layering_defaults
 
-import ./document { Member, Node, Scalar }
+import ./assignments
+import ./document { Member, Node }
 import ./dotted_keys { Dots, DottedKeys }
-import ./environment { Environment, Id, Shape }
+import ./environment { Environment, Id }
 import ./key_order { KeyPath }
 import ./list_rules { Field, ListRules }
 import ./path { Step }
@@ -88,8 +89,7 @@ fn Stack.set(edit self, id: Id, node: Node, trail: Trail) {
     :section(members) => {
       @tree.remove_value(id, line)
       @tree.set_shape(id, :section)
-      routes = List.filled_by(members.size, at => trail.route.to_member(at, members[at].rank))
-      @set_members(id, members, routes, trail.dots)
+      @set_members(id, members, trail)
     }
     :list(entries) if node.is_named_list(field) => {
       @tree.set_shape(id, :named_list)
@@ -115,4 +115,11 @@ fn Stack.set_entries(edit self, list: Id, entries: [Node], field: Field, trail: 
     @tree.place(list, id, @tree.settings[list].next_position)
     @set(id, entry, Trail { ..trail, route: trail.route.to_entry(position) })
   }
+}
+
+// A list of assignments is laid down as a section.
+fn Stack.set_assignments(edit self, id: Id, list: Node, entries: [Node], trail: Trail) {
+  members = assignments.as_members(entries, @tree.path_of(id), @file, trail.route, edit @ledger)
+  @set(id, Node { line: list.line, body: :section(members), is_secret: list.is_secret }, trail)
+  if @tree.settings[id].shape is :section { @tree.set_shape(id, :assigned) }
 }
