@@ -1,4 +1,5 @@
 // Works out what the `not-secret` rules name.
+import ./candidate { Candidate }
 import ./expectations { Rule }
 import ./pairing { PairId, Pairing }
 import ./path { Step }
@@ -26,22 +27,31 @@ pub fn Exemptions.new(pairing: Pairing, rules: [Rule]) -> Exemptions {
   Exemptions { pairing, rules: all.filter(rule => not unused.has(rule)) }
 }
 
-fn Exemptions.names(self, steps: [Step]) -> Bool { @rules.any(rule => rule.pattern.names(steps)) }
+// Returns whether a rule that names the candidate's pair means the candidate.
+fn goes_by_its_pair(candidate: Candidate, pairing: Pairing) -> Bool {
+  has_value = pairing.has_value(candidate.pair)
 
-// A section or a list is never exempt. An unset setting may be, for its fallbacks and earlier
-// values.
-pub fn Exemptions.has(self, pair: PairId) -> Bool {
-  if @rules.is_empty() { return false }
-  is_unset = Side.all.all(side => @pairing.setting(pair, side)?.added_at is none)
-  (is_unset or @pairing.has_value(pair)) and @names(@pairing.steps(pair))
+  // Where a name has no value, its fallbacks stand in for one, even if it's a section or a list.
+  if candidate.is_fallback and not has_value { return true }
+  if candidate.as_former_entry() is not none { return false }
+
+  // A section or a list is never freed. An unset setting may be, for its earlier values.
+  has_value or Side.all.all(side => pairing.setting(candidate.pair, side)?.added_at is none)
 }
 
-// Where a name has no value, its fallbacks stand in for one, even if it's a section or a list.
-pub fn Exemptions.has_fallbacks(self, pair: PairId) -> Bool {
-  not @rules.is_empty() and not @pairing.has_value(pair) and @names(@pairing.steps(pair))
+// Returns each path that a rule could name the candidate by.
+fn paths_of(candidate: Candidate, pairing: Pairing) -> List<List<Step>> {
+  var paths = List<List<Step>>()
+  if goes_by_its_pair(candidate, pairing) { paths.push(pairing.steps(candidate.pair)) }
+  if candidate.as_former_entry() is some(entry) {
+    for name in entry.texts { paths.push(pairing.steps(entry.list) + [Step { name }]) }
+  }
+
+  paths
 }
 
-// Returns whether it names a value that an unordered list used to have, by one of `names`.
-pub fn Exemptions.has_entry(self, list: PairId, names: [Text]) -> Bool {
-  not @rules.is_empty() and names.any(name => @names(@pairing.steps(list) + [Step { name }]))
+// Returns whether a rule takes it out of the reach of the `secret` rules that have a wildcard.
+pub fn Exemptions.frees(self, candidate: Candidate) -> Bool {
+  not @rules.is_empty()
+    and paths_of(candidate, @pairing).any(steps => @rules.any(rule => rule.pattern.names(steps)))
 }

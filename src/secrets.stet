@@ -1,10 +1,11 @@
 // Works out which values are secret.
 import graph { Graph }
+import ./candidate { Candidate }
 import ./comments
 import ./exemptions { Exemptions }
 import ./expectations { Rule }
 import ./pairing { PairId, Pairing }
-import ./path { Step }
+import ./path
 import ./redact { Redactor }
 import ./resolve { Alternative }
 import ./side { Side }
@@ -26,7 +27,13 @@ fn Mark.join(self, other: Mark) -> Mark {
   if self is :firm or other is :unmarked { self } else { other }
 }
 
-fn Mark.hides(self, is_exempt: Bool) -> Bool { self is :firm or (self is :wide and not is_exempt) }
+fn Mark.hides(self, candidate: Candidate, exemptions: Exemptions) -> Bool {
+  match self {
+    :unmarked => false
+    :wide => not exemptions.frees(candidate)
+    :firm => true
+  }
+}
 
 // The `secret` rules, and the mark that each makes. `names` has all that each pair's last step
 // goes by, and `has_text` says whether it has a value, an earlier one or a fallback.
@@ -106,41 +113,27 @@ data Marks {
   at_work: Set<Rule>,      // see `Secrets.depends_on`
 }
 
-// A pattern finds a value that an unordered list used to have, as it does an entry that's been
-// removed. Whatever has its position now is another entry, so freeing one doesn't free the other.
-fn Marker.hides(
-  edit self,
-  earlier: Alternative,
-  side: Side,
-  marks: Marks,
-  exempt: Exemptions,
-) -> Bool {
-  pair = @pairing.pair_of(side, earlier.setting)
-  is_freed = earlier.is_fallback and exempt.has_fallbacks(pair)
-  list = @pairing.pairs[pair].parent else return marks.is_marked[pair]
-  if not @pairing.is_unordered(list) {
-    return marks.is_marked[pair] and marks.of_pairs[pair].hides(is_freed)
-  }
-
-  names: List<Text> = [earlier.text, earlier.written]
-  entry = @pairing.sides.on(side).setting(earlier.setting)
-  position = if entry.is_keyed_by_position() {
-    entry.position
+// An earlier value or a fallback has its setting's mark. But a former entry only has the mark of
+// the one in its position while that's hidden, and otherwise has its list's.
+fn Marks.inherited_by(self, candidate: Candidate) -> Mark {
+  if candidate.as_former_entry() is some(entry) and not @is_marked[candidate.pair] {
+    @of_pairs[entry.list]
   } else {
-    Step { name: entry.key }.position()
+    @of_pairs[candidate.pair]
   }
+}
 
-  // One that a key added by name is still the same entry.
-  at = position
-    else return marks.of_pairs[pair].join(@by_path(list, names)).hides(is_freed or exempt.has(pair))
-
-  inherited = marks.of_pairs[if marks.is_marked[pair] { pair } else { list }]
-  inherited.join(@by_path(list, names + ["{at}"])).hides(is_freed or exempt.has_entry(list, names))
+fn Marker.by_own_text(edit self, candidate: Candidate) -> Mark {
+  entry = candidate.unordered else return :unmarked
+  var names = copy entry.texts
+  if entry.position is some(position) { names.push("{position}") }
+  @by_path(entry.list, names)
 }
 
 fn Marker.mark_alternatives(edit self, side: Side, exempt: Exemptions, edit marks: Marks) {
   for earlier in @pairing.sides.on(side).alternatives {
-    if @hides(earlier, side, marks, exempt) {
+    each = candidate.of_alternative(@pairing, side, earlier)
+    if marks.inherited_by(each).join(@by_own_text(each)).hides(each, exempt) {
       marks.texts += readings(earlier.text, earlier.written, earlier.comment)
       for id in earlier.uses { marks.is_source[@pairing.pair_of(side, id)] = true }
     }
@@ -185,7 +178,7 @@ fn marked(pairing: Pairing, rules: [Rule]) -> Marks {
     if pairing.pairs[pair].parent is some(parent) { mark = mark.join(marks.of_pairs[parent]) }
     if Side.all.any(side => pairing.setting(pair, side)?.is_tagged_secret == true) { mark = :firm }
     marks.of_pairs.push(mark)
-    marks.is_marked.push(mark.hides(is_exempt: exempt.has(pair)))
+    marks.is_marked.push(mark.hides(Candidate { pair }, exempt))
     if marks.is_marked[pair] { marks.add_sources(pairing, pair) }
   }
 
