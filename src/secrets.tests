@@ -1,6 +1,7 @@
 import ./comparison
 import ./report
 import ./stacks
+import ./source
 
 fn printed(base: Str, staging: Str, production: Str, rules_text: Str) -> Text {
   pairing = stacks.paired(base, staging, production, rules_text)
