@@ -29,7 +29,8 @@ pub fn Finding.headings(self) -> Causes {
   if @verdict is :unresolved { [Cause { lines: @incomplete }] } else { @causes }
 }
 
-// There's a finding for each setting that has a value in either environment.
+// There's a finding for each setting that has a value in either environment. `unused_rules` are
+// those that match no setting.
 pub data Comparison { findings: List<Finding>, unused_rules: List<Rule> }
 
 // What a setting refers to in both environments. `is_one_formula` says that it's written the same
@@ -225,7 +226,9 @@ fn rules_on(pairing: Pairing, pair: PairId, rules: [Rule]) -> List<Rule> {
   })
 }
 
-pub fn compare(pairing: Pairing, rules: [Rule]) -> Comparison {
+// A rule is in use if it covers a value. A rule about secrets may also be in use for something
+// that's never compared, such as a fallback, and then it's in `used_for_secrets`.
+pub fn compare(pairing: Pairing, rules: [Rule], used_for_secrets: Set<Rule>) -> Comparison {
   // No setting is left out, and each is judged by the rules that cover it.
   claim every pair in 0..pairing.pairs.size {
     if has_value(pairing, pair) {
@@ -249,7 +252,9 @@ pub fn compare(pairing: Pairing, rules: [Rule]) -> Comparison {
 
   // A misspelled rule doesn't go unnoticed.
   claim every rule in rules {
-    result.unused_rules.has(rule) or is_in_use(rule, pairing, rules)
+    result.unused_rules.has(rule)
+      or is_in_use(rule, pairing, rules)
+      or (rule.expectation is :secret | :not_secret and used_for_secrets.has(rule))
   }
 
   // If the team expects no differences, any one of them is a surprise, and nothing else is.
@@ -328,7 +333,12 @@ pub fn compare(pairing: Pairing, rules: [Rule]) -> Comparison {
     found.pair < done.size and identical(done[found.pair], some(found))
   }
 
-  Comparison { findings, unused_rules: rules.filter(rule => not used.has(rule)) }
+  unused_rules = rules.filter(rule => {
+    is_about_secrets = rule.expectation is :secret | :not_secret
+    not (used.has(rule) or (is_about_secrets and used_for_secrets.has(rule)))
+  })
+
+  Comparison { findings, unused_rules }
 }
 
 pub fn Comparison.has_surprises(self) -> Bool {

@@ -2,7 +2,7 @@ import ./path
 import ./stacks
 
 fn compared(pairing: Pairing, rules: Str) -> Comparison {
-  compare(pairing, expectations.parse("rules", stacks.lines(rules)))
+  compare(pairing, expectations.parse("rules", stacks.lines(rules)), Set())
 }
 
 // Lists each setting that isn't simply the same, and each surprise's causes.

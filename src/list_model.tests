@@ -86,7 +86,7 @@ fn World.observed(self) -> List<Text> {
   })
 
   paired = Pairing(sides, rules)
-  items = comparison.compare(paired, rules).findings.filter_map(found => {
+  items = comparison.compare(paired, rules, Set()).findings.filter_map(found => {
     name = copy (try paired.steps(found.pair).get(1)).name
     values = comparison.values_of(paired, found.pair)
     "{name} {values.staging?.text else "-"} {values.production?.text else "-"} {found.verdict.name}"

@@ -10,7 +10,7 @@ fn refused_at(staging: Str, production: Str, rules: Str) -> Text? {
 // Returns the lines of the rules that match no setting.
 fn unused(base: Str, rules: Str) -> List<Int> {
   parsed = expectations.parse("rules", stacks.lines(rules))
-  compared = comparison.compare(stacks.paired(base, "", "", rules), parsed)
+  compared = comparison.compare(stacks.paired(base, "", "", rules), parsed, Set())
   compared.unused_rules.map(rule => rule.line.number)
 }
 
@@ -60,7 +60,8 @@ fn blamed(base: Str, staging: Str, production: Str) -> Text {
     (production, staging, "production", "staging"),
   ].map(((first, second, ours, theirs)) => {
     pairing = stacks.paired(base, first, second, "unordered s")
-    surprises = comparison.compare(pairing, []).findings.filter(found => found.verdict.is_surprise)
+    surprises =
+      comparison.compare(pairing, [], Set()).findings.filter(found => found.verdict.is_surprise)
     items = surprises.map(found => {
       line = found.causes[0].lines[0].label().replace(ours, "first").replace(theirs, "second")
       "{path.format(pairing.steps(found.pair))}@{line}"

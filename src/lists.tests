@@ -42,7 +42,8 @@ fn with_keys(entries: [Entry], edit rng: Rng) -> Text {
 // Lists each setting that differs, as staging's value and production's.
 fn differences(base: Str, staging: Str, production: Str) -> List<Text> {
   pairing = stacks.paired(base, staging, production)
-  surprises = comparison.compare(pairing, []).findings.filter(found => found.verdict.is_surprise)
+  surprises =
+    comparison.compare(pairing, [], Set()).findings.filter(found => found.verdict.is_surprise)
   surprises.map(found => {
     values = comparison.values_of(pairing, found.pair)
     "{values.staging?.text else "-"}/{values.production?.text else "-"}"
@@ -81,7 +82,7 @@ test "all that goes with a list is blamed on the line that removed it" (seed: u6
   entries = drawn(edit rng)
   for list in [with_dashes(entries), with_keys(entries, edit rng)] {
     for removal in ["s: null", "s: []", "s: off", "s: \{other: 1}"] {
-      findings = comparison.compare(stacks.paired(list, "", removal), []).findings
+      findings = comparison.compare(stacks.paired(list, "", removal), [], Set()).findings
       blamed = findings.flat_map(found => found.causes).flat_map(cause => cause.lines)
       expect (Set.of(blamed.map(line => line.label())).keys(), list) == (["production:1"], list)
     }
@@ -126,7 +127,7 @@ test "different keys in brackets are different settings, in any order or file" (
   lines = keys.map(key => "{key}: {key}")
   split = rng.below(keys.size)
   pairing = stacks.paired(lines[..split].join(";"), lines[split..].join(";"), "")
-  found = comparison.compare(pairing, []).findings.map(finding => {
+  found = comparison.compare(pairing, [], Set()).findings.map(finding => {
     "{path.format(pairing.steps(finding.pair))}: {pairing.resolved(finding.pair, :staging)?.written else "-"}"
   })
 

@@ -68,7 +68,7 @@ fn load_both(options: Options, rules: [Rule]) -> Pairing {
 fn run(options: Options) -> u8 {
   // It exits with 1 if the comparison has a surprise, and otherwise with 0.
   claim if succeeds {
-    any comparison.compare(_, _) returned found {
+    any comparison.compare(_, _, _) returned found {
       result == if found.has_surprises() { 1 } else { 0 }
     }
   }
@@ -83,7 +83,7 @@ fn run(options: Options) -> u8 {
 
   paired = load_both(options, rules)
   hidden = secrets.find(paired, rules)
-  compared = comparison.compare(paired, rules)
+  compared = comparison.compare(paired, rules, hidden.rules_in_use)
   written = report.write(paired, compared, hidden, lists_expected: not options.quiet)
   io.with_stdout(print => print(written.text))
   if compared.has_surprises() { surprises } else { no_surprises }

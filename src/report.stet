@@ -135,7 +135,7 @@ pub fn write(
   writer.surprises("Drift", compared.findings, :drift)
   writer.surprises("Broken expectations", compared.findings, :broken)
   writer.surprises("Unresolved references", compared.findings, :unresolved)
-  writer.unused_rules(compared.unused_rules.filter(rule => not secrets.rules_in_use.has(rule)))
+  writer.unused_rules(compared.unused_rules)
   if lists_expected { writer.expected(compared.findings) }
   writer.line(summary(compared))
   writer.output

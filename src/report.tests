@@ -106,7 +106,8 @@ fn World.report(self) -> Text {
   pairing = stacks.paired(@file(:base), @file(:staging), @file(:production))
   text = @rules.map(((demand, key)) => "{demand.keyword} k{key}").join("\n")
   rules = expectations.parse("rules", text)
-  write(pairing, comparison.compare(pairing, rules), secrets.find(pairing, rules), true).text
+  hidden = secrets.find(pairing, rules)
+  write(pairing, comparison.compare(pairing, rules, hidden.rules_in_use), hidden, true).text
 }
 
 // Returns each key in a section of the report, with the heading that it's under.

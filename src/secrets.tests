@@ -6,8 +6,9 @@ import ./source
 fn printed(base: Str, staging: Str, production: Str, rules_text: Str) -> Text {
   pairing = stacks.paired(base, staging, production, rules_text)
   rules = expectations.parse("rules", stacks.lines(rules_text))
-  compared = comparison.compare(pairing, rules)
-  report.write(pairing, compared, find(pairing, rules), lists_expected: true).text
+  hidden = find(pairing, rules)
+  compared = comparison.compare(pairing, rules, hidden.rules_in_use)
+  report.write(pairing, compared, hidden, lists_expected: true).text
 }
 
 test "a secret is still compared, and the rest of what's built from it is shown" {
