@@ -20,7 +20,7 @@ fn in_unordered_list(pairing: Pairing, side: Side, alternative: Alternative) -> 
     Step { name: entry.key }.position()
   }
 
-  Unordered { list, texts: [alternative.text, alternative.written], position }
+  Unordered { list, texts: [alternative.text, alternative.written.text], position }
 }
 
 pub fn of_alternative(pairing: Pairing, side: Side, alternative: Alternative) -> Candidate {

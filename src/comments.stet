@@ -24,7 +24,7 @@ pub fn Dialect.value_in(self, rest: Str) -> Scalar {
   })
 
   text = rest.first_bytes(start else rest.size).trim()
-  Scalar { text, comment: if self is :ini { rest.trim()[text.size..] } else { none } }
+  Scalar { text, is_bare_ini: self is :ini, comment: rest.trim()[text.size..] }
 }
 
 // Returns whether the rest of a line may follow a closing quote.
@@ -39,9 +39,11 @@ pub fn heading_in(rest: Str) -> Str? {
   (try rest.first_bytes(start else rest.size).trim_end().strip_suffix("]")).trim()
 }
 
-// Returns each text that some program might read for a value. See `document.Scalar` for `comment`.
-pub fn readings(value: Str, comment: Str?) -> List<Text> {
-  whole = "{value}{comment else return [value]}"
+// Returns each text that some program might read for a scalar. `value` is its text, with or without
+// its references resolved.
+pub fn readings(scalar: Scalar, value: Str) -> List<Text> {
+  if not scalar.is_bare_ini { return [value] }
+  whole = "{value}{scalar.comment}"
   cuts = marks(whole).map(at => whole.first_bytes(at).trim_end().text())
   cuts + [value, whole]
 }

@@ -5,15 +5,19 @@ pub data Anchor { name: Text, line: Int }
 // The entry `NAME=value` of a list, by its NAME and its position.
 pub data Entry { name: Text, position: Size }
 
-// A single value as it's written, with its references still in it. A YAML alias's has its anchor.
-// `origin` is the entry that it was split from, if it was. If it's unquoted under the rule for .ini
-// files, `comment` is all that follows it on its line, which may be nothing.
+// A single value as it's written, with its references still in it.
 pub data Scalar {
   text: Text,
   is_quoted: Bool = false,
-  anchor: Anchor? = none,
-  origin: Frozen<Entry>? = none,
-  comment: Text? = none,
+  is_bare_ini: Bool = false,      // whether it's unquoted under the rule for .ini files' comments
+  comment: Text = "",             // what follows it on its line, if it's an unquoted `key = value`
+  anchor: Anchor? = none,         // if it's a YAML alias's
+  origin: Frozen<Entry>? = none,  // the entry that it was split from, if it was
+}
+
+// Returns a piece from inside the value, such as a fallback, which is written under the same rules.
+pub fn Scalar.piece(self, text: Str) -> Scalar {
+  Scalar { text, is_quoted: @is_quoted, is_bare_ini: @is_bare_ini }
 }
 
 pub type Body = null | scalar(Scalar) | section(List<Member>) | list(List<Node>)

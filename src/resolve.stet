@@ -10,22 +10,13 @@ pub data Resolved {
   value: Value,
   line: Line,
   written: Text,
-  comment: Text?,       // see `document.Scalar`
   uses: Map<Text, Id>,  // what its references looked up, by path, including what was unset
   is_complete: Bool,    // false if a reference named no value, and was left as it was written
 }
 
 // What a setting could have been: a value that was overridden, a reference that isn't supported, or
-// a fallback that some reference gives it, whether or not that was used. See `document.Scalar` for
-// `comment`.
-pub data Alternative {
-  setting: Id,
-  written: Text,
-  text: Text,
-  comment: Text?,
-  uses: List<Id>,
-  is_fallback: Bool,
-}
+// a fallback that some reference gives it, whether or not that was used.
+pub data Alternative { setting: Id, written: Scalar, text: Text, uses: List<Id>, is_fallback: Bool }
 
 // `resolved` has an item for each setting, which is none if the setting has no value.
 pub data Resolution {
@@ -145,7 +136,6 @@ fn Resolution.settle(edit self, start: Id, formulas: [Formulas]) {
         value: value.join(draft.parts),
         line: written.line,
         written: written.scalar.text,
-        comment: written.scalar.comment,
         uses: take draft.uses,
         is_complete: draft.is_complete,
       }
@@ -162,40 +152,52 @@ fn Resolution.settle(edit self, start: Id, formulas: [Formulas]) {
 }
 
 fn Resolution.add_alternative(
-  edit self,
+  self,
+  edit all: List<Alternative>,
   setting: Id,
-  written: Str,
-  comment: Str?,
+  take written: Scalar,
   terms: [Term],
   is_fallback: Bool = false,
 ) {
   var draft = Draft { is_quoted: false }
   draft.add_terms(terms, self)
   text = draft.parts.map(part => part.text).join("")
-  @alternatives.push(Alternative {
-    setting,
-    written,
-    text,
-    comment,
-    uses: draft.uses.values(),
-    is_fallback,
-  })
-
-  @add_alternatives_in(setting, comment, terms)
+  @add_alternatives_in(edit all, setting, written, terms)
+  all.push(Alternative { setting, written, text, uses: draft.uses.values(), is_fallback })
 }
 
-// `owner_comment` follows the whole value, so none of it follows what's inside a reference.
-fn Resolution.add_alternatives_in(edit self, owner: Id, owner_comment: Str?, terms: [Term]) {
-  comment: Str? = if owner_comment is none { none } else { "" }
+// `terms` are those of `whole`, which is written for the setting `owner`.
+fn Resolution.add_alternatives_in(
+  self,
+  edit all: List<Alternative>,
+  owner: Id,
+  whole: Scalar,
+  terms: [Term],
+) {
   for term in terms {
     match term {
       :text(_) => {}
       :link(link) => if link.fallback is some(fallback) {
-        @add_alternative(link.target, fallback.written, comment, fallback.terms, is_fallback: true)
+        written = whole.piece(fallback.written)
+        @add_alternative(edit all, link.target, written, fallback.terms, is_fallback: true)
       }
-      :unsupported(written, inside) => @add_alternative(owner, written, comment, inside)
+      :unsupported(text, inside) => @add_alternative(edit all, owner, whole.piece(text), inside)
     }
   }
+}
+
+// Every setting has been settled.
+fn Resolution.find_alternatives(self, formulas: [Formulas]) -> List<Alternative> {
+  var all = List<Alternative>()
+  for id, each in formulas {
+    if @setting(id).written is some(own) {
+      @add_alternatives_in(edit all, id, own.scalar, each.current)
+    }
+
+    for (scalar, terms) in each.overridden { @add_alternative(edit all, id, scalar, terms) }
+  }
+
+  all
 }
 
 // Fails if a value depends on itself.
@@ -203,12 +205,6 @@ pub fn resolve(take environment: Environment) -> Resolution {
   formulas = look_up_all(edit environment)
   var resolution = Resolution { environment, resolved: List.filled(formulas.size, none) }
   for id in 0..formulas.size { resolution.settle(id, formulas) }
-  for id, each in formulas {
-    resolution.add_alternatives_in(id, resolution.resolved[id]?.comment, each.current)
-    for (scalar, terms) in each.overridden {
-      resolution.add_alternative(id, scalar.text, scalar.comment, terms)
-    }
-  }
-
+  resolution.alternatives = resolution.find_alternatives(formulas)
   resolution
 }

@@ -3,6 +3,7 @@
 import graph { Graph }
 import ./candidate { Candidate }
 import ./comments
+import ./document { Scalar }
 import ./exemptions { Exemptions }
 import ./expectations { Rule }
 import ./pairing { PairId, Pairing }
@@ -157,10 +158,16 @@ fn sources(pairing: Pairing, chosen: Chosen) -> List<Bool> {
   references(pairing).descendants(is_referred_to)
 }
 
+// Returns a setting's value as it's written, and its text once it's resolved.
+fn current_value(pairing: Pairing, pair: PairId, side: Side) -> (read Scalar, Str)? {
+  written = try (try pairing.setting(pair, side)).written
+  (written.scalar, (try pairing.resolved(pair, side)).value.text)
+}
+
 // A text counts as it's written too, since an unresolved reference or a name may be printed that
 // way.
-fn readings(text: Str, written: Str, comment: Str?) -> List<Text> {
-  comments.readings(text, comment) + comments.readings(written, comment)
+fn readings(written: Scalar, resolved: Str) -> List<Text> {
+  comments.readings(written, resolved) + comments.readings(written, written.text)
 }
 
 // Returns the texts of all that's chosen, and of each source, with its earlier values and
@@ -168,15 +175,15 @@ fn readings(text: Str, written: Str, comment: Str?) -> List<Text> {
 fn secret_texts(pairing: Pairing, chosen: Chosen, is_source: [Bool], side: Side) -> List<Text> {
   var texts = List<Text>()
   for pair in 0..pairing.pairs.size {
-    if (chosen.settings[pair] or is_source[pair])
-        and pairing.resolved(pair, side) is some(resolved) {
-      texts += readings(resolved.value.text, resolved.written, resolved.comment)
+    if not (chosen.settings[pair] or is_source[pair]) { continue }
+    if current_value(pairing, pair, side) is some((written, text)) {
+      texts += readings(written, text)
     }
   }
 
   for at, alternative in pairing.sides.on(side).alternatives {
     if chosen.alternatives.on(side)[at] or is_source[pairing.pair_of(side, alternative.setting)] {
-      texts += readings(alternative.text, alternative.written, alternative.comment)
+      texts += readings(alternative.written, alternative.text)
     }
   }
 
@@ -191,11 +198,11 @@ fn split_secrets(pairing: Pairing, texts: [Text], side: Side) -> List<Text> {
   for pair in 0..pairing.pairs.size {
     for scalar in (pairing.setting(pair, side) else continue).split_values() {
       name = (scalar.origin else continue).name
-      written = comments.readings(scalar.text, scalar.comment)
+      written = comments.readings(scalar, scalar.text)
       if not written.any(text => secret.has("{name}={text}".trim())) { continue }
       values += written
-      if pairing.resolved(pair, side) is some(own) and own.written == scalar.text {
-        values += comments.readings(own.value.text, own.comment)
+      if current_value(pairing, pair, side) is some((own, text)) and own.text == scalar.text {
+        values += comments.readings(own, text)
       }
     }
   }
