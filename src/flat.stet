@@ -6,8 +6,8 @@ import ./path
 import ./source
 
 const blanks = ascii_set(" \t")
-const env_escapes = ascii_set(`nrt"\$`)
-const env_key_ends = ascii_set("=\n")
+const quoted_escapes = ascii_set(`nrt"\$`)
+const key_ends = ascii_set("=\n")
 
 // Reads an escape as Java does, which lets any other character stand for itself.
 fn read_escape(edit input: scan.Scanner) -> Text? {
@@ -36,7 +36,7 @@ fn read_double_quoted(edit input: scan.Scanner) -> Text? {
 
     if input.eat(`\${`) {
       text.add(`$${`)  // As in a shell, this doesn't begin a reference.
-    } else if env_escapes.has(try input.rest.get(1)) {
+    } else if quoted_escapes.has(try input.rest.get(1)) {
       text.add(try read_escape(edit input))
     } else {
       text.push_char(try input.next())  // As in a shell, any other backslash is kept.
@@ -44,7 +44,7 @@ fn read_double_quoted(edit input: scan.Scanner) -> Text? {
   }
 }
 
-fn read_env_value(edit input: scan.Scanner, dialect: Dialect) -> Scalar? {
+fn read_value(edit input: scan.Scanner, dialect: Dialect) -> Scalar? {
   if not (input.rest.trim_start_chars(blanks).get(0) is some('"' | '\'')) {
     return dialect.value_in(input.eat_until('\n'))
   }
@@ -70,12 +70,13 @@ fn without_brackets(key: Str) -> Str {
 
 fn names_of(member: Member) -> List<Text> { path.names(path.of_key(without_brackets(member.key))) }
 
-// Gathers the values of each key that's repeated or ends in `[]` into a list, apart from the
-// members before `from`.
-fn with_lists(members: [Member], from: Size) -> List<Member> {
-  all_keys = Set.of(members.map(member => names_of(member)))
-  var gathered = copy members[..from]
-  for names, repeats in members[from..].group_by(member => names_of(member)) {
+// Gathers the values of each key that's repeated or ends in `[]` into a list. `others` are the rest
+// of the file's members.
+fn with_lists(members: [Member], others: [Member]) -> List<Member> {
+  if members.is_empty() { return [] }
+  var all_keys = Set.of(members.map(member => names_of(member))), gathered = List<Member>()
+  for member in others { all_keys.add(names_of(member)) }
+  for names, repeats in members.group_by(member => names_of(member)) {
     first = repeats[0]
     var entries = List<Node>()
     for member in repeats {
@@ -99,12 +100,12 @@ fn with_lists(members: [Member], from: Size) -> List<Member> {
   gathered
 }
 
-// Reads a .env or .ini file. A heading such as `[db]` goes in front of the keys below it. Keys make
-// lists, and comments follow the .ini rule, under a heading or anywhere in an .ini file.
-pub fn read_env(file: Str, text: Str, is_ini: Bool = false) -> Node {
+// Reads `key = value` lines. A heading such as `[db]` goes in front of the keys below it, and puts
+// the rest of the file in the .ini dialect. Only in that one do repeated keys make lists.
+fn read_lines(file: Str, text: Str, first_dialect: Dialect) -> Node {
   lines = scan.LineIndex(text)
-  var input = scan.new(text), members = List<Member>(), prefix = ""
-  var lists_from: Size? = if is_ini { 0 } else { none }
+  var input = scan.new(text), dialect = first_dialect, prefix = ""
+  var env_members = List<Member>(), ini_members = List<Member>()
   while input.skip_to_token() is some(first) {
     line = lines.line_at(input.offset())
     if first is '#' | ';' {
@@ -113,24 +114,29 @@ pub fn read_env(file: Str, text: Str, is_ini: Bool = false) -> Node {
       heading = comments.heading_in(input.eat_until('\n'))
         else fail source.problem(file, line, "expected a heading such as [name]")
       prefix = "{heading}."
-      if lists_from is none { lists_from = members.size }
+      dialect = :ini
     } else {
-      key = input.eat_until_one_of(env_key_ends).trim_prefix("export ").trim()
+      key = input.eat_until_one_of(key_ends).trim_prefix("export ").trim()
 
       // A key with a colon and a space in it is YAML that happens to have an = in its value.
       if key.is_empty() or key.contains(": ") or not input.eat("=") {
         fail source.problem(file, line, "expected key = value")
       }
 
-      scalar = read_env_value(edit input, if lists_from is none { :env } else { :ini })
+      scalar = read_value(edit input, dialect)
         else fail source.problem(file, line, "a quoted value is malformed")
+      edit members = if dialect is :ini { ini_members } else { env_members }
       members.push(Member { key: "{prefix}{key}", node: Node { line, body: :scalar(scalar) } })
     }
   }
 
-  if lists_from is some(from) { members = with_lists(members, from) }
-  Node { line: 1, body: :section(members) }
+  gathered = with_lists(ini_members, others: env_members)
+  Node { line: 1, body: :section(env_members + gathered) }
 }
+
+pub fn read_env(file: Str, text: Str) -> Node { read_lines(file, text, :env) }
+
+pub fn read_ini(file: Str, text: Str) -> Node { read_lines(file, text, :ini) }
 
 // Reads up to the end of the line or one of `ends`. A backslash at a line's end continues it.
 fn read_property_text(edit input: scan.Scanner, ends: Str) -> Text? {

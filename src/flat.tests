@@ -65,7 +65,7 @@ test "an .ini line keeps all of its heading or value, and none of its comment" (
       else => ("k = '{value} # ; '{after_end}", "'{value} # ; '")
     }
 
-    expect (outline.of(read_env("f", line, is_ini: true)), line) == ("(k={meaning}@1)", line)
+    expect (outline.of(read_ini("f", line)), line) == ("(k={meaning}@1)", line)
     text = "[s{value}]{after_end}\n{line}\nz=1"
     expect (env(text), text) == ("(s{value}.k={meaning}@2 s{value}.z=1@3)", text)
   }

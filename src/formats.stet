@@ -25,7 +25,7 @@ pub fn read(file: Str, contents: Str) -> Node {
     // It looks enough like an .ini file to be misread as one.
     "toml" => fail source.problem(file, 1, "TOML isn't supported")
     _ if begins_as_json(text) => yaml.read_json(file, text)
-    "ini" => flat.read_env(file, text, is_ini: true)
+    "ini" => flat.read_ini(file, text)
     else => flat.read_env(file, text)
   }
 }
