@@ -54,6 +54,7 @@ fn SecretRules.by_path(self, pair: PairId, child: List<Text>? = none) -> Cover {
 
 // An assignment is also found by the position that it had in any file's list.
 pub fn SecretRules.on_setting(self, pair: PairId) -> Cover {
+  if @rules.is_empty() { return Cover {} }
   var cover = @by_path(pair)
   for side in Side.all {
     for scalar in (@pairing.setting(pair, side) else continue).split_values() {
