@@ -1,32 +1,14 @@
 // What a list means when the rule `assignments` names it.
-import ./expectations
-import ./formats
-import ./layering { Stack }
-import ./list_rules { ListRules }
-import ./pairing { Pairing }
-import ./path
-import ./resolve
-import ./side { both }
 import ./stacks
 
 // Lists a stack's settings as path=value@line. Each file's text comes after its name and a space.
 fn read(files: [Str], rule: Str = "assignments **.env") -> Text {
-  rules = expectations.parse("rules", rule)
-  var settings = Stack(:replace, ListRules(rules))
-  for file in files {
+  stack = files.map(file => {
     (name, text) = file.cut(' ')
-    settings.apply(name, formats.read(name, stacks.lines(text else "")))
-  }
+    stacks.file(name, stacks.lines(text else ""))
+  })
 
-  resolved = resolve.resolve(settings.into_environment())
-  paired = Pairing(both(_ => copy resolved), rules)
-  var listed = List<Text>()
-  for pair in 0..paired.pairs.size {
-    found = paired.resolved(pair, :staging) else continue
-    listed.push("{path.format(paired.steps(pair))}={found.value.text}@{found.line.number}")
-  }
-
-  listed.join(" ")
+  stacks.of_one_stack(stack, rule, :replace).settings().map(each => each.text_and_line()).join(" ")
 }
 
 // Returns the line at which a stack is refused.

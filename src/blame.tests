@@ -1,11 +1,8 @@
-import ./layering { Stack }
 import ./path
-import ./resolve
 import ./stacks
-import ./yaml
 
 fn blamed(key: Str, base: Str, staging: Str, production: Str) -> Text {
-  pairing = stacks.paired(base, staging, production)
+  pairing = stacks.of_yaml(base, staging, production).pairing
   for pair in 0..pairing.pairs.size {
     if path.format(pairing.steps(pair)) == key and direct_cause(pairing, pair) is some(cause) {
       return cause.lines.map(line => line.label()).join("+")
@@ -23,15 +20,8 @@ test "an override is blamed, and not the line that it overrides" {
 }
 
 test "files that both stacks have, but in another order, are both blamed" {
-  pairing = Pairing(side.both(each_side => {
-    var settings = Stack()
-    for name in if each_side is :staging { ["a", "b"] } else { ["b", "a"] } {
-      settings.apply(name, yaml.read(name, "x: {name}"))
-    }
-
-    resolve.resolve(settings.into_environment())
-  }))
-
+  (a, b) = (stacks.file("a", "x=a"), stacks.file("b", "x=b"))
+  pairing = stacks.of_files(side.Both { staging: [a, b], production: [b, a] }).pairing
   expect direct_cause(pairing, 1)?.lines.map(line => line.label()) == ["b:1", "a:1"]
 }
 

@@ -1,29 +1,14 @@
 // Programs disagree about comments, so a secret has to be hidden however its line is read.
 import codec
 import random
-import ./expectations
-import ./formats
-import ./layering { Stack }
-import ./list_rules { ListRules }
-import ./pairing { Pairing }
 import ./redact { Redactor, hidden }
-import ./resolve
-import ./secrets
 import ./side { Side, both }
+import ./stacks
 
 // The files are all in one environment's stack.
 fn redactor_for(files: [(Str, Str)], side: Side, rules_text: Str) -> Redactor {
-  rules = expectations.parse("rules", rules_text)
-  sides = both(each => {
-    var settings = Stack(rules: ListRules(rules))
-    for (file, text) in files {
-      if each == side { settings.apply(file, formats.read(file, text)) }
-    }
-
-    resolve.resolve(settings.into_environment())
-  })
-
-  secrets.find(Pairing(sides, rules), rules).redactor
+  stack = files.map(((name, text)) => stacks.file(name, text))
+  stacks.of_files(both(each => stack.filter(_ => each == side)), rules_text).secrets().redactor
 }
 
 // In each of these, what's put in place of the `?` is secret, after `start`.

@@ -1,19 +1,15 @@
 import ./path
 import ./stacks
 
-fn compared(pairing: Pairing, rules: Str) -> Comparison {
-  compare(pairing, expectations.parse("rules", stacks.lines(rules)), Set())
-}
-
 // Lists each setting that isn't simply the same, and each surprise's causes.
 fn found(base: Str, staging: Str, production: Str, rules: Str = "") -> Text {
-  pairing = stacks.paired(base, staging, production)
+  run = stacks.of_yaml(base, staging, production, rules)
   var items = List<Text>()
-  for finding in compared(pairing, rules).findings {
+  for finding in run.compared().findings {
     if finding.verdict is :same { continue }
     causes = finding.headings().map(cause => cause.lines.map(line => line.label()).join("+"))
     blamed = if finding.verdict.is_surprise { " {causes.join(" ")}" } else { "" }
-    items.push("{path.format(pairing.steps(finding.pair))} {finding.verdict.name}{blamed}")
+    items.push("{path.format(run.pairing.steps(finding.pair))} {finding.verdict.name}{blamed}")
   }
 
   items.join(", ")
@@ -103,10 +99,11 @@ test "drift is traced past a value that also has an unresolved reference" {
 }
 
 test "a demand that matches nothing is a surprise, and a permission isn't" {
-  pairing = stacks.paired("a: 1;b: null", "", "")
-  expect compared(pairing, each("must-differ c", "scale b 3")).has_surprises()
-  expect not compared(pairing, "may-differ c;same a").has_surprises()
-  expect compared(pairing, "may-differ c;same a").unused_rules.size == 1
+  base = "a: 1;b: null"
+  expect stacks.of_yaml(base, "", "", each("must-differ c", "scale b 3")).compared().has_surprises()
+  permitted = stacks.of_yaml(base, "", "", "may-differ c;same a").compared()
+  expect not permitted.has_surprises()
+  expect permitted.unused_rules.size == 1
 }
 
 test "an entry that was written by position can be overridden by its name" {
@@ -136,8 +133,8 @@ test "respelling a duration or a size changes no verdict, under any rule" {
   ] {
     for name in ["stg", "prod", "p"] {
       verdicts = [usual, respelled].map(spelling => {
-        pairing = stacks.paired(base, "e: stg;t: {usual}", "e: {name};t: {spelling}")
-        compared(pairing, rule).findings.map(finding => finding.verdict)
+        run = stacks.of_yaml(base, "e: stg;t: {usual}", "e: {name};t: {spelling}", rule)
+        run.compared().findings.map(finding => finding.verdict)
       })
 
       expect (verdicts[1], rule, name) == (verdicts[0], rule, name)
@@ -178,13 +175,14 @@ test "an alias of a value is traced as a reference to it is" {
 }
 
 test "a not-secret rule that names no single value is unused, and no surprise" {
-  pairing = stacks.paired("db: \{ttl: 1, gone: null, none: []};s: [\{name: a}]", "", "")
+  base = `db: {ttl: 1, gone: null, none: []};s: [{name: a}]`
   for wanted in ["db.ttl", "db.*", "**.ttl", "db.**", "s[a].name"] {
-    expect (wanted, compared(pairing, "not-secret {wanted}").unused_rules.size) == (wanted, 0)
+    result = stacks.of_yaml(base, "", "", "not-secret {wanted}").compared()
+    expect (wanted, result.unused_rules.size) == (wanted, 0)
   }
 
   for wanted in ["db", "*", "*ttl*", "db.TTL", "db.gone", "db.none", "s[a]", "s[0].name"] {
-    result = compared(pairing, "not-secret {wanted}")
+    result = stacks.of_yaml(base, "", "", "not-secret {wanted}").compared()
     expect (wanted, result.unused_rules.size, result.has_surprises()) == (wanted, 1, false)
   }
 }

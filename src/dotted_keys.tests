@@ -1,31 +1,11 @@
 // What a later line does to the settings whose keys begin with its own.
 import random { Rng }
-import ./expectations
-import ./formats
-import ./layering { Stack }
-import ./list_rules { ListRules }
-import ./pairing { Pairing }
-import ./path
-import ./resolve
-import ./side
+import ./stacks
 
 // Lists the settings that a stack ends up with, as path=value.
 fn settings_in(files: [(Text, Text)], rules_text: Str = "") -> List<Text> {
-  rules = expectations.parse("rules", rules_text)
-  sides = side.both(_ => {
-    var settings = Stack(rules: ListRules(rules))
-    for (file, text) in files { settings.apply(file, formats.read(file, text)) }
-    resolve.resolve(settings.into_environment())
-  })
-
-  paired = Pairing(sides, rules)
-  var listed = List<Text>()
-  for pair in 0..paired.pairs.size {
-    found = paired.resolved(pair, :staging) else continue
-    listed.push("{path.format(paired.steps(pair))}={found.value.text}")
-  }
-
-  listed.sorted()
+  stack = files.map(((name, text)) => stacks.file(name, text))
+  stacks.of_one_stack(stack, rules_text).settings().map(each => each.text()).sorted()
 }
 
 // The same, for YAML files with a `|` between them.

@@ -1,9 +1,5 @@
 import random
-import ./layering { Stack }
-import ./pairing { Pairing }
-import ./path
-import ./resolve
-import ./side
+import ./stacks
 
 test "a file reads the same with any line ending, in each format" {
   (file, text) = each(
@@ -17,19 +13,8 @@ test "a file reads the same with any line ending, in each format" {
 
 // Lists each setting of a stack, whose files have a `;` for each line break, as path=value@line.
 fn settings_in(files: [(Str, Str)]) -> List<Text> {
-  paired = Pairing(side.both(_ => {
-    var settings = Stack()
-    for (file, text) in files { settings.apply(file, read(file, text.replace(";", "\n"))) }
-    resolve.resolve(settings.into_environment())
-  }))
-
-  var listed = List<Text>()
-  for pair in 0..paired.pairs.size {
-    found = paired.resolved(pair, :staging) else continue
-    listed.push("{path.format(paired.steps(pair))}={found.value.text}@{found.line.number}")
-  }
-
-  listed.sorted()
+  stack = files.map(((name, text)) => stacks.file(name, stacks.lines(text)))
+  stacks.of_one_stack(stack).settings().map(each => each.text_and_line()).sorted()
 }
 
 table File   | title: Str     | lists_at_top: Bool | has_headings: Bool {

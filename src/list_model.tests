@@ -2,13 +2,8 @@
 // README.md and NOTES.md, compares every two entries and calls none of the program's code.
 import random { Rng }
 import ./comparison
-import ./expectations
-import ./formats
-import ./layering { Stack }
-import ./list_rules { ListRules }
-import ./pairing { Pairing }
-import ./resolve
 import ./side { Both, Side, both }
+import ./stacks
 
 // `env` is stg in staging and prod in production.
 const words: List<Text> = [
@@ -77,18 +72,12 @@ fn World.file(self, side: Side) -> Text {
 fn World.observed(self) -> List<Text> {
   list_rule = if @has_ids { "pair-by s id" } else { "unordered s" }
   replace_rule = if @has_replace { "replace s stg prod" } else { "" }
-  rules = expectations.parse("rules", "must-differ env\n{list_rule}\n{replace_rule}")
-  sides = both(side => {
-    name = "{side.name}.{@formats.on(side).name}"
-    var settings = Stack(rules: ListRules(rules))
-    settings.apply(name, formats.read(name, @file(side)))
-    resolve.resolve(settings.into_environment())
-  })
-
-  paired = Pairing(sides, rules)
-  items = comparison.compare(paired, rules, Set()).findings.filter_map(found => {
-    name = copy (try paired.steps(found.pair).get(1)).name
-    values = comparison.values_of(paired, found.pair)
+  files: Both<List<stacks.File>> =
+    both(side => [stacks.file("{side.name}.{@formats.on(side).name}", @file(side))])
+  run = stacks.of_files(files, "must-differ env;{list_rule};{replace_rule}")
+  items = run.compared().findings.filter_map(found => {
+    name = copy (try run.pairing.steps(found.pair).get(1)).name
+    values = comparison.values_of(run.pairing, found.pair)
     "{name} {values.staging?.text else "-"} {values.production?.text else "-"} {found.verdict.name}"
   })
 

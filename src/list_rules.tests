@@ -1,17 +1,14 @@
-import ./comparison
 import ./stacks
 
 // Returns the line of the rule that stops the run.
 fn refused_at(staging: Str, production: Str, rules: Str) -> Text? {
-  _ = stacks.paired("", staging, production, rules) catch problem { return problem.line.label() }
+  _ = stacks.of_yaml("", staging, production, rules) catch problem { return problem.line.label() }
   none
 }
 
 // Returns the lines of the rules that match no setting.
 fn unused(base: Str, rules: Str) -> List<Int> {
-  parsed = expectations.parse("rules", stacks.lines(rules))
-  compared = comparison.compare(stacks.paired(base, "", "", rules), parsed, Set())
-  compared.unused_rules.map(rule => rule.line.number)
+  stacks.of_yaml(base, "", "", rules).compared().unused_rules.map(rule => rule.line.number)
 }
 
 test "rules that disagree about a list stop the run at the later one" {
@@ -23,9 +20,12 @@ test "rules that disagree about a list stop the run at the later one" {
 
 test "rules disagree about a list even if a later file removes it" {
   base = each(`s: [{a: 1}]`, "s[0].a: 1")
-  expect stacks.paired(base, "s: null", "s: null", "pair-by s a;pair-by s b") fails source.Problem {
-    ..,
-  }
+  expect stacks.of_yaml(
+    base,
+    "s: null",
+    "s: null",
+    "pair-by s a;pair-by s b",
+  ) fails source.Problem { .. }
 }
 
 test "rules disagree about a list that each environment writes in its own way" {
@@ -59,12 +59,11 @@ fn blamed(base: Str, staging: Str, production: Str) -> Text {
     (staging, production, "staging", "production"),
     (production, staging, "production", "staging"),
   ].map(((first, second, ours, theirs)) => {
-    pairing = stacks.paired(base, first, second, "unordered s")
-    surprises =
-      comparison.compare(pairing, [], Set()).findings.filter(found => found.verdict.is_surprise)
+    run = stacks.of_yaml(base, first, second, "unordered s")
+    surprises = run.compared().findings.filter(found => found.verdict.is_surprise)
     items = surprises.map(found => {
       line = found.causes[0].lines[0].label().replace(ours, "first").replace(theirs, "second")
-      "{path.format(pairing.steps(found.pair))}@{line}"
+      "{path.format(run.pairing.steps(found.pair))}@{line}"
     })
 
     items.sorted().join(" ")

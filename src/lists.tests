@@ -41,11 +41,10 @@ fn with_keys(entries: [Entry], edit rng: Rng) -> Text {
 
 // Lists each setting that differs, as staging's value and production's.
 fn differences(base: Str, staging: Str, production: Str) -> List<Text> {
-  pairing = stacks.paired(base, staging, production)
-  surprises =
-    comparison.compare(pairing, [], Set()).findings.filter(found => found.verdict.is_surprise)
+  run = stacks.of_yaml(base, staging, production)
+  surprises = run.compared().findings.filter(found => found.verdict.is_surprise)
   surprises.map(found => {
-    values = comparison.values_of(pairing, found.pair)
+    values = comparison.values_of(run.pairing, found.pair)
     "{values.staging?.text else "-"}/{values.production?.text else "-"}"
   })
 }
@@ -82,7 +81,7 @@ test "all that goes with a list is blamed on the line that removed it" (seed: u6
   entries = drawn(edit rng)
   for list in [with_dashes(entries), with_keys(entries, edit rng)] {
     for removal in ["s: null", "s: []", "s: off", "s: \{other: 1}"] {
-      findings = comparison.compare(stacks.paired(list, "", removal), [], Set()).findings
+      findings = stacks.of_yaml(list, "", removal).compared().findings
       blamed = findings.flat_map(found => found.causes).flat_map(cause => cause.lines)
       expect (Set.of(blamed.map(line => line.label())).keys(), list) == (["production:1"], list)
     }
@@ -126,8 +125,9 @@ test "different keys in brackets are different settings, in any order or file" (
   keys.truncate(1 + rng.below(keys.size))
   lines = keys.map(key => "{key}: {key}")
   split = rng.below(keys.size)
-  pairing = stacks.paired(lines[..split].join(";"), lines[split..].join(";"), "")
-  found = comparison.compare(pairing, [], Set()).findings.map(finding => {
+  run = stacks.of_yaml(lines[..split].join(";"), lines[split..].join(";"), "")
+  pairing = run.pairing
+  found = run.compared().findings.map(finding => {
     "{path.format(pairing.steps(finding.pair))}: {pairing.resolved(finding.pair, :staging)?.written else "-"}"
   })
 

@@ -2,7 +2,7 @@ import ./stacks
 
 // Lists each setting that has a value, as path=staging/production.
 fn listed(base: Str, staging: Str, production: Str, rules: Str = "") -> Text {
-  pairing = stacks.paired(base, staging, production, rules)
+  pairing = stacks.of_yaml(base, staging, production, rules).pairing
   var items = List<Text>()
   for pair in 0..pairing.pairs.size {
     texts = both(side => pairing.resolved(pair, side)?.value.text else "-")
@@ -79,7 +79,7 @@ test "each setting is in exactly one pair, however its entry is named" {
   lists = names.flat_map(first => names.map(second => "s:;- name: {first};- name: {second};- n: 1"))
   for staging in lists {
     for production in lists {
-      pairing = stacks.paired("", "x: a;{staging}", "x: b;{production}")
+      pairing = stacks.of_yaml("", "x: a;{staging}", "x: b;{production}").pairing
       for side in Side.all {
         ids = pairing.pairs.filter_map(pair => pair.ids.on(side))
         all = List.filled_by(pairing.sides.on(side).resolved.size, id => id)

@@ -1,6 +1,5 @@
 // Checks whole reports against a plain model, on generated stacks of files. The model calls none of
 // the program's code.
-import ./expectations
 import ./stacks
 
 // A value may only refer to keys before its own, so there are no cycles.
@@ -103,11 +102,8 @@ fn World.heading(self, key: Key) -> Text {
 }
 
 fn World.report(self) -> Text {
-  pairing = stacks.paired(@file(:base), @file(:staging), @file(:production))
-  text = @rules.map(((demand, key)) => "{demand.keyword} k{key}").join("\n")
-  rules = expectations.parse("rules", text)
-  hidden = secrets.find(pairing, rules)
-  write(pairing, comparison.compare(pairing, rules, hidden.rules_in_use), hidden, true).text
+  rules = @rules.map(((demand, key)) => "{demand.keyword} k{key}").join(";")
+  stacks.of_yaml(@file(:base), @file(:staging), @file(:production), rules).report()
 }
 
 // Returns each key in a section of the report, with the heading that it's under.

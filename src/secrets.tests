@@ -1,14 +1,8 @@
-import ./comparison
-import ./report
-import ./stacks
 import ./source
+import ./stacks
 
 fn printed(base: Str, staging: Str, production: Str, rules_text: Str) -> Text {
-  pairing = stacks.paired(base, staging, production, rules_text)
-  rules = expectations.parse("rules", stacks.lines(rules_text))
-  hidden = find(pairing, rules)
-  compared = comparison.compare(pairing, rules, hidden.rules_in_use)
-  report.write(pairing, compared, hidden, lists_expected: true).text
+  stacks.of_yaml(base, staging, production, rules_text).report()
 }
 
 test "a secret is still compared, and the rest of what's built from it is shown" {

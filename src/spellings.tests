@@ -2,7 +2,6 @@
 import random { Rng }
 import ./layering { Stack }
 import ./path
-import ./secrets
 import ./source
 import ./stacks
 import ./yaml
@@ -33,14 +32,8 @@ fn given(spelling: Str, body: Str, word: Str) -> Text {
 
 // Lists each setting as path=value, with dots between all its steps.
 fn settings(base: Str, own: Str) -> List<Text> {
-  pairing = stacks.paired(base, own, "")
-  var listed = List<Text>()
-  for pair in 0..pairing.pairs.size {
-    found = pairing.resolved(pair, :staging) else continue
-    listed.push("{path.names(pairing.steps(pair)).join(".")}={found.value.text}")
-  }
-
-  listed.sorted()
+  listed = stacks.of_yaml(base, own, "").settings()
+  listed.map(each => "{path.names(each.steps).join(".")}={each.value}").sorted()
 }
 
 // Returns files in which `<<` makes `loser` a default for `winner`.
@@ -120,7 +113,7 @@ test "a default that loses is overridden, so it's secret if the setting is" {
   for (first, second) in two_spellings() {
     winner = given(first, "{own_tag}?", "hunter2")
     for file in merges(winner, given(second, "{default_tag}?", "swordfish")) {
-      redactor = secrets.find(stacks.paired("", file, ""), []).redactor
+      redactor = stacks.of_yaml("", file, "").secrets().redactor
       expect (redactor.show("hunter2 swordfish"), file) == ("<hidden> <hidden>", file)
     }
   }
