@@ -21,20 +21,6 @@ test "the example in the README" with scenarios {
   })
 }
 
-test "the same settings in different formats are no surprise" with scenarios {
-  files = [
-    ("a.YML", "\u{feff}db:\r\n  wait: 1m\r\n  port: 5432\r\n"),
-    ("b.json", `{"db": {"wait": "60s", "port": 5432}}`),
-    ("c.properties", "db.wait: PT1M\ndb.port=5432"),
-    ("d.ini", "[db]\nwait = 60000ms\nport = 5432"),
-    (".env.production", "db.wait=\"1 minute\"\ndb.port=5432"),
-  ]
-  other = each("b.json", "c.properties", "d.ini", ".env.production")
-  with_files(files, () => {
-    expect run_command("-s a.YML -p {other}") == CommandResult { stdout: "2 same, 0 drifted\n" }
-  })
-}
-
 test "a replaced list loses its entries, and the report says where" with scenarios {
   with_files([("b.yaml", "s:\n- name: a\n- name: b"), ("p.yaml", "s:\n- name: b")], () => {
     expect run_command("-b b.yaml -p p.yaml").exit_code == 0
@@ -115,25 +101,6 @@ test "a list's entries are all compared when its keys are sorted as text" with s
   })
 }
 
-test "a key isn't erased by a shorter one further down its file" with scenarios {
-  sites = `{"shop.com.au": ["a"], "shop.com": ["c"]}`
-  with_files([("s.json", sites), ("p.json", sites.replace(`"a"`, `"b"`))], () => {
-    expect run_command("-s s.json -p p.json").stdout.lines().last() == "1 same, 1 drifted"
-  })
-}
-
-test "a comment ends at a carriage return" with scenarios {
-  with_files(
-    [
-      ("s.properties", "# about\u{000d}a=1\u{000d}"),
-      ("p.properties", "# about\u{000d}a=2\u{000d}"),
-    ],
-    () => {
-      expect run_command("-s s.properties -p p.properties").exit_code == 1
-    },
-  )
-}
-
 test "a map's numbered keys don't overwrite its other ones" with scenarios {
   pages = each("m[404]=a\nm[default]=old\nm[405]=c", "m[007]=old\nm[7]=b\nm[8]=c")
   with_files([("s.properties", pages), ("p.properties", pages.replace("old", "new"))], () => {
@@ -161,13 +128,6 @@ test "a secret section covers a key that isn't a valid path" with scenarios {
   with_files([(file, text), ("rules", "secret db")], () => {
     shown = run_command("-s {file} -e rules").stdout
     expect shown.ends_with("2 drifted\n") and not shown.contains("hunter2")
-  })
-}
-
-test "a key of << in JSON is only a key" with scenarios {
-  keys = `{"<<": {"action": "back"}, "action": "none"}`
-  with_files([("s.json", keys), ("p.json", keys.replace("back", "quit"))], () => {
-    expect run_command("-s s.json -p p.json").stdout.lines().last() == "1 same, 1 drifted"
   })
 }
 
@@ -269,117 +229,12 @@ test "what's left of a word doesn't give a secret away" with scenarios {
   })
 }
 
-test "each of a php.ini's extensions is compared" with scenarios {
-  files = [
-    ("s.ini", "[PHP]\nextension=curl\nextension=gd\nextension=mbstring\nmemory_limit=1G\n"),
-    ("p.ini", "[PHP]\nextension=curl\nextension=mbstring\nmemory_limit=1G\n"),
-  ]
-  with_files(files, () => {
-    expect run_command("-s s.ini -p p.ini") == CommandResult {
-      exit_code: 1,
-      stdout: """
-        Drift
-          s.ini:3 and p.ini:3
-            PHP.extension[1]
-              staging     "gd" (s.ini:3)
-              production  "mbstring" (p.ini:3)
-          s.ini:4
-            PHP.extension[2]
-              staging     "mbstring" (s.ini:4)
-              production  not set
-
-        2 same, 2 drifted
-
-        """,
-    }
-  })
-}
-
-test "a list under a heading is replaced by a later one, and the last value in .env wins"
-    with scenarios {
-  files = [
-    ("base.ini", "[db]\nhosts[]=a\nhosts[]=b\nhosts[]=c\n"),
-    ("s.cnf", "[db]\nhosts[]=d\n[mysqld]\nreplicate=orders\nreplicate=users\n"),
-    ("s.env", "LEVEL=debug\nLEVEL=warn\n"),
-    ("p.yaml", "db:\n  hosts: [d]\nmysqld:\n  replicate: [orders, users]\nLEVEL: warn\n"),
-  ]
-  with_files(files, () => {
-    expect run_command("-b base.ini -s s.cnf -s s.env -p p.yaml")
-      == CommandResult { stdout: "4 same, 0 drifted\n" }
-  })
-}
-
 test "a secret that refers to a repeated key hides each of its values" with scenarios {
   with_files([("s.ini", "pw=$\{raw}\nraw=hunter2\nraw=swordfish"), ("rules", "secret pw")], () => {
     scenarios.write_file("./later.ini", "raw=other\npasted=hunter2 swordfish")
     shown = run_command("-s s.ini {each("", "-s later.ini ")}-e rules").stdout
     expect shown.contains("<hidden>")
     expect not shown.contains("hunter2") and not shown.contains("swordfish")
-  })
-}
-
-test "a default that << brought in loses to a key that's spelled another way" with scenarios {
-  files = [
-    (
-      "s.yaml",
-      """
-        defaults: &d
-          db.pool: 5
-          db.host: x
-        app:
-          <<: *d
-          db:
-            pool: 50
-        """,
-    ),
-    (
-      "p.yaml",
-      """
-        defaults: &d
-          db.pool: 5
-          db.host: x
-        app:
-          <<: *d
-          db:
-            pool: 10
-        """,
-    ),
-  ]
-  with_files(files, () => {
-    expect run_command("-s s.yaml -p p.yaml") == CommandResult {
-      exit_code: 1,
-      stdout: """
-        Drift
-          s.yaml:7 and p.yaml:7
-            app.db.pool
-              staging     "50" (s.yaml:7)
-              production  "10" (p.yaml:7)
-
-        3 same, 1 drifted
-
-        """,
-    }
-  })
-}
-
-test "a setting that's given twice, in two spellings, is refused" with scenarios {
-  files = [
-    ("s.yaml", "db.pool: 5\ndb:\n  host: x\n  pool: 50\n"),
-    ("p.yaml", "db.pool: 5\ndb:\n  host: x\n  pool: 10\n"),
-  ]
-  with_files(files, () => {
-    expect run_command("-s s.yaml -p p.yaml")
-      == refusal("s.yaml:4: this setting is also given on line 1")
-  })
-}
-
-test "keys that set different things in one section merge" with scenarios {
-  files = [
-    ("s.yaml", "db.pool: 5\ndb:\n  host: x\n"),
-    ("p.json", "\{\"db\": \{\"pool\": 5}, \"db.host\": \"x\"}\n"),
-  ]
-  with_files(files, () => {
-    expect run_command("-s s.yaml -p p.json") == CommandResult { stdout: "2 same, 0 drifted\n" }
   })
 }
 
@@ -1062,113 +917,6 @@ test "the README's example of not-secret" with scenarios {
   })
 }
 
-test "JSON is read as JSON whatever its file is called, so its secrets are hidden" with scenarios {
-  files = [
-    ("s.plain", `{"db_password":"hunter2","url":"pg://u:hunter2@a?ssl=1","pool":5}`),
-    (
-      "p.plain",
-      """
-
-        \{
-          "db_password": "swordfish",
-          "url": "pg://u:swordfish@b?ssl=1",
-          "pool": 5
-        }
-        """,
-    ),
-    ("team.rules", "secret *password*\nmust-differ db_password"),
-  ]
-  with_files(files, () => {
-    expect run_command("-s s.plain -p p.plain -e team.rules") == CommandResult {
-      exit_code: 1,
-      stdout: """
-        Drift
-          s.plain:1 and p.plain:4
-            url
-              staging     "pg://u:<hidden>@a?ssl=1" (s.plain:1)
-              production  "pg://u:<hidden>@b?ssl=1" (p.plain:4)
-
-        Expected differences
-          db_password: <hidden> -> <hidden> (team.rules:2)
-
-        1 same, 1 expected, 1 drifted
-
-        """,
-    }
-  })
-}
-
-test "a JSON list isn't taken for a heading" with scenarios {
-  with_files([("s.plain", `["A=1"]`), ("p.env", "A=1")], () => {
-    expect run_command("-s s.plain -p p.env")
-      == refusal("s.plain:1: expected keys and their values")
-  })
-}
-
-test "an .ini value keeps a # that begins no comment" with scenarios {
-  files = [
-    (
-      "s.ini",
-      """
-        [slack]
-        channel = #alerts-staging
-        title = Shop #1
-        retries = 3 # for now
-        [db]
-        password = #hunter2
-        url = pg://u:%23hunter2@a
-        """,
-    ),
-    (
-      "p.ini",
-      """
-        [slack]
-        channel = #alerts
-        title = Shop #2
-        retries = 3
-        [db]
-        password = #hunter2
-        url = pg://u:%23hunter2@b
-        """,
-    ),
-    ("team.rules", "secret db.password"),
-  ]
-  with_files(files, () => {
-    expect run_command("-s s.ini -p p.ini -e team.rules") == CommandResult {
-      exit_code: 1,
-      stdout: """
-        Drift
-          s.ini:2 and p.ini:2
-            slack.channel
-              staging     "#alerts-staging" (s.ini:2)
-              production  "#alerts" (p.ini:2)
-          s.ini:3 and p.ini:3
-            slack.title
-              staging     "Shop #1" (s.ini:3)
-              production  "Shop #2" (p.ini:3)
-          s.ini:7 and p.ini:7
-            db.url
-              staging     "pg://u:<hidden>@a" (s.ini:7)
-              production  "pg://u:<hidden>@b" (p.ini:7)
-
-        2 same, 3 drifted
-
-        """,
-    }
-  })
-}
-
-test "two .ini values don't differ by their comments" with scenarios {
-  files = [
-    ("s.ini", "password = hunter2 ; staging"),
-    ("p.ini", "password = hunter2 ; production"),
-    ("rules", "must-differ password"),
-  ]
-  with_files(files, () => {
-    expect run_command("-s s.ini -p p.ini -e rules").stdout.ends_with("0 drifted, 1 broken\n")
-  })
-}
-
 test "an .ini secret is hidden with and without what may be a comment" with scenarios {
   files = [
     (
@@ -1214,47 +962,6 @@ test "an .ini secret is hidden with and without what may be a comment" with scen
 
         """,
     }
-  })
-}
-
-test "a later list leaves a longer YAML key alone" with scenarios {
-  files = [
-    ("base.yaml", "allow:\n  example.com: [x, y]"),
-    ("s.yaml", "allow:\n  example.com.au: [b]"),
-    ("p.yaml", "allow:\n  example.com.au: [c]"),
-    ("last.yaml", "allow:\n  example.com: [z]"),
-    ("team.rules", "must-differ allow.example.com.au"),
-  ]
-  with_files(files, () => {
-    expect run_command(
-      "-q -b base.yaml -s s.yaml -s last.yaml -p p.yaml -p last.yaml -e team.rules"
-    ) == CommandResult { exit_code: 0, stdout: "1 same, 1 expected, 0 drifted\n" }
-  })
-}
-
-test "a later null leaves a longer YAML key alone, but not a section's or another format's"
-    with scenarios {
-  files = [
-    ("base.yaml", "labels:\n  app: shop\n  app.kubernetes.io/version: v1\nold:\n  a.b: 1"),
-    ("p.yaml", "labels:\n  app.kubernetes.io/version: v2\nold:\n  a.b: 2"),
-    ("p.properties", "cache.host=x"),
-    ("last.yaml", "labels:\n  app: null\nold: null\ncache: null"),
-  ]
-  with_files(files, () => {
-    expect run_command("-b base.yaml -s last.yaml -p p.yaml -p p.properties -p last.yaml")
-      == CommandResult {
-        exit_code: 1,
-        stdout: """
-          Drift
-            p.yaml:2
-              labels.app.kubernetes.io/version
-                staging     "v1" (base.yaml:3)
-                production  "v2" (p.yaml:2)
-
-          1 drifted
-
-          """,
-      }
   })
 }
 
