@@ -1,9 +1,15 @@
-// Checks whole reports against a plain model, on generated stacks of files. The model calls none of
-// the program's code.
+// A second opinion on what drifts and which line is to blame, from a small model that calls none of
+// the program's code. It adds three things to model.tests and worlds.tests:
+// - That model works out a whole report in the program's own steps, so the two could share a
+//   mistake. This one only asks whose own lines make a value differ, in `Chain.culprits`.
+// - There are just four keys, so values often refer to the same ones, and to each other in chains.
+// - Stet generates a Chain, and shrinks one that fails to a small case. It can't do so from a seed.
 import ./stacks
+import ./worlds { Layer }
 
-// A value may only refer to keys before its own, so there are no cycles.
-type Key = Int where 0 <= it <= 3
+// The number of a key, from k0 to k3. A value may only refer to keys before its own, so there are
+// no cycles.
+type KeyNumber = Int where 0 <= it <= 3
 
 // Spellings with the same meaning are the same value.
 table Word  | spelling: Str | meaning: Str {
@@ -15,9 +21,8 @@ table Word  | spelling: Str | meaning: Str {
   fish      | "swordfish"   | "fish"
 }
 
-type Source = word(Word) | alias(Key) | joined(Key, Key) | null
-type Layer = base | staging | production
-data Assignment { layer: Layer, key: Key, source: Source }
+type Source = word(Word) | alias(KeyNumber) | joined(KeyNumber, KeyNumber) | null
+data Write { layer: Layer, key: KeyNumber, source: Source }
 
 table Demand  | keyword: Str {
   may_differ  | "may-differ"
@@ -25,13 +30,13 @@ table Demand  | keyword: Str {
   secret      | "secret"
 }
 
-data World { assignments: List<Assignment>, rules: List<(Demand, Key)> }
+data Chain { writes: List<Write>, rules: List<(Demand, KeyNumber)> }
 
-fn earlier(key: Key, target: Key) -> Key { target % key }
+fn earlier(key: KeyNumber, target: KeyNumber) -> KeyNumber { target % key }
 
 // Returns what a file says of a key. The base sets each key, and only k3 can be removed.
-fn World.written(self, layer: Layer, key: Key) -> Source? {
-  last = @assignments.last_where(each => each.layer == layer and each.key == key)
+fn Chain.written(self, layer: Layer, key: KeyNumber) -> Source? {
+  last = @writes.last_where(each => each.layer == layer and each.key == key)
   source: Source = last?.source else if layer is :base { :word(:minute) } else { return none }
   match source {
     :alias(a) if key > 0 => :alias(earlier(key, a))
@@ -43,7 +48,7 @@ fn World.written(self, layer: Layer, key: Key) -> Source? {
 }
 
 // Each key is on the same line of every file.
-fn World.file(self, layer: Layer) -> Text {
+fn Chain.file(self, layer: Layer) -> Text {
   [0, 1, 2, 3]
     .map(key => match @written(layer, key) {
       none => ""
@@ -55,11 +60,11 @@ fn World.file(self, layer: Layer) -> Text {
     .join(";")
 }
 
-fn World.source(self, layer: Layer, key: Key) -> Source {
+fn Chain.source(self, layer: Layer, key: KeyNumber) -> Source {
   @written(layer, key) else @written(:base, key) else panic("the base sets each key")
 }
 
-fn World.targets(self, layer: Layer, key: Key) -> List<Key> {
+fn Chain.targets(self, layer: Layer, key: KeyNumber) -> List<KeyNumber> {
   match @source(layer, key) {
     :alias(a) => [a]
     :joined(a, b) => [a, b]
@@ -67,20 +72,20 @@ fn World.targets(self, layer: Layer, key: Key) -> List<Key> {
   }
 }
 
-fn World.words(self, layer: Layer, key: Key) -> List<Word> {
+fn Chain.words(self, layer: Layer, key: KeyNumber) -> List<Word> {
   if @source(layer, key) is :word(word) { return [word] }
   @targets(layer, key).flat_map(target => @words(layer, target))
 }
 
-fn World.is_same(self, key: Key) -> Bool {
+fn Chain.is_same(self, key: KeyNumber) -> Bool {
   @words(:staging, key).map(word => word.meaning)
     == @words(:production, key).map(word => word.meaning)
 }
 
-fn World.has_rule(self, demand: Demand, key: Key) -> Bool { @rules.has((demand, key)) }
+fn Chain.has_rule(self, demand: Demand, key: KeyNumber) -> Bool { @rules.has((demand, key)) }
 
 // Returns the keys whose own lines make this one differ unexpectedly.
-fn World.culprits(self, key: Key) -> List<Key> {
+fn Chain.culprits(self, key: KeyNumber) -> List<KeyNumber> {
   is_in_both = @source(:staging, key) is not :null and @source(:production, key) is not :null
   is_allowed = is_in_both and (@has_rule(:may_differ, key) or @has_rule(:must_differ, key))
   if @is_same(key) or is_allowed { return [] }
@@ -89,7 +94,7 @@ fn World.culprits(self, key: Key) -> List<Key> {
   if @source(:staging, key) == @source(:production, key) { inherited } else { inherited + [key] }
 }
 
-fn World.heading(self, key: Key) -> Text {
+fn Chain.heading(self, key: KeyNumber) -> Text {
   layers: List<Layer> = [:staging, :production]
   removers = layers.filter(layer => @written(layer, key) == :null)
   blamed = if removers.is_empty() {
@@ -101,7 +106,7 @@ fn World.heading(self, key: Key) -> Text {
   blamed.map(layer => "{layer.name}:{key + 1}").join(" and ")
 }
 
-fn World.report(self) -> Text {
+fn Chain.report(self) -> Text {
   rules = @rules.map(((demand, key)) => "{demand.keyword} k{key}").join(";")
   stacks.of_yaml(@file(:base), @file(:staging), @file(:production), rules).report()
 }
@@ -118,27 +123,27 @@ fn listed(report: Str, title: Str) -> Set<(Text, Text)> {
   found
 }
 
-test "the drift, and the lines that it's under, agree with the model" (world: World) {
+test "the drift, and the lines that it's under, agree with the model" (chain: Chain) {
   var expected = Set<(Text, Text)>()
   for key in 0..=3 {
-    for culprit in world.culprits(key) { expected.add(("k{key}", world.heading(culprit))) }
+    for culprit in chain.culprits(key) { expected.add(("k{key}", chain.heading(culprit))) }
   }
 
-  expect listed(world.report(), "Drift") == expected
+  expect listed(chain.report(), "Drift") == expected
 }
 
-test "a rule is broken exactly when a value that must differ doesn't" (world: World) {
-  broken = listed(world.report(), "Broken expectations")
+test "a rule is broken exactly when a value that must differ doesn't" (chain: Chain) {
+  broken = listed(chain.report(), "Broken expectations")
   for key in 0..=3 {
-    is_identical = world.is_same(key) and not world.words(:staging, key).is_empty()
+    is_identical = chain.is_same(key) and not chain.words(:staging, key).is_empty()
     expect broken.any(((name, _)) => name == "k{key}")
-      == (is_identical and world.has_rule(:must_differ, key))
+      == (is_identical and chain.has_rule(:must_differ, key))
   }
 }
 
-test "no part of a secret is printed" (world: World, secret: Key) {
-  report = World { ..world, rules: world.rules + [(:secret, secret)] }.report()
-  for word in world.words(:staging, secret) + world.words(:production, secret) {
+test "no part of a secret is printed" (chain: Chain, secret: KeyNumber) {
+  report = Chain { ..chain, rules: chain.rules + [(:secret, secret)] }.report()
+  for word in chain.words(:staging, secret) + chain.words(:production, secret) {
     expect not report.contains(word.spelling)
   }
 }
