@@ -4,6 +4,7 @@ import server/scenarios { CommandResult, run_command, start_command }
 
 const example: [(Str, [u8])] = embed "../example/"
 const example_report: Str = embed "../test/example.out"
+const readme: Str = embed "../README.md"
 const example_command = "-b base.yaml -s staging.yaml -s staging.env -p production.yaml -p production.env -e expected.rules"
 
 pub fn with_files(files: [(Str, Str)], scene: fn()) {
@@ -20,6 +21,16 @@ test "the example in the README" with scenarios {
     expect run_command(example_command) == CommandResult { exit_code: 1, stdout: example_report }
     expect not run_command("{example_command} --quiet").stdout.contains("Expected")
   })
+}
+
+test "the README shows the example's files, command and report as they are" {
+  shown = readme.replace("\n    ", "\n").replace("\\\n  ", "")
+  expect shown.contains("drift {example_command}\n") and shown.contains(example_report)
+
+  // It only describes the two files that hold passwords.
+  for (name, contents) in example {
+    expect (name, shown.bytes.contains(contents)) == (name, not name.ends_with(".env"))
+  }
 }
 
 test "a value with two causes is listed under each, and counted once" with scenarios {
