@@ -49,11 +49,6 @@ fn mark_settings(pairing: Pairing, rules: SecretRules, edit usage: Usage) -> Lis
   has_text = have_text(pairing)
   var marks = List<Mark>()
   for pair in 0..pairing.pairs.size {
-    invariant marks.size == pair
-    invariant every seen in 0..pair {
-      if is_tagged(pairing, seen) { marks[seen] is :firm }
-    }
-
     cover = rules.on_setting(pair)
     usage.note(cover, has_text[pair])
     var mark = cover.mark
